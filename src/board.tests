@@ -1,0 +1,20 @@
+import test_tabs { open_tab }
+import server/scenarios { anonymous }
+import ./account { join_by_form }
+import ./main { play }
+
+test "a newcomer finds an empty board, and a sign-out clears every tab" with scenarios, test_tabs {
+  play(() => {
+    tab = open_tab("/")
+    join_by_form(tab, "ann")
+    expect tab.is_visible("No clues are waiting for you.")
+    open_tab("/").click("Sign out")
+    expect tab.is_visible("Sign in") and not tab.is_visible("Clues to test")
+  })
+}
+
+test "a visitor sees no clues" with scenarios {
+  play(() => {
+    expect anonymous().send(Server.board.list()) fails e and e.kind is :signed_out
+  })
+}
