@@ -1,0 +1,63 @@
+// Answers and guesses, as a crossword grid holds them: capitals from A to Z, with no accents or
+// punctuation.
+import text_search
+
+// The widest grids in use are about 27 squares, and a long answer may run over two entries.
+pub const max_letters = 50
+
+pub type Letters = Text
+  where 1 <= it.size <= max_letters and it.bytes.all(is_letter), "Use only the letters A to Z."
+
+// Letters, with spaces or hyphens between their words, as in "ICE CREAM".
+pub type Answer = Text
+  where it.size < 2 * max_letters and it.bytes.all(byte => is_letter(byte) or is_gap(byte)),
+    "Use only the letters A to Z, spaces and hyphens."
+
+fn is_letter(byte: u8) -> Bool { byte is 'A'..='Z' }
+fn is_gap(byte: u8) -> Bool { byte is ' ' | '-' }
+
+pub fn letters_of(answer: Str) -> List<u8> {
+  claim result == answer.bytes.filter(byte => 'A' <= byte <= 'Z')
+
+  answer.bytes.filter(is_letter)
+}
+
+// Tidies what someone typed. Returns none if it has no letters or too many, or has something that a
+// square can't hold, such as a digit. Dropping that would quietly make it another answer.
+pub fn read_answer(typed: Str) -> Answer? {
+  var answer = "", gap = ""
+  for char in text_search.fold(typed).upper_ascii().chars {
+    match char {
+      'A'..='Z' => {
+        if not answer.is_empty() { answer.add(gap) }
+        answer.push_char(char)
+        gap = ""
+      }
+      '-' | '‐' | '–' => gap = "-"
+      '\'' | '’' | '.' | ',' | '!' | '?' => {}
+      _ if char.is_space() => if gap.is_empty() { gap = " " }
+      else => return none
+    }
+  }
+
+  if 1 <= letters_of(answer).size <= max_letters { Answer.of(answer) } else { none }
+}
+
+// The same, without the gaps between words.
+pub fn read_letters(typed: Str) -> Letters? {
+  Letters.of(letters_of(try read_answer(typed)).utf8_lossy())
+}
+
+// Blanks out the letters, so that "ICE CREAM" gives "___ _____".
+pub fn pattern_of(answer: Str) -> Text {
+  answer.bytes.map(byte => if is_gap(byte) { byte } else { u8('_') }).utf8_lossy()
+}
+
+pub fn square_count(pattern: Str) -> Int { pattern.bytes.count(byte => byte == '_') }
+
+// The lengths that are printed after a clue, so that "___ _____" gives "(3,5)".
+pub fn enumeration(pattern: Str) -> Text {
+  words = pattern.split(' ').list()
+  lengths = words.map(word => word.split('-').list().map(part => "{part.size}").join("-"))
+  "({lengths.join(",")})"
+}
