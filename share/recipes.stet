@@ -1,0 +1,185 @@
+// A recipe is a list of steps. Each makes a piece, either from a fresh word or by using up pieces
+// that earlier steps made, and the last piece has to be the answer. The page runs this as a
+// constructor types, and the server runs it again before it saves her clue.
+import ./answers { Letters }
+
+pub type Piece = List<u8>
+
+pub type Move =
+  | word(Letters)
+  | join
+  | scramble(Letters)  // into this order
+  | reverse
+  | insert(after: Int)  // the first input goes inside the second, after this many of its letters
+
+// `inputs` are the indexes of the steps whose pieces this one uses. `cue` is the part of the clue
+// that signals it, or "".
+pub data Step { move: Move, inputs: List<Int> = [], cue: Text = "" }
+
+pub type Problem =
+  | wrong_input_count
+  | no_such_piece
+  | used_twice(index: Int)
+  | other_letters(from: Piece, into: Piece)
+  | not_scrambled
+  | not_inside(outer: Piece)
+  | no_wordplay
+  | left_over
+  | not_the_answer(made: Piece)
+
+// What's wrong with a recipe, and the index of the step where it shows.
+pub data Fault { step: Size, problem: Problem }
+
+// ## What a recipe means
+
+// Whether `move` turns these inputs into `made`.
+spec fn makes(move: Move, inputs: [Piece], made: [u8]) -> Bool {
+  match move {
+    :word(letters) => inputs.is_empty() and made == letters.bytes
+    :join => inputs.size >= 2 and made == inputs.flat_map(piece => piece)
+    :scramble(letters) =>
+      inputs.size == 1 and made == letters.bytes and is_permutation(made, inputs[0])
+    :reverse => inputs.size == 1 and made == inputs[0].reversed()
+    :insert(after) => inputs.size == 2
+      and 0 < after < inputs[1].size
+      and made == inputs[1][..after] + inputs[0] + inputs[1][after..]
+  }
+}
+
+// Whether the step at `index` makes its piece, and makes it from earlier ones.
+spec fn follows(step: Step, pieces: [Piece], index: Int) -> Bool {
+  step.inputs.all(input => 0 <= input < index)
+    and makes(step.move, step.inputs.map(input => pieces[input]), pieces[index])
+}
+
+// How many of this letter a move brings in from outside.
+spec fn brought(move: Move, letter: u8) -> Int {
+  if move is :word(letters) { letters.bytes.count_of(letter) } else { 0 }
+}
+
+spec fn held(pieces: [Piece], letter: u8) -> Int { pieces.sum(piece => piece.count_of(letter)) }
+
+// ## Working one out
+
+// Returns each step's piece, if the recipe makes exactly these letters and leaves nothing over.
+pub fn check(steps: [Step], answer: [u8]) -> List<Piece> fails Fault {
+  claim if succeeds { result.size == steps.size and result.last() == answer }
+  claim if succeeds {
+    every i in 0..steps.size { follows(steps[i], result, i) }
+  }
+
+  // A solver is never left with a letter to spare, or one that came from nowhere.
+  claim if succeeds {
+    every letter: u8 {
+      answer.count_of(letter) == steps.sum(step => brought(step.move, letter))
+    }
+  }
+
+  if steps.size < 2 { fail Fault { step: 0, problem: :no_wordplay } }
+  Bench { pieces, loose } = work_out(steps)
+  last = steps.size - 1
+  if loose[..last].find_where(piece => not piece.is_empty()) is some(unused) {
+    fail Fault { step: unused, problem: :left_over }
+  }
+
+  if pieces[last] != answer {
+    fail Fault { step: last, problem: :not_the_answer(pieces[last]) }
+  }
+
+  pieces
+}
+
+pub fn is_sound(steps: [Step], answer: [u8]) -> Bool {
+  _ = check(steps, answer) catch _ { return false }
+  true
+}
+
+// Both lists have a piece for each step. In `loose`, one that has been used up is empty.
+pub data Bench { pieces: List<Piece> = [], loose: List<Piece> = [] }
+
+spec fn is_worked_out(steps: [Step], bench: Bench) -> Bool {
+  Bench { pieces, loose } = bench
+  pieces.size == steps.size
+    and loose.size == steps.size
+    and (every i in 0..steps.size { follows(steps[i], pieces, i) })
+    and (every i in 0..steps.size { loose[i].is_empty() or loose[i] == pieces[i] })
+    and (steps.is_empty() or loose.last() == pieces.last())
+    and (every letter: u8 {
+      held(loose, letter) == steps.sum(step => brought(step.move, letter))
+    })
+}
+
+// Carries out the steps of a recipe, which needn't be finished.
+pub fn work_out(steps: [Step]) -> Bench fails Fault {
+  claim if succeeds { is_worked_out(steps, result) }
+
+  var bench = Bench {}
+  for index, step in steps {
+    invariant is_worked_out(steps[..index], bench)
+
+    inputs = use_up(edit bench.loose, step.inputs) catch problem {
+      fail Fault { step: index, problem }
+    }
+
+    made = apply(step.move, inputs) catch problem { fail Fault { step: index, problem } }
+    bench.pieces.push(made)
+    bench.loose.push(made)
+  }
+
+  bench
+}
+
+// Whether the pieces at `indexes` have gone from `before` to `taken`, leaving `after`.
+spec fn has_moved(indexes: [Int], before: [Piece], after: [Piece], taken: [Piece]) -> Bool {
+  after.size == before.size
+    and taken.size == indexes.size
+    and (every i in 0..indexes.size {
+      0 <= indexes[i] < before.size and taken[i] == before[indexes[i]] and not taken[i].is_empty()
+    })
+    and (every i in 0..after.size { after[i].is_empty() or after[i] == before[i] })
+    and (every letter: u8 {
+      held(after, letter) + held(taken, letter) == held(before, letter)
+    })
+}
+
+fn use_up(edit loose: List<Piece>, indexes: [Int]) -> List<Piece> fails Problem {
+  claim if succeeds { has_moved(indexes, old loose, loose, result) }
+
+  var taken = List<Piece>()
+  for done, index in indexes {
+    invariant has_moved(indexes[..done], old loose, loose, taken)
+
+    if not (0 <= index < loose.size) { fail Problem.no_such_piece }
+    if loose[index].is_empty() { fail Problem.used_twice(index) }
+    taken.push(replace(edit loose[index], []))
+  }
+
+  taken
+}
+
+fn apply(move: Move, inputs: [Piece]) -> Piece fails Problem {
+  claim if succeeds { makes(move, inputs, result) }
+  claim if succeeds {
+    every letter: u8 {
+      result.count_of(letter) == held(inputs, letter) + brought(move, letter)
+    }
+  }
+
+  match (move, inputs) {
+    (:word(letters), []) => letters.bytes
+    (:join, [_, _, ..]) => inputs.flat_map(piece => piece)
+    (:scramble(letters), [piece]) => scramble(piece, letters.bytes)
+    (:reverse, [piece]) => piece.reversed()
+    (:insert(after), [inner, outer]) => {
+      if not (0 < after < outer.size) { fail Problem.not_inside(outer) }
+      concat([outer[..after], inner, outer[after..]])
+    }
+    else => fail Problem.wrong_input_count
+  }
+}
+
+fn scramble(from: [u8], into: [u8]) -> Piece fails Problem {
+  if from.sorted() != into.sorted() { fail Problem.other_letters(from, into) }
+  if from == into { fail Problem.not_scrambled }
+  into
+}

@@ -1,0 +1,95 @@
+import random
+
+pub fn word(letters: Letters, cue: Str = "") -> Step { Step { move: :word(letters), cue } }
+pub fn step(move: Move, inputs: [Int], cue: Str = "") -> Step { Step { move, inputs, cue } }
+
+fn fault_in(steps: [Step], answer: Str) -> (Int, Problem)? {
+  _ = check(steps, answer.bytes) catch fault { return (Int(fault.step), fault.problem) }
+  none
+}
+
+test "each kind of wordplay makes its answer" {
+  expect is_sound([word("CAR"), word("PET"), step(:join, [0, 1])], "CARPET")
+  expect is_sound([word("CAR"), word("PET"), step(:join, [1, 0])], "PETCAR")
+  expect is_sound([word("CARTHORSE"), step(:scramble("ORCHESTRA"), [0])], "ORCHESTRA")
+  expect is_sound([word("STRESSED"), step(:reverse, [0])], "DESSERTS")
+  expect is_sound([word("LEVEL"), step(:reverse, [0])], "LEVEL")
+  expect is_sound([word("LAN"), word("PET"), step(:insert(1), [0, 1])], "PLANET")
+}
+
+test "the same letters in another order, or nearly the same, aren't the answer" {
+  steps = [word("CAR"), word("PET"), step(:join, [0, 1])]
+  answer = each("PETCAR", "CARPETS", "CARPE", "CARPAT", "")
+  expect fault_in(steps, answer) == (2, :not_the_answer("CARPET".bytes))
+}
+
+test "a scramble keeps each letter as many times as it had it, and moves some" {
+  into: Letters = each("ALOF", "ALOOFS", "ALLOF")
+  expect fault_in([word("LOOFA"), step(:scramble(into), [0])], into)
+    is some((1, :other_letters(_, _)))
+  expect fault_in([word("CAT"), step(:scramble("CAT"), [0])], "CAT") == (1, :not_scrambled)
+}
+
+test "one word goes inside another, and not at either end" {
+  steps = [word("A"), word("CT"), step(:insert(each(-1, 0, 2, 3, Int.max_value())), [0, 1])]
+  expect fault_in(steps, "CAT") == (2, :not_inside("CT".bytes))
+}
+
+test "each piece is used exactly once" {
+  expect fault_in([word("TU"), step(:join, [0, 0])], "TUTU") == (1, :used_twice(0))
+  expect fault_in([word("TU"), step(:reverse, [0]), step(:join, [0, 1])], "TUUT")
+    == (2, :used_twice(0))
+  expect fault_in([word("X"), word("RATS"), step(:reverse, [1])], "STAR") == (0, :left_over)
+}
+
+test "a step uses only earlier pieces, and as many as it needs" {
+  expect fault_in([word("RATS"), step(:reverse, [each(-1, 1, 2)])], "STAR") == (1, :no_such_piece)
+  move: Move = each(:join, :insert(1), :word("RATS"))
+  expect fault_in([word("RATS"), step(move, [0])], "RATS") == (1, :wrong_input_count)
+}
+
+test "a bare word isn't wordplay" {
+  expect fault_in([], "") == (0, :no_wordplay)
+  expect fault_in([word("STAR")], "STAR") == (0, :no_wordplay)
+}
+
+// Works backward from some letters, adding the steps of a random recipe that makes them. Returns
+// the index of its last step.
+fn invent(edit steps: List<Step>, edit dice: random.Rng, made: Str, depth: Int) -> Int {
+  letters = Letters.of(made) else panic("a part of some letters is letters")
+  cut = 1 + dice.below(max(1, made.size - 2))
+  rotated = made[cut..] + made[..cut]
+  choice: (Move, List<Text>) = match if depth == 0 { 0 } else { 1 + dice.below(4) } {
+    1 if made.size >= 2 => (:join, [made[..cut], made[cut..]])
+    2 if made.size >= 3 =>
+      (:insert(cut), [made[cut..made.size - 1], made[..cut] + made[made.size - 1..]])
+    3 if rotated != made => (:scramble(letters), [rotated])
+    0 => (:word(letters), [])
+    else => (:reverse, [made.bytes.reversed().utf8_lossy()])
+  }
+
+  (move, parts) = choice
+  var inputs = List<Int>()
+  for part in parts { inputs.push(invent(edit steps, edit dice, part, depth - 1)) }
+  steps.push(step(move, inputs))
+  steps.size - 1
+}
+
+// Returns a recipe for `answer` whose steps are nested up to three deep.
+pub fn random_recipe(answer: Str, seed: u32) -> List<Step> {
+  var steps = List<Step>(), dice = random.new(seed)
+  _ = invent(edit steps, edit dice, answer, 1 + Int(seed % 3))
+  steps
+}
+
+test "any sound recipe is accepted, and is refused if one letter of the answer changes" (
+  seed: u32,
+) {
+  answer = each("AA", "BANANA", "CRUCIVERBALIST")
+  steps = random_recipe(answer, seed)
+  expect is_sound(steps, answer)
+
+  var other = answer.bytes.list()
+  other[seed % other.size] = 'Z'
+  expect not is_sound(steps, other)
+}
