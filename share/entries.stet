@@ -1,0 +1,124 @@
+// A clue as its constructor types it, and the checks that turn that into one that can be posted.
+import text_search
+import unicode
+import ./answers { Answer, Letters, max_letters }
+import ./faults
+import ./recipes { Fault, Move, Step }
+
+pub const max_steps = 20
+const max_clue_size = 200
+
+pub type ClueText = Text
+  where not it.is_blank() and it.char_count() <= max_clue_size,
+    "Write a clue of up to 200 characters."
+
+pub type Note = Text where it.char_count() <= 500, "Keep your note to 500 characters."
+
+// The part of a clue that's hidden from a solver. `definition` is the words of the clue that mean
+// the answer, or "". Only a recipe that makes the answer's letters can be put in one.
+pub data Solution { answer: Answer, steps: List<Step>, definition: Text = "", note: Note = "" }
+  where recipes.is_sound(steps, answers.letters_of(answer))
+
+pub type Kind = word | join | scramble | reverse | insert
+
+// `inputs` are the ids of earlier steps. Only a word or a scramble has `letters`, and only an
+// insertion has `after`.
+pub data StepEntry {
+  key id: Int,
+  kind: Kind,
+  letters: Text = "",
+  inputs: List<Int> = [],
+  after: Int = 1,
+  cue: Text = "",
+}
+
+pub data Entry {
+  text: Text = "",
+  answer: Text = "",
+  definition: Text = "",
+  note: Text = "",
+  steps: List<StepEntry> = [],
+}
+
+// Why an entry can't be posted, with the index of the step that's at fault, if one is.
+pub data Complaint { message: Text, step: Size? = none }
+
+pub fn Complaint.text(self) -> Text {
+  if @step is some(index) { "Step {index + 1}: {@message}" } else { @message }
+}
+
+pub data Vetted { text: ClueText, solution: Solution }
+
+pub fn vet(entry: Entry) -> Vetted fails Complaint {
+  text = ClueText.of(unicode.trim(entry.text))
+    else fail Complaint { message: "Write a clue of up to 200 characters." }
+  answer = answers.read_answer(entry.answer)
+    else fail Complaint { message: "Give an answer of 1 to {max_letters} letters, from A to Z." }
+  definition = quoted_from(text, entry.definition)
+    else fail Complaint { message: "The definition has to be words from the clue." }
+  note = Note.of(unicode.trim(entry.note))
+    else fail Complaint { message: "Keep your note to 500 characters." }
+
+  if entry.steps.size > max_steps {
+    fail Complaint { message: "A recipe can have up to {max_steps} steps." }
+  }
+
+  var steps = List<Step>()
+  for index in 0..entry.steps.size { steps.push(read_step(entry, index)) }
+  letters = answers.letters_of(answer)
+  _ = recipes.check(steps, letters) catch fault { fail complaint_about(fault, letters) }
+  Vetted { text, solution: Solution { answer, steps, definition, note } }
+}
+
+fn complaint_about(fault: Fault, answer: [u8]) -> Complaint {
+  Complaint {
+    message: faults.explain(fault.problem, answer),
+    step: if fault.problem is :no_wordplay { none } else { fault.step },
+  }
+}
+
+fn read_step(entry: Entry, index: Size) -> Step fails Complaint {
+  typed = entry.steps[index]
+  move = read_move(typed)
+    else fail Complaint { message: "Enter 1 to {max_letters} letters, from A to Z.", step: index }
+  cue = quoted_from(entry.text, typed.cue)
+    else fail Complaint { message: "The cue has to be words from the clue.", step: index }
+
+  inputs = typed.inputs.filter_map(id => entry.steps[..index].find_where(it => it.id == id))
+  if inputs.size < typed.inputs.size {
+    fail complaint_about(Fault { step: index, problem: :no_such_piece }, [])
+  }
+
+  Step { move, inputs: inputs.map(input => Int(input)), cue }
+}
+
+fn read_move(typed: StepEntry) -> Move? {
+  match typed.kind {
+    :word => :word(try answers.read_letters(typed.letters))
+    :join => :join
+    :scramble => :scramble(try answers.read_letters(typed.letters))
+    :reverse => :reverse
+    :insert => :insert(typed.after)
+  }
+}
+
+// Returns the part of `clue` that was typed, as the clue spells it, or "" if nothing was. A hint
+// shows its step's cue, and this is what keeps that from saying more than the clue does.
+fn quoted_from(clue: Str, typed: Str) -> Text? {
+  words = unicode.trim(typed)
+  if words.is_empty() { return "" }
+  span = try locate(clue, words)
+  clue[span.start..span.end]
+}
+
+// Finds `words` in a clue. A match of whole words is preferred, so that "in" isn't found in
+// "Singer" if it also stands alone.
+pub fn locate(clue: Str, words: Str) -> text_search.Span? {
+  spans = text_search.find_all(clue, words)
+  whole = spans.first_where(span => is_break(clue, span.start - 1) and is_break(clue, span.end))
+  whole else try spans.first()
+}
+
+fn is_break(text: Str, at: Int) -> Bool {
+  text.bytes.get(at) is not some('a'..='z' | 'A'..='Z' | 128..=255)
+}

@@ -1,0 +1,83 @@
+// PET, with LAN inside it after the P.
+pub fn planet() -> Entry {
+  Entry {
+    text: "Favourite swallows network, for example Mars",
+    answer: "planet",
+    definition: "for example Mars",
+    note: "Is the definition too easy?",
+    steps: [
+      StepEntry { id: 1, kind: :word, letters: "pet", cue: "favourite" },
+      StepEntry { id: 2, kind: :word, letters: "lan", cue: "network" },
+      StepEntry { id: 3, kind: :insert, inputs: [2, 1], after: 1, cue: "swallows" },
+    ],
+  }
+}
+
+// A clue whose recipe scrambles one word.
+pub fn anagram(text: Str, fodder: Str, answer: Str) -> Entry {
+  steps: List<StepEntry> = [
+    StepEntry { id: 1, kind: :word, letters: fodder },
+    StepEntry { id: 2, kind: :scramble, letters: answer, inputs: [1] },
+  ]
+
+  Entry { text, answer, steps }
+}
+
+fn complaint_after(change: fn(edit Entry)) -> Text {
+  var entry = planet()
+  change(edit entry)
+  _ = vet(entry) catch complaint { return complaint.text() }
+  ""
+}
+
+test "an entry is tidied, and its cues are spelled as the clue has them" {
+  solution = vet(planet()).solution
+  expect solution.answer == "PLANET"
+  expect solution.steps[0] == Step { move: :word("PET"), cue: "Favourite" }
+  expect solution.steps[2] == Step { move: :insert(1), inputs: [1, 0], cue: "swallows" }
+}
+
+test "the gaps in an answer needn't match those in its recipe" {
+  expect vet(anagram("Tricky", "moon starer", "astro-nomer")).solution.answer == "ASTRO-NOMER"
+}
+
+test "a recipe that misses the answer says by which letters" {
+  expect complaint_after(it => it.answer = "planets")
+    == "Step 3: The recipe makes PLANET and not PLANETS: it lacks S."
+  expect complaint_after(it => it.steps[2].after = 2)
+    == "Step 3: The recipe makes PELANT and not PLANET: it has the right letters in the wrong order."
+  expect complaint_after(it => it = anagram("Tricky", "stair", "stare"))
+    == "Step 2: STARE isn't a scramble of STAIR: it has E in place of I."
+}
+
+test "a step can't use itself or a step that isn't there" {
+  id = each(3, 9, 0)
+  expect complaint_after(it => it.steps[2].inputs.push(id))
+    == "Step 3: Choose the pieces that this step uses."
+}
+
+test "a cue or a definition can't say what the clue doesn't" {
+  expect complaint_after(it => it.steps[0].cue = "planet")
+    == "Step 1: The cue has to be words from the clue."
+  expect complaint_after(it => it.definition = "planet")
+    == "The definition has to be words from the clue."
+}
+
+test "each part that's missing or too long is named" {
+  expect complaint_after(it => it.text = " ").starts_with("Write a clue")
+  expect complaint_after(it => it.answer = "pl4net").starts_with("Give an answer")
+  expect complaint_after(it => it.note = "x".repeat(501)).starts_with("Keep your note")
+  expect complaint_after(it => it.steps[1].letters = "").starts_with("Step 2: Enter 1 to 50")
+  expect complaint_after(it => it.steps.clear()).starts_with("A recipe needs a word")
+  expect complaint_after(it => it.steps.grow_by(18, copy it.steps[0])).contains("up to 20 steps")
+}
+
+test "whole words are found before parts of words" {
+  expect locate("Singer in bar", "in")?.start == 7
+  expect locate("Singer at bar", "in")?.start == 1
+  expect locate("Singer at bar", "pub") is none
+}
+
+test "no entry makes the checks panic" (steps: List<StepEntry>, answer: Text) {
+  _ = vet(Entry { text: "A clue", answer: each(answer, "A"), steps }) catch _ { return }
+}
