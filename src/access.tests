@@ -1,9 +1,11 @@
 import server/access_test { Customer }
 import server/scenarios { anonymous }
 import server/two_worlds
+import ../share/entries { anagram }
 import ./account { joined, signed_in }
 import ./main { play }
 import ./people { invited }
+import ./clues
 
 // This fails if a user can see or change what's another's, or use what's only for staff. It finds
 // each export by itself, and the list has those that are meant to be shared.
@@ -44,6 +46,7 @@ fn set_up_users(name: Str) -> Customer {
   expect signed_out.post("/_calls/sign_out", "").status() == 204
   ((clerk, _), (leaver, leaver_id)) =
     (invited("clerk-{name}", :staff), invited("left-{name}", :staff))
+  _ = user.send(Server.clues.post(anagram("A clue by {name}", "rats", "star")))
   Customer {
     people: [user],
     staff: [copy admin, copy clerk],  // They may see every user's data.
