@@ -7,6 +7,33 @@
   --radius: 6px;
   --font-size: 15px;
   --font-heading: "Iowan Old Style", Charter, Georgia, "Liberation Serif", serif;
+  --grid-line: color-mix(in oklab, var(--foreground) 75%, var(--background));
+}
+
+/* Each of a recipe's words has a highlighter pen of its own. */
+.word-1 { --word-tint: light-dark(#fdeaa0, #5c4a0c) }
+.word-2 { --word-tint: light-dark(#c9e4fb, #1c4468) }
+.word-3 { --word-tint: light-dark(#cdeec6, #24512a) }
+.word-4 { --word-tint: light-dark(#fbd3dd, #682a3e) }
+.word-5 { --word-tint: light-dark(#e1d7fa, #45357a) }
+.word-6 { --word-tint: light-dark(#fdd9b5, #6a3a12) }
+
+.reading { max-width: 50rem }
+.sheet { display: grid; gap: 1.25rem; padding: clamp(1rem, 4vw, 2rem); background: var(--muted) }
+.clue { font-family: var(--font-heading); font-weight: 400; letter-spacing: 0; overflow-wrap: anywhere }
+h1.clue { font-size: clamp(1.45rem, 4.5vw, 2rem); line-height: 1.35 }
+
+.step-number {
+  display: grid;
+  flex: none;
+  place-items: center;
+  width: 1.5rem;
+  height: 1.5rem;
+  border-radius: 50%;
+  background: var(--foreground);
+  color: var(--background);
+  font-size: 0.8rem;
+  font-weight: 600;
 }
 
 .logo { width: 1.6rem; height: 1.6rem; flex: none }

@@ -9,7 +9,7 @@ view BoardScreen() at "/" in Shell {
     <h1>"Clues to test"</h1>
     if @cards.is_empty() { <p class="empty">"No clues are waiting for you."</p> }
     <ul class="list">
-      for card in @cards { <li>{card.text}</li> }
+      for card in @cards { <li><a href="/clues/{card.id}">{card.text}</a></li> }
     </ul>
   </main>
 }

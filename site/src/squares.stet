@@ -1,0 +1,51 @@
+// Letters in crossword squares.
+
+// The class that colors a recipe's word, and its letters wherever they end up.
+pub table word_class(origin: Int) -> Literal {
+  0    => "word-1"
+  1    => "word-2"
+  2    => "word-3"
+  3    => "word-4"
+  4    => "word-5"
+  else => "word-6"
+}
+
+// Fills the blanks of `pattern` with as many `letters` as there are. A long answer wraps between
+// its words if it can.
+pub view Squares(pattern: Str, letters: Str = "", origins: [Int] = [], ...span) {
+  <span class="squares" role="img" aria-label={label(pattern, letters)} ...>
+    for i, word in words_of(pattern) key i {
+      <span class="entry" class.hyphenated={word.has_hyphen}>
+        for at in word.start..word.end {
+          <span class="square {origins.get(at).map(origin => word_class(origin % 6)) else ""}">
+            if at < letters.size { {letters[at..at + 1]} }
+          </span>
+        }
+      </span>
+    }
+  </span>
+}
+
+fn label(pattern: Str, letters: Str) -> Text {
+  if not letters.is_empty() { return letters }
+  pattern.bytes.count(byte => byte == '_').with_noun("empty square", "empty squares")
+}
+
+// The squares that one word takes up, and whether a hyphen follows it.
+data Word { start: Int, end: Int, has_hyphen: Bool }
+
+fn words_of(pattern: Str) -> List<Word> {
+  var words = List<Word>(), start = 0
+  for group in pattern.split(' ') {
+    parts = group.split('-').list()
+    for i, part in parts {
+      words.push(Word { start, end: start + part.size, has_hyphen: i + 1 < parts.size })
+      start += part.size
+    }
+  }
+
+  words
+}
+
+expect words_of("__-_ ___").map(word => (word.start, word.end, word.has_hyphen))
+  == [(0, 2, true), (2, 3, false), (3, 6, false)]

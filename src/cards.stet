@@ -1,0 +1,15 @@
+// What any member may know about a clue.
+import ./account
+import ./state { Clue, State }
+
+pub data Card { key id: Text, text: Text, pattern: Text, author: Text, posted_at: Moment }
+
+pub fn of(db: State, id: Str, clue: Clue) -> Card {
+  Card {
+    id,
+    text: clue.text,
+    pattern: clue.pattern,
+    author: account.name_of(db, clue.author_id),
+    posted_at: clue.posted_at,
+  }
+}
