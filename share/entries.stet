@@ -70,14 +70,14 @@ pub fn vet(entry: Entry) -> Vetted fails Complaint {
   Vetted { text, solution: Solution { answer, steps, definition, note } }
 }
 
-fn complaint_about(fault: Fault, answer: [u8]) -> Complaint {
+pub fn complaint_about(fault: Fault, answer: [u8]) -> Complaint {
   Complaint {
     message: faults.explain(fault.problem, answer),
     step: if fault.problem is :no_wordplay { none } else { fault.step },
   }
 }
 
-fn read_step(entry: Entry, index: Size) -> Step fails Complaint {
+pub fn read_step(entry: Entry, index: Size) -> Step fails Complaint {
   typed = entry.steps[index]
   move = read_move(typed)
     else fail Complaint { message: "Enter 1 to {max_letters} letters, from A to Z.", step: index }

@@ -1,0 +1,42 @@
+import ../../share/entries { anagram, planet }
+
+fn with_words(answer: Str, words: [Str]) -> Entry {
+  var entry = Entry { answer }
+  for i, letters in words {
+    entry.steps.push(StepEntry { id: i + 1, kind: :word, letters })
+  }
+
+  entry
+}
+
+test "the steps before a mistake are still worked out" {
+  var entry = planet()
+  entry.steps[2].inputs = [1, 1]
+  expect progress(entry).lines.map(line => copy line.letters) == ["PET", "LAN"]
+  expect progress(entry).snag?.text() == "Step 3: The piece from step 1 has already been used."
+  expect progress(planet()).snag is none
+}
+
+test "a piece is offered only to the step that has taken it" {
+  expect choices(planet(), 2).map(choice => choice.number) == [1, 2]
+  expect choices(planet(), 3) == [Choice { id: 3, number: 3, letters: "PLANET" }]
+}
+
+test "a step isn't offered without enough loose pieces" {
+  expect next_step(with_words("", []), each(:join, :scramble, :reverse, :insert)) is none
+  expect next_step(planet(), each(:join, :insert)) is none
+  expect next_step(planet(), :reverse) == StepEntry { id: 4, kind: :reverse, inputs: [3] }
+}
+
+test "a new step is filled in from the answer" {
+  expect next_step(with_words("notable", ["no", "tab", "le"]), :join)?.inputs == [1, 2, 3]
+  expect next_step(with_words("orchestra", ["cart horse"]), :scramble)?.letters == "ORCHESTRA"
+  expect next_step(with_words("orchestras", ["cart horse"]), :scramble)?.letters == ""
+  expect next_step(with_words("coward", ["war", "cod"]), :insert)
+    == StepEntry { id: 3, kind: :insert, inputs: [1, 2], after: 2 }
+}
+
+test "a clue gives itself away only with the whole of its answer" {
+  expect gives_itself_away(anagram("Mad rats see a Star!", "rats", "star"))
+  expect not gives_itself_away(anagram("Mad rats start", "rats", "star"))
+}
