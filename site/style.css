@@ -19,9 +19,12 @@
 .word-6 { --word-tint: light-dark(#fdd9b5, #6a3a12) }
 
 .reading { max-width: 50rem }
-.sheet { display: grid; gap: 1.25rem; padding: clamp(1rem, 4vw, 2rem); background: var(--muted) }
+.sheet { display: grid; gap: 1.25rem; padding: clamp(1rem, 4vw, 2rem) }
+.sheet > * { margin: 0 }
 .clue { font-family: var(--font-heading); font-weight: 400; letter-spacing: 0; overflow-wrap: anywhere }
 h1.clue { font-size: clamp(1.45rem, 4.5vw, 2rem); line-height: 1.35 }
+.capitals { letter-spacing: 0.08em; text-transform: uppercase }
+.capitals::placeholder { letter-spacing: normal; text-transform: none }
 
 .step-number {
   display: grid;

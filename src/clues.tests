@@ -1,3 +1,4 @@
+import test_tabs { BrowserTab, css, wait }
 import server/scenarios { anonymous, kill, start }
 import ../share/entries { planet }
 import ./account { joined }
@@ -32,6 +33,82 @@ test "a clue is posted once, even if it's sent again after the server is killed"
     kill()
     start([])
     expect same_call.send(Server.clues.post(planet())) == id
+    expect ann.send(Server.board.list()).size == 1
+  })
+}
+
+// ## Through the page
+
+fn write_planet(tab: BrowserTab) {
+  tab.type("Clue", "Favourite swallows network, for example Mars")
+  tab.type("Answer", "planet")
+  tab.type("Step 1 letters", "pet")
+  tab.click("Word")
+  tab.type("Step 2 letters", "lan")
+  tab.click("Put inside")
+  tab.type("Step 3 cue", "swallows")
+}
+
+test "a constructor builds a recipe, sees which letters are wrong, and posts it" with test_tabs {
+  play(() => {
+    tab = joined("ann").open_tab("/write")
+    expect tab.is_disabled("Join") and tab.is_disabled("Put inside")
+    write_planet(tab)
+    tab.type("Step 3 position", "PE(LAN)T")
+    expect tab.texts(css("[data-verdict=right]")) == ["P", "T"]
+    expect tab.texts(css("[data-verdict=wrong]")) == ["E", "L", "A", "N"]
+    tab.click("Post for testing")
+    expect tab.address() == "/write" and tab.has_text(css("form"), "in the wrong order")
+
+    tab.type("Step 3 position", "P(LAN)ET")
+    expect tab.is_visible("Every letter checks out.")
+    tab.click("Post for testing")
+    expect tab.is_visible("Put LAN inside PET (“swallows”)")
+    tab.click("Write")
+    expect tab.value("Clue") == ""
+  })
+}
+
+test "removing a step leaves a gap in the one that used it" with test_tabs {
+  play(() => {
+    tab = joined("ann").open_tab("/write")
+    write_planet(tab)
+    tab.click("Remove step 1")
+    expect tab.value("Step 1 letters") == "lan"
+    expect tab.is_visible("Step 2: Choose the pieces that this step uses.")
+  })
+}
+
+test "a join takes as many pieces as she likes" with test_tabs {
+  play(() => {
+    tab = joined("ann").open_tab("/write")
+    tab.type("Clue", "Famous for lack of furniture")
+    tab.type("Answer", "notable")
+    for i, letters in ["no", "tab", "le"] {
+      if i > 0 { tab.click("Word") }
+      tab.type("Step {i + 1} letters", letters)
+    }
+
+    tab.click("Join")
+    tab.click("Step 4: fewer pieces")
+    expect tab.has_text(css("aside"), "Step 3: This piece is never used.")
+    tab.click("Step 4: more pieces")
+    tab.type("Step 4 piece 3", "3. LE")
+    expect tab.is_visible("Every letter checks out.")
+  })
+}
+
+test "a draft outlasts a reload, and is posted once though a reply is lost" with test_tabs {
+  play(() => {
+    ann = joined("ann")
+    tab = ann.open_tab("/write")
+    write_planet(tab)
+    wait(2s)
+    tab.reload()
+    expect tab.value("Step 3 cue") == "swallows"
+    tab.set_network(:lost_reply(1))
+    tab.click("Post for testing")
+    wait(45s)
     expect ann.send(Server.board.list()).size == 1
   })
 }

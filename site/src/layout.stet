@@ -23,7 +23,6 @@ pub view VisitorLayout(children: view()) in Layout { <main class="flow narrow">c
 // Goes around a member's screens.
 pub view Shell(children: view()) in Layout {
   live name = await Server.account.my_name()
-  live section = router.segments().first() else ""
 
   // New clues, results and comments appear as they're made.
   task live { await Server.follow_changes() }
@@ -32,9 +31,8 @@ pub view Shell(children: view()) in Layout {
     <header>
       <a class="brand" href="/"><Logo/>"Clue Workshop"</a>
       <nav>
-        <a href="/" aria-current={if @section == "" { "page" }}>
-          <Icon name={icons.puzzle}/>"Solve"
-        </a>
+        <NavLink href="/" section=""><Icon name={icons.puzzle}/>"Solve"</NavLink>
+        <NavLink href="/write" section="write"><Icon name={icons.pen_line}/>"Write"</NavLink>
       </nav>
       <div class="row">
         <a class="row account" href="/account" aria-label="Your account">
@@ -46,6 +44,12 @@ pub view Shell(children: view()) in Layout {
     </header>
     children()
   </div>
+}
+
+view NavLink(section: Str, children: view(), ...a) {
+  <a aria-current={if (router.segments().first() else "") == section { "page" }} ...>
+    children()
+  </a>
 }
 
 // Goes around a member's screen that's just a form or a short list.

@@ -23,3 +23,5 @@
   color: var(--foreground);
   font: 600 calc(var(--side) * 0.56) / 1 var(--font-sans);
 }
+.square[data-verdict=right] { background: var(--success-soft); color: var(--success) }
+.square[data-verdict=wrong] { background: var(--destructive-soft); color: var(--destructive); text-decoration: line-through }

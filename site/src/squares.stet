@@ -11,19 +11,33 @@ pub table word_class(origin: Int) -> Literal {
 }
 
 // Fills the blanks of `pattern` with as many `letters` as there are. A long answer wraps between
-// its words if it can.
-pub view Squares(pattern: Str, letters: Str = "", origins: [Int] = [], ...span) {
+// its words if it can. With `wanted`, each letter is marked as right or wrong.
+pub view Squares(
+  pattern: Str,
+  letters: Str = "",
+  origins: [Int] = [],
+  wanted: Str? = none,
+  ...span,
+) {
   <span class="squares" role="img" aria-label={label(pattern, letters)} ...>
     for i, word in words_of(pattern) key i {
       <span class="entry" class.hyphenated={word.has_hyphen}>
         for at in word.start..word.end {
-          <span class="square {origins.get(at).map(origin => word_class(origin % 6)) else ""}">
+          <span
+            class="square {origins.get(at).map(origin => word_class(origin % 6)) else ""}"
+            data-verdict={verdict(letters, wanted, at)}
+          >
             if at < letters.size { {letters[at..at + 1]} }
           </span>
         }
       </span>
     }
   </span>
+}
+
+fn verdict(letters: Str, wanted: Str?, at: Int) -> Literal? {
+  (letter, target) = (try letters.bytes.get(at), try wanted)
+  if target.bytes.get(at) == letter { "right" } else { "wrong" }
 }
 
 fn label(pattern: Str, letters: Str) -> Text {

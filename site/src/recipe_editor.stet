@@ -1,0 +1,184 @@
+// The composer's list of steps, and the buttons that add to it.
+import editing { Draft }
+import icons { Icon }
+import ../../share/entries { Entry, Kind, StepEntry }
+import ./layout { Field }
+import ./recipe_steps { Piece }
+import ./workbench { Choice, Progress, no_piece }
+
+table title_of(kind: Kind) -> Str {
+  :word     => "Word"
+  :join     => "Join"
+  :scramble => "Scramble"
+  :reverse  => "Reverse"
+  :insert   => "Put inside"
+}
+
+// `entry` is what the whole form now holds.
+pub view RecipeEditor(edit steps: Draft<List<StepEntry>>, entry: Entry) {
+  live progress = workbench.progress(entry)
+
+  fn remove(index: Size) {
+    id = entry.steps[index].id
+    for at, step in entry.steps {
+      if step.inputs.find(id) is some(slot) { @steps[at].inputs[slot].set(no_piece) }
+    }
+
+    _ = @steps.remove(index)
+  }
+
+  <section class="stack" tabindex="-1">
+    <h2>"Recipe"</h2>
+    for index, step in entry.steps {
+      <StepEditor
+        step={edit @steps[index]}
+        index={index}
+        entry={entry}
+        progress={@progress}
+        on.remove={remove(index)}
+      />
+    }
+    <div class="row" role="group" aria-label="Add a step">
+      for kind in Kind.all {
+        next = workbench.next_step(entry, kind)
+        <button
+          type="button"
+          disabled={next is none}
+          on.click={if next is some(step) { @steps.push(Draft.of(step)) }}
+        >
+          <Icon name={icons.plus}/>
+          {title_of(kind)}
+        </button>
+      }
+    </div>
+    <small class="muted">
+      "Start with words, and then combine them. Every piece has to end up in the answer."
+    </small>
+  </section>
+}
+
+view StepEditor(
+  edit step: Draft<StepEntry>,
+  index: Size,
+  entry: Entry,
+  progress: Progress,
+  on.remove,
+) {
+  live typed = entry.steps.get(index) else StepEntry { id: no_piece, kind: :word }
+  live name = "Step {index + 1}"
+  live choices = workbench.choices(entry, min(index, entry.steps.size))
+
+  <div class="card step" role="group" aria-label={@name}>
+    <header>
+      <span class="step-number">"{index + 1}"</span>
+      <strong>{title_of(@typed.kind)}</strong>
+      if progress.lines.get(index) is some(line) { <Piece line={line}/> }
+      <button
+        type="button"
+        class="ghost icon small end"
+        aria-label="Remove step {index + 1}"
+        on.click={on.remove()}
+      >
+        <Icon name={icons.x}/>
+      </button>
+    </header>
+    <div class="controls">
+      <Inputs step={edit @step} typed={@typed} name={@name} choices={@choices}/>
+      if @typed.kind is :word | :scramble {
+        <Field
+          label={if @typed.kind is :word { "Letters" } else { "Into" }}
+          aria-label="{@name} letters"
+          class="capitals"
+          value={edit @step.letters}
+          autocomplete="off"
+          spellcheck="false"
+          autofocus={index > 0 and @typed.letters.is_empty()}
+        />
+      }
+      <Field
+        label="Cue in the clue"
+        aria-label="{@name} cue"
+        placeholder="Optional"
+        value={edit @step.cue}
+        autocomplete="off"
+      />
+    </div>
+    if progress.snag is some(snag) and snag.step == index and not is_untouched(@typed) {
+      <p class="warning">{snag.message}</p>
+    }
+  </div>
+}
+
+// A step that has only just been added isn't a mistake.
+fn is_untouched(step: StepEntry) -> Bool {
+  step.kind is :word | :scramble and step.letters.is_empty()
+}
+
+view Inputs(edit step: Draft<StepEntry>, typed: StepEntry, name: Str, choices: [Choice]) {
+  for slot, _ in typed.inputs key slot {
+    <label>
+      {input_label(typed.kind, slot)}
+      <select aria-label="{name} piece {slot + 1}" value={edit @step.inputs[slot]}>
+        <option value={no_piece}>"Choose…"</option>
+        for choice in choices {
+          <option value={choice.id}>"{choice.number}. {choice.letters}"</option>
+        }
+      </select>
+    </label>
+  }
+  if typed.kind is :insert {
+    <label>
+      "Where"
+      <select aria-label="{name} position" value={edit @step.after}>
+        for (after, text) in positions(typed, choices) key after {
+          <option value={after}>{text}</option>
+        }
+      </select>
+    </label>
+  }
+  if typed.kind is :join and max(choices.size, typed.inputs.size) > 2 {
+    <div class="row resize">
+      <button
+        type="button"
+        class="icon"
+        aria-label="{name}: fewer pieces"
+        disabled={typed.inputs.size <= 2}
+        on.click={_ = @step.inputs.pop()}
+      >
+        <Icon name={icons.minus}/>
+      </button>
+      <button
+        type="button"
+        class="icon"
+        aria-label="{name}: more pieces"
+        disabled={typed.inputs.size >= choices.size}
+        on.click={@step.inputs.push(Draft.of(no_piece))}
+      >
+        <Icon name={icons.plus}/>
+      </button>
+    </div>
+  }
+}
+
+table input_label(kind: Kind, slot: Int) -> Str {
+  :join   | 0 => "First"
+  :join   | _ => "Then"
+  :insert | 0 => "Put"
+  :insert | _ => "Inside"
+  _       | _ => "Piece"
+}
+
+// Each place where an insertion could go, as in "P(LAN)ET". The one that's chosen is always listed,
+// even if the pieces have changed so that it no longer fits.
+fn positions(step: StepEntry, choices: [Choice]) -> List<(Int, Text)> {
+  [inner, outer] =
+    step.inputs.map(id => choices.first_where(it => it.id == id)?.letters else "") else return []
+
+  var places = List<(Int, Text)>()
+  for after in 1..outer.size {
+    places.push((after, "{outer[..after]}({inner}){outer[after..]}"))
+  }
+
+  if not (1 <= step.after < outer.size) { places.push((step.after, "Choose…")) }
+  places
+}

@@ -1,0 +1,72 @@
+// Where a constructor writes a clue, and builds its recipe.
+import drafts
+import editing { Draft }
+import router
+import ../../share/entries { Entry, StepEntry }
+import ../../src/clues
+import ./layout { Field, Shell }
+import ./recipe_editor { RecipeEditor }
+import ./verdict { Verdict }
+
+view WriteScreen() at "/write" in Shell {
+  <title>"Write a clue"</title>
+  <main class="flow">
+    <hgroup>
+      <h1>"Write a clue"</h1>
+      <p>"Build its wordplay a step at a time. Each step becomes a hint for your test solvers."</p>
+    </hgroup>
+    <Composer start={Entry { steps: [StepEntry { id: 1, kind: :word }] }}/>
+  </main>
+}
+
+view Composer(start: Entry) {
+  var draft = Draft.of(start)
+  live entry = @draft.value() else Entry {}
+
+  <form
+    class="composer"
+    edits={edit @draft}
+    key={1}
+    on.submit={
+      id = await Server.clues.post(form)
+      form.reset()
+      router.push("/clues/{id}")
+    }
+  >
+    <div class="stack fields">
+      <drafts.Autosave name="clue"/>
+      <Field label="Clue" class="clue" value={edit @draft.text} autocomplete="off" required/>
+      <div class="columns">
+        <Field
+          label="Answer"
+          class="capitals"
+          value={edit @draft.answer}
+          autocomplete="off"
+          required
+        />
+        <Field
+          label="Definition (optional)"
+          placeholder="The clue's words that mean the answer"
+          value={edit @draft.definition}
+          autocomplete="off"
+        />
+      </div>
+      <RecipeEditor steps={edit @draft.steps} entry={@entry}/>
+      <label>
+        "Note for your solvers (optional)"
+        <textarea
+          value={edit @draft.note}
+          placeholder="What would you like feedback on? They see this once they've finished."
+        ></textarea>
+      </label>
+    </div>
+    <aside class="card sheet" aria-label="Preview">
+      <Verdict entry={@entry}/>
+      <div class="row">
+        <button class="primary">"Post for testing"</button>
+        <button type="button" class="ghost" on.click={form.reset()}>"Start over"</button>
+      </div>
+      <small class="muted">"A clue can't be edited once it's posted."</small>
+    </aside>
+  </form>
+}
