@@ -3,7 +3,10 @@
 import calls
 import server/backend { User }
 import server/private_rows
+import ../share/answers { Letters }
+import ../share/diagrams { Line }
 import ../share/entries { Solution }
+import ./attempts { Attempt }
 import ./state { Clue, State }
 
 // ## Clues
@@ -13,18 +16,58 @@ pub fn visible_clues(db: State, _user: User) -> List<(Text, Clue)> {
   db.clues.all().reversed().map(row => (row.key(), row.value()))
 }
 
-pub fn clue(db: State, _user: User, id: Str) -> Clue {
-  db.clues.get(id) else fail calls.not_found("That clue isn't here. It may have been deleted.")
+pub fn clue(db: State, _user: User, id: Str) -> Clue { db.clues.get(id) else fail missing_clue() }
+
+fn missing_clue() -> calls.CallError {
+  calls.not_found("That clue isn't here. It may have been deleted.")
+}
+
+// ## Attempts
+
+pub fn own_attempt(db: State, user: User, id: Str) -> Attempt? { db.attempts.get((id, user.id)) }
+
+// The attempt in which `user_id` may make a move. It's a new one if she hasn't begun.
+pub fn attempt_to_continue(db: State, user_id: Str, id: Str) -> Attempt {
+  found = db.clues.get(id) else fail missing_clue()
+  if found.author_id == user_id { fail calls.forbidden("You can't test your own clue.") }
+
+  attempt = db.attempts.get((id, user_id))
+    else Attempt { clue_id: id, step_count: found.step_count }
+  match attempt.outcome {
+    :trying => Attempt { ..attempt, clue_id: id }
+    :solved => fail calls.forbidden("You've already solved this clue.")
+    :gave_up => fail calls.forbidden("You've already given up on this clue.")
+  }
 }
 
 // ## Spoilers
 
 pub fn may_see_spoilers(db: State, user_id: Str, id: Str) -> Bool {
-  db.clues.get(id) is some(found) and found.author_id == user_id
+  db.clues.get(id)?.author_id == user_id or db.attempts.get((id, user_id))?.is_finished() == true
 }
 
 pub fn solution(db: State, user: User, id: Str) -> Solution? {
+  claim if result is not none {
+    db.clues.row(id)?.author_id == user.id
+      or db.attempts.row((id, user.id))?.outcome is some(:solved | :gave_up)
+  }
+
   if may_see_spoilers(db, user.id, id) { unlock_solution(db, id) } else { none }
+}
+
+// The steps that `user` has uncovered.
+pub fn hints(db: State, user: User, id: Str) -> List<Line> {
+  claim result.size <= (db.attempts.row((id, user.id))?.hints else 0)
+
+  attempt = own_attempt(db, user, id) else return []
+  diagrams.hints(unlock_solution(db, id), attempt.hints)
+}
+
+// Returns her attempt as it is after this guess.
+pub fn attempt_after_guess(db: State, user_id: Str, id: Str, letters: Letters) -> Attempt {
+  var attempt = attempt_to_continue(db, user_id, id)
+  attempt.guess(letters, answers.letters_of(unlock_solution(db, id).answer))
+  attempt
 }
 
 // This is private, so the functions above are the only ways to learn anything about a solution.

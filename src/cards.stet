@@ -2,13 +2,21 @@
 import ./account
 import ./state { Clue, State }
 
-pub data Card { key id: Text, text: Text, pattern: Text, author: Text, posted_at: Moment }
+pub data Card {
+  key id: Text,
+  text: Text,
+  pattern: Text,
+  step_count: Int,
+  author: Text,
+  posted_at: Moment,
+}
 
 pub fn of(db: State, id: Str, clue: Clue) -> Card {
   Card {
     id,
     text: clue.text,
     pattern: clue.pattern,
+    step_count: clue.step_count,
     author: account.name_of(db, clue.author_id),
     posted_at: clue.posted_at,
   }

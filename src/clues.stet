@@ -4,6 +4,7 @@ import server/backend { Tx }
 import server/private_rows { Private }
 import ../share/answers
 import ../share/entries { Entry, Vetted }
+import ./attempts { StepCount }
 import ./state { Clue, State }
 
 // Returns the new clue's id.
@@ -14,7 +15,8 @@ export mutation post(edit db: State, edit tx: Tx, entry: Entry) -> Text {
 
   id = tx.new_id()
   pattern = answers.pattern_of(solution.answer)
-  db.clues.insert(id, Clue { author_id: tx.user_id, text, pattern, posted_at: tx.now })
+  step_count = StepCount.of(solution.steps.size) else panic("vet limits the steps")
+  db.clues.insert(id, Clue { author_id: tx.user_id, text, pattern, step_count, posted_at: tx.now })
   db.solutions.insert(id, Private(id, solution))
   id
 }

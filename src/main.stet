@@ -18,7 +18,11 @@ import ./routes
 import ./state { database }
 
 // No other code can look inside a saved solution.
-claim never uses private_rows.read_as except [access.solution]
+claim never uses private_rows.read_as except [
+  access.solution,
+  access.hints,
+  access.attempt_after_guess,
+]
 
 fn main() {
   system.private_file_modes()  // so that this machine's other users can't read what it saves

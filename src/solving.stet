@@ -1,22 +1,62 @@
-// One clue, as the person who is looking at it may see it.
-import server/backend { User }
+// Test-solving a clue: seeing it, guessing, uncovering hints and giving up.
+import calls
+import server/backend { Tx, User }
+import ../share/answers
 import ../share/diagrams { Line }
 import ../share/entries { Solution }
 import ./access
+import ./attempts { Outcome, StepCount }
 import ./cards { Card }
 import ./state { State }
 
 // The last line's letters are the answer's.
 pub data Explanation { lines: List<Line>, definition: Text, note: Text }
 
-pub data CluePage { card: Card, solution: Explanation? }
+// How far the user has got with a clue.
+pub data Progress { hints: List<Line>, wrong_guesses: List<Text>, outcome: Outcome }
+
+// `progress` is none until she makes a move.
+pub data CluePage { card: Card, progress: Progress?, solution: Explanation? }
 
 export query page(user: User, db: State, id: Text) -> CluePage {
-  clue = access.clue(db, user, id)
-  CluePage { card: cards.of(db, id, clue), solution: access.solution(db, user, id).map(explain) }
+  CluePage {
+    card: cards.of(db, id, access.clue(db, user, id)),
+    progress: progress(db, user, id),
+    solution: access.solution(db, user, id).map(explain),
+  }
+}
+
+fn progress(db: State, user: User, id: Str) -> Progress? {
+  attempt = try access.own_attempt(db, user, id)
+  Progress {
+    hints: access.hints(db, user, id),
+    wrong_guesses: attempt.wrong_guesses.map(letters => Text(letters)),
+    outcome: attempt.outcome,
+  }
 }
 
 fn explain(solution: Solution) -> Explanation {
   lines = diagrams.of_solution(solution)
   Explanation { lines, definition: solution.definition, note: solution.note }
+}
+
+// Returns whether it's right.
+export mutation guess(edit db: State, edit tx: Tx, id: Text, typed: Text) -> Bool {
+  letters = answers.read_letters(typed) else fail calls.invalid("Guess with the letters A to Z.")
+  attempt = access.attempt_after_guess(db, tx.user_id, id, letters)
+  db.attempts.put((id, tx.user_id), attempt)
+  attempt.outcome is :solved
+}
+
+// `number` counts from 1.
+export mutation uncover(edit db: State, edit tx: Tx, id: Text, number: StepCount) {
+  var attempt = access.attempt_to_continue(db, tx.user_id, id)
+  attempt.uncover(number)
+  db.attempts.put((id, tx.user_id), attempt)
+}
+
+export mutation give_up(edit db: State, edit tx: Tx, id: Text) {
+  var attempt = access.attempt_to_continue(db, tx.user_id, id)
+  attempt.outcome = :gave_up
+  db.attempts.put((id, tx.user_id), attempt)
 }

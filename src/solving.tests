@@ -1,11 +1,30 @@
 import test_tabs { css }
-import server/scenarios
+import server/scenarios { TestClient }
 import ../share/entries { planet }
-import ./account { joined }
+import ./account { joined, signed_in }
 import ./clues
 import ./main { play }
 
 with scenarios
+
+// Has Ann post the clue for PLANET, and returns her and its id.
+pub fn posted() -> (TestClient, Text) {
+  ann = joined("ann")
+  id = ann.send(Server.clues.post(planet()))
+  (ann, id)
+}
+
+// Has someone join, uncover some hints, and make these guesses.
+pub fn tester(name: Str, id: Str, hints: Int = 0, guesses: [Str] = []) -> TestClient {
+  solver = joined(name)
+  for number in 1..=hints { solver.send(Server.solving.uncover(id, number)) }
+  for typed in guesses { _ = solver.send(Server.solving.guess(id, typed)) }
+  solver
+}
+
+fn progress_of(solver: TestClient, id: Str) -> Progress {
+  solver.send(Server.solving.page(id)).progress else panic("they've made a move")
+}
 
 test "an author sees her answer, her recipe and what each word does" with test_tabs {
   play(() => {
@@ -22,9 +41,76 @@ test "an author sees her answer, her recipe and what each word does" with test_t
   })
 }
 
-test "someone else isn't sent the solution" {
+test "the answer isn't sent until it's solved or given up, even with every hint or to an admin" {
   play(() => {
-    id = joined("ann").send(Server.clues.post(planet()))
-    expect joined("bo").send(Server.solving.page(id)).solution is none
+    (_, id) = posted()
+    (bo, cy) = (tester("bo", id, hints: 3, guesses: ["saturn"]), tester("cy", id))
+    for outsider in [copy bo, copy cy, signed_in("admin")] {
+      expect not outsider.post_call(Server.solving.page(id)).contains("PLANET")
+    }
+
+    expect bo.send(Server.solving.guess(id, " Plan-ét "))
+    cy.send(Server.solving.give_up(id))
+    for finisher in [bo, cy] {
+      expect finisher.post_call(Server.solving.page(id)).contains("PLANET")
+    }
+  })
+}
+
+test "a guess that couldn't be right is refused, and costs nothing" {
+  play(() => {
+    (_, id) = posted()
+    bo = tester("bo", id, guesses: ["saturn"])
+    for (typed, reason) in [
+      ("mars", "The answer has 6 letters, and MARS has 4."),
+      ("Sat urn", "You've already tried SATURN."),
+      ("pl4net", "Guess with the letters A to Z."),
+    ] {
+      expect bo.send(Server.solving.guess(id, typed)) fails e and e.message == reason
+    }
+
+    expect progress_of(bo, id).wrong_guesses == ["SATURN"]
+  })
+}
+
+test "after thirty wrong guesses, even the right one is refused" {
+  play(() => {
+    (_, id) = posted()
+    bo = tester("bo", id)
+    for n in 0..30 {
+      _ = bo.send(Server.solving.guess(id, "four{"abcdef"[n / 6..][..1]}{"abcdef"[n % 6..][..1]}"))
+    }
+
+    expect bo.send(Server.solving.guess(id, "planet")) fails e and e.message.contains("all 30")
+    bo.send(Server.solving.give_up(id))
+  })
+}
+
+test "hints come in order, and asking for one again doesn't uncover the next" {
+  play(() => {
+    (_, id) = posted()
+    bo = tester("bo", id, hints: 1)
+    bo.send(Server.solving.uncover(id, 1))
+    expect bo.send(Server.solving.uncover(id, 3)) fails e and e.message.contains("in order")
+    expect progress_of(bo, id).hints.map(hint => copy hint.letters) == ["PET"]
+    expect tester("cy", id, hints: 3).send(Server.solving.uncover(id, 4)) fails e
+      and e.message == "There are no more hints."
+  })
+}
+
+test "an author can't make a move, and nor can someone who has finished" {
+  play(() => {
+    (ann, id) = posted()
+    (bo, cy) = (tester("bo", id, guesses: ["planet"]), tester("cy", id))
+    cy.send(Server.solving.give_up(id))
+    for (member, reason) in [
+      (ann, "your own clue"),
+      (bo, "already solved"),
+      (cy, "already given up"),
+    ] {
+      expect member.send(Server.solving.guess(id, "planet")) fails e and e.message.contains(reason)
+      expect member.send(Server.solving.uncover(id, 1)) fails e and e.message.contains(reason)
+      expect member.send(Server.solving.give_up(id)) fails e and e.message.contains(reason)
+    }
   })
 }

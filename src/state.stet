@@ -5,7 +5,9 @@ import server/private_rows { Private }
 import server/saved_state
 import server/store
 import ../share/entries { ClueText, Solution }
+import ./attempts { Attempt, StepCount }
 import ./roles { Role }
+import ./rules
 
 // A form shows the message that follows each `where`.
 pub type UserName = Text
@@ -13,7 +15,13 @@ pub type UserName = Text
 
 // The part of a clue that every solver may see. `pattern` is the answer with its letters blanked
 // out, as in "___ _____".
-pub data Clue { author_id: Text, text: ClueText, pattern: Text, posted_at: Moment }
+pub data Clue {
+  author_id: Text,
+  text: ClueText,
+  pattern: Text,
+  step_count: StepCount,
+  posted_at: Moment,
+}
 
 pub type State {
   // By user id. Show these to others, and not email addresses.
@@ -22,6 +30,9 @@ pub type State {
 
   // By clue id, which is also each row's owner. Only access.stet can look inside.
   pub solutions: store.Table<Text, Private<Solution>> = store.Table(),
+
+  // By clue id and solver id, so nobody can have two attempts at a clue.
+  pub attempts: store.Table<(Text, Text), Attempt> = store.Table(),
 }
 
 pub State is store.Tables
@@ -47,8 +58,8 @@ pub State is saved_state.Stored {
   // This runs after every change, whichever mutation, job or sign-up made it. If a rule is broken,
   // nothing is saved. state.tests breaks each rule on purpose.
   fn rules(before: State, after: State, edit tx: saved_state.Tx) {
-    // A new table won't compile until it's listed here. Give it a rule, or write `name: _`.
-    State { names, clues, solutions } = after
+    // A new table won't compile until it's listed here. Give it a rule in rules.stet.
+    State { names, clues: _, solutions: _, attempts: _ } = after
 
     only_own_name = names.all_changes(before.names, (member_id, _, _) => member_id == tx.user_id)
     tx.guard_rule(
@@ -56,26 +67,39 @@ pub State is saved_state.Stored {
       only_own_name or tx.role >= Role.staff.rank(),
     )
 
-    own_clues = clues.all_new_values(before.clues, clue => clue.author_id, id => id == tx.user_id)
-    kept_own_clues = tx.keeps_rule("nobody posts a clue in someone else's name", own_clues)
-    proved require kept_own_clues
+    own_clues = tx.keeps_rule(
+      "nobody posts a clue in someone else's name",
+      rules.clues_are_own(before, after, tx.user_id),
+    )
+    proved require own_clues
 
-    is_fixed = clues.all_old_rows(before.clues, _ => false)
-      and solutions.all_changes(
-        before.solutions,
-        (id, _, _) => before.clues.has(id) != clues.has(id),
-      )
-    kept_fixed = tx.keeps_rule("a posted clue never changes", is_fixed)
-    proved require kept_fixed
+    fixed_clues = tx.keeps_rule("a posted clue never changes", rules.clues_are_fixed(before, after))
+    proved require fixed_clues
+
+    own_attempts = tx.keeps_rule(
+      "nobody solves in someone else's name",
+      rules.attempts_are_own(before, after, tx.user_id),
+    )
+    proved require own_attempts
+
+    no_authors =
+      tx.keeps_rule("an author never attempts her own clue", rules.authors_stay_out(before, after))
+    proved require no_authors
+
+    final_results = tx.keeps_rule("a result is final", rules.results_are_final(before, after))
+    proved require final_results
+
+    advancing = tx.keeps_rule(
+      "hints come one at a time, and no hint or guess is taken back",
+      rules.attempts_only_advance(before, after),
+    )
+    proved require advancing
   }
 
   // These are true of all the rows, so a release also tests them on those that it starts with.
   fn invariants(before: State, after: State, edit checks: saved_state.Checks) {
-    State { clues, solutions, .. } = after
-
-    are_paired = clues.all_changes(before.clues, (id, _, _) => clues.has(id) == solutions.has(id))
-      and solutions.all_changes(before.solutions, (id, _, _) => clues.has(id) == solutions.has(id))
-    kept_paired = checks.keeps_rule("each clue has a solution", are_paired)
-    proved require kept_paired
+    solutions =
+      checks.keeps_rule("each clue has a solution", rules.clues_have_solutions(before, after))
+    proved require solutions
   }
 }

@@ -4,14 +4,30 @@ import ../share/entries { planet }
 
 fn post(edit db: State, id: Str, author_id: Str) {
   entries.Vetted { text, solution } = entries.vet(planet()) catch _ { panic("it's sound") }
-  db.clues.insert(id, Clue { author_id, text, pattern: "______", posted_at: Moment.epoch() })
+  db.clues.insert(id, Clue {
+    author_id,
+    text,
+    pattern: "______",
+    step_count: 3,
+    posted_at: Moment.epoch(),
+  })
+
   db.solutions.insert(id, Private(id, solution))
 }
 
-// Ann has posted the clue "1".
+fn save(edit db: State, solver_id: Str, attempt: Attempt) {
+  db.attempts.put(("1", solver_id), attempt)
+}
+
+const fresh = Attempt { clue_id: "1", step_count: 3 }
+const stuck = Attempt { ..fresh, hints: 1, wrong_guesses: ["SATURN"] }
+
+// Ann has posted the clue "1". Bo is stuck on it, and Cy has given up.
 fn sample_state() -> State {
   var sample = State {}
   post(edit sample, "1", "ann")
+  save(edit sample, "bo", stuck)
+  save(edit sample, "cy", Attempt { ..fresh, outcome: :gave_up })
   sample
 }
 
@@ -51,4 +67,34 @@ test "each clue has a solution" {
   })
 
   expect unsolvable.contains("has a solution")
+}
+
+test "nobody solves in someone else's name" {
+  expect broken_by("di", db => save(edit db, "di", fresh)) == ""
+  expect broken_by("bo", :admin, db => save(edit db, "di", fresh)).contains("someone else's name")
+  expect broken_by("di", db => save(edit db, "di", Attempt { ..fresh, clue_id: "2" })) != ""
+}
+
+test "an author never attempts her own clue" {
+  expect broken_by("ann", db => save(edit db, "ann", fresh)).contains("her own clue")
+}
+
+test "a result is final" {
+  second_try = Attempt { ..fresh, outcome: each(:trying, :solved) }
+  expect broken_by("cy", db => save(edit db, "cy", second_try)).contains("is final")
+  expect broken_by("cy", db => db.attempts.remove(("1", "cy"))) != ""
+}
+
+test "hints come one at a time, and no hint or guess is taken back" {
+  expect broken_by("bo", db => save(edit db, "bo", Attempt { ..stuck, hints: 2 })) == ""
+  expect broken_by("di", db => save(edit db, "di", Attempt { ..fresh, hints: 2 }))
+    .contains("one at a time")
+
+  cheat = each(
+    Attempt { ..stuck, hints: 0 },
+    Attempt { ..stuck, hints: 3 },
+    Attempt { ..stuck, wrong_guesses: [] },
+    Attempt { ..stuck, wrong_guesses: ["URANUS"] },
+  )
+  expect broken_by("bo", db => save(edit db, "bo", cheat)).contains("taken back")
 }

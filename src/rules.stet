@@ -1,0 +1,51 @@
+// The tests behind `State.rules` and `State.invariants`. Each looks only at the rows that differ
+// between `before` and `after`.
+import ./state { State }
+
+// ## Clues
+
+pub fn clues_are_own(before: State, after: State, user_id: Str) -> Bool {
+  after.clues.all_new_values(before.clues, clue => clue.author_id, id => id == user_id)
+}
+
+pub fn clues_are_fixed(before: State, after: State) -> Bool {
+  after.clues.all_old_rows(before.clues, _ => false)
+    and after.solutions.all_changes(
+      before.solutions,
+      (id, _, _) => before.clues.has(id) != after.clues.has(id),
+    )
+}
+
+pub fn clues_have_solutions(before: State, after: State) -> Bool {
+  State { clues, solutions, .. } = after
+  clues.all_changes(before.clues, (id, _, _) => clues.has(id) == solutions.has(id))
+    and solutions.all_changes(before.solutions, (id, _, _) => clues.has(id) == solutions.has(id))
+}
+
+// ## Attempts
+
+pub fn attempts_are_own(before: State, after: State, user_id: Str) -> Bool {
+  after.attempts.all_changes(before.attempts, ((clue_id, solver_id), _, attempt) => {
+    solver_id == user_id and attempt?.clue_id == clue_id
+  })
+}
+
+pub fn authors_stay_out(before: State, after: State) -> Bool {
+  after.attempts.all_changes(before.attempts, ((clue_id, solver_id), _, _) => {
+    after.clues.get(clue_id) is some(clue) and clue.author_id != solver_id
+  })
+}
+
+pub fn results_are_final(before: State, after: State) -> Bool {
+  after.attempts.all_old_rows(before.attempts, attempt => attempt.outcome is :trying)
+}
+
+pub fn attempts_only_advance(before: State, after: State) -> Bool {
+  after.attempts.all_changes(before.attempts, (_, old_attempt, new_attempt) => {
+    current = new_attempt else return false
+    previous = old_attempt else return current.hints <= 1
+    previous.hints <= current.hints <= previous.hints + 1
+      and previous.wrong_guesses.size <= current.wrong_guesses.size
+      and current.wrong_guesses[..previous.wrong_guesses.size] == previous.wrong_guesses
+  })
+}
