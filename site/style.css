@@ -18,7 +18,7 @@
 .word-5 { --word-tint: light-dark(#e1d7fa, #45357a) }
 .word-6 { --word-tint: light-dark(#fdd9b5, #6a3a12) }
 
-.reading { max-width: 50rem }
+.reading { max-width: 50rem; outline: 0 }
 .sheet { display: grid; gap: 1.25rem; padding: clamp(1rem, 4vw, 2rem) }
 .sheet > * { margin: 0 }
 .clue { font-family: var(--font-heading); font-weight: 400; letter-spacing: 0; overflow-wrap: anywhere }

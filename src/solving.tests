@@ -1,4 +1,4 @@
-import test_tabs { css }
+import test_tabs { BrowserTab, css, wait }
 import server/scenarios { TestClient }
 import ../share/entries { planet }
 import ./account { joined, signed_in }
@@ -112,5 +112,66 @@ test "an author can't make a move, and nor can someone who has finished" {
       expect member.send(Server.solving.uncover(id, 1)) fails e and e.message.contains(reason)
       expect member.send(Server.solving.give_up(id)) fails e and e.message.contains(reason)
     }
+  })
+}
+
+// ## Through the page
+
+fn guess_on(tab: BrowserTab, typed: Str) {
+  tab.type("Your guess", typed)
+  tab.click("Guess")
+}
+
+test "a solver misses, takes the hints one at a time, and gets it" with test_tabs {
+  play(() => {
+    (_, id) = posted()
+    tab = joined("bo").open_tab("/clues/{id}")
+    expect tab.count(css(".sheet .square")) == 6 and tab.count(css(".signal")) == 0
+    guess_on(tab, "mars")
+    expect tab.is_visible("The answer has 6 letters, and MARS has 4.")
+    guess_on(tab, "saturn")
+    expect tab.is_visible("It isn't SATURN.") and tab.value("Your guess") == ""
+    expect tab.texts(css("del")) == ["SATURN"]
+
+    tab.click("Uncover step 1")
+    expect tab.texts(css(".steps .squares")) == ["P E T"]
+    expect tab.texts(css("h1 .word")) == ["Favourite"]
+    tab.click("Uncover step 2")
+    tab.click("Uncover step 3")
+    expect tab.is_visible("3 of 3 steps uncovered") and not tab.is_visible("Uncover step 4")
+    expect tab.texts(css(".steps .squares")) == ["P E T", "L A N", ""]
+
+    guess_on(tab, "planet")
+    expect tab.is_visible("You solved it after 3 hints and 1 wrong guess.")
+    expect tab.texts(css(".sheet .squares")) == ["P L A N E T"] and not tab.is_visible("Give up")
+  })
+}
+
+test "giving up asks first" with test_tabs {
+  play(() => {
+    (_, id) = posted()
+    tab = joined("bo").open_tab("/clues/{id}")
+    tab.click("Give up")
+    tab.click("Keep trying")
+    expect not tab.is_visible("How it works")
+    tab.click("Give up")
+    tab.click("Show the answer")
+    expect tab.is_visible("You gave up.") and tab.is_visible("How it works")
+  })
+}
+
+test "a hint and a guess each count once, whatever the network does" with test_tabs {
+  play(() => {
+    (_, id) = posted()
+    bo = joined("bo")
+    tab = bo.open_tab("/clues/{id}")
+    tab.set_network(each(:lost_request(1), :lost_reply(1), :repeat(5s)))
+    tab.click("Uncover step 1")
+    wait(45s)
+    tab.set_network(each(:lost_reply(1), :repeat(5s)))
+    guess_on(tab, "saturn")
+    wait(45s)
+    expect progress_of(bo, id).hints.size == 1 and progress_of(bo, id).wrong_guesses == ["SATURN"]
+    expect tab.is_visible("It isn't SATURN.")
   })
 }

@@ -1,44 +1,69 @@
-// One clue. What's under it depends on who is looking.
+// One clue. What's under it depends on who is looking, and on how far they've got.
 import widgets/relative_time { RelativeTime }
-import ../../src/solving
+import ../../src/solving { CluePage, Explanation, Progress }
 import ./clue_text { ClueText }
 import ./layout { Shell }
 import ./recipe_steps { RecipeSteps }
+import ./solver { GuessForm, Hints, WrongGuesses }
 import ./squares { Squares }
+import ./wording
 
 view ClueScreen(id: Text) at "/clues/{id}" in Shell {
   live page = await Server.solving.page(id)
-  live card = @page.card
-  live lines = @page.solution?.lines else []
 
-  <title>{@card.text}</title>
-  <main class="flow reading">
-    <article class="card sheet">
-      <p class="muted">
-        "By {@card.author}, " <RelativeTime at={@card.posted_at} is_past={true}/>
-      </p>
-      <h1 class="clue">
-        <ClueText
-          text={@card.text}
-          pattern={@card.pattern}
-          lines={@lines}
-          definition={@page.solution?.definition else ""}
-        />
-      </h1>
-      if @lines.last() is some(answer) {
-        <Squares
-          class="large"
-          pattern={@card.pattern}
-          letters={answer.letters}
-          origins={answer.origins}
-        />
-      }
-    </article>
-    if @page.solution is not none {
-      <section>
-        <h2>"How it works"</h2>
-        <RecipeSteps lines={@lines}/>
-      </section>
+  <title>{@page.card.text}</title>
+  <main class="flow reading" tabindex="-1">
+    <Sheet page={@page}/>
+    if @page.solution is some(solution) {
+      <Walkthrough solution={solution}/>
+    } else {
+      <Hints card={@page.card} hints={@page.progress?.hints else []}/>
     }
   </main>
+}
+
+// The clue itself, over either its answer or the squares to guess in.
+view Sheet(page: CluePage) {
+  live card = page.card
+  live lines = page.solution?.lines else page.progress?.hints else []
+
+  <article class="card sheet">
+    <p class="muted">"By {@card.author}, " <RelativeTime at={@card.posted_at} is_past={true}/></p>
+    <h1 class="clue">
+      <ClueText
+        text={@card.text}
+        pattern={@card.pattern}
+        lines={@lines}
+        definition={page.solution?.definition else ""}
+      />
+    </h1>
+    if page.solution?.lines.last() is some(answer) {
+      <Squares
+        class="large"
+        pattern={@card.pattern}
+        letters={answer.letters}
+        origins={answer.origins}
+      />
+      if page.progress is some(progress) { <OwnResult progress={progress}/> }
+    } else {
+      <GuessForm card={@card} wrong_guesses={page.progress?.wrong_guesses else []}/>
+    }
+  </article>
+}
+
+view OwnResult(progress: Progress) {
+  <p role="status" class="alert" class.success={progress.outcome is :solved}>
+    "You {wording.result(progress.outcome, progress.hints.size, progress.wrong_guesses.size)}."
+  </p>
+  <WrongGuesses guesses={progress.wrong_guesses}/>
+}
+
+view Walkthrough(solution: Explanation) {
+  <section>
+    <h2>"How it works"</h2>
+    if not solution.definition.is_empty() {
+      <p class="muted">"The definition is “{solution.definition}”."</p>
+    }
+    <RecipeSteps lines={solution.lines}/>
+  </section>
 }

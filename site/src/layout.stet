@@ -2,6 +2,7 @@
 import avatar { Avatar }
 import icons { Icon }
 import router
+import widgets/dialog
 import ../../src/account
 import ./sign_in { SignInAgain }
 
@@ -44,6 +45,7 @@ pub view Shell(children: view()) in Layout {
     </header>
     children()
   </div>
+  <dialog.ConfirmDialog/>
 }
 
 view NavLink(section: Str, children: view(), ...a) {

@@ -2,8 +2,8 @@
 import ../../share/diagrams { Line }
 import ./squares { Squares }
 
-pub view RecipeSteps(lines: [Line]) {
-  <ol class="steps">
+pub view RecipeSteps(lines: [Line], ...ol) {
+  <ol class="steps" ...>
     for i, line in lines key i {
       <li>
         <span class="step-number">"{i + 1}"</span>

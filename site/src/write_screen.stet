@@ -20,7 +20,7 @@ view WriteScreen() at "/write" in Shell {
 }
 
 view Composer(start: Entry) {
-  var draft = Draft.of(start)
+  var draft = Draft<Entry>.blank().preset((edit fresh) => fresh.set(start))
   live entry = @draft.value() else Entry {}
 
   <form
