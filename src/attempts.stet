@@ -2,6 +2,7 @@
 import calls
 import ../share/answers { Letters }
 import ../share/entries { max_steps }
+import ../share/ratings { Score }
 
 // This is far more than anyone needs, and stops a script from filling the server with them.
 const max_wrong_guesses = 30
@@ -19,6 +20,15 @@ pub data Attempt {
 } where hints <= step_count
 
 pub fn Attempt.is_finished(self) -> Bool { @outcome is not :trying }
+
+// What this attempt adds to its clue's tally.
+pub fn Attempt.score(self) -> Score {
+  match @outcome {
+    :trying => 0
+    :solved => ratings.solve_score(@hints, @step_count, @wrong_guesses.size)
+    :gave_up => ratings.give_up_score
+  }
+}
 
 // Uncovers the step with this number, counting from 1. Naming the step means that a second press,
 // or a screen that's behind, doesn't cost her a second hint.

@@ -1,5 +1,7 @@
 // The tests behind `State.rules` and `State.invariants`. Each looks only at the rows that differ
 // between `before` and `after`.
+import ../share/ratings { Tally }
+import ./attempts { Attempt }
 import ./state { State }
 
 // ## Clues
@@ -48,4 +50,34 @@ pub fn attempts_only_advance(before: State, after: State) -> Bool {
       and previous.wrong_guesses.size <= current.wrong_guesses.size
       and current.wrong_guesses[..previous.wrong_guesses.size] == previous.wrong_guesses
   })
+}
+
+// ## Ratings
+
+pub fn tallies_add_up(before: State, after: State) -> Bool {
+  adds_up(before, after, it => if it.is_finished() { 1 } else { 0 }, tally => tally.results)
+    and adds_up(
+      before,
+      after,
+      it => if it.outcome is :solved { 1 } else { 0 },
+      tally => tally.solves,
+    )
+    and adds_up(before, after, it => it.score(), tally => tally.points)
+}
+
+// Whether this `total` of each clue's tally is the sum of `amount` over the clue's attempts.
+fn adds_up(
+  before: State,
+  after: State,
+  amount: fn(Attempt) -> Int,
+  total: fn(Tally) -> Int,
+) -> Bool {
+  after.attempts.totals_match(
+    before.attempts,
+    key: attempt => attempt.clue_id,
+    amount: amount,
+    totals: after.tallies,
+    totals_before: before.tallies,
+    total: total,
+  )
 }

@@ -4,8 +4,9 @@ import server/backend { Tx, User }
 import ../share/answers
 import ../share/diagrams { Line }
 import ../share/entries { Solution }
+import ../share/ratings { Tally }
 import ./access
-import ./attempts { Outcome, StepCount }
+import ./attempts { Attempt, Outcome, StepCount }
 import ./cards { Card }
 import ./state { State }
 
@@ -44,7 +45,7 @@ fn explain(solution: Solution) -> Explanation {
 export mutation guess(edit db: State, edit tx: Tx, id: Text, typed: Text) -> Bool {
   letters = answers.read_letters(typed) else fail calls.invalid("Guess with the letters A to Z.")
   attempt = access.attempt_after_guess(db, tx.user_id, id, letters)
-  db.attempts.put((id, tx.user_id), attempt)
+  save(edit db, tx.user_id, attempt)
   attempt.outcome is :solved
 }
 
@@ -52,11 +53,21 @@ export mutation guess(edit db: State, edit tx: Tx, id: Text, typed: Text) -> Boo
 export mutation uncover(edit db: State, edit tx: Tx, id: Text, number: StepCount) {
   var attempt = access.attempt_to_continue(db, tx.user_id, id)
   attempt.uncover(number)
-  db.attempts.put((id, tx.user_id), attempt)
+  save(edit db, tx.user_id, attempt)
 }
 
 export mutation give_up(edit db: State, edit tx: Tx, id: Text) {
   var attempt = access.attempt_to_continue(db, tx.user_id, id)
   attempt.outcome = :gave_up
-  db.attempts.put((id, tx.user_id), attempt)
+  save(edit db, tx.user_id, attempt)
+}
+
+// The move that finishes an attempt also adds it to the clue's rating.
+fn save(edit db: State, solver_id: Str, attempt: Attempt) {
+  id = attempt.clue_id
+  db.attempts.put((id, solver_id), attempt)
+  if attempt.is_finished() {
+    tally = db.tallies.get(id) else Tally {}
+    db.tallies.put(id, tally.with_result(attempt.score(), attempt.outcome is :solved))
+  }
 }

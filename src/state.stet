@@ -5,6 +5,7 @@ import server/private_rows { Private }
 import server/saved_state
 import server/store
 import ../share/entries { ClueText, Solution }
+import ../share/ratings { Tally }
 import ./attempts { Attempt, StepCount }
 import ./roles { Role }
 import ./rules
@@ -33,6 +34,7 @@ pub type State {
 
   // By clue id and solver id, so nobody can have two attempts at a clue.
   pub attempts: store.Table<(Text, Text), Attempt> = store.Table(),
+  pub tallies: store.Table<Text, Tally> = store.Table(),  // by clue id
 }
 
 pub State is store.Tables
@@ -59,7 +61,7 @@ pub State is saved_state.Stored {
   // nothing is saved. state.tests breaks each rule on purpose.
   fn rules(before: State, after: State, edit tx: saved_state.Tx) {
     // A new table won't compile until it's listed here. Give it a rule in rules.stet.
-    State { names, clues: _, solutions: _, attempts: _ } = after
+    State { names, clues: _, solutions: _, attempts: _, tallies: _ } = after
 
     only_own_name = names.all_changes(before.names, (member_id, _, _) => member_id == tx.user_id)
     tx.guard_rule(
@@ -101,5 +103,9 @@ pub State is saved_state.Stored {
     solutions =
       checks.keeps_rule("each clue has a solution", rules.clues_have_solutions(before, after))
     proved require solutions
+
+    tallies =
+      checks.keeps_rule("a rating counts each result once", rules.tallies_add_up(before, after))
+    proved require tallies
   }
 }

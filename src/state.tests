@@ -28,6 +28,7 @@ fn sample_state() -> State {
   post(edit sample, "1", "ann")
   save(edit sample, "bo", stuck)
   save(edit sample, "cy", Attempt { ..fresh, outcome: :gave_up })
+  sample.tallies.put("1", Tally { results: 1, points: 100 })
   sample
 }
 
@@ -97,4 +98,21 @@ test "hints come one at a time, and no hint or guess is taken back" {
     Attempt { ..stuck, wrong_guesses: ["URANUS"] },
   )
   expect broken_by("bo", db => save(edit db, "bo", cheat)).contains("taken back")
+}
+
+test "a rating counts each result once" {
+  right = Tally { results: 2, solves: 1, points: 130 }
+  tally = each(
+    right,
+    Tally { ..right, results: 3 },
+    Tally { ..right, solves: 2 },
+    Tally { ..right, points: 100 },
+  )
+  broken = broken_by("bo", db => {
+    save(edit db, "bo", Attempt { ..stuck, outcome: :solved })
+    db.tallies.put("1", tally)
+  })
+
+  expect if tally == right { broken == "" } else { broken.contains("each result once") }
+  expect broken_by("ann", db => db.tallies.put("1", right)).contains("each result once")
 }

@@ -2,6 +2,7 @@
 import widgets/relative_time { RelativeTime }
 import ../../src/solving { CluePage, Explanation, Progress }
 import ./clue_text { ClueText }
+import ./difficulty { Difficulty }
 import ./layout { Shell }
 import ./recipe_steps { RecipeSteps }
 import ./solver { GuessForm, Hints, WrongGuesses }
@@ -28,7 +29,10 @@ view Sheet(page: CluePage) {
   live lines = page.solution?.lines else page.progress?.hints else []
 
   <article class="card sheet">
-    <p class="muted">"By {@card.author}, " <RelativeTime at={@card.posted_at} is_past={true}/></p>
+    <header>
+      <p class="muted">"By {@card.author}, " <RelativeTime at={@card.posted_at} is_past={true}/></p>
+      <Difficulty rating={@card.rating}/>
+    </header>
     <h1 class="clue">
       <ClueText
         text={@card.text}
