@@ -1,13 +1,14 @@
 // Who may see and do what. Queries and mutations get their rows from these functions, and don't
 // test the user themselves.
 import calls
-import server/backend { User }
+import server/backend { Tx, User }
 import server/private_rows
 import ../share/answers { Letters }
 import ../share/diagrams { Line }
 import ../share/entries { Solution }
-import ./attempts { Attempt }
-import ./state { Clue, State }
+import ./attempts { Attempt, Summary }
+import ./roles { Role }
+import ./state { Clue, Comment, State }
 
 // ## Clues
 
@@ -42,15 +43,18 @@ pub fn attempt_to_continue(db: State, user_id: Str, id: Str) -> Attempt {
 
 // ## Spoilers
 
-pub fn may_see_spoilers(db: State, user_id: Str, id: Str) -> Bool {
+// The brief's rule, for the claims below. No role is let off.
+spec fn has_earned_spoilers(db: State, user_id: Str, id: Str) -> Bool {
+  db.clues.row(id)?.author_id == user_id
+    or db.attempts.row((id, user_id))?.outcome is some(:solved | :gave_up)
+}
+
+fn may_see_spoilers(db: State, user_id: Str, id: Str) -> Bool {
   db.clues.get(id)?.author_id == user_id or db.attempts.get((id, user_id))?.is_finished() == true
 }
 
 pub fn solution(db: State, user: User, id: Str) -> Solution? {
-  claim if result is not none {
-    db.clues.row(id)?.author_id == user.id
-      or db.attempts.row((id, user.id))?.outcome is some(:solved | :gave_up)
-  }
+  claim (result is not none) == has_earned_spoilers(db, user.id, id)
 
   if may_see_spoilers(db, user.id, id) { unlock_solution(db, id) } else { none }
 }
@@ -74,4 +78,41 @@ pub fn attempt_after_guess(db: State, user_id: Str, id: Str, letters: Letters) -
 fn unlock_solution(db: State, id: Str) -> Solution {
   stored = db.solutions.get(id) else panic("each clue has a solution")
   stored.read(private_rows.read_as(stored.owner)) else panic("that's its owner")
+}
+
+// ## Comments
+
+pub fn check_may_discuss(db: State, user_id: Str, clue_id: Str) {
+  if not may_see_spoilers(db, user_id, clue_id) {
+    fail calls.forbidden("Solve this clue or give up to join its comments.")
+  }
+}
+
+pub data FoundComment { id: Text, writer_id: Text, result: Summary?, comment: Comment }
+
+pub fn comments(db: State, user: User, clue_id: Str) -> List<FoundComment> {
+  claim succeeds == has_earned_spoilers(db, user.id, clue_id)
+
+  check_may_discuss(db, user.id, clue_id)
+  db.comments.all().under(clue_id).map(row => {
+    stored = row.value()
+    FoundComment {
+      id: row.key().1,
+      writer_id: stored.owner,
+      result: db.attempts.get((clue_id, stored.owner))?.summary(),
+      comment: stored.read(private_rows.read_as(stored.owner)) else panic("that's its owner"),
+    }
+  })
+}
+
+pub fn may_delete_comment(user_id: Str, role: Int, writer_id: Str) -> Bool {
+  user_id == writer_id or role >= Role.staff.rank()
+}
+
+pub fn check_may_delete_comment(db: State, tx: Tx, clue_id: Str, id: Str) {
+  check_may_discuss(db, tx.user_id, clue_id)
+  stored = db.comments.get((clue_id, id)) else return
+  if not may_delete_comment(tx.user_id, tx.role, stored.owner) {
+    fail calls.forbidden("You can only delete your own comments.")
+  }
 }

@@ -6,6 +6,7 @@ import ./account { joined, signed_in }
 import ./main { play }
 import ./people { invited }
 import ./clues
+import ./comments
 
 // This fails if a user can see or change what's another's, or use what's only for staff. It finds
 // each export by itself, and the list has those that are meant to be shared.
@@ -47,7 +48,8 @@ fn set_up_users(name: Str) -> Customer {
   expect signed_out.post("/_calls/sign_out", "").status() == 204
   ((clerk, _), (leaver, leaver_id)) =
     (invited("clerk-{name}", :staff), invited("left-{name}", :staff))
-  _ = user.send(Server.clues.post(anagram("A clue by {name}", "rats", "star")))
+  id = user.send(Server.clues.post(anagram("A clue by {name}", "rats", "star")))
+  user.send(Server.comments.add(id, "A comment by {name}"))
   Customer {
     people: [user],
     staff: [copy admin, copy clerk],  // They may see every user's data.

@@ -21,6 +21,13 @@ pub data Attempt {
 
 pub fn Attempt.is_finished(self) -> Bool { @outcome is not :trying }
 
+// How an attempt went, without the guesses themselves.
+pub data Summary { outcome: Outcome, hints: Int, wrong_guesses: Int }
+
+pub fn Attempt.summary(self) -> Summary {
+  Summary { outcome: @outcome, hints: @hints, wrong_guesses: @wrong_guesses.size }
+}
+
 // What this attempt adds to its clue's tally.
 pub fn Attempt.score(self) -> Score {
   match @outcome {

@@ -17,10 +17,11 @@ import ./people
 import ./routes
 import ./state { database }
 
-// No other code can look inside a saved solution.
+// No other code can look inside a saved solution or comment.
 claim never uses private_rows.read_as except [
   access.solution,
   access.hints,
+  access.comments,
   access.attempt_after_guess,
 ]
 

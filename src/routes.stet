@@ -5,6 +5,7 @@ import ./account
 import ./account_mail
 import ./board
 import ./clues
+import ./comments
 import ./people
 import ./reset
 import ./solving
@@ -22,6 +23,7 @@ pub fn add(edit router: backend.Router) {
   account.add_routes(edit router)
   board.add_routes(edit router)
   clues.add_routes(edit router)
+  comments.add_routes(edit router)
   people.add_routes(edit router)
   reset.add_routes(edit router)
   solving.add_routes(edit router)

@@ -2,6 +2,7 @@
 // between `before` and `after`.
 import ../share/ratings { Tally }
 import ./attempts { Attempt }
+import ./roles { Role }
 import ./state { State }
 
 // ## Clues
@@ -49,6 +50,24 @@ pub fn attempts_only_advance(before: State, after: State) -> Bool {
     previous.hints <= current.hints <= previous.hints + 1
       and previous.wrong_guesses.size <= current.wrong_guesses.size
       and current.wrong_guesses[..previous.wrong_guesses.size] == previous.wrong_guesses
+  })
+}
+
+// ## Comments
+
+pub fn comments_are_earned(before: State, after: State, user_id: Str) -> Bool {
+  after.comments.all_changes(before.comments, ((clue_id, _), _, new_comment) => {
+    comment = new_comment else return true
+    is_author = before.clues.get(clue_id)?.author_id == user_id
+    has_finished = before.attempts.get((clue_id, user_id))?.outcome is some(:solved | :gave_up)
+    comment.owner == user_id and (is_author or has_finished)
+  })
+}
+
+pub fn comments_stay(before: State, after: State, user_id: Str, role: Int) -> Bool {
+  after.comments.all_changes(before.comments, (_, old_comment, new_comment) => {
+    comment = old_comment else return true
+    new_comment is none and (comment.owner == user_id or role >= Role.staff.rank())
   })
 }
 

@@ -6,7 +6,7 @@ import ../share/diagrams { Line }
 import ../share/entries { Solution }
 import ../share/ratings { Tally }
 import ./access
-import ./attempts { Attempt, Outcome, StepCount }
+import ./attempts { Attempt, StepCount, Summary }
 import ./cards { Card }
 import ./state { State }
 
@@ -14,7 +14,7 @@ import ./state { State }
 pub data Explanation { lines: List<Line>, definition: Text, note: Text }
 
 // How far the user has got with a clue.
-pub data Progress { hints: List<Line>, wrong_guesses: List<Text>, outcome: Outcome }
+pub data Progress { hints: List<Line>, wrong_guesses: List<Text>, summary: Summary }
 
 // `progress` is none until she makes a move.
 pub data CluePage { card: Card, progress: Progress?, solution: Explanation? }
@@ -32,7 +32,7 @@ fn progress(db: State, user: User, id: Str) -> Progress? {
   Progress {
     hints: access.hints(db, user, id),
     wrong_guesses: attempt.wrong_guesses.map(letters => Text(letters)),
-    outcome: attempt.outcome,
+    summary: attempt.summary(),
   }
 }
 

@@ -24,6 +24,11 @@ pub data Clue {
   posted_at: Moment,
 }
 
+pub type CommentText = Text
+  where not it.is_blank() and it.char_count() <= 2_000, "Write a comment of up to 2,000 characters."
+
+pub data Comment { text: CommentText, written_at: Moment }
+
 pub type State {
   // By user id. Show these to others, and not email addresses.
   pub names: store.Table<Text, UserName> = store.Table(),
@@ -35,6 +40,10 @@ pub type State {
   // By clue id and solver id, so nobody can have two attempts at a clue.
   pub attempts: store.Table<(Text, Text), Attempt> = store.Table(),
   pub tallies: store.Table<Text, Tally> = store.Table(),  // by clue id
+
+  // By clue id and comment id. Each row's owner is its writer, and only access.stet can look
+  // inside.
+  pub comments: store.Table<(Text, Text), Private<Comment>> = store.Table(),
 }
 
 pub State is store.Tables
@@ -61,7 +70,7 @@ pub State is saved_state.Stored {
   // nothing is saved. state.tests breaks each rule on purpose.
   fn rules(before: State, after: State, edit tx: saved_state.Tx) {
     // A new table won't compile until it's listed here. Give it a rule in rules.stet.
-    State { names, clues: _, solutions: _, attempts: _, tallies: _ } = after
+    State { names, clues: _, solutions: _, attempts: _, tallies: _, comments: _ } = after
 
     only_own_name = names.all_changes(before.names, (member_id, _, _) => member_id == tx.user_id)
     tx.guard_rule(
@@ -96,6 +105,18 @@ pub State is saved_state.Stored {
       rules.attempts_only_advance(before, after),
     )
     proved require advancing
+
+    earned_comments = tx.keeps_rule(
+      "only a clue's author and its finishers comment, each in their own name",
+      rules.comments_are_earned(before, after, tx.user_id),
+    )
+    proved require earned_comments
+
+    own_comments = tx.keeps_rule(
+      "only its writer or staff can remove a comment",
+      rules.comments_stay(before, after, tx.user_id, tx.role),
+    )
+    proved require own_comments
   }
 
   // These are true of all the rows, so a release also tests them on those that it starts with.

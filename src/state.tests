@@ -19,16 +19,21 @@ fn save(edit db: State, solver_id: Str, attempt: Attempt) {
   db.attempts.put(("1", solver_id), attempt)
 }
 
+fn comment(edit db: State, id: Str, writer_id: Str, text: CommentText = "Unfair!") {
+  db.comments.put(("1", id), Private(writer_id, Comment { text, written_at: Moment.epoch() }))
+}
+
 const fresh = Attempt { clue_id: "1", step_count: 3 }
 const stuck = Attempt { ..fresh, hints: 1, wrong_guesses: ["SATURN"] }
 
-// Ann has posted the clue "1". Bo is stuck on it, and Cy has given up.
+// Ann has posted the clue "1". Bo is stuck on it, and Cy has given up and commented.
 fn sample_state() -> State {
   var sample = State {}
   post(edit sample, "1", "ann")
   save(edit sample, "bo", stuck)
   save(edit sample, "cy", Attempt { ..fresh, outcome: :gave_up })
   sample.tallies.put("1", Tally { results: 1, points: 100 })
+  comment(edit sample, "first", "cy")
   sample
 }
 
@@ -115,4 +120,18 @@ test "a rating counts each result once" {
 
   expect if tally == right { broken == "" } else { broken.contains("each result once") }
   expect broken_by("ann", db => db.tallies.put("1", right)).contains("each result once")
+}
+
+test "only a clue's author and its finishers comment, each in their own name" {
+  writer = each("ann", "bo", "cy", "di")
+  is_allowed = broken_by(writer, :admin, db => comment(edit db, "second", writer)) == ""
+  expect is_allowed == (writer is "ann" | "cy")
+  expect broken_by("ann", db => comment(edit db, "second", "cy")).contains("their own name")
+}
+
+test "only its writer or staff can remove a comment" {
+  expect broken_by("cy", db => db.comments.remove(("1", "first"))) == ""
+  expect broken_by("di", :staff, db => db.comments.remove(("1", "first"))) == ""
+  expect broken_by("ann", db => db.comments.remove(("1", "first"))).contains("its writer or staff")
+  expect broken_by("ann", :admin, db => comment(edit db, "first", "ann", "Superb!")) != ""
 }

@@ -3,6 +3,7 @@ import widgets/relative_time { RelativeTime }
 import ../../src/solving { CluePage, Explanation, Progress }
 import ./clue_text { ClueText }
 import ./difficulty { Difficulty }
+import ./discussion { Discussion }
 import ./layout { Shell }
 import ./recipe_steps { RecipeSteps }
 import ./solver { GuessForm, Hints, WrongGuesses }
@@ -17,6 +18,12 @@ view ClueScreen(id: Text) at "/clues/{id}" in Shell {
     <Sheet page={@page}/>
     if @page.solution is some(solution) {
       <Walkthrough solution={solution}/>
+      <Discussion
+        clue_id={id}
+        author={@page.card.author}
+        note={solution.note}
+        is_author={@page.progress is none}
+      />
     } else {
       <Hints card={@page.card} hints={@page.progress?.hints else []}/>
     }
@@ -56,8 +63,8 @@ view Sheet(page: CluePage) {
 }
 
 view OwnResult(progress: Progress) {
-  <p role="status" class="alert" class.success={progress.outcome is :solved}>
-    "You {wording.result(progress.outcome, progress.hints.size, progress.wrong_guesses.size)}."
+  <p role="status" class="alert" class.success={progress.summary.outcome is :solved}>
+    "You {wording.result(progress.summary)}."
   </p>
   <WrongGuesses guesses={progress.wrong_guesses}/>
 }

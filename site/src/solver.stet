@@ -24,12 +24,7 @@ pub view GuessForm(card: Card, wrong_guesses: [Text]) {
   }
 
   <form on.submit={guess()}>
-    <Squares
-      class="large"
-      pattern={card.pattern}
-      letters={@letters}
-      on.click={Window.focus("guess")}
-    />
+    <label for="guess"><Squares class="large" pattern={card.pattern} letters={@letters}/></label>
     <div class="row entry">
       <div>
         <input

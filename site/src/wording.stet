@@ -1,8 +1,9 @@
 // Phrases that several screens use.
-import ../../src/attempts { Outcome }
+import ../../src/attempts { Summary }
 
 // What someone did, in words that can follow "You" or their name.
-pub fn result(outcome: Outcome, hints: Int, wrong_guesses: Int) -> Text {
+pub fn result(summary: Summary) -> Text {
+  Summary { outcome, hints, wrong_guesses } = summary
   var help = List<Text>()
   if hints > 0 { help.push(hints.with_noun("hint", "hints")) }
   if wrong_guesses > 0 {
@@ -14,6 +15,10 @@ pub fn result(outcome: Outcome, hints: Int, wrong_guesses: Int) -> Text {
   if outcome is :solved { "solved it unaided, at the first guess" } else { verb }
 }
 
-expect result(:solved, 0, 0) == "solved it unaided, at the first guess"
-expect result(:solved, 1, 2) == "solved it after 1 hint and 2 wrong guesses"
-expect result(:gave_up, 0, 0) == "gave up"
+expect result(Summary { outcome: :solved, hints: 0, wrong_guesses: 0 })
+  == "solved it unaided, at the first guess"
+
+expect result(Summary { outcome: :solved, hints: 1, wrong_guesses: 2 })
+  == "solved it after 1 hint and 2 wrong guesses"
+
+expect result(Summary { outcome: :gave_up, hints: 0, wrong_guesses: 0 }) == "gave up"

@@ -1,0 +1,41 @@
+// The talk about a clue, between its author and those who have finished it.
+import server/backend { Tx, User }
+import server/private_rows { Private }
+import ./access
+import ./account
+import ./attempts { Summary }
+import ./state { CommentText, State }
+
+// `result` is how the writer did on the clue, or none if it's her own.
+pub data Comment {
+  key id: Text,
+  writer: Text,
+  result: Summary?,
+  text: Text,
+  written_at: Moment,
+  may_delete: Bool,
+}
+
+// Gives the oldest first.
+export query list(user: User, db: State, clue_id: Text) -> List<Comment> {
+  access.comments(db, user, clue_id).map(found => Comment {
+    id: found.id,
+    writer: account.name_of(db, found.writer_id),
+    result: found.result,
+    text: found.comment.text,
+    written_at: found.comment.written_at,
+    may_delete: access.may_delete_comment(user.id, user.role, found.writer_id),
+  })
+}
+
+export mutation add(edit db: State, edit tx: Tx, clue_id: Text, text: CommentText) {
+  access.check_may_discuss(db, tx.user_id, clue_id)
+  comment = state.Comment { text, written_at: tx.now }
+  db.comments.insert((clue_id, tx.new_id()), Private(tx.user_id, comment))
+}
+
+// A comment never changes, so its id says all that the user saw. One that has gone is no error.
+export mutation delete(edit db: State, edit tx: Tx, clue_id: Text, id: Text) {
+  access.check_may_delete_comment(db, tx, clue_id, id)
+  db.comments.remove((clue_id, id))
+}
