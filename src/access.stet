@@ -19,6 +19,12 @@ pub fn visible_clues(db: State, _user: User) -> List<(Text, Clue)> {
 
 pub fn clue(db: State, _user: User, id: Str) -> Clue { db.clues.get(id) else fail missing_clue() }
 
+pub fn own_clue(db: State, user_id: Str, id: Str) -> Clue {
+  found = db.clues.get(id) else fail missing_clue()
+  if found.author_id != user_id { fail calls.forbidden("Only a clue's author can do that.") }
+  found
+}
+
 fn missing_clue() -> calls.CallError {
   calls.not_found("That clue isn't here. It may have been deleted.")
 }
@@ -26,6 +32,14 @@ fn missing_clue() -> calls.CallError {
 // ## Attempts
 
 pub fn own_attempt(db: State, user: User, id: Str) -> Attempt? { db.attempts.get((id, user.id)) }
+
+// Everyone's attempts at a clue, with their ids.
+pub fn attempts_at(db: State, user: User, id: Str) -> List<(Text, Attempt)> {
+  claim succeeds == (db.clues.row(id)?.author_id == user.id)
+
+  _ = own_clue(db, user.id, id)
+  db.attempts.all().under(id).map(row => (row.key().1, row.value()))
+}
 
 // The attempt in which `user_id` may make a move. It's a new one if she hasn't begun.
 pub fn attempt_to_continue(db: State, user_id: Str, id: Str) -> Attempt {

@@ -7,6 +7,7 @@ import ./board
 import ./clues
 import ./comments
 import ./people
+import ./reports
 import ./reset
 import ./solving
 import ./state { database }
@@ -25,6 +26,7 @@ pub fn add(edit router: backend.Router) {
   clues.add_routes(edit router)
   comments.add_routes(edit router)
   people.add_routes(edit router)
+  reports.add_routes(edit router)
   reset.add_routes(edit router)
   solving.add_routes(edit router)
   backend.add_sign_out(edit router, database)

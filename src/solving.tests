@@ -157,6 +157,7 @@ test "giving up asks first" with test_tabs {
     tab.click("Give up")
     tab.click("Show the answer")
     expect tab.is_visible("You gave up.") and tab.is_visible("How it works")
+    expect tab.is_visible("Solved by 0 of 1") and not tab.is_visible("Test results")
   })
 }
 

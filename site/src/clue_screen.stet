@@ -1,11 +1,13 @@
 // One clue. What's under it depends on who is looking, and on how far they've got.
 import widgets/relative_time { RelativeTime }
+import ../../src/cards { Card }
 import ../../src/solving { CluePage, Explanation, Progress }
 import ./clue_text { ClueText }
 import ./difficulty { Difficulty }
 import ./discussion { Discussion }
 import ./layout { Shell }
 import ./recipe_steps { RecipeSteps }
+import ./report { Results }
 import ./solver { GuessForm, Hints, WrongGuesses }
 import ./squares { Squares }
 import ./wording
@@ -17,6 +19,7 @@ view ClueScreen(id: Text) at "/clues/{id}" in Shell {
   <main class="flow reading" tabindex="-1">
     <Sheet page={@page}/>
     if @page.solution is some(solution) {
+      if @page.progress is none { <Results card={@page.card}/> }
       <Walkthrough solution={solution}/>
       <Discussion
         clue_id={id}
@@ -55,18 +58,21 @@ view Sheet(page: CluePage) {
         letters={answer.letters}
         origins={answer.origins}
       />
-      if page.progress is some(progress) { <OwnResult progress={progress}/> }
+      if page.progress is some(progress) { <OwnResult card={@card} progress={progress}/> }
     } else {
       <GuessForm card={@card} wrong_guesses={page.progress?.wrong_guesses else []}/>
     }
   </article>
 }
 
-view OwnResult(progress: Progress) {
+view OwnResult(card: Card, progress: Progress) {
   <p role="status" class="alert" class.success={progress.summary.outcome is :solved}>
     "You {wording.result(progress.summary)}."
   </p>
-  <WrongGuesses guesses={progress.wrong_guesses}/>
+  <div class="row">
+    <WrongGuesses guesses={progress.wrong_guesses}/>
+    <p class="muted end">"{wording.solved_by(card)}"</p>
+  </div>
 }
 
 view Walkthrough(solution: Explanation) {

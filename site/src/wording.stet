@@ -1,5 +1,10 @@
 // Phrases that several screens use.
 import ../../src/attempts { Summary }
+import ../../src/cards { Card }
+
+pub fn solved_by(card: Card) -> Text {
+  if card.results == 0 { "No results yet" } else { "Solved by {card.solves} of {card.results}" }
+}
 
 // What someone did, in words that can follow "You" or their name.
 pub fn result(summary: Summary) -> Text {
