@@ -1,9 +1,71 @@
-// The list of clues that members choose from.
+// The list of other people's clues, from which a member picks one to test.
+import text_search
 import server/backend { User }
 import ./access
-import ./cards { Card }
+import ./cards { Card, Standing }
 import ./state { State }
 
-export query list(user: User, db: State) -> List<Card> {
-  access.visible_clues(db, user).map(((id, clue)) => cards.of(db, id, clue))
+const page_size = 20
+
+pub type Shelf = waiting | started | finished
+pub type Order = least_tested | newest | easiest | hardest
+
+// The counts are of all the clues on each shelf, whatever was searched for.
+pub data Board {
+  cards: List<Card>,
+  page: Size,
+  page_count: Size,
+  waiting: Int,
+  started: Int,
+  finished: Int,
+}
+
+// A `page` that's past the end gives the last one, since the list shrinks as she works through it.
+export query list(
+  user: User,
+  db: State,
+  shelf: Shelf = :waiting,
+  order: Order = :least_tested,
+  search: Text = "",
+  page: Int = 1,
+) -> Board {
+  all = access.visible_clues(db, user).map(((id, clue)) => cards.of(db, user, id, clue))
+  words = search.first_bytes(200).words().list()
+  var found = all.filter(card => shelf_for(card.standing) == shelf and matches(card, words))
+  found.sort_by(card => rank(card, order))
+
+  page_count = max(1, found.size.ceil_div(page_size))
+  shown = page.clamp(1, page_count)
+  Board {
+    cards: found[(shown - 1) * page_size..min(shown * page_size, found.size)],
+    page: shown,
+    page_count,
+    waiting: all.count(card => shelf_for(card.standing) == :waiting),
+    started: all.count(card => shelf_for(card.standing) == :started),
+    finished: all.count(card => shelf_for(card.standing) == :finished),
+  }
+}
+
+table shelf_for(standing: Standing) -> Shelf? {
+  :author             => none
+  :untried            => :waiting
+  :trying             => :started
+  :solved or :gave_up => :finished
+}
+
+fn matches(card: Card, words: [Str]) -> Bool {
+  words.all(
+    word => text_search.contains(card.text, word) or text_search.contains(card.author, word)
+  )
+}
+
+// The lowest comes first, and ties stay newest first. An unrated clue is neither easy nor hard, so
+// it goes last in both of those orders.
+fn rank(card: Card, order: Order) -> Int {
+  match order {
+    :least_tested => card.results
+    :newest => 0
+    :easiest => card.rating else 101
+    :hardest => -(card.rating else -1)
+  }
 }

@@ -1,7 +1,11 @@
-// What any member may know about a clue.
+// What any member may know about a clue, and where they stand with it.
+import server/backend { User }
 import ../share/ratings { Tally }
+import ./access
 import ./account
 import ./state { Clue, State }
+
+pub type Standing = author | untried | trying | solved | gave_up
 
 pub data Card {
   key id: Text,
@@ -13,9 +17,10 @@ pub data Card {
   results: Int,
   solves: Int,
   rating: Int?,
+  standing: Standing,
 }
 
-pub fn of(db: State, id: Str, clue: Clue) -> Card {
+pub fn of(db: State, user: User, id: Str, clue: Clue) -> Card {
   tally = db.tallies.get(id) else Tally {}
   Card {
     id,
@@ -27,5 +32,16 @@ pub fn of(db: State, id: Str, clue: Clue) -> Card {
     results: tally.results,
     solves: tally.solves,
     rating: tally.rating().map(score => Int(score)),
+    standing: standing(db, user, id, clue),
+  }
+}
+
+fn standing(db: State, user: User, id: Str, clue: Clue) -> Standing {
+  if clue.author_id == user.id { return :author }
+  attempt = access.own_attempt(db, user, id) else return :untried
+  match attempt.outcome {
+    :trying => :trying
+    :solved => :solved
+    :gave_up => :gave_up
   }
 }

@@ -10,7 +10,7 @@ with scenarios
 test "a sound clue goes on the board, with its answer blanked out" {
   play(() => {
     _ = joined("ann").send(Server.clues.post(planet()))
-    [card] = joined("bo").send(Server.board.list()) else panic("one was posted")
+    [card] = joined("bo").send(Server.board.list()).cards else panic("one was posted")
     expect (card.author, card.pattern) == ("ann", "______")
   })
 }
@@ -21,7 +21,7 @@ test "the server refuses a recipe that misses its answer, whatever the page did"
     expect ann.send(Server.clues.post(Entry { ..planet(), answer: "plants" })) fails e
       and e.message == "Step 3: The recipe makes PLANET and not PLANTS: it has E in place of S."
     expect anonymous().send(Server.clues.post(planet())) fails e and e.kind is :signed_out
-    expect ann.send(Server.board.list()).is_empty()
+    expect joined("bo").send(Server.board.list()).cards.is_empty()
   })
 }
 
@@ -33,7 +33,7 @@ test "a clue is posted once, even if it's sent again after the server is killed"
     kill()
     start([])
     expect same_call.send(Server.clues.post(planet())) == id
-    expect ann.send(Server.board.list()).size == 1
+    expect joined("bo").send(Server.board.list()).cards.size == 1
   })
 }
 
@@ -109,6 +109,6 @@ test "a draft outlasts a reload, and is posted once though a reply is lost" with
     tab.set_network(:lost_reply(1))
     tab.click("Post for testing")
     wait(45s)
-    expect ann.send(Server.board.list()).size == 1
+    expect joined("bo").send(Server.board.list()).cards.size == 1
   })
 }

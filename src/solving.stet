@@ -21,7 +21,7 @@ pub data CluePage { card: Card, progress: Progress?, solution: Explanation? }
 
 export query page(user: User, db: State, id: Text) -> CluePage {
   CluePage {
-    card: cards.of(db, id, access.clue(db, user, id)),
+    card: cards.of(db, user, id, access.clue(db, user, id)),
     progress: progress(db, user, id),
     solution: access.solution(db, user, id).map(explain),
   }

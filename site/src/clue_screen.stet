@@ -1,5 +1,7 @@
 // One clue. What's under it depends on who is looking, and on how far they've got.
+import icons { Icon }
 import widgets/relative_time { RelativeTime }
+import ../../src/board
 import ../../src/cards { Card }
 import ../../src/solving { CluePage, Explanation, Progress }
 import ./clue_text { ClueText }
@@ -19,13 +21,13 @@ view ClueScreen(id: Text) at "/clues/{id}" in Shell {
   <main class="flow reading" tabindex="-1">
     <Sheet page={@page}/>
     if @page.solution is some(solution) {
-      if @page.progress is none { <Results card={@page.card}/> }
+      if @page.card.standing is :author { <Results card={@page.card}/> }
       <Walkthrough solution={solution}/>
       <Discussion
         clue_id={id}
         author={@page.card.author}
         note={solution.note}
-        is_author={@page.progress is none}
+        is_author={@page.card.standing is :author}
       />
     } else {
       <Hints card={@page.card} hints={@page.progress?.hints else []}/>
@@ -69,10 +71,20 @@ view OwnResult(card: Card, progress: Progress) {
   <p role="status" class="alert" class.success={progress.summary.outcome is :solved}>
     "You {wording.result(progress.summary)}."
   </p>
+  <WrongGuesses guesses={progress.wrong_guesses}/>
   <div class="row">
-    <WrongGuesses guesses={progress.wrong_guesses}/>
-    <p class="muted end">"{wording.solved_by(card)}"</p>
+    <p class="muted">{wording.solved_by(card)}</p>
+    <NextClue/>
   </div>
+}
+
+// Leads to the clue that most needs a tester.
+view NextClue() {
+  live waiting = Server.board.list()
+
+  if @waiting?.cards.first() is some(next) {
+    <a class="button end" href="/clues/{next.id}">"Next clue" <Icon name={icons.arrow_right}/></a>
+  }
 }
 
 view Walkthrough(solution: Explanation) {
