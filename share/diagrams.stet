@@ -2,7 +2,7 @@
 // came from, so that the page can color it.
 import ./answers
 import ./entries { Kind, Solution }
-import ./recipes { Move, Piece, Step }
+import ./recipes { Piece, Step }
 
 // `origins` has, for each letter, which of the recipe's words it came from, counting from 0. Both
 // are empty in a hint that would otherwise spell the answer.
@@ -25,7 +25,7 @@ pub fn draw(steps: [Step], pieces: [Piece]) -> List<Line> {
   var lines = List<Line>()
   for index, step in steps {
     lines.push(Line {
-      kind: kind_of(step.move),
+      kind: entries.kind_of(step.move),
       inputs: step.inputs,
       cue: step.cue,
       size: pieces[index].size,
@@ -35,14 +35,6 @@ pub fn draw(steps: [Step], pieces: [Piece]) -> List<Line> {
   }
 
   lines
-}
-
-table kind_of(move: Move) -> Kind {
-  :word(_)     => :word
-  :join        => :join
-  :scramble(_) => :scramble
-  :reverse     => :reverse
-  :insert(_)   => :insert
 }
 
 fn origins(step: Step, earlier: [Line]) -> List<Int> {

@@ -21,6 +21,14 @@ pub data Solution { answer: Answer, steps: List<Step>, definition: Text = "", no
 
 pub type Kind = word | join | scramble | reverse | insert
 
+pub table kind_of(move: Move) -> Kind {
+  :word(_)     => :word
+  :join        => :join
+  :scramble(_) => :scramble
+  :reverse     => :reverse
+  :insert(_)   => :insert
+}
+
 // `inputs` are the ids of earlier steps. Only a word or a scramble has `letters`, and only an
 // insertion has `after`.
 pub data StepEntry {
@@ -100,6 +108,24 @@ fn read_move(typed: StepEntry) -> Move? {
     :reverse => :reverse
     :insert => :insert(typed.after)
   }
+}
+
+// The entry that would post this clue again.
+pub fn from_posted(text: Str, solution: Solution) -> Entry {
+  Solution { answer, steps, definition, note } = solution
+  var entry = Entry { text, answer, definition, note }
+  for index, step in steps {
+    entry.steps.push(StepEntry {
+      id: index + 1,
+      kind: kind_of(step.move),
+      letters: if step.move is :word(letters) | :scramble(letters) { letters } else { "" },
+      inputs: step.inputs.map(input => input + 1),
+      after: if step.move is :insert(after) { after } else { 1 },
+      cue: step.cue,
+    })
+  }
+
+  entry
 }
 
 // Returns the part of `clue` that was typed, as the clue spells it, or "" if nothing was. A hint

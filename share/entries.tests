@@ -1,3 +1,5 @@
+import ./recipes { random_recipe }
+
 // PET, with LAN inside it after the P.
 pub fn planet() -> Entry {
   Entry {
@@ -80,4 +82,9 @@ test "whole words are found before parts of words" {
 
 test "no entry makes the checks panic" (steps: List<StepEntry>, answer: Text) {
   _ = vet(Entry { text: "A clue", answer: each(answer, "A"), steps }) catch _ { return }
+}
+
+test "a posted clue can be posted again just as it was" (seed: u32) {
+  solution = Solution { answer: "CROSS WORD", steps: random_recipe("CROSSWORD", seed), note: "Hi" }
+  expect vet(from_posted("A clue", solution)) == Vetted { text: "A clue", solution }
 }

@@ -19,6 +19,10 @@ pub fn visible_clues(db: State, _user: User) -> List<(Text, Clue)> {
 
 pub fn clue(db: State, _user: User, id: Str) -> Clue { db.clues.get(id) else fail missing_clue() }
 
+pub fn own_clues(db: State, user: User) -> List<(Text, Clue)> {
+  db.clues.all_with_key(it => it.author, user.id).map(row => (row.key(), row.value()))
+}
+
 pub fn own_clue(db: State, user_id: Str, id: Str) -> Clue {
   found = db.clues.get(id) else fail missing_clue()
   if found.author_id != user_id { fail calls.forbidden("Only a clue's author can do that.") }

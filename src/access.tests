@@ -17,6 +17,9 @@ test "each route keeps users apart" with scenarios {
     :shared("/_calls/reset/*"),
     :shared("/_calls/board/list"),
     :shared("/_calls/solving/*"),
+    // This counts other people's results, as it's meant to. clues.tests checks whose clues it
+    // lists.
+    :shared_reply("/_calls/clues/mine"),
   ])
 }
 

@@ -1,10 +1,13 @@
 // What a constructor does with her clues.
 import calls
-import server/backend { Tx }
+import fields
+import server/backend { Tx, User }
 import server/private_rows { Private }
 import ../share/answers
-import ../share/entries { Entry, Vetted }
+import ../share/entries { Entry, Solution, Vetted }
+import ./access
 import ./attempts { StepCount }
+import ./cards
 import ./state { Clue, State }
 
 // Returns the new clue's id.
@@ -19,4 +22,43 @@ export mutation post(edit db: State, edit tx: Tx, entry: Entry) -> Text {
   db.clues.insert(id, Clue { author_id: tx.user_id, text, pattern, step_count, posted_at: tx.now })
   db.solutions.insert(id, Private(id, solution))
   id
+}
+
+pub data OwnClue {
+  id: Text,
+  text: Text,
+  answer: Text,
+  rating: Int?,
+  solves: Int,
+  give_ups: Int,
+  comments: Int,
+  posted_at: Moment,
+}
+
+pub OwnClue is fields.Fields
+
+export query mine(user: User, db: State) -> List<OwnClue> {
+  access.own_clues(db, user).map(((id, clue)) => {
+    card = cards.of(db, user, id, clue)
+    OwnClue {
+      id,
+      text: card.text,
+      answer: own_solution(db, user, id).answer,
+      rating: card.rating,
+      solves: card.solves,
+      give_ups: card.results - card.solves,
+      comments: db.comments.count_under(id),
+      posted_at: card.posted_at,
+    }
+  })
+}
+
+// One of her clues as the composer holds it, to start a new one from.
+export query to_rework(user: User, db: State, id: Text) -> Entry {
+  clue = access.own_clue(db, user.id, id)
+  entries.from_posted(clue.text, own_solution(db, user, id))
+}
+
+fn own_solution(db: State, user: User, id: Str) -> Solution {
+  access.solution(db, user, id) else panic("an author may see her own solution")
 }

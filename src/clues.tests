@@ -2,8 +2,10 @@ import test_tabs { BrowserTab, css, wait }
 import server/scenarios { anonymous, kill, start }
 import ../share/entries { planet }
 import ./account { joined }
-import ./board
+import ./board { post_star }
+import ./comments
 import ./main { play }
+import ./solving { posted, tester }
 
 with scenarios
 
@@ -110,5 +112,40 @@ test "a draft outlasts a reload, and is posted once though a reply is lost" with
     tab.click("Post for testing")
     wait(45s)
     expect joined("bo").send(Server.board.list()).cards.size == 1
+  })
+}
+
+test "My clues has her own, newest first, with how each is doing" with test_tabs {
+  play(() => {
+    (ann, id) = posted()
+    bo = tester("bo", id, hints: 1, guesses: ["planet"])
+    _ = tester("cy", id, guesses: ["planet"])
+    tester("di", id).send(Server.solving.give_up(id))
+    for _ in 0..4 { bo.send(Server.comments.add(id, "Nice.")) }
+    wait(1h)
+    _ = (post_star(ann, "Mad rats"), post_star(bo, "Not hers"))
+
+    expect ann.open_tab("/mine").texts(css("tbody tr")) == [
+      "Mad rats STAR Unrated 0 0 0 now",
+      "Favourite swallows network, for example Mars PLANET Tricky 2 1 4 1 hour ago",
+    ]
+    expect joined("ed").open_tab("/mine").has_text(css(".empty"), "Post a clue")
+  })
+}
+
+test "a reworked clue is a new one, and only its author can start from it" with test_tabs {
+  play(() => {
+    (ann, id) = posted()
+    bo = tester("bo", id, guesses: ["planet"])
+    expect bo.send(Server.clues.to_rework(id)) fails e and e.kind is :forbidden
+    expect not bo.open_tab("/clues/{id}").is_visible("Rework")
+
+    tab = ann.open_tab("/clues/{id}")
+    tab.click("Rework")
+    tab.type("Clue", "Favourite swallows network for a world")
+    tab.type("Definition (optional)", "world")
+    tab.click("Post for testing")
+    expect tab.is_visible("Unrated") and tab.is_visible("Put LAN inside PET (“swallows”)")
+    expect ann.send(Server.clues.mine()).map(clue => clue.solves) == [1, 0]
   })
 }

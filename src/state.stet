@@ -24,6 +24,12 @@ pub data Clue {
   posted_at: Moment,
 }
 
+pub data ClueIndexes { author: store.Index<Text> }
+
+pub ClueIndexes is store.Indexes<Text, Clue> {
+  fn add_keys(edit self, _id: Text, clue: Clue) { @author.add(clue.author_id) }
+}
+
 pub type CommentText = Text
   where not it.is_blank() and it.char_count() <= 2_000, "Write a comment of up to 2,000 characters."
 
@@ -32,7 +38,7 @@ pub data Comment { text: CommentText, written_at: Moment }
 pub type State {
   // By user id. Show these to others, and not email addresses.
   pub names: store.Table<Text, UserName> = store.Table(),
-  pub clues: store.Table<Text, Clue> = store.Table(),  // by id
+  pub clues: store.Table<Text, Clue, store.InMemory, ClueIndexes> = store.Table(),  // by id
 
   // By clue id, which is also each row's owner. Only access.stet can look inside.
   pub solutions: store.Table<Text, Private<Solution>> = store.Table(),

@@ -6,6 +6,7 @@ import ./layout { Layout }
 import ./account_screen
 import ./board_screen
 import ./clue_screen
+import ./my_clues_screen
 import ./people_screen
 import ./reset_screens
 import ./write_screen

@@ -4,6 +4,7 @@ import widgets/relative_time { RelativeTime }
 import ../../src/board
 import ../../src/cards { Card }
 import ../../src/solving { CluePage, Explanation, Progress }
+import ./clue_actions { AuthorActions }
 import ./clue_text { ClueText }
 import ./difficulty { Difficulty }
 import ./discussion { Discussion }
@@ -60,6 +61,7 @@ view Sheet(page: CluePage) {
         letters={answer.letters}
         origins={answer.origins}
       />
+      if @card.standing is :author { <AuthorActions card={@card}/> }
       if page.progress is some(progress) { <OwnResult card={@card} progress={progress}/> }
     } else {
       <GuessForm card={@card} wrong_guesses={page.progress?.wrong_guesses else []}/>

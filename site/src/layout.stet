@@ -34,6 +34,7 @@ pub view Shell(children: view()) in Layout {
       <nav>
         <NavLink href="/" section=""><Icon name={icons.puzzle}/>"Solve"</NavLink>
         <NavLink href="/write" section="write"><Icon name={icons.pen_line}/>"Write"</NavLink>
+        <NavLink href="/mine" section="mine"><Icon name={icons.notebook_tabs}/>"My clues"</NavLink>
       </nav>
       <div class="row">
         <a class="row account" href="/account" aria-label="Your account">

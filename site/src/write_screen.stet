@@ -19,6 +19,19 @@ view WriteScreen() at "/write" in Shell {
   </main>
 }
 
+view ReworkScreen(id: Text) at "/write/{id}" in Shell {
+  live start = await Server.clues.to_rework(id)
+
+  <title>"Rework a clue"</title>
+  <main class="flow">
+    <hgroup>
+      <h1>"Rework a clue"</h1>
+      <p>"This is posted as a new clue, with a fresh rating. The first one keeps its results."</p>
+    </hgroup>
+    <Composer start={@start}/>
+  </main>
+}
+
 view Composer(start: Entry) {
   var draft = Draft<Entry>.blank().preset((edit fresh) => fresh.set(start))
   live entry = @draft.value() else Entry {}

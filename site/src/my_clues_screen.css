@@ -1,0 +1,1 @@
+.clue { font-size: 1.1rem }
