@@ -12,12 +12,28 @@ import ./state { Clue, Comment, State }
 
 // ## Clues
 
-// Every clue that `user` may see, with its id, newest first.
-pub fn visible_clues(db: State, _user: User) -> List<(Text, Clue)> {
-  db.clues.all().reversed().map(row => (row.key(), row.value()))
+// Why `user_id` may not see this clue, or none if she may. Closing a clue doesn't take it from
+// those who have begun it.
+fn refusal(db: State, user_id: Str, id: Str, found: Clue) -> Str? {
+  if found.author_id == user_id { return none }
+  if found.is_closed and not db.attempts.has((id, user_id)) {
+    return "The author has closed this clue to new solvers."
+  }
+
+  none
 }
 
-pub fn clue(db: State, _user: User, id: Str) -> Clue { db.clues.get(id) else fail missing_clue() }
+// Every clue that `user` may see, with its id, newest first.
+pub fn visible_clues(db: State, user: User) -> List<(Text, Clue)> {
+  all = db.clues.all().reversed().map(row => (row.key(), row.value()))
+  all.filter(((id, found)) => refusal(db, user.id, id, found) is none)
+}
+
+pub fn clue(db: State, user_id: Str, id: Str) -> Clue {
+  found = db.clues.get(id) else fail missing_clue()
+  if refusal(db, user_id, id, found) is some(reason) { fail calls.forbidden(reason) }
+  found
+}
 
 pub fn own_clues(db: State, user: User) -> List<(Text, Clue)> {
   db.clues.all_with_key(it => it.author, user.id).map(row => (row.key(), row.value()))
@@ -27,6 +43,11 @@ pub fn own_clue(db: State, user_id: Str, id: Str) -> Clue {
   found = db.clues.get(id) else fail missing_clue()
   if found.author_id != user_id { fail calls.forbidden("Only a clue's author can do that.") }
   found
+}
+
+// Once someone has made a move, the clue holds their work too.
+pub fn may_delete_clue(db: State, user_id: Str, id: Str) -> Bool {
+  db.clues.get(id)?.author_id == user_id and db.attempts.count_under(id) == 0
 }
 
 fn missing_clue() -> calls.CallError {
@@ -47,7 +68,7 @@ pub fn attempts_at(db: State, user: User, id: Str) -> List<(Text, Attempt)> {
 
 // The attempt in which `user_id` may make a move. It's a new one if she hasn't begun.
 pub fn attempt_to_continue(db: State, user_id: Str, id: Str) -> Attempt {
-  found = db.clues.get(id) else fail missing_clue()
+  found = clue(db, user_id, id)
   if found.author_id == user_id { fail calls.forbidden("You can't test your own clue.") }
 
   attempt = db.attempts.get((id, user_id))

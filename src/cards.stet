@@ -14,6 +14,7 @@ pub data Card {
   step_count: Int,
   author: Text,
   posted_at: Moment,
+  is_closed: Bool,
   results: Int,
   solves: Int,
   rating: Int?,
@@ -29,6 +30,7 @@ pub fn of(db: State, user: User, id: Str, clue: Clue) -> Card {
     step_count: clue.step_count,
     author: account.name_of(db, clue.author_id),
     posted_at: clue.posted_at,
+    is_closed: clue.is_closed,
     results: tally.results,
     solves: tally.solves,
     rating: tally.rating().map(score => Int(score)),

@@ -24,6 +24,25 @@ export mutation post(edit db: State, edit tx: Tx, entry: Entry) -> Text {
   id
 }
 
+export mutation set_closed(edit db: State, edit tx: Tx, id: Text, is_closed: Bool) {
+  db.clues.put(id, Clue { ..access.own_clue(db, tx.user_id, id), is_closed })
+}
+
+export mutation delete(edit db: State, edit tx: Tx, id: Text) {
+  _ = access.own_clue(db, tx.user_id, id)
+  if not access.may_delete_clue(db, tx.user_id, id) {
+    fail calls.forbidden("Someone has tried this clue, so it can't be deleted. Close it instead.")
+  }
+
+  db.clues.remove(id)
+  db.solutions.remove(id)
+
+  // Nobody else has finished it, so these are all of its comments.
+  for key in db.comments.all().under(id).keys() {
+    if db.comments.get(key)?.owner == tx.user_id { db.comments.remove(key) }
+  }
+}
+
 pub data OwnClue {
   id: Text,
   text: Text,
@@ -33,6 +52,7 @@ pub data OwnClue {
   give_ups: Int,
   comments: Int,
   posted_at: Moment,
+  is_closed: Bool,
 }
 
 pub OwnClue is fields.Fields
@@ -49,6 +69,7 @@ export query mine(user: User, db: State) -> List<OwnClue> {
       give_ups: card.results - card.solves,
       comments: db.comments.count_under(id),
       posted_at: card.posted_at,
+      is_closed: card.is_closed,
     }
   })
 }

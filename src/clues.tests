@@ -149,3 +149,49 @@ test "a reworked clue is a new one, and only its author can start from it" with 
     expect ann.send(Server.clues.mine()).map(clue => clue.solves) == [1, 0]
   })
 }
+
+test "a closed clue stays with those who had begun it, and takes nobody new" with test_tabs {
+  play(() => {
+    (ann, id) = posted()
+    (bo, cy, tab) = (tester("bo", id, hints: 1), joined("cy"), ann.open_tab("/clues/{id}"))
+    expect bo.send(Server.clues.set_closed(id, true)) fails e and e.kind is :forbidden
+    tab.click("Close to new solvers")
+    expect ann.open_tab("/mine").is_visible("Closed")
+
+    expect bo.send(Server.solving.guess(id, "planet"))
+    expect cy.send(Server.board.list()).waiting == 0
+    expect cy.send(Server.solving.give_up(id)) fails e
+      and e.message.contains("has closed this clue")
+    expect cy.open_tab("/clues/{id}").is_visible("The author has closed this clue to new solvers.")
+    tab.click("Reopen")
+    cy.send(Server.solving.give_up(id))
+  })
+}
+
+test "an author deletes a clue that nobody has tried" with test_tabs {
+  play(() => {
+    (ann, id) = posted()
+    ann.send(Server.comments.add(id, "To fix."))
+    bo = joined("bo")
+    expect bo.send(Server.clues.delete(id)) fails e and e.kind is :forbidden
+
+    tab = ann.open_tab("/clues/{id}")
+    tab.click("Delete clue")
+    tab.click("Delete")
+    expect tab.address() == "/mine" and tab.has_text(css(".empty"), "Post a clue")
+    expect bo.send(Server.solving.guess(id, "planet")) fails e and e.message.contains("deleted")
+  })
+}
+
+test "a solver who begins while the author is deciding keeps the clue from being deleted"
+    with test_tabs {
+  play(() => {
+    (ann, id) = posted()
+    tab = ann.open_tab("/clues/{id}")
+    tab.click("Delete clue")
+    _ = tester("bo", id, hints: 1)
+    tab.click("Delete")
+    expect tab.has_text(css("body"), "Someone has tried this clue")
+    expect not tab.is_visible("Delete clue") and ann.send(Server.clues.mine()).size == 1
+  })
+}

@@ -3,7 +3,7 @@
 import ../share/ratings { Tally }
 import ./attempts { Attempt }
 import ./roles { Role }
-import ./state { State }
+import ./state { Clue, State }
 
 // ## Clues
 
@@ -12,11 +12,23 @@ pub fn clues_are_own(before: State, after: State, user_id: Str) -> Bool {
 }
 
 pub fn clues_are_fixed(before: State, after: State) -> Bool {
-  after.clues.all_old_rows(before.clues, _ => false)
+  after.clues.all_changes(before.clues, (_, old_clue, new_clue) => {
+    (some(previous), some(current)) = (old_clue, new_clue) else return true
+    current == Clue { ..previous, is_closed: current.is_closed }
+  })
     and after.solutions.all_changes(
       before.solutions,
       (id, _, _) => before.clues.has(id) != after.clues.has(id),
     )
+}
+
+pub fn authors_manage_clues(before: State, after: State, user_id: Str) -> Bool {
+  after.clues.all_changes(before.clues, (id, old_clue, new_clue) => {
+    previous = old_clue else return true
+    is_author = previous.author_id == user_id
+    current = new_clue else return is_author and before.attempts.count_under(id) == 0
+    is_author or current.is_closed == previous.is_closed
+  })
 }
 
 pub fn clues_have_solutions(before: State, after: State) -> Bool {

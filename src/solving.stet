@@ -17,13 +17,14 @@ pub data Explanation { lines: List<Line>, definition: Text, note: Text }
 pub data Progress { hints: List<Line>, wrong_guesses: List<Text>, summary: Summary }
 
 // `progress` is none until she makes a move.
-pub data CluePage { card: Card, progress: Progress?, solution: Explanation? }
+pub data CluePage { card: Card, progress: Progress?, solution: Explanation?, may_delete: Bool }
 
 export query page(user: User, db: State, id: Text) -> CluePage {
   CluePage {
-    card: cards.of(db, user, id, access.clue(db, user, id)),
+    card: cards.of(db, user, id, access.clue(db, user.id, id)),
     progress: progress(db, user, id),
     solution: access.solution(db, user, id).map(explain),
+    may_delete: access.may_delete_clue(db, user.id, id),
   }
 }
 

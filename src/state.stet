@@ -22,6 +22,7 @@ pub data Clue {
   pattern: Text,
   step_count: StepCount,
   posted_at: Moment,
+  is_closed: Bool = false,  // by its author, to new solvers
 }
 
 pub data ClueIndexes { author: store.Index<Text> }
@@ -92,6 +93,12 @@ pub State is saved_state.Stored {
 
     fixed_clues = tx.keeps_rule("a posted clue never changes", rules.clues_are_fixed(before, after))
     proved require fixed_clues
+
+    managed_clues = tx.keeps_rule(
+      "only its author closes a clue, or deletes it while it's untried",
+      rules.authors_manage_clues(before, after, tx.user_id),
+    )
+    proved require managed_clues
 
     own_attempts = tx.keeps_rule(
       "nobody solves in someone else's name",

@@ -26,10 +26,11 @@ fn comment(edit db: State, id: Str, writer_id: Str, text: CommentText = "Unfair!
 const fresh = Attempt { clue_id: "1", step_count: 3 }
 const stuck = Attempt { ..fresh, hints: 1, wrong_guesses: ["SATURN"] }
 
-// Ann has posted the clue "1". Bo is stuck on it, and Cy has given up and commented.
+// Ann has posted two clues. Bo is stuck on "1", and Cy has given up and commented.
 fn sample_state() -> State {
   var sample = State {}
   post(edit sample, "1", "ann")
+  post(edit sample, "untried", "ann")
   save(edit sample, "bo", stuck)
   save(edit sample, "cy", Attempt { ..fresh, outcome: :gave_up })
   sample.tallies.put("1", Tally { results: 1, points: 100 })
@@ -134,4 +135,19 @@ test "only its writer or staff can remove a comment" {
   expect broken_by("di", :staff, db => db.comments.remove(("1", "first"))) == ""
   expect broken_by("ann", db => db.comments.remove(("1", "first"))).contains("its writer or staff")
   expect broken_by("ann", :admin, db => comment(edit db, "first", "ann", "Superb!")) != ""
+}
+
+test "only its author closes a clue, or deletes it while it's untried" {
+  closer = each("ann", "bo")
+  closing =
+    broken_by(closer, :admin, db => { _ = db.clues.update("1", clue => clue.is_closed = true) })
+  expect (closing == "") == (closer == "ann")
+
+  id = each("1", "untried")
+  deleting = broken_by(closer, :admin, db => {
+    db.clues.remove(id)
+    db.solutions.remove(id)
+  })
+
+  expect (deleting == "") == (closer == "ann" and id == "untried")
 }

@@ -61,7 +61,9 @@ view Sheet(page: CluePage) {
         letters={answer.letters}
         origins={answer.origins}
       />
-      if @card.standing is :author { <AuthorActions card={@card}/> }
+      if @card.standing is :author {
+        <AuthorActions card={@card} may_delete={page.may_delete}/>
+      }
       if page.progress is some(progress) { <OwnResult card={@card} progress={progress}/> }
     } else {
       <GuessForm card={@card} wrong_guesses={page.progress?.wrong_guesses else []}/>

@@ -38,11 +38,16 @@ view ClueTable(mine: List<OwnClue>) {
   <DataTable table={@table} label="My clues">
     view cell(clue, field) {
       match field {
-        "text" => <a class="row-link clue" href="/clues/{clue.id}">{clue.text}</a>
+        "text" => <ClueLink clue={clue}/>
         "rating" => <Difficulty rating={clue.rating}/>
         "posted_at" => <RelativeTime class="muted" at={clue.posted_at} is_past={true}/>
         else => "{@table.cell_text(clue, field)}"
       }
     }
   </DataTable>
+}
+
+view ClueLink(clue: OwnClue) {
+  <a class="row-link clue" href="/clues/{clue.id}">{clue.text}</a>
+  if clue.is_closed { " " <span class="badge">"Closed"</span> }
 }
