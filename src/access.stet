@@ -10,12 +10,18 @@ import ./attempts { Attempt, Summary }
 import ./roles { Role }
 import ./state { Clue, Comment, State }
 
+pub fn is_staff(role: Int) -> Bool { role >= Role.staff.rank() }
+
 // ## Clues
 
 // Why `user_id` may not see this clue, or none if she may. Closing a clue doesn't take it from
 // those who have begun it.
-fn refusal(db: State, user_id: Str, id: Str, found: Clue) -> Str? {
+fn refusal(db: State, user_id: Str, role: Int, id: Str, found: Clue) -> Str? {
   if found.author_id == user_id { return none }
+  if found.is_taken_down {
+    return if is_staff(role) { none } else { "Staff have taken this clue down." }
+  }
+
   if found.is_closed and not db.attempts.has((id, user_id)) {
     return "The author has closed this clue to new solvers."
   }
@@ -26,12 +32,12 @@ fn refusal(db: State, user_id: Str, id: Str, found: Clue) -> Str? {
 // Every clue that `user` may see, with its id, newest first.
 pub fn visible_clues(db: State, user: User) -> List<(Text, Clue)> {
   all = db.clues.all().reversed().map(row => (row.key(), row.value()))
-  all.filter(((id, found)) => refusal(db, user.id, id, found) is none)
+  all.filter(((id, found)) => refusal(db, user.id, user.role, id, found) is none)
 }
 
-pub fn clue(db: State, user_id: Str, id: Str) -> Clue {
+pub fn clue(db: State, user_id: Str, role: Int, id: Str) -> Clue {
   found = db.clues.get(id) else fail missing_clue()
-  if refusal(db, user_id, id, found) is some(reason) { fail calls.forbidden(reason) }
+  if refusal(db, user_id, role, id, found) is some(reason) { fail calls.forbidden(reason) }
   found
 }
 
@@ -66,12 +72,12 @@ pub fn attempts_at(db: State, user: User, id: Str) -> List<(Text, Attempt)> {
   db.attempts.all().under(id).map(row => (row.key().1, row.value()))
 }
 
-// The attempt in which `user_id` may make a move. It's a new one if she hasn't begun.
-pub fn attempt_to_continue(db: State, user_id: Str, id: Str) -> Attempt {
-  found = clue(db, user_id, id)
-  if found.author_id == user_id { fail calls.forbidden("You can't test your own clue.") }
+// The attempt in which the caller may make a move. It's a new one if she hasn't begun.
+pub fn attempt_to_continue(db: State, tx: Tx, id: Str) -> Attempt {
+  found = clue(db, tx.user_id, tx.role, id)
+  if found.author_id == tx.user_id { fail calls.forbidden("You can't test your own clue.") }
 
-  attempt = db.attempts.get((id, user_id))
+  attempt = db.attempts.get((id, tx.user_id))
     else Attempt { clue_id: id, step_count: found.step_count }
   match attempt.outcome {
     :trying => Attempt { ..attempt, clue_id: id }
@@ -107,8 +113,8 @@ pub fn hints(db: State, user: User, id: Str) -> List<Line> {
 }
 
 // Returns her attempt as it is after this guess.
-pub fn attempt_after_guess(db: State, user_id: Str, id: Str, letters: Letters) -> Attempt {
-  var attempt = attempt_to_continue(db, user_id, id)
+pub fn attempt_after_guess(db: State, tx: Tx, id: Str, letters: Letters) -> Attempt {
+  var attempt = attempt_to_continue(db, tx, id)
   attempt.guess(letters, answers.letters_of(unlock_solution(db, id).answer))
   attempt
 }
@@ -121,7 +127,8 @@ fn unlock_solution(db: State, id: Str) -> Solution {
 
 // ## Comments
 
-pub fn check_may_discuss(db: State, user_id: Str, clue_id: Str) {
+pub fn check_may_discuss(db: State, user_id: Str, role: Int, clue_id: Str) {
+  _ = clue(db, user_id, role, clue_id)
   if not may_see_spoilers(db, user_id, clue_id) {
     fail calls.forbidden("Solve this clue or give up to join its comments.")
   }
@@ -130,9 +137,13 @@ pub fn check_may_discuss(db: State, user_id: Str, clue_id: Str) {
 pub data FoundComment { id: Text, writer_id: Text, result: Summary?, comment: Comment }
 
 pub fn comments(db: State, user: User, clue_id: Str) -> List<FoundComment> {
-  claim succeeds == has_earned_spoilers(db, user.id, clue_id)
+  claim if succeeds { has_earned_spoilers(db, user.id, clue_id) }
+  claim if has_earned_spoilers(db, user.id, clue_id)
+      and db.clues.row(clue_id)?.is_taken_down == false {
+    succeeds
+  }
 
-  check_may_discuss(db, user.id, clue_id)
+  check_may_discuss(db, user.id, user.role, clue_id)
   db.comments.all().under(clue_id).map(row => {
     stored = row.value()
     FoundComment {
@@ -145,11 +156,11 @@ pub fn comments(db: State, user: User, clue_id: Str) -> List<FoundComment> {
 }
 
 pub fn may_delete_comment(user_id: Str, role: Int, writer_id: Str) -> Bool {
-  user_id == writer_id or role >= Role.staff.rank()
+  user_id == writer_id or is_staff(role)
 }
 
 pub fn check_may_delete_comment(db: State, tx: Tx, clue_id: Str, id: Str) {
-  check_may_discuss(db, tx.user_id, clue_id)
+  check_may_discuss(db, tx.user_id, tx.role, clue_id)
   stored = db.comments.get((clue_id, id)) else return
   if not may_delete_comment(tx.user_id, tx.role, stored.owner) {
     fail calls.forbidden("You can only delete your own comments.")

@@ -7,7 +7,7 @@ import ./state { State }
 
 const page_size = 20
 
-pub type Shelf = waiting | started | finished
+pub type Shelf = waiting | started | finished | taken_down  // Only staff see anything on the last.
 pub type Order = least_tested | newest | easiest | hardest
 
 // The counts are of all the clues on each shelf, whatever was searched for.
@@ -18,6 +18,7 @@ pub data Board {
   waiting: Int,
   started: Int,
   finished: Int,
+  taken_down: Int,
 }
 
 // A `page` that's past the end gives the last one, since the list shrinks as she works through it.
@@ -31,7 +32,7 @@ export query list(
 ) -> Board {
   all = access.visible_clues(db, user).map(((id, clue)) => cards.of(db, user, id, clue))
   words = search.first_bytes(200).words().list()
-  var found = all.filter(card => shelf_for(card.standing) == shelf and matches(card, words))
+  var found = all.filter(card => is_on(shelf, card) and matches(card, words))
   found.sort_by(card => rank(card, order))
 
   page_count = max(1, found.size.ceil_div(page_size))
@@ -40,17 +41,21 @@ export query list(
     cards: found[(shown - 1) * page_size..min(shown * page_size, found.size)],
     page: shown,
     page_count,
-    waiting: all.count(card => shelf_for(card.standing) == :waiting),
-    started: all.count(card => shelf_for(card.standing) == :started),
-    finished: all.count(card => shelf_for(card.standing) == :finished),
+    waiting: all.count(card => is_on(:waiting, card)),
+    started: all.count(card => is_on(:started, card)),
+    finished: all.count(card => is_on(:finished, card)),
+    taken_down: all.count(card => is_on(:taken_down, card)),
   }
 }
 
-table shelf_for(standing: Standing) -> Shelf? {
-  :author             => none
-  :untried            => :waiting
-  :trying             => :started
-  :solved or :gave_up => :finished
+fn is_on(shelf: Shelf, card: Card) -> Bool { shelf_for(card.standing, card.is_taken_down) == shelf }
+
+table shelf_for(standing: Standing, is_taken_down: Bool) -> Shelf? {
+  :author             | _    => none
+  _                   | true => :taken_down
+  :untried            | _    => :waiting
+  :trying             | _    => :started
+  :solved or :gave_up | _    => :finished
 }
 
 fn matches(card: Card, words: [Str]) -> Bool {

@@ -15,6 +15,7 @@ pub data Card {
   author: Text,
   posted_at: Moment,
   is_closed: Bool,
+  is_taken_down: Bool,
   results: Int,
   solves: Int,
   rating: Int?,
@@ -31,6 +32,7 @@ pub fn of(db: State, user: User, id: Str, clue: Clue) -> Card {
     author: account.name_of(db, clue.author_id),
     posted_at: clue.posted_at,
     is_closed: clue.is_closed,
+    is_taken_down: clue.is_taken_down,
     results: tally.results,
     solves: tally.solves,
     rating: tally.rating().map(score => Int(score)),

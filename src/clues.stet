@@ -53,6 +53,7 @@ pub data OwnClue {
   comments: Int,
   posted_at: Moment,
   is_closed: Bool,
+  is_taken_down: Bool,
 }
 
 pub OwnClue is fields.Fields
@@ -70,6 +71,7 @@ export query mine(user: User, db: State) -> List<OwnClue> {
       comments: db.comments.count_under(id),
       posted_at: card.posted_at,
       is_closed: card.is_closed,
+      is_taken_down: card.is_taken_down,
     }
   })
 }

@@ -6,6 +6,7 @@ import ./account_mail
 import ./board
 import ./clues
 import ./comments
+import ./moderation
 import ./people
 import ./reports
 import ./reset
@@ -25,6 +26,7 @@ pub fn add(edit router: backend.Router) {
   board.add_routes(edit router)
   clues.add_routes(edit router)
   comments.add_routes(edit router)
+  moderation.add_routes(edit router)
   people.add_routes(edit router)
   reports.add_routes(edit router)
   reset.add_routes(edit router)

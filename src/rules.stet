@@ -14,7 +14,8 @@ pub fn clues_are_own(before: State, after: State, user_id: Str) -> Bool {
 pub fn clues_are_fixed(before: State, after: State) -> Bool {
   after.clues.all_changes(before.clues, (_, old_clue, new_clue) => {
     (some(previous), some(current)) = (old_clue, new_clue) else return true
-    current == Clue { ..previous, is_closed: current.is_closed }
+    current
+      == Clue { ..previous, is_closed: current.is_closed, is_taken_down: current.is_taken_down }
   })
     and after.solutions.all_changes(
       before.solutions,
@@ -28,6 +29,13 @@ pub fn authors_manage_clues(before: State, after: State, user_id: Str) -> Bool {
     is_author = previous.author_id == user_id
     current = new_clue else return is_author and before.attempts.count_under(id) == 0
     is_author or current.is_closed == previous.is_closed
+  })
+}
+
+pub fn staff_moderate(before: State, after: State, role: Int) -> Bool {
+  after.clues.all_changes(before.clues, (_, old_clue, new_clue) => {
+    current = new_clue else return true
+    role >= Role.staff.rank() or current.is_taken_down == (old_clue?.is_taken_down else false)
   })
 }
 

@@ -17,14 +17,21 @@ pub data Explanation { lines: List<Line>, definition: Text, note: Text }
 pub data Progress { hints: List<Line>, wrong_guesses: List<Text>, summary: Summary }
 
 // `progress` is none until she makes a move.
-pub data CluePage { card: Card, progress: Progress?, solution: Explanation?, may_delete: Bool }
+pub data CluePage {
+  card: Card,
+  progress: Progress?,
+  solution: Explanation?,
+  may_delete: Bool,
+  may_moderate: Bool,
+}
 
 export query page(user: User, db: State, id: Text) -> CluePage {
   CluePage {
-    card: cards.of(db, user, id, access.clue(db, user.id, id)),
+    card: cards.of(db, user, id, access.clue(db, user.id, user.role, id)),
     progress: progress(db, user, id),
     solution: access.solution(db, user, id).map(explain),
     may_delete: access.may_delete_clue(db, user.id, id),
+    may_moderate: access.is_staff(user.role),
   }
 }
 
@@ -45,20 +52,20 @@ fn explain(solution: Solution) -> Explanation {
 // Returns whether it's right.
 export mutation guess(edit db: State, edit tx: Tx, id: Text, typed: Text) -> Bool {
   letters = answers.read_letters(typed) else fail calls.invalid("Guess with the letters A to Z.")
-  attempt = access.attempt_after_guess(db, tx.user_id, id, letters)
+  attempt = access.attempt_after_guess(db, tx, id, letters)
   save(edit db, tx.user_id, attempt)
   attempt.outcome is :solved
 }
 
 // `number` counts from 1.
 export mutation uncover(edit db: State, edit tx: Tx, id: Text, number: StepCount) {
-  var attempt = access.attempt_to_continue(db, tx.user_id, id)
+  var attempt = access.attempt_to_continue(db, tx, id)
   attempt.uncover(number)
   save(edit db, tx.user_id, attempt)
 }
 
 export mutation give_up(edit db: State, edit tx: Tx, id: Text) {
-  var attempt = access.attempt_to_continue(db, tx.user_id, id)
+  var attempt = access.attempt_to_continue(db, tx, id)
   attempt.outcome = :gave_up
   save(edit db, tx.user_id, attempt)
 }

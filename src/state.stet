@@ -22,7 +22,8 @@ pub data Clue {
   pattern: Text,
   step_count: StepCount,
   posted_at: Moment,
-  is_closed: Bool = false,  // by its author, to new solvers
+  is_closed: Bool = false,      // by its author, to new solvers
+  is_taken_down: Bool = false,  // by staff
 }
 
 pub data ClueIndexes { author: store.Index<Text> }
@@ -99,6 +100,12 @@ pub State is saved_state.Stored {
       rules.authors_manage_clues(before, after, tx.user_id),
     )
     proved require managed_clues
+
+    moderated = tx.keeps_rule(
+      "only staff take a clue down or restore it",
+      rules.staff_moderate(before, after, tx.role),
+    )
+    proved require moderated
 
     own_attempts = tx.keeps_rule(
       "nobody solves in someone else's name",

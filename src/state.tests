@@ -151,3 +151,10 @@ test "only its author closes a clue, or deletes it while it's untried" {
 
   expect (deleting == "") == (closer == "ann" and id == "untried")
 }
+
+test "only staff take a clue down or restore it" {
+  role = each(Role.member, Role.staff)
+  broken =
+    broken_by("ann", role, db => { _ = db.clues.update("1", clue => clue.is_taken_down = true) })
+  expect (broken == "") == (role is :staff)
+}

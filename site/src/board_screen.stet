@@ -17,6 +17,8 @@ view BoardScreen(
   edit page: Int = 1,
 ) at "/" in Shell {
   live found = await Server.board.list(@shelf, @order, @search, @page)
+  live shelves =
+    Shelf.all.filter(it => it is not :taken_down or it == @shelf or @found.taken_down > 0)
 
   <title>"Clues to test"</title>
   <main class="flow">
@@ -31,7 +33,7 @@ view BoardScreen(
       <tabs.Tabs
         id="shelves"
         aria-label="Shelves"
-        items={Shelf.all}
+        items={@shelves}
         selected={@shelf}
         on.select={(@shelf, @page) = (value, 1)}
       >
@@ -88,13 +90,15 @@ fn shelf_label(shelf: Shelf, found: Board) -> Text {
     :waiting => "New to you ({found.waiting})"
     :started => "Started ({found.started})"
     :finished => "Finished ({found.finished})"
+    :taken_down => "Taken down ({found.taken_down})"
   }
 }
 
 table when_empty(shelf: Shelf) -> Str {
-  :waiting  => "No clues are waiting for you."
-  :started  => "Clues that you've begun will wait for you here."
-  :finished => "Clues that you've solved or given up on will be kept here."
+  :waiting    => "No clues are waiting for you."
+  :started    => "Clues that you've begun will wait for you here."
+  :finished   => "Clues that you've solved or given up on will be kept here."
+  :taken_down => "There's nothing here."
 }
 
 table order_label(order: Order) -> Str {

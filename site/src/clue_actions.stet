@@ -4,6 +4,7 @@ import router
 import widgets/dialog
 import ../../src/cards { Card }
 import ../../src/clues
+import ../../src/moderation
 
 pub view AuthorActions(card: Card, may_delete: Bool) {
   if card.is_closed {
@@ -34,4 +35,16 @@ action delete(id: Text) {
     await Server.clues.delete(id)
     router.replace("/mine")
   }
+}
+
+pub view StaffActions(card: Card) {
+  <footer class="row">
+    <button
+      class="ghost small muted end"
+      on.click={await Server.moderation.set_taken_down(card.id, not card.is_taken_down)}
+    >
+      <Icon name={icons.shield}/>
+      if card.is_taken_down { "Restore this clue" } else { "Take this clue down" }
+    </button>
+  </footer>
 }

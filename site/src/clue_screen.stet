@@ -4,7 +4,7 @@ import widgets/relative_time { RelativeTime }
 import ../../src/board
 import ../../src/cards { Card }
 import ../../src/solving { CluePage, Explanation, Progress }
-import ./clue_actions { AuthorActions }
+import ./clue_actions { AuthorActions, StaffActions }
 import ./clue_text { ClueText }
 import ./difficulty { Difficulty }
 import ./discussion { Discussion }
@@ -20,6 +20,11 @@ view ClueScreen(id: Text) at "/clues/{id}" in Shell {
 
   <title>{@page.card.text}</title>
   <main class="flow reading" tabindex="-1">
+    if @page.card.is_taken_down {
+      <p class="alert danger">
+        "Staff have taken this clue down. Only they and its author can see it."
+      </p>
+    }
     <Sheet page={@page}/>
     if @page.solution is some(solution) {
       if @page.card.standing is :author { <Results card={@page.card}/> }
@@ -33,6 +38,7 @@ view ClueScreen(id: Text) at "/clues/{id}" in Shell {
     } else {
       <Hints card={@page.card} hints={@page.progress?.hints else []}/>
     }
+    if @page.may_moderate { <StaffActions card={@page.card}/> }
   </main>
 }
 

@@ -49,5 +49,6 @@ view ClueTable(mine: List<OwnClue>) {
 
 view ClueLink(clue: OwnClue) {
   <a class="row-link clue" href="/clues/{clue.id}">{clue.text}</a>
+  if clue.is_taken_down { " " <span class="badge danger">"Taken down"</span> }
   if clue.is_closed { " " <span class="badge">"Closed"</span> }
 }
