@@ -41,8 +41,9 @@ pub fn staff_moderate(before: State, after: State, role: Int) -> Bool {
 
 pub fn clues_have_solutions(before: State, after: State) -> Bool {
   State { clues, solutions, .. } = after
-  clues.all_changes(before.clues, (id, _, _) => clues.has(id) == solutions.has(id))
-    and solutions.all_changes(before.solutions, (id, _, _) => clues.has(id) == solutions.has(id))
+  clues.all_changes(before.clues, (id, _, _) => {
+    clues.has(id) == before.clues.has(id) or clues.has(id) == solutions.has(id)
+  }) and solutions.all_changes(before.solutions, (id, _, _) => clues.has(id) == solutions.has(id))
 }
 
 // ## Attempts
