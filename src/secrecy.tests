@@ -1,0 +1,63 @@
+// The proofs cover a clue's own screen. These tests cover every route, including any that's added
+// later: each plays a scene twice, changing only a secret, and fails if an outsider is then sent
+// anything different.
+import server/scenarios { anonymous }
+import server/two_worlds
+import ../share/entries { anagram }
+import ./account { joined, signed_in }
+import ./clues
+import ./main { play }
+import ./solving { posted, tester }
+import ./board
+
+with scenarios
+
+// These are the two ways to earn the secrets.
+const finishing: [Str] = ["POST /_calls/solving/guess", "POST /_calls/solving/give_up"]
+
+test "with every hint and a wrong guess, a solver can't tell which of two answers a clue has" {
+  set_time_limit(5m)
+  two_worlds.run(play, except: finishing, worlds => {
+    (ann, bo) = (joined("ann"), joined("bo"))
+    _ = worlds.secretly_either(
+      owner: ann,
+      outsiders: [bo, signed_in("admin"), anonymous()],
+      () => ann.post_call(Server.clues.post(anagram("Mad rats", "rats", "star"))),
+      () => ann.post_call(Server.clues.post(anagram("Mad rats", "rats", "tsar"))),
+    )
+
+    id = bo.send(Server.board.list()).cards[0].id
+    for number in 1..=2 { bo.send(Server.solving.uncover(id, number)) }
+    _ = bo.send(Server.solving.guess(id, "stra"))
+    _ = bo.send(Server.clues.post(anagram("Mad rats", "rats", "star")))
+  })
+}
+
+test "a solver who hasn't finished can't tell that a clue has a comment" {
+  set_time_limit(5m)
+  two_worlds.run(play, except: finishing, worlds => {
+    (ann, id) = posted()
+    _ = worlds.secretly(
+      owner: ann,
+      outsiders: [tester("bo", id, hints: 3), signed_in("admin"), anonymous()],
+      () => ann.post_call(Server.comments.add(id, "It's PLANET.")),
+    )
+  })
+}
+
+test "one solver can't tell what another has guessed, even after finishing" {
+  set_time_limit(5m)
+  two_worlds.run(play, worlds => {
+    (_, id) = posted()
+    bo = tester("bo", id)
+    _ = worlds.secretly_either(
+      owner: bo,
+      outsiders: [tester("cy", id, guesses: ["planet"]), signed_in("admin")],
+      () => bo.post_call(Server.solving.guess(id, "saturn")),
+      () => bo.post_call(Server.solving.guess(id, "uranus")),
+    )
+
+    bo.send(Server.solving.give_up(id))
+    bo.send(Server.comments.add(id, "Too hard for me."))
+  })
+}
