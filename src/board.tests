@@ -16,10 +16,18 @@ fn listed(tab: BrowserTab) -> Text { tab.texts(css(".cards .clue")).join(" ").re
 test "a newcomer finds an empty board, and a sign-out clears every tab" with scenarios, test_tabs {
   play(() => {
     tab = open_tab("/")
+    expect tab.is_visible("Put WAR inside COD (“inside”)")
     join_by_form(tab, "ann")
     expect tab.is_visible("No clues are waiting for you.")
     open_tab("/").click("Sign out")
     expect tab.is_visible("Sign in") and not tab.is_visible("Clues to test")
+  })
+}
+
+test "the guide gives each level's range" with scenarios, test_tabs {
+  play(() => {
+    expect joined("ann").open_tab("/guide").texts(css(".levels .end"))
+      == ["0 to 19", "20 to 39", "40 to 59", "60 to 79", "80 to 100"]
   })
 }
 

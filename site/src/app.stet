@@ -1,18 +1,17 @@
-// The page. Each screen is a view with an address. To add one, write it in a file of its own and
-// import that file here.
+// The page. Each screen is a view with an address. They're in the files that are imported here.
 import calls { CallError }
 import site
 import ./layout { Layout }
 import ./account_screen
 import ./board_screen
 import ./clue_screen
+import ./guide_screen
 import ./my_clues_screen
 import ./people_screen
 import ./reset_screens
+import ./welcome { Welcome }
 import ./write_screen
-import ./sign_in { SignInForm }
 
-// The page's settings, which an ordinary app leaves as they are.
 const config = site.Config {}
 
 // This takes a screen's place if there's no such address, or if a query that the screen awaits is
@@ -20,7 +19,7 @@ const config = site.Config {}
 view ErrorPage(error: CallError) at else in Layout {
   // If a session has just ended, the layout is already offering a sign-in.
   if error.kind is :signed_out and not Server.session_ended {
-    <main class="flow narrow"><SignInForm/></main>
+    <Welcome/>
   } else {
     <main class="flow narrow">
       <h1>{error.message}</h1>

@@ -35,6 +35,7 @@ pub view Shell(children: view()) in Layout {
         <NavLink href="/" section=""><Icon name={icons.puzzle}/>"Solve"</NavLink>
         <NavLink href="/write" section="write"><Icon name={icons.pen_line}/>"Write"</NavLink>
         <NavLink href="/mine" section="mine"><Icon name={icons.notebook_tabs}/>"My clues"</NavLink>
+        <NavLink href="/guide" section="guide"><Icon name={icons.book_open}/>"Guide"</NavLink>
       </nav>
       <div class="row">
         <a class="row account" href="/account" aria-label="Your account">
