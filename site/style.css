@@ -20,7 +20,8 @@
 
 .reading { max-width: 50rem; outline: 0 }
 .sheet { display: grid; gap: 1.25rem; padding: clamp(1rem, 4vw, 2rem) }
-.sheet > * { margin: 0 }
+.sheet > *, .sheet > header > * { margin: 0 }
+.sheet > header { justify-content: space-between }
 .clue { font-family: var(--font-heading); font-weight: 400; letter-spacing: 0; overflow-wrap: anywhere }
 h1.clue { font-size: clamp(1.45rem, 4.5vw, 2rem); line-height: 1.35 }
 .capitals { letter-spacing: 0.08em; text-transform: uppercase }

@@ -25,7 +25,7 @@ view BoardScreen(
     <header>
       <hgroup>
         <h1>"Clues to test"</h1>
-        <p>"Lend a constructor your fresh eyes. Getting stuck tells her as much as solving it."</p>
+        <p>"Lend a constructor your fresh eyes. Getting stuck tells them as much as solving it."</p>
       </hgroup>
       <a class="button primary" href="/write"><Icon name={icons.pen_line}/>"Write a clue"</a>
     </header>

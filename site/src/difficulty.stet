@@ -1,10 +1,10 @@
 // A clue's rating, as five squares that fill up and a word.
 import ../../share/ratings { Level }
 
-pub view Difficulty(rating: Int?) {
+pub view Difficulty(rating: Int?, ...span) {
   live level = rating.map(ratings.level_of)
 
-  <span class="difficulty">
+  <span class="difficulty" ...>
     <span class="pips" aria-hidden="true">
       for pip in Level.all {
         <span class.filled={@level is some(reached) and Int(pip) <= Int(reached)}></span>

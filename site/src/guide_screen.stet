@@ -19,7 +19,7 @@ view GuideScreen() at "/guide" in Shell {
         "Guess, uncover the steps one at a time, or give up. Once you've solved it or given up, you see the answer and the comments, and can add your own."
       </p>
       <p>
-        "The author sees your name beside your result. She sees wrong answers only as totals, though with few solvers she may guess whose they are."
+        "The author sees your name beside your result. Wrong answers are shown only as totals, though with few solvers it may be plain whose they are."
       </p>
     </section>
     <Ratings/>

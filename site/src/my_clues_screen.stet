@@ -39,7 +39,7 @@ view ClueTable(mine: List<OwnClue>) {
     view cell(clue, field) {
       match field {
         "text" => <ClueLink clue={clue}/>
-        "rating" => <Difficulty rating={clue.rating}/>
+        "rating" => <Difficulty style.min-width="8.5em" rating={clue.rating}/>
         "posted_at" => <RelativeTime class="muted" at={clue.posted_at} is_past={true}/>
         else => "{@table.cell_text(clue, field)}"
       }

@@ -5,3 +5,8 @@ h3 { margin: 0 0 0.6rem; font-size: 1rem }
 .bar { height: 0.8rem; border-radius: 0 3px 3px 0; background: var(--chart-1) }
 .bar.miss { background: var(--warning-mark) }
 .wrong-answers li { letter-spacing: 0.05em }
+.stats { grid-template-columns: repeat(4, 1fr); gap: 1rem 1.5rem }
+
+@media (width < 36rem) {
+  .stats { grid-template-columns: 1fr 1fr }
+}

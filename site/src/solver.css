@@ -5,3 +5,5 @@ form { max-width: none }
 .tried del { letter-spacing: 0.06em }
 .misses:not(:has(del)), [role=status]:empty { position: absolute }
 section { outline: 0 }
+.entry input { width: 100% }
+section > .row { margin-top: 1rem }

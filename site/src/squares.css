@@ -1,6 +1,5 @@
 .squares { --side: 1.85rem; display: inline-flex; flex-wrap: wrap; gap: calc(var(--side) / 5) calc(var(--side) / 2.5) }
 .squares.large { --side: clamp(2.1rem, 9vw, 3.25rem) }
-.squares.small { --side: 1.35rem }
 
 .entry { position: relative; display: inline-flex; flex-wrap: wrap; padding: 1px 0 0 1px }
 .entry.hyphenated::after {
