@@ -48,6 +48,16 @@ pub data Entry {
   steps: List<StepEntry> = [],
 }
 
+// The clue, without an enumeration such as "(3,5)" at its end. Constructors type one out of habit,
+// but the app adds its own from the answer.
+pub fn Entry.words(self) -> Text {
+  text = unicode.trim(@text)
+  (before, some(after)) = text.cut_last('(') else return text
+  lengths = after.strip_suffix(")") else return text
+  is_enumeration = lengths.bytes.all(byte => byte is '0'..='9' | ',' | '-' | ' ')
+  if is_enumeration { unicode.trim(before) } else { text }
+}
+
 // Why an entry can't be posted, with the index of the step that's at fault, if one is.
 pub data Complaint { message: Text, step: Size? = none }
 
@@ -58,7 +68,7 @@ pub fn Complaint.text(self) -> Text {
 pub data Vetted { text: ClueText, solution: Solution }
 
 pub fn vet(entry: Entry) -> Vetted fails Complaint {
-  text = ClueText.of(unicode.trim(entry.text))
+  text = ClueText.of(entry.words())
     else fail Complaint { message: "Write a clue of up to 200 characters." }
   answer = answers.read_answer(entry.answer)
     else fail Complaint { message: "Give an answer of 1 to {max_letters} letters, from A to Z." }
@@ -89,7 +99,7 @@ pub fn read_step(entry: Entry, index: Size) -> Step fails Complaint {
   typed = entry.steps[index]
   move = read_move(typed)
     else fail Complaint { message: "Enter 1 to {max_letters} letters, from A to Z.", step: index }
-  cue = quoted_from(entry.text, typed.cue)
+  cue = quoted_from(entry.words(), typed.cue)
     else fail Complaint { message: "The cue has to be words from the clue.", step: index }
 
   inputs = typed.inputs.filter_map(id => entry.steps[..index].find_where(it => it.id == id))

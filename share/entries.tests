@@ -43,6 +43,12 @@ test "the gaps in an answer needn't match those in its recipe" {
   expect vet(anagram("Tricky", "moon starer", "astro-nomer")).solution.answer == "ASTRO-NOMER"
 }
 
+test "an enumeration that's typed after the clue is dropped, but other brackets stay" {
+  expect vet(anagram(each("Mad rats (4)", "Mad rats(2, 1-1) "), "rats", "star")).text == "Mad rats"
+  expect vet(anagram("Mad rats (or 4)", "rats", "star")).text == "Mad rats (or 4)"
+  expect complaint_after(it => it.text = "(6)").starts_with("Write a clue")
+}
+
 test "a recipe that misses the answer says by which letters" {
   expect complaint_after(it => it.answer = "planets")
     == "Step 3: The recipe makes PLANET and not PLANETS: it lacks S."
