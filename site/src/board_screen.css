@@ -1,5 +1,5 @@
 .toolbar { display: flex; flex-wrap: wrap; align-items: center; justify-content: space-between; gap: 0.75rem 2rem }
-.filters { display: flex; flex: 0 1 26rem; gap: 0.5rem }
+.filters { display: flex; flex: 0 1 26rem; min-width: 0; gap: 0.5rem }
 .filters input { flex: 1; min-width: 0 }
 .filters select { width: auto }
 

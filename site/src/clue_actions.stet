@@ -38,13 +38,14 @@ action delete(id: Text) {
 }
 
 pub view StaffActions(card: Card) {
-  <footer class="row">
+  <section class="row">
+    <p class="muted">"Staff can hide a clue that doesn't belong here."</p>
     <button
-      class="ghost small muted end"
+      class="ghost small end"
       on.click={await Server.moderation.set_taken_down(card.id, not card.is_taken_down)}
     >
       <Icon name={icons.shield}/>
       if card.is_taken_down { "Restore this clue" } else { "Take this clue down" }
     </button>
-  </footer>
+  </section>
 }

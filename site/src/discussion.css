@@ -5,5 +5,5 @@
 li { display: flex; align-items: start; gap: 0.75rem; margin: 0 }
 li > div { flex: 1; min-width: 0 }
 .byline { display: flex; flex-wrap: wrap; align-items: baseline; gap: 0 0.5rem; margin: 0 0 0.15rem; font-size: 0.9rem }
-.byline :global(time)::before { content: "· " }
+.byline :global(time) { margin-inline-start: auto }
 form { max-width: none; gap: 0.75rem }

@@ -48,10 +48,11 @@ view Composer(start: Entry) {
   >
     <div class="stack fields">
       <drafts.Autosave name="clue"/>
-      <Field label="Clue" class="clue" value={edit @draft.text} autocomplete="off" required/>
+      <Field label="Clue" placeholder="Chicken or fish? There's conflict inside" class="clue" value={edit @draft.text} autocomplete="off" required/>
       <div class="columns">
         <Field
           label="Answer"
+          placeholder="Coward"
           class="capitals"
           value={edit @draft.answer}
           autocomplete="off"
