@@ -81,6 +81,20 @@ test "removing a step leaves a gap in the one that used it" with test_tabs {
   })
 }
 
+test "Enter in a field doesn't post a clue, and starting over asks first" with test_tabs {
+  play(() => {
+    tab = joined("ann").open_tab("/write")
+    write_planet(tab)
+    tab.press_in("Step 3 cue", "enter")
+    tab.click("Start over")
+    tab.click("Cancel")
+    expect tab.address() == "/write" and tab.is_visible("Every letter checks out.")
+    tab.click("Start over")
+    tab.click("Discard")
+    expect tab.value("Clue") == "" and tab.count(css(".step")) == 1
+  })
+}
+
 test "a join takes as many pieces as she likes" with test_tabs {
   play(() => {
     tab = joined("ann").open_tab("/write")

@@ -2,6 +2,7 @@
 import drafts
 import editing { Draft }
 import router
+import widgets/dialog
 import ../../share/entries { Entry, StepEntry }
 import ../../src/clues
 import ./layout { Field, Shell }
@@ -46,6 +47,8 @@ view Composer(start: Entry) {
       router.push("/clues/{id}")
     }
   >
+    // Enter in a field presses the form's first button. This one keeps that from posting a clue.
+    <button disabled hidden>"Enter"</button>
     <div class="stack fields">
       <drafts.Autosave name="clue"/>
       <Field label="Clue" placeholder="Chicken or fish? There's conflict inside" class="clue" value={edit @draft.text} autocomplete="off" required/>
@@ -78,7 +81,9 @@ view Composer(start: Entry) {
       <Verdict entry={@entry}/>
       <div class="row">
         <button class="primary">"Post for testing"</button>
-        <button type="button" class="ghost" on.click={form.reset()}>"Start over"</button>
+        <button type="button" class="ghost" on.click={
+          if await dialog.confirm("Discard what you've typed?", accept: "Discard", is_destructive: true) { form.reset() }
+        }>"Start over"</button>
       </div>
       <small class="muted">"A clue can't be edited once it's posted."</small>
     </aside>
