@@ -1,12 +1,13 @@
 import server/access_test { Customer }
+import server/request_search
 import server/scenarios { anonymous }
 import server/two_worlds
-import ../share/entries { anagram }
 import ./account { joined, signed_in }
+import ./board { post_star }
+import ./comments
 import ./main { play }
 import ./people { invited }
-import ./clues
-import ./comments
+import ./solving { tester }
 
 // This fails if a user can see or change what's another's, or use what's only for staff. It finds
 // each export by itself, and the list has those that are meant to be shared.
@@ -17,13 +18,14 @@ test "each route keeps users apart" with scenarios {
     :shared("/_calls/reset/*"),
     :shared("/_calls/board/list"),
     :shared("/_calls/solving/*"),
-    // This counts other people's results, as it's meant to. clues.tests checks whose clues it
-    // lists.
+    // These count other people's results, as they're meant to. Their own scenes check who gets
+    // them.
     :shared_reply("/_calls/clues/mine"),
+    :shared_reply("/_calls/reports/of_clue"),
   ])
 }
 
-// The test above lets a `:shared` route send anything. This one plays a scene twice, changing only
+// The first test lets a `:shared` route send anything. This one plays a scene twice, changing only
 // a secret, and fails if any route then sends an outsider something different.
 test "only staff can tell what a member's email address is" with scenarios {
   set_time_limit(5m)
@@ -35,7 +37,15 @@ test "only staff can tell what a member's email address is" with scenarios {
       () => admin.post_call(Server.people.invite("Ann", "ann@example.com", :member)),
       () => admin.post_call(Server.people.invite("Ann", "amy@example.com", :member)),
     )
+
+    _ = post_star(bo, "Mad rats")
   })
+}
+
+test "no request breaks a rule or makes the server panic" (seed: request_search.Seed)
+    with scenarios {
+  set_time_limit(5m)
+  request_search.run(play, seed, set_up_users)
 }
 
 // List what a lower role may use after `except`, so that a route that's added later is refused too.
@@ -51,7 +61,8 @@ fn set_up_users(name: Str) -> Customer {
   expect signed_out.post("/_calls/sign_out", "").status() == 204
   ((clerk, _), (leaver, leaver_id)) =
     (invited("clerk-{name}", :staff), invited("left-{name}", :staff))
-  id = user.send(Server.clues.post(anagram("A clue by {name}", "rats", "star")))
+  (id, _) = (post_star(user, "A clue by {name}"), post_star(user, "An untried clue by {name}"))
+  _ = tester("solver-{name}", id, hints: 1, guesses: ["arts", "star"])
   user.send(Server.comments.add(id, "A comment by {name}"))
   Customer {
     people: [user],
