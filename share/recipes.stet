@@ -52,6 +52,13 @@ spec fn follows(step: Step, pieces: [Piece], index: Int) -> Bool {
     and makes(step.move, step.inputs.map(input => pieces[input]), pieces[index])
 }
 
+// Whether the steps make these pieces, of which the last is the answer.
+spec fn produces(steps: [Step], pieces: [Piece], answer: [u8]) -> Bool {
+  pieces.size == steps.size
+    and pieces.last() == answer
+    and (every i in 0..steps.size { follows(steps[i], pieces, i) })
+}
+
 // How many of this letter a move brings in from outside.
 spec fn brought(move: Move, letter: u8) -> Int {
   if move is :word(letters) { letters.bytes.count_of(letter) } else { 0 }
@@ -63,10 +70,7 @@ spec fn held(pieces: [Piece], letter: u8) -> Int { pieces.sum(piece => piece.cou
 
 // Returns each step's piece, if the recipe makes exactly these letters and leaves nothing over.
 pub fn check(steps: [Step], answer: [u8]) -> List<Piece> fails Fault {
-  claim if succeeds { result.size == steps.size and result.last() == answer }
-  claim if succeeds {
-    every i in 0..steps.size { follows(steps[i], result, i) }
-  }
+  claim if succeeds { produces(steps, result, answer) }
 
   // A solver is never left with a letter to spare, or one that came from nowhere.
   claim if succeeds {
@@ -90,7 +94,12 @@ pub fn check(steps: [Step], answer: [u8]) -> List<Piece> fails Fault {
 }
 
 pub fn is_sound(steps: [Step], answer: [u8]) -> Bool {
-  _ = check(steps, answer) catch _ { return false }
+  claim if result {
+    any pieces: List<Piece> { produces(steps, pieces, answer) }
+  }
+
+  made = check(steps, answer) catch _ { return false }
+  prove produces(steps, made, answer)
   true
 }
 

@@ -27,7 +27,9 @@ view BoardScreen(
         <h1>"Clues to test"</h1>
         <p>"Lend a constructor your fresh eyes. Getting stuck tells them as much as solving it."</p>
       </hgroup>
-      <a class="button primary wide-only" href="/write"><Icon name={icons.pen_line}/>"Write a clue"</a>
+      <a class="button primary wide-only" href="/write">
+        <Icon name={icons.pen_line}/>"Write a clue"
+      </a>
     </header>
     <div class="toolbar">
       <tabs.Tabs

@@ -88,7 +88,9 @@ view StepEditor(
         <Field
           label={if @typed.kind is :word { "Letters" } else { "Into" }}
           aria-label="{@name} letters"
-          placeholder={if @typed.kind is :word { "A synonym, or words from the clue" } else { "The new order" }}
+          placeholder={
+            if @typed.kind is :word { "A synonym, or words from the clue" } else { "The new order" }
+          }
           class="capitals"
           value={edit @step.letters}
           autocomplete="off"

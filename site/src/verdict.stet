@@ -16,7 +16,12 @@ pub view Verdict(entry: Entry) {
     <p class="clue muted">"Your clue will appear here."</p>
   } else {
     <p class="clue">
-      <ClueText text={entry.words()} pattern={@pattern} lines={@lines} definition={entry.definition}/>
+      <ClueText
+        text={entry.words()}
+        pattern={@pattern}
+        lines={@lines}
+        definition={entry.definition}
+      />
     </p>
   }
   if not @letters.is_empty() {

@@ -51,7 +51,14 @@ view Composer(start: Entry) {
     <button disabled hidden>"Enter"</button>
     <div class="stack fields">
       <drafts.Autosave name="clue"/>
-      <Field label="Clue" placeholder="Chicken or fish? There's conflict inside" class="clue" value={edit @draft.text} autocomplete="off" required/>
+      <Field
+        label="Clue"
+        placeholder="Chicken or fish? There's conflict inside"
+        class="clue"
+        value={edit @draft.text}
+        autocomplete="off"
+        required
+      />
       <div class="columns">
         <Field
           label="Answer"
@@ -81,9 +88,21 @@ view Composer(start: Entry) {
       <Verdict entry={@entry}/>
       <div class="row">
         <button class="primary">"Post for testing"</button>
-        <button type="button" class="ghost" on.click={
-          if await dialog.confirm("Discard what you've typed?", accept: "Discard", is_destructive: true) { form.reset() }
-        }>"Start over"</button>
+        <button
+          type="button"
+          class="ghost"
+          on.click={
+            if await dialog.confirm(
+              "Discard what you've typed?",
+              accept: "Discard",
+              is_destructive: true,
+            ) {
+              form.reset()
+            }
+          }
+        >
+          "Start over"
+        </button>
       </div>
       <small class="muted">"A clue can't be edited once it's posted."</small>
     </aside>
