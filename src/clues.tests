@@ -95,6 +95,16 @@ test "Enter in a field doesn't post a clue, and starting over asks first" with t
   })
 }
 
+test "a constructor is warned if her clue has its answer in it" with test_tabs {
+  play(() => {
+    tab = joined("ann").open_tab("/write")
+    write_planet(tab)
+    expect not tab.is_visible("The clue has its own answer in it.")
+    tab.type("Clue", "Favourite swallows network for a planet")
+    expect tab.is_visible("The clue has its own answer in it.")
+  })
+}
+
 test "a join takes as many pieces as she likes" with test_tabs {
   play(() => {
     tab = joined("ann").open_tab("/write")

@@ -50,3 +50,15 @@ test "an author sees how her solvers did, and what they got wrong" with test_tab
       == ["cy Solved 0 0 0", "di Solved 2 0 40", "bo Solved 2 2 60", "ed Gave up 1 2 100"]
   })
 }
+
+test "a rating is marked as early until it has three results" with test_tabs {
+  play(() => {
+    (ann, id) = posted()
+    for (name, remark) in [
+      ("bo", "of 100, early days"), ("cy", "of 100, early days"), ("di", "of 100"),
+    ] {
+      _ = tester(name, id, guesses: ["planet"])
+      expect ann.open_tab("/clues/{id}").texts(css(".stats dd"))[..2] == ["0", remark]
+    }
+  })
+}

@@ -1,6 +1,6 @@
 import test_tabs { BrowserTab, css, wait }
 import server/scenarios { TestClient }
-import ../share/entries { planet }
+import ../share/entries { anagram, planet }
 import ./account { joined, signed_in }
 import ./clues
 import ./main { play }
@@ -174,5 +174,31 @@ test "a hint and a guess each count once, whatever the network does" with test_t
     wait(45s)
     expect progress_of(bo, id).hints.size == 1 and progress_of(bo, id).wrong_guesses == ["SATURN"]
     expect tab.is_visible("It isn't SATURN.")
+  })
+}
+
+test "a guess fills the squares, which are laid out as the answer's words are" with test_tabs {
+  play(() => {
+    id = joined("ann").send(Server.clues.post(anagram("Odd", "cinema caver", "ice-cream van")))
+    tab = joined("bo").open_tab("/clues/{id}")
+    tab.type("Your guess", "ab cdé")
+    expect tab.texts(css("h1")) == ["Odd (3-5,3)"]
+    expect tab.texts(css(".squares .entry")) == ["A B C", "D E", ""]
+    expect tab.texts(css(".hyphenated")) == ["A B C"]
+  })
+}
+
+test "giving up on one device doesn't undo a solve on another that overtakes it" with test_tabs {
+  play(() => {
+    (_, id) = posted()
+    bo = joined("bo")
+    (laptop, phone) = (bo.open_tab("/clues/{id}"), bo.open_tab("/clues/{id}", browser: "phone"))
+    phone.click("Give up")
+    phone.set_network(:late_request(2s))
+    phone.click("Show the answer")
+    guess_on(laptop, "planet")
+    wait(10s)
+    expect phone.is_visible("You solved it unaided, at the first guess.")
+    expect phone.is_visible("Solved by 1 of 1")
   })
 }
