@@ -26,3 +26,17 @@ The brief doesn't settle these. Each says what the app does for now.
 - **A comment's writer** can delete it.
 - **Staff** can also take a clue down and restore it, delete any comment that they can see, and invite or disable members.
 - **Admins** can also give out roles.
+
+## Other rules
+- **Letters.** Case, accents, apostrophes and `. , ! ?` are ignored in answers, recipes and guesses, and so are spaces and hyphens when they're compared. A digit or a letter of another alphabet is refused.
+- **Sizes.** An answer has up to 50 letters, a recipe 20 steps, a clue 200 characters, an author's note 500 and a comment 2,000.
+- **Recipes.** Each needs a word and at least one step of wordplay. Every piece but the last is used exactly once. A scramble has to change the order, and an insertion goes between two letters. Reversing a palindrome is allowed.
+- **Cues.** A step's cue and the definition are optional, and have to be quoted from the clue. The definition and the author's note are shown with the answer.
+- **Enumerations** such as (3,5) come from the answer. One that's typed after a clue is dropped.
+- **Guesses.** One of the wrong length, or one that she has already tried, is refused and costs nothing. After 30 wrong guesses she can only take hints or give up.
+- **Scores.** A solve scores 60 times the share of the steps that were uncovered, rounded down, plus 10 for each of the first three wrong guesses. Giving up scores 100.
+- **Ratings.** A rating is the mean score, and is shown from the first result. Its author sees it marked as early until the third. The levels are Gentle, Moderate, Tricky, Tough and Fiendish, and begin at 0, 20, 40, 60 and 80.
+- **Wrong answers.** The author sees the ten that most solvers gave, without names. Those who are still trying count.
+- **Comments** show how their writer did on the clue. They can't be edited.
+- **The board** leaves out a member's own clues, and begins with the least tested.
+- **A closed clue** stays open to those who had made a move on it. **One that's taken down** is seen only by its author and staff, and keeps its results.
