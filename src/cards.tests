@@ -33,9 +33,9 @@ test "a clue is rated by those who have finished it, and its author's screen kee
 
 test "solvers who finish at once, each in several ways, count once apiece" {
   play(() => {
+    (ann, id) = posted()
+    solvers = ["bo", "cy", "di"].map(name => joined(name))
     simulate(only: [], () => {
-      (ann, id) = posted()
-      solvers = ["bo", "cy", "di"].map(name => joined(name))
       replies = tasks.map_index(9, i => match i % 3 {
         0 => solvers[i / 3].post_call(Server.solving.give_up(id))
         else => solvers[i / 3].post_call(Server.solving.guess(id, "planet"))
@@ -44,6 +44,25 @@ test "solvers who finish at once, each in several ways, count once apiece" {
       expect replies.count(reply => reply.status() == 200) == 3
       solves = [1, 2, 4, 5, 7, 8].count(i => replies[i].status() == 200)
       expect figures(ann, id) == (3, solves, [100, 67, 33, 0][solves])
+    })
+  })
+}
+
+test "of a solve and a give-up that are sent at once, just one counts" {
+  play(() => {
+    (ann, id) = posted()
+    bo = joined("bo")
+    simulate(only: [], () => {
+      replies = tasks.map_index(2, i => {
+        if i == 0 {
+          bo.post_call(Server.solving.give_up(id))
+        } else {
+          bo.post_call(Server.solving.guess(id, "planet"))
+        }
+      })
+
+      expect replies.map(reply => reply.status()).sorted() == [200, 403]
+      expect figures(ann, id) == if replies[0].status() == 200 { (1, 0, 100) } else { (1, 1, 0) }
     })
   })
 }
