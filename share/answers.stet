@@ -22,11 +22,23 @@ pub fn letters_of(answer: Str) -> List<u8> {
   answer.bytes.filter(is_letter)
 }
 
+// The letters in what someone typed, as capitals without accents.
+pub spec fn typed_letters(typed: Str) -> [u8] {
+  capitals(text_search.fold(typed).upper_ascii())
+}
+
+spec fn capitals(text: [u8]) -> [u8] { text.filter(byte => 'A' <= byte <= 'Z') }
+
 // Tidies what someone typed. Returns none if it has no letters or too many, or has something that a
 // square can't hold, such as a digit. Dropping that would quietly make it another answer.
 pub fn read_answer(typed: Str) -> Answer? {
+  claim if result is some(answer) { letters_of(answer) == typed_letters(typed) }
+
   var answer = "", gap = ""
   for char in text_search.fold(typed).upper_ascii().chars {
+    invariant gap is "" | " " | "-"
+    invariant capitals(answer) + capitals(_rest) == typed_letters(typed)
+
     match char {
       'A'..='Z' => {
         if not answer.is_empty() { answer.add(gap) }
@@ -45,6 +57,8 @@ pub fn read_answer(typed: Str) -> Answer? {
 
 // The same, without the gaps between words.
 pub fn read_letters(typed: Str) -> Letters? {
+  claim if result is some(letters) { letters.bytes == typed_letters(typed) }
+
   Letters.of(letters_of(try read_answer(typed)).utf8_lossy())
 }
 

@@ -94,6 +94,12 @@ spec fn has_earned_spoilers(db: State, user_id: Str, id: Str) -> Bool {
     or db.attempts.row((id, user_id))?.outcome is some(:solved | :gave_up)
 }
 
+// What's saved for a clue. Only a proof can call this.
+pub spec fn saved_solution(db: State, id: Str) -> Solution? {
+  stored = try db.solutions.row(id)
+  stored.read(private_rows.read_as(stored.owner))
+}
+
 fn may_see_spoilers(db: State, user_id: Str, id: Str) -> Bool {
   db.clues.get(id)?.author_id == user_id or db.attempts.get((id, user_id))?.is_finished() == true
 }

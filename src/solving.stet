@@ -49,8 +49,37 @@ fn explain(solution: Solution) -> Explanation {
   Explanation { lines, definition: solution.definition, note: solution.note }
 }
 
+// ## Moves
+
+// A solver's attempt at a clue, which is a blank one if she hasn't begun.
+spec fn attempt_of(db: State, solver_id: Str, id: Str) -> Attempt? {
+  clue = try db.clues.row(id)
+  db.attempts.row((id, solver_id)) else Attempt { clue_id: id, step_count: clue.step_count }
+}
+
 // Returns whether it's right.
 export mutation guess(edit db: State, edit tx: Tx, id: Text, typed: Text) -> Bool {
+  // It's judged against this clue's own saved answer.
+  claim if succeeds {
+    access.saved_solution(old db, id) is some(solution)
+      and result == (answers.typed_letters(typed) == answers.letters_of(solution.answer))
+  }
+
+  // A right guess solves the clue, and a wrong one is only added to her list.
+  claim if succeeds {
+    answers.read_letters(typed) is some(letters)
+      and attempt_of(old db, tx.user_id, id) is some(before)
+      and db.attempts.row((id, tx.user_id)) is some(after)
+      and after.hints == before.hints
+      and if result {
+        after.outcome is :solved and after.wrong_guesses == before.wrong_guesses
+      } else {
+        after.outcome is :trying and after.wrong_guesses == before.wrong_guesses + [letters]
+      }
+  }
+
+  claim db.attempts.differs_only_at(old db.attempts, (id, tx.user_id))
+
   letters = answers.read_letters(typed) else fail calls.invalid("Guess with the letters A to Z.")
   attempt = access.attempt_after_guess(db, tx, id, letters)
   save(edit db, tx.user_id, attempt)
@@ -59,12 +88,32 @@ export mutation guess(edit db: State, edit tx: Tx, id: Text, typed: Text) -> Boo
 
 // `number` counts from 1.
 export mutation uncover(edit db: State, edit tx: Tx, id: Text, number: StepCount) {
+  claim if succeeds {
+    attempt_of(old db, tx.user_id, id) is some(before)
+      and db.attempts.row((id, tx.user_id)) is some(after)
+      and after.hints == max(before.hints, number)
+      and after.wrong_guesses == before.wrong_guesses
+      and after.outcome is :trying
+  }
+
+  claim db.attempts.differs_only_at(old db.attempts, (id, tx.user_id))
+
   var attempt = access.attempt_to_continue(db, tx, id)
   attempt.uncover(number)
   save(edit db, tx.user_id, attempt)
 }
 
 export mutation give_up(edit db: State, edit tx: Tx, id: Text) {
+  claim if succeeds {
+    attempt_of(old db, tx.user_id, id) is some(before)
+      and db.attempts.row((id, tx.user_id)) is some(after)
+      and after.hints == before.hints
+      and after.wrong_guesses == before.wrong_guesses
+      and after.outcome is :gave_up
+  }
+
+  claim db.attempts.differs_only_at(old db.attempts, (id, tx.user_id))
+
   var attempt = access.attempt_to_continue(db, tx, id)
   attempt.outcome = :gave_up
   save(edit db, tx.user_id, attempt)

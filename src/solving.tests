@@ -57,6 +57,18 @@ test "the answer isn't sent until it's solved or given up, even with every hint 
   })
 }
 
+test "another clue's answer is a wrong guess, and solving one clue leaves the other alone" {
+  play(() => {
+    (ann, id) = posted()
+    other_id = ann.send(Server.clues.post(anagram("Mad planet", "planet", "platen")))
+    bo = tester("bo", other_id, guesses: ["platen"])
+    expect not bo.send(Server.solving.guess(id, "platen"))
+    expect bo.send(Server.solving.page(id)).solution is none
+    expect progress_of(bo, id).summary == Summary { outcome: :trying, hints: 0, wrong_guesses: 1 }
+    expect progress_of(bo, other_id).summary.outcome is :solved
+  })
+}
+
 test "a guess that couldn't be right is refused, and costs nothing" {
   play(() => {
     (_, id) = posted()
