@@ -23,9 +23,7 @@ pub fn letters_of(answer: Str) -> List<u8> {
 }
 
 // The letters in what someone typed, as capitals without accents.
-pub spec fn typed_letters(typed: Str) -> [u8] {
-  capitals(text_search.fold(typed).upper_ascii())
-}
+pub spec fn typed_letters(typed: Str) -> [u8] { capitals(text_search.fold(typed).upper_ascii()) }
 
 spec fn capitals(text: [u8]) -> [u8] { text.filter(byte => 'A' <= byte <= 'Z') }
 

@@ -15,13 +15,52 @@ pub data Line {
   origins: List<Int>,
 }
 
+// Whether a line says what this step does, and how long its piece is.
+spec fn describes(line: Line, step: Step, piece: [u8]) -> Bool {
+  line.kind == entries.kind_of(step.move)
+    and line.inputs == step.inputs
+    and line.cue == step.cue
+    and line.size == piece.size
+}
+
 pub fn of_solution(solution: Solution) -> List<Line> {
-  bench = recipes.work_out(solution.steps) catch _ { panic("a Solution's recipe is sound") }
-  draw(solution.steps, bench.pieces)
+  claim result.size == solution.steps.size
+  claim result.last()?.letters.bytes == answers.letters_of(solution.answer)
+
+  first_lines(solution.steps, solution.steps.size)
+}
+
+// `steps` has to be a Solution's recipe. Those after the first `count` aren't even worked out, so
+// that nothing of them can get into a hint.
+fn first_lines(steps: [Step], count: Size) -> List<Line> {
+  require count <= steps.size
+  claim result.size == count
+  claim every pieces: List<Piece> {
+    if recipes.yields(steps, pieces) {
+      every i, line in result {
+        describes(line, steps[i], pieces[i]) and line.letters.bytes == pieces[i]
+      }
+    }
+  }
+
+  bench = recipes.work_out(steps[..count]) catch _ { panic("a Solution's recipe is sound") }
+  proof recipes.pieces_are_letters(steps[..count], bench.pieces)
+  prove every pieces: List<Piece> {
+    if recipes.yields(steps, pieces) { bench.pieces == pieces[..count] }
+  } by {
+    recipes.pieces_are_settled(steps, pieces, count, bench.pieces)
+  }
+
+  draw(steps[..count], bench.pieces)
 }
 
 // `pieces` has to be what `recipes.work_out` made from these steps.
 pub fn draw(steps: [Step], pieces: [Piece]) -> List<Line> {
+  claim result.size == steps.size
+  claim every i, line in result {
+    describes(line, steps[i], pieces[i]) and line.letters == pieces[i].utf8_lossy()
+  }
+
   var lines = List<Line>()
   for index, step in steps {
     lines.push(Line {
@@ -62,14 +101,62 @@ fn scrambled_origins(from: Line, into: Str) -> List<Int> {
 
 // The first `count` steps, as a solver may see them before she has finished.
 pub fn hints(solution: Solution, count: Size) -> List<Line> {
-  claim result.size <= count
+  claim result.size == min(count, solution.steps.size)
+
+  // Each is the step with its number, and has that step's letters unless they're the answer.
+  claim every pieces: List<Piece> {
+    if recipes.yields(solution.steps, pieces) {
+      every i, hint in result {
+        describes(hint, solution.steps[i], pieces[i])
+          and if pieces[i] == answers.letters_of(solution.answer) {
+            hint.letters.is_empty() and hint.origins.is_empty()
+          } else {
+            hint.letters.bytes == pieces[i]
+          }
+      }
+    }
+  }
+
   claim every hint in result {
     hint.letters.is_empty() or hint.letters.bytes != answers.letters_of(solution.answer)
   }
 
   answer = answers.letters_of(solution.answer)
-  lines = of_solution(solution)
-  lines[..min(count, lines.size)].map(line => {
+  first_lines(solution.steps, min(count, solution.steps.size)).map(line => {
     if line.letters.bytes == answer { Line { ..line, letters: "", origins: [] } } else { copy line }
   })
+}
+
+// Whether two solutions begin with the same `count` steps, and the same ones of those spell the
+// answer, which a solver can tell because they're left blank. All else may differ: the answer, the
+// later steps, the definition and the note.
+pub spec fn begin_alike(one: Solution, other: Solution, count: Size) -> Bool {
+  count <= one.steps.size
+    and count <= other.steps.size
+    and one.steps[..count] == other.steps[..count]
+    and (every pieces: List<Piece> {
+      if recipes.yields(one.steps[..count], pieces) {
+        every piece in pieces {
+          (piece == answers.letters_of(one.answer)) == (piece == answers.letters_of(other.answer))
+        }
+      }
+    })
+}
+
+pub proof fn hints_hide_the_rest(one: Solution, other: Solution, count: Size) {
+  claim if begin_alike(one, other, count)
+      and hints(one, count) returns first
+      and hints(other, count) returns second {
+    first == second
+  }
+
+  if begin_alike(one, other, count)
+      and first_lines(one.steps, count) returns lines
+      and first_lines(other.steps, count) returns other_lines
+      and recipes.work_out(one.steps[..count]) returns bench {
+    prove lines == other_lines
+    prove recipes.yields(one.steps[..count], bench.pieces)
+    recipes.pieces_are_letters(one.steps[..count], bench.pieces)
+    prove every i, line in lines { line.letters.bytes == bench.pieces[i] }
+  }
 }

@@ -48,15 +48,40 @@ spec fn makes(move: Move, inputs: [Piece], made: [u8]) -> Bool {
 
 // Whether the step at `index` makes its piece, and makes it from earlier ones.
 spec fn follows(step: Step, pieces: [Piece], index: Int) -> Bool {
-  step.inputs.all(input => 0 <= input < index)
+  0 <= index < pieces.size
+    and step.inputs.all(input => 0 <= input < index)
     and makes(step.move, step.inputs.map(input => pieces[input]), pieces[index])
 }
 
+// Whether the steps make these pieces, one each.
+pub spec fn yields(steps: [Step], pieces: [Piece]) -> Bool {
+  pieces.size == steps.size and (every i in 0..steps.size { follows(steps[i], pieces, i) })
+}
+
 // Whether the steps make these pieces, of which the last is the answer.
-spec fn produces(steps: [Step], pieces: [Piece], answer: [u8]) -> Bool {
-  pieces.size == steps.size
-    and pieces.last() == answer
-    and (every i in 0..steps.size { follows(steps[i], pieces, i) })
+pub spec fn produces(steps: [Step], pieces: [Piece], answer: [u8]) -> Bool {
+  yields(steps, pieces) and pieces.last() == answer
+}
+
+// A step's piece is settled by the steps up to it, whatever comes later.
+pub proof fn pieces_are_settled(steps: [Step], pieces: [Piece], count: Int, first: [Piece]) {
+  require 0 <= count <= steps.size and yields(steps, pieces) and yields(steps[..count], first)
+  claim first == pieces[..count]
+  decreases count
+
+  if count > 0 {
+    pieces_are_settled(steps, pieces, count - 1, first[..count - 1])
+  }
+}
+
+// Every piece is made of the letters A to Z.
+pub proof fn pieces_are_letters(steps: [Step], pieces: [Piece]) {
+  require yields(steps, pieces)
+  claim every piece in pieces { piece.all(byte => 'A' <= byte <= 'Z') }
+
+  if steps.size > 0 {
+    pieces_are_letters(steps[..steps.size - 1], pieces[..steps.size - 1])
+  }
 }
 
 // How many of this letter a move brings in from outside.

@@ -89,7 +89,7 @@ pub fn attempt_to_continue(db: State, tx: Tx, id: Str) -> Attempt {
 // ## Spoilers
 
 // The brief's rule, for the claims below. No role is let off.
-spec fn has_earned_spoilers(db: State, user_id: Str, id: Str) -> Bool {
+pub spec fn has_earned_spoilers(db: State, user_id: Str, id: Str) -> Bool {
   db.clues.row(id)?.author_id == user_id
     or db.attempts.row((id, user_id))?.outcome is some(:solved | :gave_up)
 }
@@ -106,6 +106,7 @@ fn may_see_spoilers(db: State, user_id: Str, id: Str) -> Bool {
 
 pub fn solution(db: State, user: User, id: Str) -> Solution? {
   claim (result is not none) == has_earned_spoilers(db, user.id, id)
+  claim result is none or result == saved_solution(db, id)
 
   if may_see_spoilers(db, user.id, id) { unlock_solution(db, id) } else { none }
 }

@@ -1,8 +1,12 @@
 // Proofs that a clue's secrets make no difference to what a solver is sent before she has finished.
 // Each makes a reply, swaps a secret for any other, and makes the reply again. Nothing calls them.
-import server/backend { User }
+import server/backend { Tx, User }
 import server/private_rows { Private }
+import ../share/answers { Letters }
+import ../share/diagrams
 import ../share/entries { Solution }
+import ./access
+import ./board { Order, Shelf }
 import ./comments
 import ./solving
 import ./state { Comment, State }
@@ -19,7 +23,7 @@ fn is_author_or_finisher(db: State, user: User, id: Str) -> Bool {
     or db.attempts.get((id, user.id))?.outcome is some(:solved | :gave_up)
 }
 
-// Hints are meant to depend on the solution, so this is about someone who hasn't taken one.
+// Someone who hasn't taken a hint learns nothing at all.
 pub fn page_hides_solution(edit db: State, user: User, id: Text, other: Solution) -> ProofOnly<Bool>
     fails nothing {
   claim result
@@ -31,6 +35,77 @@ pub fn page_hides_solution(edit db: State, user: User, id: Text, other: Solution
   db.solutions.put(id, Private(id, other))
   after = reply(() => solving.page(user, db, id))
   proof_only(identical(before, after))
+}
+
+// With `n` hints, she learns the first `n` steps and no more.
+pub fn page_hides_later_steps(
+  edit db: State,
+  user: User,
+  id: Text,
+  other: Solution,
+) -> ProofOnly<Bool> fails nothing {
+  claim result
+
+  if is_author_or_finisher(db, user, id) { return proof_only(true) }
+  hints = db.attempts.get((id, user.id))?.hints else 0
+  proof if access.saved_solution(db, id) is some(saved) {
+    diagrams.hints_hide_the_rest(saved, other, hints)
+  }
+
+  before = reply(() => solving.page(user, db, id))
+  db.solutions.put(id, Private(id, other))
+  after = reply(() => solving.page(user, db, id))
+  proof_only(
+    if access.saved_solution(old db, id) is some(saved)
+        and diagrams.begin_alike(saved, other, hints) {
+      identical(before, after)
+    }
+  )
+}
+
+// The board, at any search and in any order, doesn't depend on a solution at all.
+pub fn board_hides_solution(
+  edit db: State,
+  user: User,
+  shelf: Shelf,
+  order: Order,
+  search: Text,
+  page: Int,
+  id: Text,
+  other: Solution,
+) -> ProofOnly<Bool> fails nothing {
+  claim result
+
+  before = reply(() => board.list(user, db, shelf: shelf, order: order, search: search, page: page))
+  db.solutions.put(id, Private(id, other))
+  after = reply(() => board.list(user, db, shelf: shelf, order: order, search: search, page: page))
+  proof_only(identical(before, after))
+}
+
+// A guess that misses tells her nothing else, but for the answer's length. This is the only
+// function that opens a solution for a guess.
+pub fn miss_hides_solution(
+  edit db: State,
+  tx: Tx,
+  id: Text,
+  letters: Letters,
+  other: Solution,
+) -> ProofOnly<Bool> fails nothing {
+  claim result
+
+  before = reply(() => access.attempt_after_guess(db, tx, id, letters))
+  db.solutions.put(id, Private(id, other))
+  after = reply(() => access.attempt_after_guess(db, tx, id, letters))
+  proof_only(
+    if access.saved_solution(old db, id) is some(saved) and misses_both(letters, saved, other) {
+      identical(before, after)
+    }
+  )
+}
+
+spec fn misses_both(guess: Str, one: Solution, other: Solution) -> Bool {
+  (first, second) = (answers.letters_of(one.answer), answers.letters_of(other.answer))
+  first.size == second.size and guess.bytes != first and guess.bytes != second
 }
 
 pub fn list_hides_comments(

@@ -3,7 +3,7 @@
 // anything different.
 import server/scenarios { anonymous }
 import server/two_worlds
-import ../share/entries { anagram }
+import ../share/entries { Entry, StepEntry, anagram, planet }
 import ./account { joined, signed_in }
 import ./clues
 import ./main { play }
@@ -30,6 +30,27 @@ test "with every hint and a wrong guess, a solver can't tell which of two answer
     for number in 1..=2 { bo.send(Server.solving.uncover(id, number)) }
     _ = bo.send(Server.solving.guess(id, "stra"))
     _ = bo.send(Server.clues.post(anagram("Mad rats", "rats", "star")))
+  })
+}
+
+test "with one hint, a solver can't tell what the later steps, the definition or the note are" {
+  set_time_limit(5m)
+  var other = Entry { ..planet(), answer: "carpet", definition: "Mars", note: "" }
+  other.steps[1] = StepEntry { id: 2, kind: :word, letters: "car", cue: "example" }
+  other.steps[2] = StepEntry { id: 3, kind: :join, inputs: [2, 1] }
+
+  two_worlds.run(play, except: finishing + ["POST /_calls/solving/uncover"], worlds => {
+    (ann, bo) = (joined("ann"), joined("bo"))
+    _ = worlds.secretly_either(
+      owner: ann,
+      outsiders: [bo, signed_in("admin"), anonymous()],
+      () => ann.post_call(Server.clues.post(planet())),
+      () => ann.post_call(Server.clues.post(other)),
+    )
+
+    id = bo.send(Server.board.list()).cards[0].id
+    bo.send(Server.solving.uncover(id, 1))
+    _ = bo.send(Server.solving.guess(id, "saturn"))
   })
 }
 

@@ -26,6 +26,23 @@ pub data CluePage {
 }
 
 export query page(user: User, db: State, id: Text) -> CluePage {
+  // Her hints are from this clue's own solution, and are as many as she has uncovered.
+  claim if succeeds and db.attempts.row((id, user.id)) is some(attempt) {
+    access.saved_solution(db, id) is some(solution)
+      and result.progress?.hints == diagrams.hints(solution, attempt.hints)
+  }
+
+  // The answer is shown just to the author and the finishers, and it's this clue's.
+  claim if succeeds {
+    (result.solution is not none) == access.has_earned_spoilers(db, user.id, id)
+  }
+
+  claim if succeeds and result.solution is some(shown) {
+    access.saved_solution(db, id) is some(solution)
+      and shown.lines.last()?.letters.bytes == answers.letters_of(solution.answer)
+      and (shown.definition, shown.note) == (solution.definition, solution.note)
+  }
+
   CluePage {
     card: cards.of(db, user, id, access.clue(db, user.id, user.role, id)),
     progress: progress(db, user, id),
