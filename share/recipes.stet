@@ -63,6 +63,30 @@ pub spec fn produces(steps: [Step], pieces: [Piece], answer: [u8]) -> Bool {
   yields(steps, pieces) and pieces.last() == answer
 }
 
+// How many times these steps use the piece at `index`.
+spec fn uses(steps: [Step], index: Int) -> Int { steps.sum(step => step.inputs.count_of(index)) }
+
+spec fn is_idle_scramble(move: Move, inputs: [Piece]) -> Bool {
+  move is :scramble(letters) and inputs.first() == letters.bytes
+}
+
+// Whether the steps make these pieces without using one twice, and each scramble moves a letter.
+spec fn is_workable(steps: [Step], pieces: [Piece]) -> Bool {
+  yields(steps, pieces)
+    and (every i in 0..steps.size { uses(steps, i) <= 1 })
+    and (every step in steps {
+      not is_idle_scramble(step.move, step.inputs.map(input => pieces[input]))
+    })
+}
+
+// All that NOTES.md asks of a recipe. It has wordplay, and every piece but the last is used once.
+pub spec fn is_good(steps: [Step], pieces: [Piece], answer: [u8]) -> Bool {
+  steps.size >= 2
+    and produces(steps, pieces, answer)
+    and is_workable(steps, pieces)
+    and (every i in 0..steps.size - 1 { uses(steps, i) == 1 })
+}
+
 // A step's piece is settled by the steps up to it, whatever comes later.
 pub proof fn pieces_are_settled(steps: [Step], pieces: [Piece], count: Int, first: [Piece]) {
   require 0 <= count <= steps.size and yields(steps, pieces) and yields(steps[..count], first)
@@ -95,7 +119,10 @@ spec fn held(pieces: [Piece], letter: u8) -> Int { pieces.sum(piece => piece.cou
 
 // Returns each step's piece, if the recipe makes exactly these letters and leaves nothing over.
 pub fn check(steps: [Step], answer: [u8]) -> List<Piece> fails Fault {
-  claim if succeeds { produces(steps, result, answer) }
+  claim if succeeds { is_good(steps, result, answer) }
+  claim every pieces: List<Piece> {
+    if is_good(steps, pieces, answer) { succeeds }
+  }
 
   // A solver is never left with a letter to spare, or one that came from nowhere.
   claim if succeeds {
@@ -120,11 +147,15 @@ pub fn check(steps: [Step], answer: [u8]) -> List<Piece> fails Fault {
 
 pub fn is_sound(steps: [Step], answer: [u8]) -> Bool {
   claim if result {
-    any pieces: List<Piece> { produces(steps, pieces, answer) }
+    any pieces: List<Piece> { is_good(steps, pieces, answer) }
+  }
+
+  claim every pieces: List<Piece> {
+    if is_good(steps, pieces, answer) { result }
   }
 
   made = check(steps, answer) catch _ { return false }
-  prove produces(steps, made, answer)
+  prove is_good(steps, made, answer)
   true
 }
 
@@ -137,19 +168,48 @@ spec fn is_worked_out(steps: [Step], bench: Bench) -> Bool {
     and loose.size == steps.size
     and (every i in 0..steps.size { follows(steps[i], pieces, i) })
     and (every i in 0..steps.size { loose[i].is_empty() or loose[i] == pieces[i] })
+    and (every i in 0..steps.size { not pieces[i].is_empty() })
     and (steps.is_empty() or loose.last() == pieces.last())
     and (every letter: u8 {
       held(loose, letter) == steps.sum(step => brought(step.move, letter))
     })
 }
 
+// Whether just those pieces have been used up that the steps use, and none of them twice.
+spec fn is_accounted_for(steps: [Step], loose: [Piece]) -> Bool {
+  every i: Int {
+    uses(steps, i) == if 0 <= i < loose.size and loose[i].is_empty() { 1 } else { 0 }
+  }
+}
+
 // Carries out the steps of a recipe, which needn't be finished.
 pub fn work_out(steps: [Step]) -> Bench fails Fault {
   claim if succeeds { is_worked_out(steps, result) }
+  claim if succeeds {
+    is_accounted_for(steps, result.loose) and is_workable(steps, result.pieces)
+  }
+
+  claim every pieces: List<Piece> {
+    if is_workable(steps, pieces) { succeeds and result.pieces == pieces }
+  }
 
   var bench = Bench {}
   for index, step in steps {
     invariant is_worked_out(steps[..index], bench)
+    invariant is_accounted_for(steps[..index], bench.loose)
+    invariant every i in 0..index {
+      not is_idle_scramble(steps[i].move, steps[i].inputs.map(input => bench.pieces[input]))
+    }
+
+    invariant every pieces: List<Piece> {
+      if is_workable(steps, pieces) { bench.pieces == pieces[..index] }
+    }
+
+    prove every i: Int {
+      uses(steps[..index + 1], i) == uses(steps[..index], i) + step.inputs.count_of(i)
+    }
+
+    prove every i: Int { uses(steps[..index + 1], i) <= uses(steps, i) }
 
     inputs = use_up(edit bench.loose, step.inputs) catch problem {
       fail Fault { step: index, problem }
@@ -176,12 +236,31 @@ spec fn has_moved(indexes: [Int], before: [Piece], after: [Piece], taken: [Piece
     })
 }
 
+// Whether `indexes` has each piece that has gone from `before` once, and has nothing else.
+spec fn is_struck_off(indexes: [Int], before: [Piece], after: [Piece]) -> Bool {
+  after.size == before.size and every i: Int {
+    indexes.count_of(i)
+      == if 0 <= i < before.size and after[i].is_empty() and not before[i].is_empty() {
+        1
+      } else {
+        0
+      }
+  }
+}
+
 fn use_up(edit loose: List<Piece>, indexes: [Int]) -> List<Piece> fails Problem {
   claim if succeeds { has_moved(indexes, old loose, loose, result) }
+  claim if succeeds { is_struck_off(indexes, old loose, loose) }
+  claim if fails {
+    any i in indexes {
+      not (0 <= i < (old loose).size) or (old loose)[i].is_empty() or indexes.count_of(i) > 1
+    }
+  }
 
   var taken = List<Piece>()
   for done, index in indexes {
     invariant has_moved(indexes[..done], old loose, loose, taken)
+    invariant is_struck_off(indexes[..done], old loose, loose)
 
     if not (0 <= index < loose.size) { fail Problem.no_such_piece }
     if loose[index].is_empty() { fail Problem.used_twice(index) }
@@ -192,7 +271,17 @@ fn use_up(edit loose: List<Piece>, indexes: [Int]) -> List<Piece> fails Problem 
 }
 
 fn apply(move: Move, inputs: [Piece]) -> Piece fails Problem {
-  claim if succeeds { makes(move, inputs, result) }
+  claim if succeeds {
+    makes(move, inputs, result) and not is_idle_scramble(move, inputs)
+  }
+
+  claim if succeeds and inputs.all(piece => not piece.is_empty()) { not result.is_empty() }
+  claim every made: Piece {
+    if makes(move, inputs, made) and not is_idle_scramble(move, inputs) {
+      succeeds and result == made
+    }
+  }
+
   claim if succeeds {
     every letter: u8 {
       result.count_of(letter) == held(inputs, letter) + brought(move, letter)
