@@ -27,15 +27,30 @@ pub spec fn typed_letters(typed: Str) -> [u8] { capitals(text_search.fold(typed)
 
 spec fn capitals(text: [u8]) -> [u8] { text.filter(byte => 'A' <= byte <= 'Z') }
 
+// A letter, or something that's ignored between letters.
+spec fn is_allowed(char: Char) -> Bool {
+  char is 'A'..='Z' | '-' | '‐' | '–' | '\'' | '’' | '.' | ',' | '!' | '?' or char.is_space()
+}
+
+spec fn is_all_allowed(text: Str) -> Bool {
+  every char in text.chars { is_allowed(char) }
+}
+
 // Tidies what someone typed. Returns none if it has no letters or too many, or has something that a
 // square can't hold, such as a digit. Dropping that would quietly make it another answer.
 pub fn read_answer(typed: Str) -> Answer? {
   claim if result is some(answer) { letters_of(answer) == typed_letters(typed) }
+  claim (result is not none)
+    == (1 <= typed_letters(typed).size <= 50
+      and is_all_allowed(text_search.fold(typed).upper_ascii()))
 
   var answer = "", gap = ""
   for char in text_search.fold(typed).upper_ascii().chars {
     invariant gap is "" | " " | "-"
     invariant capitals(answer) + capitals(_rest) == typed_letters(typed)
+    invariant answer.is_empty() or answer.size < 2 * capitals(answer).size
+    invariant answer.bytes.all(byte => is_letter(byte) or is_gap(byte))
+    invariant is_all_allowed(_rest) == is_all_allowed(text_search.fold(typed).upper_ascii())
 
     match char {
       'A'..='Z' => {
@@ -56,6 +71,7 @@ pub fn read_answer(typed: Str) -> Answer? {
 // The same, without the gaps between words.
 pub fn read_letters(typed: Str) -> Letters? {
   claim if result is some(letters) { letters.bytes == typed_letters(typed) }
+  claim (result is none) == (read_answer(typed) is none)
 
   Letters.of(letters_of(try read_answer(typed)).utf8_lossy())
 }

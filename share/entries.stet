@@ -3,7 +3,7 @@ import text_search
 import unicode
 import ./answers { Answer, Letters, max_letters }
 import ./faults
-import ./recipes { Fault, Move, Step }
+import ./recipes { Fault, Move, Piece, Step }
 
 pub const max_steps = 20
 const max_clue_size = 200
@@ -67,7 +67,60 @@ pub fn Complaint.text(self) -> Text {
 
 pub data Vetted { text: ClueText, solution: Solution }
 
+// Whether `step` is the one that was typed at `index`. An id stands for the first step that has it.
+spec fn is_typed_step(entry: Entry, index: Int, step: Step) -> Bool {
+  typed = entry.steps.get(index) else return false
+  kind_of(step.move) == typed.kind
+    and (if step.move is :word(letters) | :scramble(letters) {
+      answers.read_letters(typed.letters) == letters
+    })
+    and (if step.move is :insert(after) { after == typed.after })
+    and quoted_from(entry.words(), typed.cue) == step.cue
+    and step.inputs.size == typed.inputs.size
+    and (every i, input in step.inputs {
+      entry.steps[..index].find_where(it => it.id == typed.inputs[i]) is some(at) and at == input
+    })
+}
+
+spec fn is_typed_recipe(entry: Entry, steps: [Step]) -> Bool {
+  steps.size == entry.steps.size and (every i, step in steps { is_typed_step(entry, i, step) })
+}
+
+// Whether this clue and its solution are what was typed, once that has been tidied.
+pub spec fn is_as_typed(entry: Entry, text: Str, solution: Solution) -> Bool {
+  text == entry.words()
+    and answers.read_answer(entry.answer) == solution.answer
+    and answers.letters_of(solution.answer) == answers.typed_letters(entry.answer)
+    and is_typed_recipe(entry, solution.steps)
+    and quoted_from(text, entry.definition) == solution.definition
+    and solution.note == unicode.trim(entry.note)
+}
+
+// Whether each field is within the limits in NOTES.md, and `steps` is the typed recipe, and is
+// good.
+pub spec fn is_postable(entry: Entry, steps: [Step], pieces: [Piece]) -> Bool {
+  not entry.words().is_blank()
+    and entry.words().char_count() <= 200
+    and answers.read_answer(entry.answer) is not none
+    and quoted_from(entry.words(), entry.definition) is not none
+    and unicode.trim(entry.note).char_count() <= 500
+    and steps.size <= 20
+    and is_typed_recipe(entry, steps)
+    and recipes.is_good(steps, pieces, answers.typed_letters(entry.answer))
+}
+
 pub fn vet(entry: Entry) -> Vetted fails Complaint {
+  claim if succeeds { is_as_typed(entry, result.text, result.solution) }
+  claim if succeeds {
+    any pieces: List<Piece> { is_postable(entry, result.solution.steps, pieces) }
+  }
+
+  claim every good: List<Step> {
+    every pieces: List<Piece> {
+      if is_postable(entry, good, pieces) { succeeds }
+    }
+  }
+
   text = ClueText.of(entry.words())
     else fail Complaint { message: "Write a clue of up to 200 characters." }
   answer = answers.read_answer(entry.answer)
@@ -82,7 +135,15 @@ pub fn vet(entry: Entry) -> Vetted fails Complaint {
   }
 
   var steps = List<Step>()
-  for index in 0..entry.steps.size { steps.push(read_step(entry, index)) }
+  for index in 0..entry.steps.size {
+    invariant steps.size == index and (every i, step in steps { is_typed_step(entry, i, step) })
+    invariant every good: List<Step> {
+      if is_typed_recipe(entry, good) { steps == good[..index] }
+    }
+
+    steps.push(read_step(entry, index))
+  }
+
   letters = answers.letters_of(answer)
   _ = recipes.check(steps, letters) catch fault { fail complaint_about(fault, letters) }
   Vetted { text, solution: Solution { answer, steps, definition, note } }
@@ -96,6 +157,11 @@ pub fn complaint_about(fault: Fault, answer: [u8]) -> Complaint {
 }
 
 pub fn read_step(entry: Entry, index: Size) -> Step fails Complaint {
+  claim if succeeds { is_typed_step(entry, index, result) }
+  claim every step: Step {
+    if is_typed_step(entry, index, step) { succeeds and result == step }
+  }
+
   typed = entry.steps[index]
   move = read_move(typed)
     else fail Complaint { message: "Enter 1 to {max_letters} letters, from A to Z.", step: index }
@@ -141,10 +207,14 @@ pub fn from_posted(text: Str, solution: Solution) -> Entry {
 // Returns the part of `clue` that was typed, as the clue spells it, or "" if nothing was. A hint
 // shows its step's cue, and this is what keeps that from saying more than the clue does.
 fn quoted_from(clue: Str, typed: Str) -> Text? {
+  claim if result is some(quote) { clue.contains(quote) }
+
   words = unicode.trim(typed)
   if words.is_empty() { return "" }
   span = try locate(clue, words)
-  clue[span.start..span.end]
+  quote = clue[span.start..span.end]
+  prove appears_at(clue, quote, span.start)
+  quote
 }
 
 // Finds `words` in a clue. A match of whole words is preferred, so that "in" isn't found in

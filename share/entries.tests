@@ -64,6 +64,13 @@ test "a step can't use itself or a step that isn't there" {
     == "Step 3: Choose the pieces that this step uses."
 }
 
+test "steps are found by their ids, in any order, and a repeated id stands for the first" {
+  var entry = planet()
+  (entry.steps[0].id, entry.steps[1].id, entry.steps[2].id) = (7, -2, 7)
+  entry.steps[2].inputs = [-2, 7]
+  expect vet(entry) == vet(planet())
+}
+
 test "a cue or a definition can't say what the clue doesn't" {
   expect complaint_after(it => it.steps[0].cue = "planet")
     == "Step 1: The cue has to be words from the clue."

@@ -5,6 +5,7 @@ import server/backend { Tx, User }
 import server/private_rows { Private }
 import ../share/answers
 import ../share/entries { Entry, Solution, Vetted }
+import ../share/recipes { Piece, Step }
 import ./access
 import ./attempts { StepCount }
 import ./cards
@@ -12,6 +13,29 @@ import ./state { Clue, State }
 
 // Returns the new clue's id.
 export mutation post(edit db: State, edit tx: Tx, entry: Entry) -> Text {
+  // What's saved is what she typed, under her name, and it's open to solvers.
+  claim if succeeds {
+    db.clues.row(result) is some(clue)
+      and access.saved_solution(db, result) is some(solution)
+      and entries.is_as_typed(entry, clue.text, solution)
+      and clue.author_id == tx.user_id
+      and not (clue.is_closed or clue.is_taken_down)
+  }
+
+  // The brief's rule: the recipe that she typed produces exactly the letters of her answer.
+  claim if succeeds {
+    access.saved_solution(db, result) is some(solution) and any pieces: List<Piece> {
+      recipes.produces(solution.steps, pieces, answers.typed_letters(entry.answer))
+    }
+  }
+
+  // No good clue is turned away.
+  claim every steps: List<Step> {
+    every pieces: List<Piece> {
+      if entries.is_postable(entry, steps, pieces) { succeeds }
+    }
+  }
+
   Vetted { text, solution } = entries.vet(entry) catch complaint {
     fail calls.invalid(complaint.text())
   }
