@@ -76,8 +76,21 @@ pub fn read_letters(typed: Str) -> Letters? {
   Letters.of(letters_of(try read_answer(typed)).utf8_lossy())
 }
 
+// Whether `pattern` has the answer's spaces and hyphens, and a blank for everything else.
+pub spec fn is_pattern_of(pattern: Str, answer: Str) -> Bool {
+  pattern.size == answer.size
+    and (every i, byte in answer.bytes {
+      pattern[i] == if byte is ' ' | '-' { byte } else { '_' }
+    })
+}
+
 // Blanks out the letters, so that "ICE CREAM" gives "___ _____".
 pub fn pattern_of(answer: Str) -> Text {
+  claim is_pattern_of(result, answer)
+
+  // Everyone sees a pattern, so it mustn't give a letter away.
+  claim letters_of(result).is_empty()
+
   answer.bytes.map(byte => if is_gap(byte) { byte } else { u8('_') }).utf8_lossy()
 }
 

@@ -24,6 +24,7 @@ claim never uses private_rows.read_as except [
   access.hints,
   access.comments,
   access.attempt_after_guess,
+  state.State.invariants,
 ]
 
 fn main() {

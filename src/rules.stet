@@ -1,6 +1,9 @@
 // The tests behind `State.rules` and `State.invariants`. Each looks only at the rows that differ
 // between `before` and `after`.
+import server/private_rows
+import ../share/answers
 import ../share/ratings { Tally }
+import ./access
 import ./attempts { Attempt }
 import ./roles { Role }
 import ./state { Clue, State }
@@ -46,7 +49,62 @@ pub fn clues_have_solutions(before: State, after: State) -> Bool {
   }) and solutions.all_changes(before.solutions, (id, _, _) => clues.has(id) == solutions.has(id))
 }
 
+spec fn clue_matches(db: State, id: Str) -> Bool {
+  clue = db.clues.row(id) else return true
+  access.saved_solution(db, id) is some(solution)
+    and answers.is_pattern_of(clue.pattern, solution.answer)
+    and clue.step_count == solution.steps.size
+}
+
+pub spec fn all_clues_match(db: State) -> Bool {
+  every id: Text { clue_matches(db, id) }
+}
+
+// This opens solutions, so main.stet lets only `State.invariants` call it.
+pub fn clues_match_solutions(before: State, after: State) -> Bool {
+  after.clues.all_changes(before.clues, (id, old_clue, new_clue) => {
+    current = new_clue else return true
+    (old_clue?.pattern == current.pattern and old_clue?.step_count == current.step_count)
+      or matches_solution(after, id)
+  }) and after.solutions.all_changes(before.solutions, (id, _, _) => matches_solution(after, id))
+}
+
+fn matches_solution(db: State, id: Str) -> Bool {
+  claim result == clue_matches(db, id)
+
+  clue = db.clues.get(id) else return true
+  stored = db.solutions.get(id) else return false
+  solution = stored.read(private_rows.read_as(stored.owner)) else return false
+  clue.pattern == answers.pattern_of(solution.answer) and clue.step_count == solution.steps.size
+}
+
 // ## Attempts
+
+pub spec fn all_attempts_match(db: State) -> Bool {
+  every clue_id: Text {
+    every solver_id: Text {
+      if db.attempts.row((clue_id, solver_id)) is some(attempt) {
+        attempt.clue_id == clue_id
+          and db.clues.row(clue_id) is some(clue)
+          and clue.step_count == attempt.step_count
+      }
+    }
+  }
+}
+
+// A score divides by the attempt's own `step_count`, so that has to be its clue's.
+pub fn attempts_match_clues(before: State, after: State) -> Bool {
+  after.attempts.all_changes(before.attempts, ((clue_id, _), old_attempt, new_attempt) => {
+    current = new_attempt else return true
+    current.clue_id == clue_id
+      and (old_attempt?.step_count == current.step_count
+        or after.clues.get(clue_id)?.step_count == current.step_count)
+  })
+    and after.clues.all_changes(before.clues, (id, old_clue, new_clue) => {
+      previous = old_clue else return true
+      new_clue?.step_count == previous.step_count or after.attempts.count_under(id) == 0
+    })
+}
 
 pub fn attempts_are_own(before: State, after: State, user_id: Str) -> Bool {
   after.attempts.all_changes(before.attempts, ((clue_id, solver_id), _, attempt) => {

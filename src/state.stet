@@ -137,6 +137,11 @@ pub State is saved_state.Stored {
       rules.comments_stay(before, after, tx.user_id, tx.role),
     )
     proved require own_comments
+
+    // The invariants look only at the rows that changed. This is about all of them.
+    if not tx.skips_proof {
+      proved require if before.is_valid() { after.is_valid() }
+    }
   }
 
   // These are true of all the rows, so a release also tests them on those that it starts with.
@@ -148,5 +153,24 @@ pub State is saved_state.Stored {
     tallies =
       checks.keeps_rule("a rating counts each result once", rules.tallies_add_up(before, after))
     proved require tallies
+
+    patterns = checks.keeps_rule(
+      "a clue's pattern and step count are its solution's",
+      rules.clues_match_solutions(before, after),
+    )
+    proved require patterns
+
+    step_counts = checks.keeps_rule(
+      "an attempt's step count is its clue's",
+      rules.attempts_match_clues(before, after),
+    )
+    proved require step_counts
   }
 }
+
+// How the rows agree with one another. It's true of a new server, and every change keeps it true.
+pub spec fn State.is_valid(self) -> Bool {
+  rules.all_clues_match(self) and rules.all_attempts_match(self)
+}
+
+pub proof fn new_state_is_valid() { claim State {}.is_valid() }

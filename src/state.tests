@@ -76,6 +76,25 @@ test "each clue has a solution" {
   expect unsolvable.contains("has a solution")
 }
 
+test "a clue's pattern and step count are its solution's" {
+  (pattern, step_count): (Text, StepCount) =
+    each(("PLANET", 3), ("___ ___", 3), ("_____", 3), ("______", 2))
+  mismatched = broken_by("ann", db => {
+    post(edit db, "2", "ann")
+    _ = db.clues.update("2", clue => clue = Clue { ..clue, pattern, step_count })
+  })
+
+  expect mismatched.contains("its solution's")
+}
+
+test "an attempt's step count is its clue's" {
+  step_count: StepCount = each(2, 4)
+  expect broken_by("di", db => save(edit db, "di", Attempt { ..fresh, step_count }))
+    .contains("its clue's")
+  expect broken_by("bo", db => save(edit db, "bo", Attempt { ..stuck, step_count }))
+    .contains("its clue's")
+}
+
 test "nobody solves in someone else's name" {
   expect broken_by("di", db => save(edit db, "di", fresh)) == ""
   expect broken_by("bo", :admin, db => save(edit db, "di", fresh)).contains("someone else's name")
