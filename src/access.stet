@@ -64,12 +64,22 @@ fn missing_clue() -> calls.CallError {
 
 pub fn own_attempt(db: State, user: User, id: Str) -> Attempt? { db.attempts.get((id, user.id)) }
 
+// Whether `listed` has each attempt at this clue once, with its solver's id, and nothing else.
+pub spec fn are_all_attempts(db: State, id: Str, listed: [(Text, Attempt)]) -> Bool {
+  (every (solver_id, attempt) in listed { db.attempts.row((id, solver_id)) == attempt })
+    and (every solver_id: Text {
+      db.attempts.row((id, solver_id)) is none or listed.any(it => it.0 == solver_id)
+    })
+    and (every i in 1..listed.size { listed[i - 1].0 < listed[i].0 })
+}
+
 // Everyone's attempts at a clue, with their ids.
 pub fn attempts_at(db: State, user: User, id: Str) -> List<(Text, Attempt)> {
   claim succeeds == (db.clues.row(id)?.author_id == user.id)
+  claim if succeeds { are_all_attempts(db, id, result) }
 
   _ = own_clue(db, user.id, id)
-  db.attempts.all().under(id).map(row => (row.key().1, row.value()))
+  db.attempts.all().under(id).to_list().map(((key, attempt)) => (copy key.1, copy attempt))
 }
 
 // The attempt in which the caller may make a move. It's a new one if she hasn't begun.

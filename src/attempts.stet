@@ -21,6 +21,10 @@ pub data Attempt {
 
 pub fn Attempt.is_finished(self) -> Bool { @outcome is not :trying }
 
+pub fn Attempt.times_guessed(self, letters: Str) -> Int {
+  @wrong_guesses.count(guess => guess == letters)
+}
+
 // How an attempt went, without the guesses themselves.
 pub data Summary { outcome: Outcome, hints: Int, wrong_guesses: Int }
 

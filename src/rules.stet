@@ -132,6 +132,26 @@ pub fn attempts_only_advance(before: State, after: State) -> Bool {
   })
 }
 
+pub spec fn no_guess_is_repeated(db: State) -> Bool {
+  every key: (Text, Text) {
+    if db.attempts.row(key) is some(attempt) {
+      every letters: Text { attempt.times_guessed(letters) <= 1 }
+    }
+  }
+}
+
+// The report counts guesses, and calls that a count of solvers.
+pub fn guesses_differ(before: State, after: State) -> Bool {
+  after.attempts.all_changes(before.attempts, (_, old_attempt, new_attempt) => {
+    not repeats_a_guess(new_attempt) or repeats_a_guess(old_attempt)
+  })
+}
+
+fn repeats_a_guess(found: Attempt?) -> Bool {
+  attempt = found else return false
+  attempt.wrong_guesses.any(guess => attempt.times_guessed(guess) > 1)
+}
+
 // ## Comments
 
 pub fn comments_are_earned(before: State, after: State, user_id: Str) -> Bool {

@@ -165,12 +165,18 @@ pub State is saved_state.Stored {
       rules.attempts_match_clues(before, after),
     )
     proved require step_counts
+
+    guesses =
+      checks.keeps_rule("a solver's wrong guesses all differ", rules.guesses_differ(before, after))
+    proved require guesses
   }
 }
 
 // How the rows agree with one another. It's true of a new server, and every change keeps it true.
 pub spec fn State.is_valid(self) -> Bool {
-  rules.all_clues_match(self) and rules.all_attempts_match(self)
+  rules.all_clues_match(self)
+    and rules.all_attempts_match(self)
+    and rules.no_guess_is_repeated(self)
 }
 
 pub proof fn new_state_is_valid() { claim State {}.is_valid() }

@@ -1,5 +1,6 @@
 // These tests break each rule in `State.rules` on purpose. The mutations never do, so nothing else
 // would notice if a rule were weakened or removed.
+import ../share/answers { Letters }
 import ../share/entries { planet }
 
 fn post(edit db: State, id: Str, author_id: Str) {
@@ -123,6 +124,16 @@ test "hints come one at a time, and no hint or guess is taken back" {
     Attempt { ..stuck, wrong_guesses: ["URANUS"] },
   )
   expect broken_by("bo", db => save(edit db, "bo", cheat)).contains("taken back")
+}
+
+test "a solver's wrong guesses all differ" {
+  again: Letters = each("SATURN", "URANUS")
+  broken = broken_by("bo", db => save(edit db, "bo", Attempt {
+    ..stuck,
+    wrong_guesses: ["SATURN", again],
+  }))
+
+  expect if again == "SATURN" { broken.contains("all differ") } else { broken == "" }
 }
 
 test "a rating counts each result once" {
