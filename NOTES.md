@@ -7,6 +7,7 @@ The brief doesn't settle these. Each says what the app does for now.
 - **Does someone who gives up without trying count?** Yes, like anyone else who gives up. Someone who never finishes doesn't count.
 - **Can a clue be edited?** No, since its results would then be about different words. Its author reworks it as a new clue, with a rating of its own. Those who saw the first one may recognize the answer, and still count.
 - **Does the app judge the words?** No. It checks letters, and not whether CAR is a fair reading of "vehicle". It warns an author whose clue has its own answer in it, but lets her post it.
+- **May staff look at a closed clue?** Yes, at what any solver sees before her first move. Otherwise an author could close a clue to keep them from taking it down, while those who had begun it still saw it. It isn't on their board, so they need its link.
 - **Is one account one person?** The app assumes so. Anyone with a second email address can get a second account, and rate a clue again, even their own.
 
 ## Rules that always hold
@@ -39,4 +40,4 @@ The brief doesn't settle these. Each says what the app does for now.
 - **Wrong answers.** The author sees the ten that most solvers gave, without names. Those who are still trying count.
 - **Comments** show how their writer did on the clue. They can't be edited.
 - **The board** leaves out a member's own clues, and begins with the least tested.
-- **A closed clue** stays open to those who had made a move on it. **One that's taken down** is seen only by its author and staff, and keeps its results.
+- **A closed clue** stays open to those who had made a move on it. Staff can look at it too, but nobody can begin it. **One that's taken down** is seen only by its author and staff, and keeps its results. Staff can still solve it, unless it's closed to them.

@@ -15,18 +15,18 @@ pub fn is_staff(role: Int) -> Bool { role >= Role.staff.rank() }
 // ## Clues
 
 // Why `user_id` may not see this clue, or none if she may. Closing a clue doesn't take it from
-// those who have begun it.
+// those who have begun it, nor from staff, or its author could keep them from taking it down.
 fn refusal(db: State, user_id: Str, role: Int, id: Str, found: Clue) -> Str? {
-  if found.author_id == user_id { return none }
-  if found.is_taken_down {
-    return if is_staff(role) { none } else { "Staff have taken this clue down." }
-  }
-
-  if found.is_closed and not db.attempts.has((id, user_id)) {
-    return "The author has closed this clue to new solvers."
-  }
-
+  if found.author_id == user_id or is_staff(role) { return none }
+  if found.is_taken_down { return "Staff have taken this clue down." }
+  if is_closed_to(db, user_id, id, found) { return closed_message }
   none
+}
+
+const closed_message = "The author has closed this clue to new solvers."
+
+fn is_closed_to(db: State, user_id: Str, id: Str, found: Clue) -> Bool {
+  found.is_closed and not db.attempts.has((id, user_id))
 }
 
 // Every clue that `user` may see, with its id, newest first.
@@ -86,6 +86,7 @@ pub fn attempts_at(db: State, user: User, id: Str) -> List<(Text, Attempt)> {
 pub fn attempt_to_continue(db: State, tx: Tx, id: Str) -> Attempt {
   found = clue(db, tx.user_id, tx.role, id)
   if found.author_id == tx.user_id { fail calls.forbidden("You can't test your own clue.") }
+  if is_closed_to(db, tx.user_id, id, found) { fail calls.forbidden(closed_message) }
 
   attempt = db.attempts.get((id, tx.user_id))
     else Attempt { clue_id: id, step_count: found.step_count }

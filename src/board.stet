@@ -48,14 +48,17 @@ export query list(
   }
 }
 
-fn is_on(shelf: Shelf, card: Card) -> Bool { shelf_for(card.standing, card.is_taken_down) == shelf }
+fn is_on(shelf: Shelf, card: Card) -> Bool {
+  shelf_for(card.standing, card.is_taken_down, card.is_closed) == shelf
+}
 
-table shelf_for(standing: Standing, is_taken_down: Bool) -> Shelf? {
-  :author             | _    => none
-  _                   | true => :taken_down
-  :untried            | _    => :waiting
-  :trying             | _    => :started
-  :solved or :gave_up | _    => :finished
+table shelf_for(standing: Standing, is_taken_down: Bool, is_closed: Bool) -> Shelf? {
+  :author             | _    | _    => none
+  _                   | true | _    => :taken_down
+  :untried            | _    | true => none  // Staff can see it, but can't begin it.
+  :untried            | _    | _    => :waiting
+  :trying             | _    | _    => :started
+  :solved or :gave_up | _    | _    => :finished
 }
 
 fn matches(card: Card, words: [Str]) -> Bool {

@@ -35,12 +35,15 @@ view ClueScreen(id: Text) at "/clues/{id}" in Shell {
         note={solution.note}
         is_author={@page.card.standing is :author}
       />
-    } else {
+    } else if not is_shut_out(@page.card) {
       <Hints card={@page.card} hints={@page.progress?.hints else []}/>
     }
     if @page.may_moderate { <StaffActions card={@page.card}/> }
   </main>
 }
+
+// Staff can look at a closed clue that they haven't begun, but can't try it.
+fn is_shut_out(card: Card) -> Bool { card.is_closed and card.standing is :untried }
 
 // The clue itself, over either its answer or the squares to guess in.
 view Sheet(page: CluePage) {
@@ -71,6 +74,8 @@ view Sheet(page: CluePage) {
         <AuthorActions card={@card} may_delete={page.may_delete}/>
       }
       if page.progress is some(progress) { <OwnResult card={@card} progress={progress}/> }
+    } else if is_shut_out(@card) {
+      <p class="alert">"The author has closed this clue to new solvers."</p>
     } else {
       <GuessForm card={@card} wrong_guesses={page.progress?.wrong_guesses else []}/>
     }
