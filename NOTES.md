@@ -19,6 +19,9 @@ The brief doesn't settle these. Each says what the app does for now.
 6. A posted clue's words, answer and recipe never change.
 7. Only a clue's author, and those who have finished it, can comment on it.
 8. Nobody posts, solves or comments in someone else's name.
+9. Nobody begins a closed clue, and only staff make a move in one that's taken down.
+10. A clue's pattern and number of steps are its solution's, and each score is worked out from that number.
+11. A solver counts once toward each wrong answer.
 
 ## Who may do what
 - **A visitor** can join or sign in, and sees no clues.

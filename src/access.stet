@@ -14,6 +14,26 @@ pub fn is_staff(role: Int) -> Bool { role >= Role.staff.rank() }
 
 // ## Clues
 
+// Who may see a clue's words, as NOTES.md has it. This and `may_move` are for the claims.
+pub spec fn may_see(db: State, user_id: Str, role: Int, id: Str) -> Bool {
+  found = db.clues.row(id) else return false
+  has_begun = db.attempts.row((id, user_id)) is not none
+  found.author_id == user_id
+    or role >= Role.staff.rank()
+    or (not found.is_taken_down and (has_begun or not found.is_closed))
+}
+
+// Who may guess, take a hint or give up.
+pub spec fn may_move(db: State, user_id: Str, role: Int, id: Str) -> Bool {
+  found = db.clues.row(id) else return false
+  found.author_id != user_id
+    and (not found.is_taken_down or role >= Role.staff.rank())
+    and match db.attempts.row((id, user_id)) {
+      some(attempt) => attempt.outcome is :trying
+      none => not found.is_closed
+    }
+}
+
 // Why `user_id` may not see this clue, or none if she may. Closing a clue doesn't take it from
 // those who have begun it, nor from staff, or its author could keep them from taking it down.
 fn refusal(db: State, user_id: Str, role: Int, id: Str, found: Clue) -> Str? {
@@ -31,11 +51,25 @@ fn is_closed_to(db: State, user_id: Str, id: Str, found: Clue) -> Bool {
 
 // Every clue that `user` may see, with its id, newest first.
 pub fn visible_clues(db: State, user: User) -> List<(Text, Clue)> {
-  all = db.clues.all().reversed().map(row => (row.key(), row.value()))
+  claim every (id, found) in result {
+    db.clues.row(id) == found and may_see(db, user.id, user.role, id)
+  }
+
+  claim every id: Text {
+    if may_see(db, user.id, user.role, id) { result.any(it => it.0 == id) }
+  }
+
+  all = db.clues.all().reversed().to_list()
+  prove every id: Text {
+    if db.clues.row(id) is some(found) { all.has((id, found)) }
+  }
+
   all.filter(((id, found)) => refusal(db, user.id, user.role, id, found) is none)
 }
 
 pub fn clue(db: State, user_id: Str, role: Int, id: Str) -> Clue {
+  claim succeeds == may_see(db, user_id, role, id)
+
   found = db.clues.get(id) else fail missing_clue()
   if refusal(db, user_id, role, id, found) is some(reason) { fail calls.forbidden(reason) }
   found
@@ -155,7 +189,10 @@ pub fn check_may_discuss(db: State, user_id: Str, role: Int, clue_id: Str) {
 pub data FoundComment { id: Text, writer_id: Text, result: Summary?, comment: Comment }
 
 pub fn comments(db: State, user: User, clue_id: Str) -> List<FoundComment> {
-  claim if succeeds { has_earned_spoilers(db, user.id, clue_id) }
+  claim if succeeds {
+    has_earned_spoilers(db, user.id, clue_id) and may_see(db, user.id, user.role, clue_id)
+  }
+
   claim if has_earned_spoilers(db, user.id, clue_id)
       and db.clues.row(clue_id)?.is_taken_down == false {
     succeeds

@@ -30,6 +30,15 @@ export query list(
   search: Text = "",
   page: Int = 1,
 ) -> Board {
+  claim if succeeds {
+    every card in result.cards { access.may_see(db, user.id, user.role, card.id) }
+  }
+
+  // She's never offered a clue that she can't try.
+  claim if succeeds and shelf is :waiting | :started {
+    every card in result.cards { access.may_move(db, user.id, user.role, card.id) }
+  }
+
   all = access.visible_clues(db, user).map(((id, clue)) => cards.of(db, user, id, clue))
   words = search.first_bytes(200).words().list()
   var found = all.filter(card => is_on(shelf, card) and matches(card, words))

@@ -29,6 +29,10 @@ export query list(user: User, db: State, clue_id: Text) -> List<Comment> {
 }
 
 export mutation add(edit db: State, edit tx: Tx, clue_id: Text, text: CommentText) {
+  claim succeeds
+    == (access.may_see(old db, tx.user_id, tx.role, clue_id)
+      and access.has_earned_spoilers(old db, tx.user_id, clue_id))
+
   access.check_may_discuss(db, tx.user_id, tx.role, clue_id)
   comment = state.Comment { text, written_at: tx.now }
   db.comments.insert((clue_id, tx.new_id()), Private(tx.user_id, comment))

@@ -118,6 +118,14 @@ pub fn authors_stay_out(before: State, after: State) -> Bool {
   })
 }
 
+pub fn moves_are_in_open_clues(before: State, after: State, role: Int) -> Bool {
+  after.attempts.all_changes(before.attempts, ((clue_id, _), old_attempt, _) => {
+    clue = before.clues.get(clue_id) else return false
+    (old_attempt is not none or not clue.is_closed)
+      and (not clue.is_taken_down or role >= Role.staff.rank())
+  })
+}
+
 pub fn results_are_final(before: State, after: State) -> Bool {
   after.attempts.all_old_rows(before.attempts, attempt => attempt.outcome is :trying)
 }

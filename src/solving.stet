@@ -26,6 +26,8 @@ pub data CluePage {
 }
 
 export query page(user: User, db: State, id: Text) -> CluePage {
+  claim succeeds == access.may_see(db, user.id, user.role, id)
+
   // Her hints are from this clue's own solution, and are as many as she has uncovered.
   claim if succeeds and db.attempts.row((id, user.id)) is some(attempt) {
     access.saved_solution(db, id) is some(solution)
@@ -76,6 +78,17 @@ spec fn attempt_of(db: State, solver_id: Str, id: Str) -> Attempt? {
 
 // Returns whether it's right.
 export mutation guess(edit db: State, edit tx: Tx, id: Text, typed: Text) -> Bool {
+  claim if succeeds { access.may_move(old db, tx.user_id, tx.role, id) }
+
+  // A new guess of the right length is accepted, until she has run out of them.
+  claim if access.may_move(old db, tx.user_id, tx.role, id)
+      and answers.read_letters(typed) is some(letters)
+      and access.saved_solution(old db, id) is some(solution)
+      and letters.size == answers.letters_of(solution.answer).size
+      and attempt_of(old db, tx.user_id, id) is some(before) {
+    succeeds == (before.wrong_guesses.size < 30 and not before.wrong_guesses.has(letters))
+  }
+
   // It's judged against this clue's own saved answer.
   claim if succeeds {
     access.saved_solution(old db, id) is some(solution)
@@ -105,6 +118,10 @@ export mutation guess(edit db: State, edit tx: Tx, id: Text, typed: Text) -> Boo
 
 // `number` counts from 1.
 export mutation uncover(edit db: State, edit tx: Tx, id: Text, number: StepCount) {
+  claim succeeds
+    == (access.may_move(old db, tx.user_id, tx.role, id)
+      and attempt_of(old db, tx.user_id, id) is some(before)
+      and number <= min(before.hints + 1, before.step_count))
   claim if succeeds {
     attempt_of(old db, tx.user_id, id) is some(before)
       and db.attempts.row((id, tx.user_id)) is some(after)
@@ -121,6 +138,7 @@ export mutation uncover(edit db: State, edit tx: Tx, id: Text, number: StepCount
 }
 
 export mutation give_up(edit db: State, edit tx: Tx, id: Text) {
+  claim succeeds == access.may_move(old db, tx.user_id, tx.role, id)
   claim if succeeds {
     attempt_of(old db, tx.user_id, id) is some(before)
       and db.attempts.row((id, tx.user_id)) is some(after)

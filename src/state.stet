@@ -117,6 +117,12 @@ pub State is saved_state.Stored {
       tx.keeps_rule("an author never attempts her own clue", rules.authors_stay_out(before, after))
     proved require no_authors
 
+    open_clues = tx.keeps_rule(
+      "nobody begins a closed clue, and only staff move in one that's taken down",
+      rules.moves_are_in_open_clues(before, after, tx.role),
+    )
+    proved require open_clues
+
     final_results = tx.keeps_rule("a result is final", rules.results_are_final(before, after))
     proved require final_results
 

@@ -40,8 +40,12 @@ fn sample_state() -> State {
 }
 
 // Returns the rule that `user_id` would break by making this edit, or "" if it's allowed.
-fn broken_by(user_id: Str, role: Role = :member, make_edit: fn(edit State)) -> Text {
-  before = sample_state()
+fn broken_by(
+  user_id: Str,
+  role: Role = :member,
+  before: State = sample_state(),
+  make_edit: fn(edit State),
+) -> Text {
   var after = copy before, tx = saved_state.fake_tx(user_id, Moment.epoch(), role.rank())
   make_edit(edit after)
   saved_state.run_rules(before, after, edit tx)
@@ -104,6 +108,19 @@ test "nobody solves in someone else's name" {
 
 test "an author never attempts her own clue" {
   expect broken_by("ann", db => save(edit db, "ann", fresh)).contains("her own clue")
+}
+
+test "nobody begins a closed clue, and only staff move in one that's taken down" {
+  (is_closed, is_taken_down) = (each(false, true), each(false, true))
+  var before = sample_state()
+  _ = before.clues.update("1", clue => clue = Clue { ..clue, is_closed, is_taken_down })
+
+  role = each(Role.member, Role.staff)
+  is_hidden = is_taken_down and role is :member
+  beginning = broken_by("di", role, before, db => save(edit db, "di", fresh))
+  going_on = broken_by("bo", role, before, db => save(edit db, "bo", Attempt { ..stuck, hints: 2 }))
+  expect if is_closed or is_hidden { beginning.contains("closed clue") } else { beginning == "" }
+  expect if is_hidden { going_on.contains("taken down") } else { going_on == "" }
 }
 
 test "a result is final" {

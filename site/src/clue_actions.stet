@@ -8,7 +8,9 @@ import ../../src/moderation
 
 pub view AuthorActions(card: Card, may_delete: Bool) {
   if card.is_closed {
-    <p class="alert">"This clue is closed. Only staff and those who had begun it can still see it."</p>
+    <p class="alert">
+      "This clue is closed. Only staff and those who had begun it can still see it."
+    </p>
   }
   <div class="row">
     <a class="button" href="/write/{card.id}"><Icon name={icons.pen_line}/>"Rework"</a>
