@@ -13,6 +13,7 @@ pub const settled_results = 3
 // Hints count as a share of the recipe, since one hint of two gives away more than one of six.
 pub fn solve_score(hints: Size, step_count: Size, wrong_guesses: Size) -> Score {
   require hints <= step_count and step_count >= 1
+  claim result == 60 * hints / step_count + 10 * min(wrong_guesses, 3)
   claim result < give_up_score
   claim if hints == 0 and wrong_guesses == 0 { result == 0 }
 
@@ -62,5 +63,7 @@ pub table Level | title: Str | lowest: Int {
 }
 
 pub fn level_of(rating: Int) -> Level {
+  claim if 0 <= rating <= 100 { Int(result) == min(rating / 20, 4) }
+
   Level.all.last_where(level => level.lowest <= rating) else :gentle
 }

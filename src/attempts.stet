@@ -34,6 +34,12 @@ pub fn Attempt.summary(self) -> Summary {
 
 // What this attempt adds to its clue's tally.
 pub fn Attempt.score(self) -> Score {
+  claim result == match @outcome {
+    :trying => 0
+    :solved => 60 * @hints / @step_count + 10 * min(@wrong_guesses.size, 3)
+    :gave_up => 100
+  }
+
   match @outcome {
     :trying => 0
     :solved => ratings.solve_score(@hints, @step_count, @wrong_guesses.size)

@@ -28,6 +28,14 @@ pub data CluePage {
 export query page(user: User, db: State, id: Text) -> CluePage {
   claim succeeds == access.may_see(db, user.id, user.role, id)
 
+  // The rating that's shown is this clue's own.
+  claim if succeeds {
+    tally = db.tallies.row(id) else Tally {}
+    result.card.results == tally.results
+      and result.card.solves == tally.solves
+      and result.card.rating == tally.rating().map(score => Int(score))
+  }
+
   // Her hints are from this clue's own solution, and are as many as she has uncovered.
   claim if succeeds and db.attempts.row((id, user.id)) is some(attempt) {
     access.saved_solution(db, id) is some(solution)
