@@ -6,7 +6,7 @@ import ./account { joined, signed_in }
 import ./board { post_star }
 import ./comments
 import ./main { play }
-import ./people { invited }
+import ./people { invited, pending }
 import ./solving { tester }
 
 // This fails if a user can see or change what's another's, or use what's only for staff. It finds
@@ -64,6 +64,9 @@ fn set_up_users(name: Str) -> Customer {
   (id, _) = (post_star(user, "A clue by {name}"), post_star(user, "An untried clue by {name}"))
   _ = tester("solver-{name}", id, hints: 1, guesses: ["arts", "star"])
   user.send(Server.comments.add(id, "A comment by {name}"))
+  (invitee_id, _) = pending("invited-{name}")
+  admin.send(Server.people.set_role(invitee_id, :staff))
+  admin.send(Server.people.withdraw(pending("withdrawn-{name}").0))
   Customer {
     people: [user],
     staff: [copy admin, copy clerk],  // They may see every user's data.
