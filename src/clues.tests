@@ -1,3 +1,4 @@
+import tasks
 import test_tabs { BrowserTab, css, wait }
 import server/scenarios { anonymous, kill, start }
 import ../share/entries { planet }
@@ -36,6 +37,29 @@ test "a clue is posted once, even if it's sent again after the server is killed"
     start([])
     expect same_call.send(Server.clues.post(planet())) == id
     expect joined("bo").send(Server.board.list()).cards.size == 1
+  })
+}
+
+test "of a delete and a first move that are sent at once, just one works" {
+  play(() => {
+    (ann, id) = posted()
+    bo = joined("bo")
+    simulate(only: [], () => {
+      statuses = tasks.map_index(2, i => {
+        if i == 0 {
+          ann.post_call(Server.clues.delete(id)).status()
+        } else {
+          bo.post_call(Server.solving.give_up(id)).status()
+        }
+      })
+
+      give_ups = ann.send(Server.clues.mine()).map(clue => clue.give_ups)
+      expect if give_ups.is_empty() {
+        statuses == [200, 404]
+      } else {
+        statuses == [403, 200] and give_ups == [1]
+      }
+    })
   })
 }
 
