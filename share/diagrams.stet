@@ -155,8 +155,6 @@ pub proof fn hints_hide_the_rest(one: Solution, other: Solution, count: Size) {
       and first_lines(other.steps, count) returns other_lines
       and recipes.work_out(one.steps[..count]) returns bench {
     prove lines == other_lines
-    prove recipes.yields(one.steps[..count], bench.pieces)
     recipes.pieces_are_letters(one.steps[..count], bench.pieces)
-    prove every i, line in lines { line.letters.bytes == bench.pieces[i] }
   }
 }

@@ -137,6 +137,8 @@ pub fn vet(entry: Entry) -> Vetted fails Complaint {
   var steps = List<Step>()
   for index in 0..entry.steps.size {
     invariant steps.size == index and (every i, step in steps { is_typed_step(entry, i, step) })
+
+    // Reading is exact, so a good recipe that was typed is the one that gets checked.
     invariant every good: List<Step> {
       if is_typed_recipe(entry, good) { steps == good[..index] }
     }

@@ -48,6 +48,8 @@ pub fn page_hides_later_steps(
 
   if is_author_or_finisher(db, user, id) { return proof_only(true) }
   hints = db.attempts.get((id, user.id))?.hints else 0
+  spec is_alike =
+    access.saved_solution(db, id) is some(saved) and diagrams.begin_alike(saved, other, hints)
   proof if access.saved_solution(db, id) is some(saved) {
     diagrams.hints_hide_the_rest(saved, other, hints)
   }
@@ -55,12 +57,13 @@ pub fn page_hides_later_steps(
   before = reply(() => solving.page(user, db, id))
   db.solutions.put(id, Private(id, other))
   after = reply(() => solving.page(user, db, id))
-  proof_only(
-    if access.saved_solution(old db, id) is some(saved)
-        and diagrams.begin_alike(saved, other, hints) {
-      identical(before, after)
-    }
-  )
+
+  // Only the hints could differ. Saying so keeps the search short.
+  prove if is_alike and before is :sent(first) and after is :sent(second) {
+    first.progress?.hints == second.progress?.hints
+  }
+
+  proof_only(if is_alike { identical(before, after) })
 }
 
 // The board, at any search and in any order, doesn't depend on a solution at all.
