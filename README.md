@@ -10,26 +10,47 @@ It needs no settings to start, and Node 22.15 or later to develop. Anyone can jo
 
 ## What's proved, and what's only tested
 
-**Recipes.** It's proved that if the check passes a recipe, each step makes its piece from earlier ones, the last piece is the answer, and the answer has just the letters that the recipe's words brought in. That check is run on every solution that's saved. That it passes every good recipe is only tested, and so is the reading of typed text into letters and steps.
+**Posting.** It's proved that:
+- the check passes a recipe just when it's good: it has wordplay, each step makes its piece from earlier ones, each scramble moves a letter, every piece but the last is used once, and the last is the answer
+- a clue that's saved has the answer's letters, the steps and the note that were typed, and its recipe produces exactly those letters
+- a clue with a good recipe is accepted, if its fields are within their limits and its cues and definition are found in it
+- a cue or a definition that's saved is part of the clue.
 
-**Spoilers.** It's proved that the two functions that give out a solution and comments give them only to a clue's author and to those who have finished it. It's also proved that:
-- for anyone else, the list of comments is the same whatever has been written, and until they take a hint, the clue's page is the same whatever its solution is
-- a solver gets no more hints than she has uncovered, and no hint's letters are the answer
-- a guess that's accepted solves the clue just when it has the letters that it's compared with.
+Only tested: folding case and accents, where an answer's spaces and hyphens go, dropping a typed enumeration, finding a cue in the clue, and the wording of complaints.
 
-The compiler checks that only those functions, and the ones for hints and guesses, can open a saved solution or comment. That hints are the right steps, that a guess is compared with the right answer, and that no other route gives a secret away are only tested.
+**Moves.** It's proved that a guess that's accepted solves a clue just when its letters are that clue's own saved answer, that a hint never solves it, and that a move changes nobody else's attempt. Someone who may move is never refused a give-up, her next hint, or a new guess of the right length while she has guesses left.
 
-**Ratings.** It's proved of every change to the data that an author never attempts her own clue, that nobody moves in someone else's attempt, that a finished attempt never changes, and that a clue's totals are the sums of its attempts, of which each solver has at most one. It's also proved that a rating is those totals' rounded mean, that more hints or wrong guesses never lower a solve's score, and that a solve scores less than giving up. The exact scores and the levels are only tested.
+**Spoilers.** It's proved that a clue's page shows its solution just to its author and to those who have finished it, and that nobody else gets its comments. For anyone else, it's proved that:
+- her n hints are the first n steps of that clue's recipe, with their letters, except that letters which are the answer are left blank
+- the page tells her those steps, which of them are blank, the answer's pattern and the number of steps, and nothing more of the answer, the later steps, the definition or the note
+- a guess that misses tells her only that, and the answer's length
+- the board is the same whatever the solution is, and the list of comments is the same whatever has been written.
 
-**Other changes.** It's proved of every change that a posted clue's words and solution stay as they are, that hints go up one at a time, and that only the people whom NOTES.md names can close, delete or take down a clue, or add or remove a comment.
+The compiler checks that a saved solution or comment can be opened only by the four functions behind those replies, and by the test that compares a clue with its solution. That no other route gives a secret away is only tested. Nothing checks how long a reply takes.
 
-**Only tested:** everything on the page, the list of common wrong answers, who can see a closed or taken-down clue, accounts, and what happens in a race, a crash or a bad network. The proofs take Stet's store on trust.
+**Ratings.** It's proved of every change to the data that an author never attempts her own clue, that nobody moves in someone else's attempt, that a finished attempt never changes, and that a clue's totals are the sums of its attempts, of which each solver has at most one. It's also proved that the scores and levels are those in NOTES.md, and that the rating on a clue's page is its own totals' rounded mean. More hints or wrong guesses never lower a solve's score, and a solve scores less than giving up. The figures on the board and in My clues are only tested.
+
+**The author's report.** It's proved that only she gets it, and that it has each finisher's result once. It lists the ten wrong answers that most solvers gave, or all if there are fewer, with the commonest first and ties in alphabetical order. Each count is the number of solvers who gave that answer. The finishers' names are only tested.
+
+**Closed and taken-down clues.** It's proved that just the people whom NOTES.md names can open such a clue's page, give up on it or comment on it, and that nobody else can guess, take a hint, read its comments or find it on the board. Staff can take down any clue. It's proved of every change that nobody begins a closed clue, and that only staff move in one that's taken down. That the board leaves nothing out, and its order, search and counts, are only tested.
+
+**Other changes.** It's proved of every change that:
+- a posted clue's words and solution stay as they are
+- a clue's pattern and number of steps stay those of its solution, and an attempt's number of steps stays its clue's
+- hints go up one at a time, no hint or guess is taken back, and no solver has the same wrong guess twice
+- only the people whom NOTES.md names can close, delete or take down a clue, or add or remove a comment.
+
+**Checked as it runs.** Only staff can set someone else's name, which is checked at each change. Rows that another build saved are outside the proofs, so a build that starts on them checks their solutions, patterns, step counts, wrong guesses and totals.
+
+**Only tested:** everything in the browser, the colors that trace letters to their words, accounts and invitations, and what happens in a race, a crash or a bad network. src/model.tests also compares the server with a plain model of the rules, on generated actions.
+
+The proofs take Stet's store and sign-in on trust, and say nothing of a call that panics, which saves nothing.
 
 Nothing limits how many clues or comments a member posts, though staff can disable one who floods the workshop.
 
 ## The code
 - share/ runs on both sides. Start at recipes.stet, which says what a recipe means.
-- src/ is the server. state.stet has the data and names its rules, and access.stet says who may see and do what.
+- src/ is the server. state.stet has the data and names its rules, access.stet says who may see and do what, and secrecy.stet has the proofs that replies keep secrets.
 - site/ is the page, which starts in site/src/app.stet.
 - The .tests files are the tests. `stet test --scripts` also runs the built server, which needs Python 3 and Chromium.
 
