@@ -1,46 +1,6 @@
 #!/usr/bin/env python3
 """Posts the largest clue that's allowed to the built server, and reads it back after a restart."""
-import contextlib
-import http.cookiejar
-import json
-import os
-import subprocess
-import time
-import urllib.error
-import urllib.request
-import uuid
-
-URL = os.environ["URL"]
-ADMIN = {"email": "admin@example.com", "password": "a-password"}
-browser = urllib.request.build_opener(urllib.request.HTTPCookieProcessor(http.cookiejar.CookieJar()))
-
-
-def call(export, **arguments):
-    headers = {"Content-Type": "application/json", "Origin": URL, "Idempotency-Key": str(uuid.uuid4())}
-    request = urllib.request.Request(f"{URL}/_calls/{export}", json.dumps(arguments).encode(), headers)
-    with browser.open(request, timeout=30) as reply:
-        return json.loads(reply.read() or "null")
-
-
-@contextlib.contextmanager
-def server():
-    settings = {"ADMIN_EMAIL": ADMIN["email"], "ADMIN_PASSWORD": ADMIN["password"]}
-    process = subprocess.Popen([os.environ["PROGRAM"]], env={**os.environ, **settings})
-    try:
-        wait_until_up()
-        call("account/sign_in", **ADMIN)
-        yield
-    finally:
-        process.kill()
-        process.wait()
-
-
-def wait_until_up():
-    for _ in range(300):
-        with contextlib.suppress(OSError):
-            return browser.open(f"{URL}/healthz", timeout=5).close()
-        time.sleep(0.1)
-    raise SystemExit("The server didn't start.")
+from built_server import call, server
 
 
 def largest_entry():

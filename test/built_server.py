@@ -1,0 +1,55 @@
+"""Starts the built server and calls it, for the scripts in this folder."""
+import contextlib
+import http.cookiejar
+import json
+import os
+import re
+import subprocess
+import time
+import urllib.request
+import uuid
+
+URL = os.environ["URL"]
+ADMIN = {"email": "admin@example.com", "password": "a-password"}
+browser = urllib.request.build_opener(urllib.request.HTTPCookieProcessor(http.cookiejar.CookieJar()))
+
+
+def call(export, **arguments):
+    headers = {"Content-Type": "application/json", "Origin": URL, "Idempotency-Key": str(uuid.uuid4())}
+    request = urllib.request.Request(f"{URL}/_calls/{export}", json.dumps(arguments).encode(), headers)
+    with browser.open(request, timeout=30) as reply:
+        return json.loads(reply.read() or "null")
+
+
+@contextlib.contextmanager
+def server(log=None):
+    """Signs in as the admin. The server prints its log and its mail, or writes them to the file `log`."""
+    settings = {"ADMIN_EMAIL": ADMIN["email"], "ADMIN_PASSWORD": ADMIN["password"], "SMTP": "log"}
+    process = subprocess.Popen([os.environ["PROGRAM"]], env={**os.environ, **settings}, stdout=log, stderr=log)
+    try:
+        wait_until_up()
+        call("account/sign_in", **ADMIN)
+        yield
+    finally:
+        process.kill()
+        process.wait()
+
+
+def wait_until_up():
+    for _ in range(300):
+        with contextlib.suppress(OSError):
+            return browser.open(f"{URL}/healthz", timeout=5).close()
+        time.sleep(0.1)
+    raise SystemExit("The server didn't start.")
+
+
+def join(name, log):
+    """Later calls are made as this new member."""
+    details = {"name": name, "email": f"{name}@example.com", "password": "a-password"}
+    call("account/join", code=None, **details)
+    for _ in range(300):
+        with open(log.name) as printed:
+            if code := re.search(r"(?<![\w-])\w{4}-\w{4}-\w{4}(?![\w-])", printed.read()):
+                return call("account/join", code=code[0], **details)
+        time.sleep(0.1)
+    raise SystemExit("No code was mailed.")
