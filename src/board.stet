@@ -40,7 +40,7 @@ export query list(
   }
 
   all = access.visible_clues(db, user).map(((id, clue)) => cards.of(db, user, id, clue))
-  words = search.first_bytes(200).words().list()
+  words = search.first_bytes(200).words().list().map(word => text_search.fold(word))
   var found = all.filter(card => is_on(shelf, card) and matches(card, words))
   found.sort_by(card => rank(card, order))
 
@@ -70,10 +70,11 @@ table shelf_for(standing: Standing, is_taken_down: Bool, is_closed: Bool) -> She
   :solved or :gave_up | _    | _    => :finished
 }
 
-fn matches(card: Card, words: [Str]) -> Bool {
-  words.all(
-    word => text_search.contains(card.text, word) or text_search.contains(card.author, word)
-  )
+// `words` have been folded. Folding is most of the work, so it's done once, and not for each word.
+fn matches(card: Card, words: [Text]) -> Bool {
+  if words.is_empty() { return true }
+  (text, author) = (text_search.fold(card.text), text_search.fold(card.author))
+  words.all(word => text.contains(word) or author.contains(word))
 }
 
 // The lowest comes first, and ties stay newest first. An unrated clue is neither easy nor hard, so
