@@ -49,6 +49,22 @@ test "an enumeration that's typed after the clue is dropped, but other brackets 
   expect complaint_after(it => it.text = "(6)").starts_with("Write a clue")
 }
 
+test "brackets that can't be an enumeration are part of the clue" {
+  text = each("Mad rats (1066)", "Mad rats (1914-18)", "Mad rats (007)", "Mad rats ()")
+  expect vet(anagram(text, "rats", "star")).text == text
+}
+
+test "an enumeration is dropped whichever dash or space it has" {
+  text = each("Mad rats (2–2)", "Mad rats (2,\u{a0}2)")
+  expect vet(anagram(text, "rats", "star")).text == "Mad rats"
+}
+
+test "reworking a clue keeps a number at its end" {
+  posted = vet(anagram("Mad rats, for adults (18) (4)", "rats", "star"))
+  expect posted.text == "Mad rats, for adults (18)"
+  expect vet(from_posted(posted.text, posted.solution)) == posted
+}
+
 test "a recipe that misses the answer says by which letters" {
   expect complaint_after(it => it.answer = "planets")
     == "Step 3: The recipe makes PLANET and not PLANETS: it lacks S."
