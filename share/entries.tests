@@ -117,3 +117,37 @@ test "a posted clue can be posted again just as it was" (seed: u32) {
   solution = Solution { answer: "CROSS WORD", steps: random_recipe("CROSSWORD", seed), note: "Hi" }
   expect vet(from_posted("A clue", solution)) == Vetted { text: "A clue", solution }
 }
+
+table Scrap | text: Str {
+  word      | "rats"
+  space     | " "
+  open      | "("
+  close     | ")"
+  small     | "4"
+  year      | "1066"
+  comma     | ","
+  age       | " (18)"
+}
+
+type Scraps = List<Scrap> where it.size <= 30
+
+test "any clue that's typed with its enumeration is kept whole, even through a rework" (
+  scraps: Scraps,
+) {
+  text = "Mad{scraps.map(scrap => Text(scrap.text)).join("")}".trim()
+  posted = vet(anagram("{text} (4)", "rats", "star"))
+  expect posted.text == text
+  expect vet(from_posted(posted.text, posted.solution)) == posted
+}
+
+type Length = Int where 0 <= it <= 60
+type Lengths = List<Length> where it.size <= 4
+
+test "numbers in brackets are dropped just when some answer has words of those lengths" (
+  lengths: Lengths,
+) {
+  text = "Mad rats ({lengths.map(length => "{length}").join(each(",", ", ", "-", "–", " "))})"
+  words = lengths.map(length => "a".repeat(length))
+  fits_an_answer = not words.has("") and answers.read_answer(words.join(" ")) is not none
+  expect vet(anagram(text, "rats", "star")).text == if fits_an_answer { "Mad rats" } else { text }
+}
