@@ -54,8 +54,21 @@ pub fn Entry.words(self) -> Text {
   text = unicode.trim(@text)
   (before, some(after)) = text.cut_last('(') else return text
   lengths = after.strip_suffix(")") else return text
-  is_enumeration = lengths.bytes.all(byte => byte is '0'..='9' | ',' | '-' | ' ')
-  if is_enumeration { unicode.trim(before) } else { text }
+  if is_enumeration(lengths) { unicode.trim(before) } else { text }
+}
+
+// Whether these could be the lengths of an answer's words, as "3,5" could and "1914-18" couldn't.
+fn is_enumeration(typed: Str) -> Bool {
+  if typed.char_count() > max_clue_size { return false }
+
+  var total = 0
+  for number in text_search.fold(typed).replace(",", " ").replace("-", " ").words() {
+    length = number.parse_digits(10) else return false
+    if number.starts_with("0") or length > max_letters - total { return false }
+    total += length
+  }
+
+  total > 0
 }
 
 // Why an entry can't be posted, with the index of the step that's at fault, if one is.
@@ -192,6 +205,12 @@ fn read_move(typed: StepEntry) -> Move? {
 pub fn from_posted(text: Str, solution: Solution) -> Entry {
   Solution { answer, steps, definition, note } = solution
   var entry = Entry { text, answer, definition, note }
+
+  // If the clue ends in something like an enumeration, the real one follows, to be dropped instead.
+  if entry.words() != text {
+    entry.text.add(" {answers.enumeration(answers.pattern_of(answer))}")
+  }
+
   for index, step in steps {
     entry.steps.push(StepEntry {
       id: index + 1,
