@@ -109,6 +109,12 @@ test "whole words are found before parts of words" {
   expect locate("Singer at bar", "pub") is none
 }
 
+test "a dash or a curly quote ends a word, and a digit doesn't" {
+  expect locate(each("Singer—in bar", "Singer…in bar"), "in")?.start == 9
+  expect locate("Singer ‘in’ bar", "in")?.start == 10
+  expect locate("10 or 1", "1")?.start == 6
+}
+
 test "no entry makes the checks panic" (steps: List<StepEntry>, answer: Text) {
   _ = vet(Entry { text: "A clue", answer: each(answer, "A"), steps }) catch _ { return }
 }

@@ -40,3 +40,10 @@ test "a clue gives itself away only with the whole of its answer" {
   expect gives_itself_away(anagram("Mad rats see a Star!", "rats", "star"))
   expect not gives_itself_away(anagram("Mad rats start", "rats", "star"))
 }
+
+test "a clue gives itself away whatever punctuation touches its answer" {
+  text = each("Star: mad rats", "Mad rats (star)", "Mad rats—star", "Star-struck rats")
+  expect gives_itself_away(anagram(text, "rats", "star"))
+  expect gives_itself_away(anagram("Mad ice-cream", "creamice", "ice cream"))
+  expect not gives_itself_away(anagram("Ice 7 cream", "creamice", "ice cream"))
+}
