@@ -115,6 +115,20 @@ test "a dash or a curly quote ends a word, and a digit doesn't" {
   expect locate("10 or 1", "1")?.start == 6
 }
 
+// What may come between two of a clue's words.
+pub fn each_separator() -> Text {
+  Text(each(" ", "\u{a0}", ",", ": ", ";", "-", "—", "…", "/", "(", ")", "\"", "“", "‘", "’", "★"))
+}
+
+// What makes a word into a longer one.
+pub fn each_extension() -> Text { Text(each("s", "é", "ж", "e\u{301}", "2")) }
+
+test "a cue is found where it stands alone, whatever is on each side of it" {
+  (before, after, more) = (each_separator(), each_separator(), each_extension())
+  start = "{more}in in{more}{before}"
+  expect locate("{start}in{after}bar", "in")?.start == start.size
+}
+
 test "no entry makes the checks panic" (steps: List<StepEntry>, answer: Text) {
   _ = vet(Entry { text: "A clue", answer: each(answer, "A"), steps }) catch _ { return }
 }

@@ -1,4 +1,4 @@
-import ../../share/entries { anagram, planet }
+import ../../share/entries { anagram, each_extension, each_separator, planet }
 
 fn with_words(answer: Str, words: [Str]) -> Entry {
   var entry = Entry { answer }
@@ -46,4 +46,16 @@ test "a clue gives itself away whatever punctuation touches its answer" {
   expect gives_itself_away(anagram(text, "rats", "star"))
   expect gives_itself_away(anagram("Mad ice-cream", "creamice", "ice cream"))
   expect not gives_itself_away(anagram("Ice 7 cream", "creamice", "ice cream"))
+}
+
+test "an answer is noticed where it stands alone, and never as part of a longer word" {
+  (before, after, more) = (each_separator(), each_separator(), each_extension())
+  for (word, is_answer) in [(Text("Star"), true), ("{more}star", false), ("star{more}", false)] {
+    expect gives_itself_away(anagram("Mad{before}{word}{after}rats", "rats", "star")) == is_answer
+  }
+}
+
+test "an answer of several words is noticed however the clue separates them" {
+  answer = each("cat's cradle", "cats-cradle", "catscradle")
+  expect gives_itself_away(anagram("Mad cat’s{each_separator()}cradle", "cradlecats", answer))
 }
