@@ -6,7 +6,7 @@ The brief doesn't settle these. Each says what the app does for now.
 - **May the last hint spell the answer?** The last step of a recipe makes the answer, but a solver mustn't see that early. So a hint says what its step does, and leaves the letters blank if they're the answer.
 - **Does someone who gives up without trying count?** Yes, like anyone else who gives up. Someone who never finishes doesn't count.
 - **Can a clue be edited?** No, since its results would then be about different words. Its author reworks it as a new clue, with a rating of its own. Those who saw the first one may recognize the answer, and still count.
-- **Does the app judge the words?** No. It checks letters, and not whether CAR is a fair reading of "vehicle". It warns an author whose clue has its own answer in it, but lets her post it.
+- **Does the app judge the words?** No. It checks letters, and not whether CAR is a fair reading of "vehicle". It warns an author if whole words of her clue spell its answer, but lets her post it.
 - **May staff look at a closed clue?** Yes, at what any solver sees before her first move. Otherwise an author could close a clue to keep them from taking it down, while those who had begun it still saw it. It isn't on their board, so they need its link.
 - **Is one account one person?** The app assumes so. Anyone with a second email address can get a second account, and rate a clue again, even their own.
 
@@ -35,7 +35,7 @@ The brief doesn't settle these. Each says what the app does for now.
 - **Letters.** Case, accents, apostrophes and `. , ! ?` are ignored in answers, recipes and guesses, and so are spaces and hyphens when they're compared. A digit or a letter of another alphabet is refused.
 - **Sizes.** An answer has up to 50 letters, a recipe 20 steps, a clue 200 characters, an author's note 500 and a comment 2,000.
 - **Recipes.** Each needs a word and at least one step of wordplay. Every piece but the last is used exactly once. A scramble has to change the order, and an insertion goes between two letters. Reversing a palindrome is allowed.
-- **Cues.** A step's cue and the definition are optional, and have to be quoted from the clue. The definition and the author's note are shown with the answer.
+- **Cues.** A step's cue and the definition are optional, and have to be quoted from the clue. Each is marked where it first appears as whole words, or else where it first appears. The definition and the author's note are shown with the answer.
 - **Enumerations** such as (3,5) come from the answer. One that's typed after a clue is dropped, even if it doesn't fit this answer. Brackets that could fit no answer, such as (1066), stay. To end a clue with a number such as (18), type the enumeration after it.
 - **Guesses.** One of the wrong length, or one that she has already tried, is refused and costs nothing. After 30 wrong guesses she can only take hints or give up.
 - **Scores.** A solve scores 60 times the share of the steps that were uncovered, rounded down, plus 10 for each of the first three wrong guesses. Giving up scores 100.

@@ -242,10 +242,11 @@ fn quoted_from(clue: Str, typed: Str) -> Text? {
 // "Singer" if it also stands alone.
 pub fn locate(clue: Str, words: Str) -> text_search.Span? {
   spans = text_search.find_all(clue, words)
-  whole = spans.first_where(span => is_break(clue, span.start - 1) and is_break(clue, span.end))
-  whole else try spans.first()
+  spans.first_where(span => stands_alone(clue, span)) else try spans.first()
 }
 
-fn is_break(text: Str, at: Int) -> Bool {
-  text.bytes.get(at) is not some('a'..='z' | 'A'..='Z' | 128..=255)
+fn stands_alone(text: Str, span: text_search.Span) -> Bool {
+  var before = text[..span.start], after = text[span.end..]
+  not unicode.is_word_char(before.next_back() else ' ')
+    and not unicode.is_word_char(after.next_char() else ' ')
 }

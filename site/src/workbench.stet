@@ -1,4 +1,6 @@
 // What the composer works out from a recipe that's still being written.
+import text_search
+import unicode
 import ../../share/answers
 import ../../share/diagrams { Line }
 import ../../share/entries { Complaint, Entry, Kind, StepEntry }
@@ -79,9 +81,20 @@ fn fitted(step: StepEntry, inner: Choice, outer: Choice, answer: Str) -> StepEnt
   none
 }
 
-// Whether the clue has its own answer in it, as whole words.
+// Whether some of the clue's words, whole and side by side, spell its answer.
 pub fn gives_itself_away(entry: Entry) -> Bool {
-  answer = answers.read_answer(entry.answer) else return false
-  words = entry.text.words().list().filter_map(word => answers.read_answer(word))
-  " {words.join(" ")} ".contains(" {answer} ")
+  answer = answers.read_letters(entry.answer) else return false
+  text = text_search.fold(entry.text).upper_ascii()
+  words = unicode
+    .split_where(text, char => not unicode.is_word_char(char))
+    .filter(word => not word.is_empty())
+  for first in 0..words.size {
+    var rest: Str = answer
+    for word in words[first..] {
+      rest = rest.strip_prefix(word) else break
+      if rest.is_empty() { return true }
+    }
+  }
+
+  false
 }
