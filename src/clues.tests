@@ -198,6 +198,21 @@ test "a reworked clue is a new one, and only its author can start from it" with 
   })
 }
 
+test "an unposted rework can still be read after its clue is deleted" with test_tabs {
+  play(() => {
+    (ann, id) = posted()
+    tab = ann.open_tab("/clues/{id}")
+    tab.click("Rework")
+    tab.type("Clue", "Favourite swallows network for a world")
+    wait(2s)
+    tab.back()
+    tab.click("Delete clue")
+    tab.click("Delete")
+    tab.visit("/write/{id}")
+    expect tab.screen().contains("Favourite swallows network for a world")
+  })
+}
+
 test "a closed clue stays with those who had begun it, and takes nobody new" with test_tabs {
   play(() => {
     (ann, id) = posted()
