@@ -2,7 +2,7 @@ import tasks
 import test_tabs { BrowserTab, css, wait }
 import server/scenarios { anonymous, kill, start }
 import ../share/entries { planet }
-import ./account { joined }
+import ./account { joined, sign_in_by_form }
 import ./board { post_star }
 import ./comments
 import ./main { play }
@@ -195,6 +195,8 @@ test "a reworked clue is a new one, and only its author can start from it" with 
     tab.click("Post for testing")
     expect tab.is_visible("Unrated") and tab.is_visible("Put LAN inside PET (“swallows”)")
     expect ann.send(Server.clues.mine()).map(clue => clue.solves) == [1, 0]
+    tab.click("My clues")
+    expect tab.count(css(".unposted")) == 0
   })
 }
 
@@ -210,6 +212,41 @@ test "an unposted rework can still be read after its clue is deleted" with test_
     tab.click("Delete")
     tab.visit("/write/{id}")
     expect tab.screen().contains("Favourite swallows network for a world")
+  })
+}
+
+test "My clues leads to any clue that she typed and didn't post, however she left it"
+    with test_tabs {
+  play(() => {
+    (ann, id) = posted()
+    tab = ann.open_tab(each("/write", "/write/{id}"))
+    tab.type("Clue", "A better idea")
+    wait(2s)
+    if each(true, false) { tab.close() } else { tab.click("Solve") }
+    if each(true, false) { ann.send(Server.clues.delete(id)) }
+
+    later = ann.open_tab("/mine")
+    later.click(css(".unposted a"))
+    expect later.screen().contains("A better idea")
+    later.click("Discard")
+    later.click("My clues")
+    expect later.count(css(".unposted a")) == 0
+  })
+}
+
+test "her draft isn't shown to the next member who uses her browser" with test_tabs {
+  play(() => {
+    ((ann, id), _) = (posted(), joined("bo"))
+    tab = ann.open_tab("/write/{id}")
+    tab.type("Clue", "A better idea")
+    wait(2s)
+    tab.click("Sign out")
+    sign_in_by_form(tab, "bo", "a-password")
+    tab.click("My clues")
+    expect tab.count(css(".unposted")) == 0
+    tab.visit("/write/{id}")
+    expect tab.is_visible("Only a clue's author can do that.")
+    expect not tab.screen().contains("A better idea")
   })
 }
 
