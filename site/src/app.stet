@@ -1,5 +1,6 @@
 // The page. Each screen is a view with an address. They're in the files that are imported here.
 import calls { CallError }
+import drafts
 import site
 import ./layout { Layout }
 import ./account_screen
@@ -23,6 +24,8 @@ view ErrorPage(error: CallError) at else in Layout {
   } else {
     <main class="flow narrow">
       <h1>{error.message}</h1>
+      // What she had typed here, if this was a rework of a clue that has since been deleted.
+      <drafts.UnsavedDrafts/>
       <a href="/">"Go to the clues"</a>
     </main>
   }

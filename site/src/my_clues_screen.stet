@@ -1,4 +1,5 @@
 // A constructor's own clues, and how each is doing.
+import drafts
 import icons { Icon }
 import extra/data_table { DataTable }
 import widgets/relative_time { RelativeTime }
@@ -15,12 +16,25 @@ view MyCluesScreen() at "/mine" in Shell {
       <h1>"My clues"</h1>
       <a class="button primary" href="/write"><Icon name={icons.pen_line}/>"Write a clue"</a>
     </header>
+    <Unposted/>
     if @mine.is_empty() {
       <p class="empty">"Post a clue, and its results will gather here."</p>
     } else {
       <ClueTable mine={@mine}/>
     }
   </main>
+}
+
+// A rework's draft outlasts the clue that it started from, and this is then the only way to it.
+view Unposted() {
+  for draft in drafts.on_other_screens() key draft.id {
+    address = safe_href(draft.path) else continue
+    <p class="alert unposted">
+      <span>
+        "You have a clue that isn't posted. " <a href={address}>"Open the draft"</a>
+      </span>
+    </p>
+  }
 }
 
 view ClueTable(mine: List<OwnClue>) {
