@@ -105,6 +105,20 @@ test "removing a step leaves a gap in the one that used it" with test_tabs {
   })
 }
 
+test "removing a step clears every place where it was chosen, and no other" with test_tabs {
+  play(() => {
+    tab = joined("ann").open_tab("/write")
+    write_planet(tab)
+    chosen: [Str] = [each("1. PET", "2. LAN"), each("1. PET", "2. LAN")]
+    for slot, _ in chosen { tab.type("Step 3 piece {slot + 1}", "Choose…") }
+    for slot, piece in chosen { tab.type("Step 3 piece {slot + 1}", piece) }
+    tab.click("Remove step 1")
+    for slot, piece in chosen {
+      expect tab.value("Step 2 piece {slot + 1}") == if piece == "1. PET" { "0" } else { "2" }
+    }
+  })
+}
+
 test "Enter in a field doesn't post a clue, and starting over asks first" with test_tabs {
   play(() => {
     tab = joined("ann").open_tab("/write")
