@@ -21,7 +21,9 @@ pub view RecipeEditor(edit steps: Draft<List<StepEntry>>, entry: Entry) {
   fn remove(index: Size) {
     id = entry.steps[index].id
     for at, step in entry.steps {
-      if step.inputs.find(id) is some(slot) { @steps[at].inputs[slot].set(no_piece) }
+      for slot, input in step.inputs {
+        if input == id { @steps[at].inputs[slot].set(no_piece) }
+      }
     }
 
     _ = @steps.remove(index)
