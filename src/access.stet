@@ -188,6 +188,12 @@ pub fn check_may_discuss(db: State, user_id: Str, role: Int, clue_id: Str) {
 
 pub data FoundComment { id: Text, writer_id: Text, result: Summary?, comment: Comment }
 
+// A comment's writer, and what she wrote. Only a proof can call this.
+spec fn saved_comment(db: State, clue_id: Str, id: Str) -> (Text, Comment)? {
+  stored = try db.comments.row((clue_id, id))
+  (stored.owner, try stored.read(private_rows.read_as(stored.owner)))
+}
+
 pub fn comments(db: State, user: User, clue_id: Str) -> List<FoundComment> {
   claim if succeeds {
     has_earned_spoilers(db, user.id, clue_id) and may_see(db, user.id, user.role, clue_id)
@@ -196,6 +202,13 @@ pub fn comments(db: State, user: User, clue_id: Str) -> List<FoundComment> {
   claim if has_earned_spoilers(db, user.id, clue_id)
       and db.clues.row(clue_id)?.is_taken_down == false {
     succeeds
+  }
+
+  // Finishing one clue earns her no other's comments.
+  claim if succeeds {
+    every found in result {
+      saved_comment(db, clue_id, found.id) == (found.writer_id, found.comment)
+    }
   }
 
   check_may_discuss(db, user.id, user.role, clue_id)

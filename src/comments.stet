@@ -4,6 +4,7 @@ import server/private_rows { Private }
 import ./access
 import ./account
 import ./attempts { Summary }
+import ./roles { Role }
 import ./state { CommentText, State }
 
 // `result` is how the writer did on the clue, or none if it's her own.
@@ -40,6 +41,16 @@ export mutation add(edit db: State, edit tx: Tx, clue_id: Text, text: CommentTex
 
 // A comment never changes, so its id says all that the user saw. One that has gone is no error.
 export mutation delete(edit db: State, edit tx: Tx, clue_id: Text, id: Text) {
+  claim succeeds
+    == (access.may_see(old db, tx.user_id, tx.role, clue_id)
+      and access.has_earned_spoilers(old db, tx.user_id, clue_id)
+      and (if (old db).comments.row((clue_id, id)) is some(comment) {
+        comment.owner == tx.user_id or tx.role >= Role.staff.rank()
+      }))
+
+  claim if succeeds { db.comments.row((clue_id, id)) is none }
+  claim db.comments.differs_only_at(old db.comments, (clue_id, id))
+
   access.check_may_delete_comment(db, tx, clue_id, id)
   db.comments.remove((clue_id, id))
 }

@@ -85,8 +85,8 @@ pub fn board_hides_solution(
   proof_only(identical(before, after))
 }
 
-// A guess that misses tells her nothing else, but for the answer's length. This is the only
-// function that opens a solution for a guess.
+// A guess that misses tells her nothing else, but for the answer's length. Nor does one that's
+// refused, even if it's right. This is the only function that opens a solution for a guess.
 pub fn miss_hides_solution(
   edit db: State,
   tx: Tx,
@@ -100,15 +100,20 @@ pub fn miss_hides_solution(
   db.solutions.put(id, Private(id, other))
   after = reply(() => access.attempt_after_guess(db, tx, id, letters))
   proof_only(
-    if access.saved_solution(old db, id) is some(saved) and misses_both(letters, saved, other) {
+    if access.saved_solution(old db, id) is some(saved)
+        and are_as_long(saved, other)
+        and (before is :refused(_) or misses_both(letters, saved, other)) {
       identical(before, after)
     }
   )
 }
 
+spec fn are_as_long(one: Solution, other: Solution) -> Bool {
+  answers.letters_of(one.answer).size == answers.letters_of(other.answer).size
+}
+
 spec fn misses_both(guess: Str, one: Solution, other: Solution) -> Bool {
-  (first, second) = (answers.letters_of(one.answer), answers.letters_of(other.answer))
-  first.size == second.size and guess.bytes != first and guess.bytes != second
+  guess.bytes != answers.letters_of(one.answer) and guess.bytes != answers.letters_of(other.answer)
 }
 
 pub fn list_hides_comments(
