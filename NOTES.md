@@ -8,7 +8,11 @@ The brief doesn't settle these. Each says what the app does for now.
 - **Can a clue be edited?** No, since its results would then be about different words. Its author reworks it as a new clue, with a rating of its own. Those who saw the first one may recognize the answer, and still count.
 - **Does the app judge the words?** No. It checks letters, and not whether CAR is a fair reading of "vehicle". It warns an author if whole words of her clue spell its answer, but lets her post it.
 - **May staff look at a closed clue?** Yes, at what any solver sees before her first move. Otherwise an author could close a clue to keep them from taking it down, while those who had begun it still saw it. It isn't on their board, so they need its link.
-- **Is one account one person?** The app assumes so. Anyone with a second email address can get a second account, and rate a clue again, even their own.
+- **Is one account one person?** The app assumes so. Anyone can get a second account, even from the same mailbox by adding +1 to the address, and so see an answer early or rate a clue again, even their own. Admitting members only by invitation would limit that.
+- **Should a member's posting be limited?** It isn't. A script can add 40,000 long comments to a clue in 20 seconds. Its comments then fail to load for everyone, so staff can't delete them from the page. Clues are taken down one at a time, and each still slows the board, which takes 0.3 seconds at 50,000. The alternatives are a daily limit, or a way for staff to remove all that a member has posted.
+- **How do staff deal with an abusive comment?** They have to finish the clue to see it, which counts toward its rating. If it's closed and they hadn't begun it, nobody but the comment's writer can delete it, and staff can only take the whole clue down. The alternative is to let staff read comments, and bar them from solving that clue afterward.
+- **May staff restore their own clue?** Yes, even if an admin took it down. The alternative is to require someone else.
+- **May two members have the same name?** Yes, so one can pass for another, or for "Admin". Only the Author badge and the staff's list of addresses tell them apart. The alternative is to refuse a name that's taken.
 
 ## Rules that always hold
 1. A clue is accepted only if its recipe produces exactly the answer's letters.
@@ -18,7 +22,7 @@ The brief doesn't settle these. Each says what the app does for now.
 5. Hints are uncovered one at a time and in order, and neither a hint nor a wrong guess can be taken back.
 6. A posted clue's words, answer and recipe never change.
 7. Only a clue's author, and those who have finished it, can comment on it.
-8. Nobody posts, solves or comments in someone else's name.
+8. Nobody posts, solves or comments from someone else's account.
 9. Nobody begins a closed clue, and only staff make a move in one that's taken down.
 10. A clue's pattern and number of steps are its solution's, and each score is worked out from that number.
 11. A solver counts once toward each wrong answer.
@@ -27,7 +31,7 @@ The brief doesn't settle these. Each says what the app does for now.
 - **A visitor** can join or sign in, and sees no clues.
 - **A member** posts clues, and test-solves other people's. Until they finish a clue, they see its words, its author, the answer's length, its rating, and their own hints and guesses.
 - **A clue's author** sees all of it, with each finisher's result and the most common wrong answers. She can close it to new solvers and reopen it, and can delete it until someone has tried it.
-- **A comment's writer** can delete it.
+- **A comment's writer** can delete it, as long as she can see its clue.
 - **Staff** can also take a clue down and restore it, delete any comment that they can see, and invite or disable members.
 - **Admins** can also give out roles.
 

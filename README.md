@@ -16,14 +16,14 @@ It needs no settings to start, and Node 22.15 or later to develop. Anyone can jo
 - a clue with a good recipe is accepted, if its fields are within their limits and its cues and definition are found in it
 - a cue or a definition that's saved is part of the clue.
 
-Only tested: folding case and accents, where an answer's spaces and hyphens go, dropping a typed enumeration, finding a cue in the clue, and the wording of complaints.
+Only tested: folding case and accents, where an answer's spaces and hyphens go, that the clue's own words are kept when a typed enumeration is dropped, that a rework starts from the clue as it was posted, finding a cue in the clue, and the wording of complaints.
 
 **Moves.** It's proved that a guess that's accepted solves a clue just when its letters are that clue's own saved answer, that a hint never solves it, and that a move changes nobody else's attempt. Someone who may move is never refused a give-up, her next hint, or a new guess of the right length while she has guesses left.
 
-**Spoilers.** It's proved that a clue's page shows its solution just to its author and to those who have finished it, and that nobody else gets its comments. For anyone else, it's proved that:
+**Spoilers.** It's proved that a clue's page shows its solution just to its author and to those who have finished it, and that nobody else gets its comments, even by finishing another clue. For anyone else, it's proved that:
 - her n hints are the first n steps of that clue's recipe, with their letters, except that letters which are the answer are left blank
 - the page tells her those steps, which of them are blank, the answer's pattern and the number of steps, and nothing more of the answer, the later steps, the definition or the note
-- a guess that misses tells her only that, and the answer's length
+- a guess that misses tells her only that, and the answer's length, and one that's refused doesn't tell her whether it was right
 - the board is the same whatever the solution is, and the list of comments is the same whatever has been written.
 
 The compiler checks that a saved solution or comment can be opened only by the four functions behind those replies, and by the test that compares a clue with its solution. That no other route gives a secret away is only tested. Nothing checks how long a reply takes.
@@ -38,7 +38,10 @@ The compiler checks that a saved solution or comment can be opened only by the f
 - a posted clue's words and solution stay as they are
 - a clue's pattern and number of steps stay those of its solution, and an attempt's number of steps stays its clue's
 - hints go up one at a time, no hint or guess is taken back, and no solver has the same wrong guess twice
-- only the people whom NOTES.md names can close, delete or take down a clue, or add or remove a comment.
+- only the people whom NOTES.md names can close, delete or take down a clue
+- only a clue's author and its finishers add comments, and only a comment's writer or staff remove one.
+
+Deleting a comment is also proved to work just for those of them who can see it, and to remove no other.
 
 **Checked as it runs.** Only staff can set someone else's name, which is checked at each change. Rows that another build saved are outside the proofs, so a build that starts on them checks their solutions, patterns, step counts, wrong guesses and totals.
 
@@ -46,13 +49,13 @@ The compiler checks that a saved solution or comment can be opened only by the f
 
 The proofs take Stet's store and sign-in on trust, and say nothing of a call that panics, which saves nothing.
 
-Nothing limits how many clues or comments a member posts, though staff can disable one who floods the workshop.
+Nothing limits how many clues or comments a member posts. Staff can disable one who floods the workshop, but what she posted stays, and enough comments stop a clue's list of them from loading. NOTES.md puts that to the owner.
 
 ## The code
 - share/ runs on both sides. Start at recipes.stet, which says what a recipe means.
 - src/ is the server. state.stet has the data and names its rules, access.stet says who may see and do what, and secrecy.stet has the proofs that replies keep secrets.
 - site/ is the page, which starts in site/src/app.stet.
-- The .tests files are the tests. `stet test --scripts` also runs the built server, which needs Python 3 and Chromium.
+- The .tests files are the tests. `stet test --scripts` also runs the built server, on the largest clue and the longest searches, which needs Python 3 and Chromium.
 
 The page uses Stet's look, data tables, pagination, tabs, dialogs, drafts, avatars and icons. It leaves extra/tree_view, since a recipe is read in order with nothing to fold or select, and extra/sortable, since most drags would put a step before a piece that it needs.
 
