@@ -3,16 +3,8 @@
 ## Open questions
 The brief doesn't settle these. Each says what the app does for now.
 
-- **May the last hint spell the answer?** The last step of a recipe makes the answer, but a solver mustn't see that early. So a hint says what its step does, and leaves the letters blank if they're the answer.
-- **Does someone who gives up without trying count?** Yes, like anyone else who gives up. Someone who never finishes doesn't count.
-- **Can a clue be edited?** No, since its results would then be about different words. Its author reworks it as a new clue, with a rating of its own. Those who saw the first one may recognize the answer, and still count.
-- **Does the app judge the words?** No. It checks letters, and not whether CAR is a fair reading of "vehicle". It warns an author if whole words of her clue spell its answer, but lets her post it.
-- **May staff look at a closed clue?** Yes, at what any solver sees before her first move. Otherwise an author could close a clue to keep them from taking it down, while those who had begun it still saw it. It isn't on their board, so they need its link.
-- **Is one account one person?** The app assumes so. Anyone can get a second account, even from the same mailbox by adding +1 to the address, and so see an answer early or rate a clue again, even their own. Admitting members only by invitation would limit that.
 - **Should a member's posting be limited?** It isn't. A script can add 40,000 long comments to a clue in 20 seconds. Its comments then fail to load for everyone, so staff can't delete them from the page. Clues are taken down one at a time, and each still slows the board, which takes 0.3 seconds at 50,000. The alternatives are a daily limit, or a way for staff to remove all that a member has posted.
 - **How do staff deal with an abusive comment?** They have to finish the clue to see it, which counts toward its rating. If it's closed and they hadn't begun it, nobody but the comment's writer can delete it, and staff can only take the whole clue down. The alternative is to let staff read comments, and bar them from solving that clue afterward.
-- **May staff restore their own clue?** Yes, even if an admin took it down. The alternative is to require someone else.
-- **May two members have the same name?** Yes, so one can pass for another, or for "Admin". Only the Author badge and the staff's list of addresses tell them apart. The alternative is to refuse a name that's taken.
 
 ## Rules that always hold
 1. A clue is accepted only if its recipe produces exactly the answer's letters.
@@ -32,20 +24,24 @@ The brief doesn't settle these. Each says what the app does for now.
 - **A member** posts clues, and test-solves other people's. Until they finish a clue, they see its words, its author, the answer's length, its rating, and their own hints and guesses.
 - **A clue's author** sees all of it, with each finisher's result and the most common wrong answers. She can close it to new solvers and reopen it, and can delete it until someone has tried it.
 - **A comment's writer** can delete it, as long as she can see its clue.
-- **Staff** can also take a clue down and restore it, delete any comment that they can see, and invite or disable members.
+- **Staff** can also take a clue down and restore it, even their own after an admin took it down. They can delete any comment that they can see, and invite or disable members.
 - **Admins** can also give out roles.
 
 ## Other rules
+- **Accounts.** Each counts as one person. Two members may have the same name, and a member may post any number of clues.
 - **Letters.** Case, accents, apostrophes and `. , ! ?` are ignored in answers, recipes and guesses, and so are spaces and hyphens when they're compared. A digit or a letter of another alphabet is refused.
 - **Sizes.** An answer has up to 50 letters, a recipe 20 steps, a clue 200 characters, an author's note 500 and a comment 2,000.
 - **Recipes.** Each needs a word and at least one step of wordplay. Every piece but the last is used exactly once. A scramble has to change the order, and an insertion goes between two letters. Reversing a palindrome is allowed.
+- **Words aren't judged.** The app checks letters, and not whether CAR is a fair reading of "vehicle". It warns an author if whole words of her clue spell its answer, but lets her post it.
+- **Reworking.** A clue is never edited. Its author reworks it as a new clue, with a rating of its own, and those who saw the first one still count.
 - **Cues.** A step's cue and the definition are optional, and have to be quoted from the clue. Each is marked where it first appears as whole words, or else where it first appears. The definition and the author's note are shown with the answer.
 - **Enumerations** such as (3,5) come from the answer. One that's typed after a clue is dropped, even if it doesn't fit this answer. Brackets that could fit no answer, such as (1066), stay. To end a clue with a number such as (18), type the enumeration after it.
 - **Drafts** stay on the device, and My clues links to each. If a rework's first clue is deleted, what she changed can still be read and copied, but not continued.
 - **Guesses.** One of the wrong length, or one that she has already tried, is refused and costs nothing. After 30 wrong guesses she can only take hints or give up.
-- **Scores.** A solve scores 60 times the share of the steps that were uncovered, rounded down, plus 10 for each of the first three wrong guesses. Giving up scores 100.
+- **Hints.** A hint says what its step does, and leaves the letters blank if they're the answer.
+- **Scores.** A solve scores 60 times the share of the steps that were uncovered, rounded down, plus 10 for each of the first three wrong guesses. Giving up scores 100, even without trying. Someone who never finishes doesn't count.
 - **Ratings.** A rating is the mean score, and is shown from the first result. Its author sees it marked as early until the third. The levels are Gentle, Moderate, Tricky, Tough and Fiendish, and begin at 0, 20, 40, 60 and 80.
 - **Wrong answers.** The author sees the ten that most solvers gave, without names. Those who are still trying count.
 - **Comments** show how their writer did on the clue. They can't be edited.
 - **The board** leaves out a member's own clues, and begins with the least tested.
-- **A closed clue** stays open to those who had made a move on it. Staff can look at it too, but nobody can begin it. **One that's taken down** is seen only by its author and staff, and keeps its results. Staff can still solve it, unless it's closed to them.
+- **A closed clue** stays open to those who had made a move on it. Staff can follow a link to it, and see what any solver sees before her first move, but nobody can begin it. **One that's taken down** is seen only by its author and staff, and keeps its results. Staff can still solve it, unless it's closed to them.

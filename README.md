@@ -6,7 +6,12 @@ A web app where crossword constructors get fresh eyes on their wordplay clues. A
     stet test           # checks the code and runs its tests
     stet prove          # proves its claims
 
-It needs no settings to start, and Node 22.15 or later to develop. Anyone can join. To have staff, set ADMIN_EMAIL and ADMIN_PASSWORD, and give out roles at /people. Admins can demote or disable each other. NOTES.md has the rules, and the questions that the brief leaves open.
+It needs no settings to start, and Node 22.15 or later to develop. Anyone can join. To have staff, set ADMIN_EMAIL and ADMIN_PASSWORD, and give out roles at /people. Admins can demote or disable each other. NOTES.md has the rules.
+
+## Its limits
+- **One account is taken to be one person.** Anyone can get a second, even from the same mailbox by adding +1 to the address. With it she can give up on a clue to see its answer and comments early, rate a clue again or rate her own, or come back after she's been disabled.
+- **Names needn't be unique,** so one member can pass for another, or for "Admin". Only the Author badge and the staff's list of addresses tell them apart.
+- **There's no limit on clues.** Each slows the board a little, even once it's taken down, and 50,000 take it 0.3 seconds.
 
 ## What's proved, and what's only tested
 
