@@ -15,6 +15,17 @@ pub fn planet() -> Entry {
   }
 }
 
+// CAR, joined to PET.
+pub fn carpet() -> Entry {
+  steps: List<StepEntry> = [
+    StepEntry { id: 1, kind: :word, letters: "car", cue: "vehicle" },
+    StepEntry { id: 2, kind: :word, letters: "pet", cue: "favourite" },
+    StepEntry { id: 3, kind: :join, inputs: [1, 2] },
+  ]
+
+  Entry { text: "Vehicle with favourite floor covering", answer: "carpet", steps }
+}
+
 // A clue whose recipe scrambles one word.
 pub fn anagram(text: Str, fodder: Str, answer: Str) -> Entry {
   steps: List<StepEntry> = [

@@ -1,7 +1,9 @@
-import test_tabs { css }
+import tasks
+import test_tabs { css, in_row }
 import server/scenarios { TestClient, becomes_true }
-import ../share/entries { anagram }
+import ../share/entries { anagram, carpet }
 import ./account { signed_in }
+import ./board { post_star }
 import ./clues
 import ./main { play }
 import ./solving { posted, tester }
@@ -76,5 +78,48 @@ test "a solver comments once she has finished, and the author replies" with test
     bo.click("Delete bo's comment")
     bo.click("Delete")
     expect bo.texts(css(".thread .text")) == ["Thanks!"]
+  })
+}
+
+// ## The limit
+
+pub fn add_comments(writer: TestClient, id: Str, count: Int) {
+  for number in 1..=count { writer.send(Server.comments.add(id, "Comment {number}")) }
+}
+
+const limit_message = "You can have at most 50 comments on one clue. Delete some to make room."
+
+test "a 51st comment is refused, and stays in its box until she has made room" with test_tabs {
+  play(() => {
+    (ann, id) = posted(entry: carpet())
+    (cy, other_id) = (tester("cy", id, guesses: ["carpet"]), post_star(ann, "Mad rats"))
+    add_comments(cy, id, 50)
+    tab = cy.open_tab("/clues/{id}")
+    tab.type("Your comment", "One more")
+    tab.click("Add comment")
+    expect tab.is_visible(limit_message) and tab.value("Your comment") == "One more"
+    expect thread(cy, id).size == 50
+
+    ann.send(Server.comments.add(id, "That's plenty."))
+    cy.send(Server.solving.give_up(other_id))
+    cy.send(Server.comments.add(other_id, "Another clue"))
+
+    tab.click(in_row("Comment 50", "Delete cy's comment"))
+    tab.click("Delete")
+    tab.click("Add comment")
+    expect tab.texts(css(".thread .text"))[48..] == ["Comment 49", "That's plenty.", "One more"]
+    expect not tab.is_visible(limit_message) and tab.value("Your comment") == ""
+    expect cy.send(Server.comments.add(id, "Again")) fails e and e.message == limit_message
+  })
+}
+
+test "of two comments that are sent at once for the last place, just one is saved" {
+  play(() => {
+    (ann, id) = posted()
+    add_comments(ann, id, 49)
+    simulate(only: [], () => {
+      statuses = tasks.map_index(2, _ => ann.post_call(Server.comments.add(id, "Last")).status())
+      expect statuses.sorted() == [200, 400] and thread(ann, id).size == 50
+    })
   })
 }

@@ -1,16 +1,16 @@
 import test_tabs { BrowserTab, css, wait }
 import server/scenarios { TestClient }
-import ../share/entries { anagram, planet }
+import ../share/entries { Entry, anagram, planet }
 import ./account { joined, signed_in }
 import ./clues
 import ./main { play }
 
 with scenarios
 
-// Has Ann post the clue for PLANET, and returns her and its id.
-pub fn posted() -> (TestClient, Text) {
+// Has Ann post a clue, and returns her and its id.
+pub fn posted(entry: Entry = planet()) -> (TestClient, Text) {
   ann = joined("ann")
-  id = ann.send(Server.clues.post(planet()))
+  id = ann.send(Server.clues.post(entry))
   (ann, id)
 }
 
