@@ -171,6 +171,13 @@ pub fn comments_are_earned(before: State, after: State, user_id: Str) -> Bool {
   })
 }
 
+pub fn comments_are_few(before: State, after: State) -> Bool {
+  after.comments.all_changes(before.comments, ((clue_id, _), _, new_comment) => {
+    comment = new_comment else return true
+    after.count_comments(comment.owner, clue_id) <= 50
+  })
+}
+
 pub fn comments_stay(before: State, after: State, user_id: Str, role: Int) -> Bool {
   after.comments.all_changes(before.comments, (_, old_comment, new_comment) => {
     comment = old_comment else return true

@@ -37,6 +37,14 @@ pub type CommentText = Text
 
 pub data Comment { text: CommentText, written_at: Moment }
 
+pub data CommentIndexes { writer_and_clue: store.Index<(Text, Text)> }
+
+pub CommentIndexes is store.Indexes<(Text, Text), Private<Comment>> {
+  fn add_keys(edit self, key: (Text, Text), comment: Private<Comment>) {
+    @writer_and_clue.add((comment.owner, key.0))
+  }
+}
+
 pub type State {
   // By user id. Show these to others, and not email addresses.
   pub names: store.Table<Text, UserName> = store.Table(),
@@ -51,7 +59,8 @@ pub type State {
 
   // By clue id and comment id. Each row's owner is its writer, and only access.stet can look
   // inside.
-  pub comments: store.Table<(Text, Text), Private<Comment>> = store.Table(),
+  pub comments: store.Table<(Text, Text), Private<Comment>, store.InMemory, CommentIndexes> =
+    store.Table(),
 }
 
 pub State is store.Tables
@@ -138,6 +147,12 @@ pub State is saved_state.Stored {
     )
     proved require earned_comments
 
+    few_comments = tx.keeps_rule(
+      "no new comment leaves its writer with more than 50 on that clue",
+      rules.comments_are_few(before, after),
+    )
+    proved require few_comments
+
     own_comments = tx.keeps_rule(
       "only its writer or staff can remove a comment",
       rules.comments_stay(before, after, tx.user_id, tx.role),
@@ -176,6 +191,10 @@ pub State is saved_state.Stored {
       checks.keeps_rule("a solver's wrong guesses all differ", rules.guesses_differ(before, after))
     proved require guesses
   }
+}
+
+pub fn State.count_comments(self, writer_id: Str, clue_id: Str) -> Int {
+  @comments.count_by(it => it.writer_and_clue, (writer_id, clue_id))
 }
 
 // How the rows agree with one another. It's true of a new server, and every change keeps it true.

@@ -177,6 +177,21 @@ test "only a clue's author and its finishers comment, each in their own name" {
   expect broken_by("ann", db => comment(edit db, "second", "cy")).contains("their own name")
 }
 
+test "no new comment leaves its writer with more than 50 on that clue" {
+  var before = sample_state()
+  saved = each(48, 49, 50, 60)
+  for n in 0..saved { comment(edit before, "ann-{n}", "ann") }
+
+  added = each(1, 2)
+  broken = broken_by("ann", :admin, before, db => {
+    for n in 0..added { comment(edit db, "new-{n}", "ann") }
+  })
+
+  expect if saved + added > 50 { broken.contains("more than 50") } else { broken == "" }
+  expect broken_by("cy", :member, before, db => comment(edit db, "second", "cy")) == ""
+  expect broken_by("ann", :member, before, db => db.comments.remove(("1", "ann-0"))) == ""
+}
+
 test "only its writer or staff can remove a comment" {
   expect broken_by("cy", db => db.comments.remove(("1", "first"))) == ""
   expect broken_by("di", :staff, db => db.comments.remove(("1", "first"))) == ""
