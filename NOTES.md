@@ -18,6 +18,7 @@ The brief doesn't settle these. Each says what the app does for now.
 9. Nobody begins a closed clue, and only staff make a move in one that's taken down.
 10. A clue's pattern and number of steps are its solution's, and each score is worked out from that number.
 11. A solver counts once toward each wrong answer.
+12. No new comment leaves its writer with more than 50 on that clue, even if two are sent at once.
 
 ## Who may do what
 - **A visitor** can join or sign in, and sees no clues.
@@ -42,6 +43,6 @@ The brief doesn't settle these. Each says what the app does for now.
 - **Scores.** A solve scores 60 times the share of the steps that were uncovered, rounded down, plus 10 for each of the first three wrong guesses. Giving up scores 100, even without trying. Someone who never finishes doesn't count.
 - **Ratings.** A rating is the mean score, and is shown from the first result. Its author sees it marked as early until the third. The levels are Gentle, Moderate, Tricky, Tough and Fiendish, and begin at 0, 20, 40, 60 and 80.
 - **Wrong answers.** The author sees the ten that most solvers gave, without names. Those who are still trying count.
-- **Comments** show how their writer did on the clue. They can't be edited.
+- **Comments** show how their writer did on the clue. They can't be edited. A member may have 50 on one clue, and so may its author. One more is refused and stays in its box, and deleting one makes room. Those that were saved before there was a limit stay, even above it.
 - **The board** leaves out a member's own clues, and begins with the least tested.
 - **A closed clue** stays open to those who had made a move on it. Staff can follow a link to it, and see what any solver sees before her first move, but nobody can begin it. **One that's taken down** is seen only by its author and staff, and keeps its results. Staff can still solve it, unless it's closed to them.

@@ -1,4 +1,5 @@
 // The talk about a clue, between its author and those who have finished it.
+import calls
 import server/backend { Tx, User }
 import server/private_rows { Private }
 import ./access
@@ -6,6 +7,9 @@ import ./account
 import ./attempts { Summary }
 import ./roles { Role }
 import ./state { CommentText, State }
+
+// For one writer on one clue. Comments that were saved before there was a limit may be over it.
+const max_comments = 50
 
 // `result` is how the writer did on the clue, or none if it's her own.
 pub data Comment {
@@ -32,9 +36,16 @@ export query list(user: User, db: State, clue_id: Text) -> List<Comment> {
 export mutation add(edit db: State, edit tx: Tx, clue_id: Text, text: CommentText) {
   claim succeeds
     == (access.may_see(old db, tx.user_id, tx.role, clue_id)
-      and access.has_earned_spoilers(old db, tx.user_id, clue_id))
+      and access.has_earned_spoilers(old db, tx.user_id, clue_id)
+      and (old db).count_comments(tx.user_id, clue_id) < 50)
 
   access.check_may_discuss(db, tx.user_id, tx.role, clue_id)
+  if db.count_comments(tx.user_id, clue_id) >= max_comments {
+    fail calls.invalid(
+      "You can have at most {max_comments} comments on one clue. Delete some to make room."
+    )
+  }
+
   comment = state.Comment { text, written_at: tx.now }
   db.comments.insert((clue_id, tx.new_id()), Private(tx.user_id, comment))
 }

@@ -58,7 +58,9 @@ fn Model.act(edit self, person: Person, deed: Deed) -> Bool {
   if not @is_visible_to(person) { return false }
   is_author = person == @which.author
   match deed {
-    :comment if @is_revealed_to(person) => @comments.push("From {person.name}")
+    :comment
+      if @is_revealed_to(person) and @comments.count(it => it == "From {person.name}") < 50 =>
+        @comments.push("From {person.name}")
     :close(is_closed) if is_author => @is_closed = is_closed
     :take_down(is_taken_down) if person is :admin => @is_taken_down = is_taken_down
     :delete if is_author and @tries.is_empty() => @is_deleted = true

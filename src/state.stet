@@ -194,6 +194,13 @@ pub State is saved_state.Stored {
 }
 
 pub fn State.count_comments(self, writer_id: Str, clue_id: Str) -> Int {
+  // It counts all of her comments on that clue, and nothing else.
+  spec counted = @comments.rows_with(it => it.writer_and_clue, (writer_id, clue_id))
+  claim result == min(counted.size(), 1 << 50)
+  claim every key: (Text, Text) {
+    counted.has(key) == (key.0 == clue_id and @comments.row(key)?.owner == writer_id)
+  }
+
   @comments.count_by(it => it.writer_and_clue, (writer_id, clue_id))
 }
 

@@ -6,6 +6,7 @@ import os
 import re
 import subprocess
 import time
+import urllib.error
 import urllib.request
 import uuid
 
@@ -21,6 +22,21 @@ def call(export, **arguments):
         return json.loads(reply.read() or "null")
 
 
+def refusal(export, **arguments):
+    """Returns the body of the 4xx reply that this call has to get."""
+    try:
+        call(export, **arguments)
+    except urllib.error.HTTPError as error:
+        assert error.code < 500, error
+        return error.read().decode()
+    raise AssertionError(f"{export} wasn't refused")
+
+
+def sign_in(name):
+    """Later calls are made as this member."""
+    call("account/sign_in", email=f"{name}@example.com", password="a-password")
+
+
 @contextlib.contextmanager
 def server(log=None):
     """Signs in as the admin. The server prints its log and its mail, or writes them to the file `log`."""
@@ -28,7 +44,7 @@ def server(log=None):
     process = subprocess.Popen([os.environ["PROGRAM"]], env={**os.environ, **settings}, stdout=log, stderr=log)
     try:
         wait_until_up()
-        call("account/sign_in", **ADMIN)
+        sign_in("admin")
         yield
     finally:
         process.kill()
@@ -46,9 +62,11 @@ def wait_until_up():
 def join(name, log):
     """Later calls are made as this new member."""
     details = {"name": name, "email": f"{name}@example.com", "password": "a-password"}
+    start = os.path.getsize(log.name)
     call("account/join", code=None, **details)
     for _ in range(300):
         with open(log.name) as printed:
+            printed.seek(start)
             if code := re.search(r"(?<![\w-])\w{4}-\w{4}-\w{4}(?![\w-])", printed.read()):
                 return call("account/join", code=code[0], **details)
         time.sleep(0.1)
