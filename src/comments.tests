@@ -2,10 +2,12 @@ import tasks
 import test_tabs { css, in_row }
 import server/scenarios { TestClient, becomes_true }
 import ../share/entries { anagram, carpet }
-import ./account { signed_in }
+import ./account { joined, signed_in }
 import ./board { post_star }
 import ./clues
 import ./main { play }
+import ./moderation
+import ./people { invited }
 import ./solving { posted, tester }
 
 with scenarios
@@ -78,6 +80,50 @@ test "a solver comments once she has finished, and the author replies" with test
     bo.click("Delete bo's comment")
     bo.click("Delete")
     expect bo.texts(css(".thread .text")) == ["Thanks!"]
+  })
+}
+
+// ## Deleting an insult
+
+test "an author deletes a comment on her closed clue, and its rating stays" with test_tabs {
+  play(() => {
+    (ann, id) = posted(entry: carpet())
+    (bo, cy) = (tester("bo", id, guesses: ["carpet"]), tester("cy", id, guesses: ["carpet"]))
+    cy.send(Server.comments.add(id, "You fool."))
+    tab = bo.open_tab("/clues/{id}")
+    expect tab.is_visible("You fool.") and not tab.is_visible("Delete cy's comment")
+    expect bo.send(Server.comments.delete(id, thread(bo, id)[0].id)) fails e
+      and e.kind is :forbidden
+
+    desk = ann.open_tab("/clues/{id}")
+    desk.click("Close to new solvers")
+    desk.click("Delete cy's comment")
+    expect desk.is_visible("Delete this comment?") and thread(bo, id).size == 1
+    desk.click("Delete")
+    expect desk.is_visible("Nobody has commented yet.")
+    for member in [ann, bo, cy] {
+      card = member.send(Server.solving.page(id)).card
+      expect thread(member, id).is_empty() and card.rating == 0 and card.results == 2
+    }
+  })
+}
+
+test "an author deletes comments just on her own clue, even staff's, and while it's taken down" {
+  play(() => {
+    ((ann, _), bo, (sam, _)) = (posted(entry: carpet()), joined("bo"), invited("sam", :staff))
+    id = post_star(bo, "Mad rats")
+    cy = tester("cy", id, guesses: ["star"])
+    for finisher in [copy ann, copy sam] { finisher.send(Server.solving.give_up(id)) }
+    for writer in [cy, copy sam] { writer.send(Server.comments.add(id, "You fool.")) }
+    for comment in thread(ann, id) {
+      expect not comment.may_delete
+      expect ann.send(Server.comments.delete(id, comment.id)) fails e and e.kind is :forbidden
+    }
+
+    sam.send(Server.moderation.set_taken_down(id, true))
+    expect thread(bo, id).map(comment => comment.may_delete) == [true, true]
+    for comment in thread(bo, id) { bo.send(Server.comments.delete(id, comment.id)) }
+    expect thread(sam, id).is_empty()
   })
 }
 
