@@ -56,8 +56,14 @@ export mutation delete(edit db: State, edit tx: Tx, clue_id: Text, id: Text) {
     == (access.may_see(old db, tx.user_id, tx.role, clue_id)
       and access.has_earned_spoilers(old db, tx.user_id, clue_id)
       and (if (old db).comments.row((clue_id, id)) is some(comment) {
-        comment.owner == tx.user_id or tx.role >= Role.staff.rank()
+        comment.owner == tx.user_id
+          or (old db).clues.row(clue_id)?.author_id == tx.user_id
+          or tx.role >= Role.staff.rank()
       }))
+
+  // Every comment has someone who can remove it without finishing the clue, and no result changes.
+  claim if (old db).clues.row(clue_id)?.author_id == tx.user_id { succeeds }
+  claim identical(db, State { ..old db, comments: db.comments })
 
   claim if succeeds { db.comments.row((clue_id, id)) is none }
   claim db.comments.differs_only_at(old db.comments, (clue_id, id))

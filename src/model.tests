@@ -28,7 +28,16 @@ table Word | letters: Str {
   mars     | "MARS"
 }
 
-type Deed = guess(Word) | hint | give_up | comment | close(Bool) | take_down(Bool) | delete
+type Deed =
+  | guess(Word)
+  | hint
+  | give_up
+  | comment
+  | delete_comment(writer: Person)  // their oldest
+  | close(Bool)
+  | take_down(Bool)
+  | delete
+
 data Action { person: Person, which: Which, deed: Deed }
 type Actions = List<Action> where it.size <= 40
 
@@ -40,8 +49,10 @@ data Model {
   is_closed: Bool = false,
   is_taken_down: Bool = false,
   tries: Map<Person, Try> = Map(),
-  comments: List<Text> = [],
+  comments: List<Person> = [],  // who wrote each
 }
+
+fn comment_by(person: Person) -> Text { "From {person.name}" }
 
 fn Model.is_visible_to(self, person: Person) -> Bool {
   if @is_deleted { return false }
@@ -53,14 +64,22 @@ fn Model.is_revealed_to(self, person: Person) -> Bool {
   person == @which.author or @tries.get(person)?.outcome is some(:solved | :gave_up)
 }
 
+fn Model.may_delete_comment(self, person: Person, writer: Person) -> Bool {
+  person == writer or person == @which.author or person is :admin
+}
+
 // Returns whether it's allowed.
 fn Model.act(edit self, person: Person, deed: Deed) -> Bool {
   if not @is_visible_to(person) { return false }
   is_author = person == @which.author
   match deed {
-    :comment
-      if @is_revealed_to(person) and @comments.count(it => it == "From {person.name}") < 50 =>
-        @comments.push("From {person.name}")
+    :comment if @is_revealed_to(person) and @comments.count(it => it == person) < 50 =>
+      @comments.push(person)
+    :delete_comment(writer) if @is_revealed_to(person) => {
+      at = @comments.find(writer) else return true
+      if not @may_delete_comment(person, writer) { return false }
+      _ = @comments.remove(at)
+    }
     :close(is_closed) if is_author => @is_closed = is_closed
     :take_down(is_taken_down) if person is :admin => @is_taken_down = is_taken_down
     :delete if is_author and @tries.is_empty() => @is_deleted = true
@@ -120,13 +139,19 @@ fn Model.shelf(self, person: Person) -> Shelf? {
 }
 
 // Returns whether the server accepted it.
-fn send(client: TestClient, id: Str, model: Model, action: Action) -> Bool {
+fn send(clients: [TestClient], id: Str, model: Model, action: Action) -> Bool {
+  (client, author) = (copy clients[Int(action.person)], copy clients[Int(model.which.author)])
   next_hint = (model.tries.get(action.person)?.hints else 0) + 1
   reply = match action.deed {
     :guess(word) => client.post_call(Server.solving.guess(id, word.name))
     :hint => client.post_call(Server.solving.uncover(id, next_hint))
     :give_up => client.post_call(Server.solving.give_up(id))
-    :comment => client.post_call(Server.comments.add(id, "From {action.person.name}"))
+    :comment => client.post_call(Server.comments.add(id, comment_by(action.person)))
+    :delete_comment(writer) => {
+      thread = if model.is_deleted { [] } else { author.send(Server.comments.list(id)) }
+      found = thread.first_where(it => it.text == comment_by(writer))
+      client.post_call(Server.comments.delete(id, found?.id else "gone"))
+    }
     :close(is_closed) => client.post_call(Server.clues.set_closed(id, is_closed))
     :take_down(is_down) => client.post_call(Server.moderation.set_taken_down(id, is_down))
     :delete => client.post_call(Server.clues.delete(id))
@@ -154,7 +179,8 @@ fn compare_page(client: TestClient, person: Person, id: Str, model: Model) {
 
   if model.is_revealed_to(person) {
     expect page.solution?.lines.last()?.letters == model.which.answer
-    expect client.send(Server.comments.list(id)).map(it => copy it.text) == model.comments
+    expect client.send(Server.comments.list(id)).map(it => (copy it.text, it.may_delete))
+      == model.comments.map(it => (comment_by(it), model.may_delete_comment(person, it)))
   } else {
     expect page.solution is none
     expect client.send(Server.comments.list(id)) fails _
@@ -189,7 +215,7 @@ test "the server agrees with a plain model, before and after a crash" (actions: 
     var models = Which.all.map(which => Model { which })
     for action in actions {
       (client, at) = (copy clients[Int(action.person)], Int(action.which))
-      is_accepted = send(client, ids[at], models[at], action)
+      is_accepted = send(clients, ids[at], models[at], action)
       expect is_accepted == models[at].act(action.person, action.deed)
       compare_page(client, action.person, ids[at], models[at])
     }
