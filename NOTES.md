@@ -4,7 +4,6 @@
 The brief doesn't settle these. Each says what the app does for now.
 
 - **Should a member's posting be limited?** It isn't. A script can add 40,000 long comments to a clue in 20 seconds. Its comments then fail to load for everyone, so staff can't delete them from the page. Clues are taken down one at a time, and each still slows the board, which takes 0.3 seconds at 50,000. The alternatives are a daily limit, or a way for staff to remove all that a member has posted.
-- **How do staff deal with an abusive comment?** They have to finish the clue to see it, which counts toward its rating. If it's closed and they hadn't begun it, nobody but the comment's writer can delete it, and staff can only take the whole clue down. The alternative is to let staff read comments, and bar them from solving that clue afterward.
 
 ## Rules that always hold
 1. A clue is accepted only if its recipe produces exactly the answer's letters.
@@ -19,11 +18,13 @@ The brief doesn't settle these. Each says what the app does for now.
 10. A clue's pattern and number of steps are its solution's, and each score is worked out from that number.
 11. A solver counts once toward each wrong answer.
 12. No new comment leaves its writer with more than 50 on that clue, even if two are sent at once.
+13. A comment is removed only by its writer, its clue's author or staff.
+14. Deleting a comment changes no result or rating, and shows nobody an answer or a comment that she hasn't earned.
 
 ## Who may do what
 - **A visitor** can join or sign in, and sees no clues.
 - **A member** posts clues, and test-solves other people's. Until they finish a clue, they see its words, its author, the answer's length, its rating, and their own hints and guesses.
-- **A clue's author** sees all of it, with each finisher's result and the most common wrong answers. She can close it to new solvers and reopen it, and can delete it until someone has tried it.
+- **A clue's author** sees all of it, with each finisher's result and the most common wrong answers. She can close it to new solvers and reopen it, and can delete it until someone has tried it. She can delete any comment on it, even staff's, and even while it's closed or taken down.
 - **A comment's writer** can delete it, as long as she can see its clue.
 - **Staff** can also take a clue down and restore it, even their own after an admin took it down. They can delete any comment that they can see, and invite or disable members.
 - **Admins** can also give out roles.

@@ -223,14 +223,20 @@ pub fn comments(db: State, user: User, clue_id: Str) -> List<FoundComment> {
   })
 }
 
-pub fn may_delete_comment(user_id: Str, role: Int, writer_id: Str) -> Bool {
-  user_id == writer_id or is_staff(role)
+pub fn may_delete_comment(
+  db: State,
+  user_id: Str,
+  role: Int,
+  clue_id: Str,
+  writer_id: Str,
+) -> Bool {
+  user_id == writer_id or is_staff(role) or db.clues.get(clue_id)?.author_id == user_id
 }
 
 pub fn check_may_delete_comment(db: State, tx: Tx, clue_id: Str, id: Str) {
   check_may_discuss(db, tx.user_id, tx.role, clue_id)
   stored = db.comments.get((clue_id, id)) else return
-  if not may_delete_comment(tx.user_id, tx.role, stored.owner) {
-    fail calls.forbidden("You can only delete your own comments.")
+  if not may_delete_comment(db, tx.user_id, tx.role, clue_id, stored.owner) {
+    fail calls.forbidden("You can only delete your own comments, and those on your own clues.")
   }
 }

@@ -60,15 +60,7 @@ export mutation delete(edit db: State, edit tx: Tx, id: Text) {
 
   db.clues.remove(id)
   db.solutions.remove(id)
-
-  // Nobody else has finished it, so these are all of its comments.
-  for key in db.comments.all().under(id).keys() {
-    invariant every kept: (Text, Text) {
-      db.comments.row(kept) is none or identical(db.comments.row(kept), (old db).comments.row(kept))
-    }
-
-    if db.comments.get(key)?.owner == tx.user_id { db.comments.remove(key) }
-  }
+  _ = db.comments.remove_range(:under(id))
 }
 
 pub data OwnClue {

@@ -29,7 +29,7 @@ export query list(user: User, db: State, clue_id: Text) -> List<Comment> {
     result: found.result,
     text: found.comment.text,
     written_at: found.comment.written_at,
-    may_delete: access.may_delete_comment(user.id, user.role, found.writer_id),
+    may_delete: access.may_delete_comment(db, user.id, user.role, clue_id, found.writer_id),
   })
 }
 

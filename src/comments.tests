@@ -42,12 +42,13 @@ test "each clue has its own comments" {
   })
 }
 
-test "a comment can be deleted by its writer or by staff, but not by the clue's author" {
+test "a comment can be deleted by its writer, its clue's author or staff, but not by another solver" {
   play(() => {
     (ann, id) = posted()
     (bo, admin) = (tester("bo", id, guesses: ["planet"]), signed_in("admin"))
     admin.send(Server.solving.give_up(id))
-    for (member, may_delete) in [(copy ann, false), (copy bo, true), (admin, true)] {
+    cy = tester("cy", id, guesses: ["planet"])
+    for (member, may_delete) in [(cy, false), (copy ann, true), (copy bo, true), (admin, true)] {
       bo.send(Server.comments.add(id, "Weak surface."))
       comment = copy thread(member, id).last() else panic("it was just added")
       expect comment.may_delete == may_delete

@@ -179,9 +179,12 @@ pub fn comments_are_few(before: State, after: State) -> Bool {
 }
 
 pub fn comments_stay(before: State, after: State, user_id: Str, role: Int) -> Bool {
-  after.comments.all_changes(before.comments, (_, old_comment, new_comment) => {
+  after.comments.all_changes(before.comments, ((clue_id, _), old_comment, new_comment) => {
     comment = old_comment else return true
-    new_comment is none and (comment.owner == user_id or role >= Role.staff.rank())
+    new_comment is none
+      and (comment.owner == user_id
+        or role >= Role.staff.rank()
+        or before.clues.get(clue_id)?.author_id == user_id)
   })
 }
 

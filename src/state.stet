@@ -154,7 +154,7 @@ pub State is saved_state.Stored {
     proved require few_comments
 
     own_comments = tx.keeps_rule(
-      "only its writer or staff can remove a comment",
+      "only its writer, its clue's author or staff can remove a comment",
       rules.comments_stay(before, after, tx.user_id, tx.role),
     )
     proved require own_comments

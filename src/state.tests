@@ -192,11 +192,17 @@ test "no new comment leaves its writer with more than 50 on that clue" {
   expect broken_by("ann", :member, before, db => db.comments.remove(("1", "ann-0"))) == ""
 }
 
-test "only its writer or staff can remove a comment" {
+test "only its writer, its clue's author or staff can remove a comment" {
   expect broken_by("cy", db => db.comments.remove(("1", "first"))) == ""
   expect broken_by("di", :staff, db => db.comments.remove(("1", "first"))) == ""
-  expect broken_by("ann", db => db.comments.remove(("1", "first"))).contains("its writer or staff")
+  expect broken_by("ann", db => db.comments.remove(("1", "first"))) == ""
   expect broken_by("ann", :admin, db => comment(edit db, "first", "ann", "Superb!")) != ""
+
+  // Having a clue of his own doesn't help.
+  var before = sample_state()
+  post(edit before, "2", "bo")
+  expect broken_by("bo", :member, before, db => db.comments.remove(("1", "first")))
+    .contains("can remove a comment")
 }
 
 test "only its author closes a clue, or deletes it while it's untried" {
