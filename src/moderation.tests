@@ -1,11 +1,13 @@
-import test_tabs { css }
-import server/scenarios
-import ./comments
+import test_tabs { css, role }
+import server/scenarios { TestClient }
+import ../share/entries { carpet }
+import ./comments { add_comments }
 import ./main { play }
 import ./people { invited }
 import ./solving { posted, tester }
 import ./clues
-import ./board
+import ./board { post_star }
+import ./reports
 
 test "staff take a clue down, and restore it with its results" with scenarios, test_tabs {
   play(() => {
@@ -59,5 +61,57 @@ test "staff can't begin a closed clue, even while it's taken down" with scenario
     expect sam.send(Server.solving.give_up(id)) fails e and e.message.contains("has closed")
     expect sam.send(Server.solving.uncover(id, 1)) fails e and e.message.contains("has closed")
     expect sam.send(Server.solving.guess(id, "planet")) fails e and e.message.contains("has closed")
+  })
+}
+
+// ## Clearing a member's posts
+
+data Flood { ann: TestClient, bo: TestClient, sam: TestClient, id: Text, clues_by_cy: List<Text> }
+
+// Bo has solved Ann's clue and commented. Cy has missed, given up, commented three times and posted
+// two clues. Ann has closed hers, and Sam has made no move.
+fn flooded() -> Flood {
+  (ann, id) = posted(entry: carpet())
+  (bo, cy) = (tester("bo", id, guesses: ["carpet"]), tester("cy", id, guesses: ["carpal"]))
+  bo.send(Server.comments.add(id, "Neat."))
+  cy.send(Server.solving.give_up(id))
+  add_comments(cy, id, 3)
+  clues_by_cy = [post_star(cy, "Spam"), post_star(cy, "More spam")]
+  ann.send(Server.clues.set_closed(id, true))
+  Flood { ann, bo, sam: invited("sam", :staff).0, id, clues_by_cy }
+}
+
+fn comments_on(id: Str, reader: TestClient) -> List<Text> {
+  reader.send(Server.comments.list(id)).map(comment => copy comment.text)
+}
+
+fn waiting_for(member: TestClient) -> List<Text> {
+  member.send(Server.board.list()).cards.map(card => copy card.text)
+}
+
+test "staff clear a disabled member's posts, and neither see a spoiler nor change a result"
+    with scenarios, test_tabs {
+  play(() => {
+    Flood { ann, bo, sam, id, .. } = flooded()
+    desk = sam.open_tab("/people")
+    desk.click("Disable cy@example.com")
+    desk.click("Clear posts by cy@example.com")
+    expect desk.has_text(role(:dialog), "deletes all their comments")
+    desk.click("Cancel")
+    expect comments_on(id, ann).size == 4 and waiting_for(bo) == ["More spam", "Spam"]
+
+    desk.click("Clear posts by cy@example.com")
+    desk.click(css("dialog button", text: "Clear posts"))
+    expect desk.is_visible("cy's posts have been cleared.")
+    expect comments_on(id, ann) == ["Neat."] and waiting_for(bo).is_empty()
+    card = ann.send(Server.solving.page(id)).card
+    expect card.rating == 50 and card.results == 2
+    wrong_answers = ann.send(Server.reports.of_clue(id)).wrong_answers
+    expect wrong_answers.map(it => (copy it.letters, it.solvers)) == [("CARPAL", 1)]
+
+    desk.visit("/clues/{id}")
+    expect desk.is_visible("The author has closed this clue to new solvers.")
+    expect not ["CARPET", "Neat.", "Comment 1"].any(secret => desk.received_text().contains(secret))
+    expect sam.send(Server.comments.list(id)) fails e and e.kind is :forbidden
   })
 }
