@@ -2,6 +2,7 @@
 // test the user themselves.
 import calls
 import server/backend { Tx, User }
+import server/members { Member }
 import server/private_rows
 import ../share/answers { Letters }
 import ../share/diagrams { Line }
@@ -238,5 +239,25 @@ pub fn check_may_delete_comment(db: State, tx: Tx, clue_id: Str, id: Str) {
   stored = db.comments.get((clue_id, id)) else return
   if not may_delete_comment(db, tx.user_id, tx.role, clue_id, stored.owner) {
     fail calls.forbidden("You can only delete your own comments, and those on your own clues.")
+  }
+}
+
+// ## People
+
+// Who may disable or enable `member`. Stet's accounts enforce this, and the tests compare the two.
+pub fn may_manage(user_id: Str, role: Int, member: Member) -> Bool {
+  is_staff(role)
+    and (member.role < role
+      or (member.role == role and role >= Role.admin.rank() and member.id != user_id))
+}
+
+pub fn check_may_clear(tx: Tx, member_id: Str) {
+  member = tx.members.get(member_id) else fail calls.not_found("That member isn't here.")
+  if not may_manage(tx.user_id, tx.role, member) {
+    fail calls.forbidden("You can only clear the posts of someone whom you could enable.")
+  }
+
+  if not member.disabled {
+    fail calls.forbidden("Disable this member before clearing their posts.")
   }
 }

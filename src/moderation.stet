@@ -1,9 +1,10 @@
-// What staff do about a clue that shouldn't be shown. Nothing is deleted, so it can be undone.
-import server/backend { Staff }
+// What staff do about posts that shouldn't be shown.
+import server/backend { Staff, Tx }
 import ./access
 import ./roles { Role }
 import ./state { Clue, State }
 
+// Nothing is deleted, so it can be undone.
 export mutation set_taken_down(staff: Staff, edit db: State, id: Text, is_taken_down: Bool) {
   // Nothing that an author does can put her clue out of staff's reach.
   claim if staff.role >= Role.staff.rank() and (old db).clues.has(id) {
@@ -11,4 +12,74 @@ export mutation set_taken_down(staff: Staff, edit db: State, id: Text, is_taken_
   }
 
   db.clues.put(id, Clue { ..access.clue(db, staff.id, staff.role, id), is_taken_down })
+}
+
+// ## Clearing a member's posts
+
+// Deletes a disabled member's comments, and takes down her clues. Returns whether it has finished.
+// If not, call it again.
+export mutation clear_posts(_: Staff, edit db: State, edit tx: Tx, id: Text) -> Bool {
+  claim succeeds
+    == ((old tx).members.get(id) is some(member)
+      and member.disabled
+      and tx.role >= Role.staff.rank()
+      and (member.role < tx.role
+        or (member.role == tx.role and tx.role >= Role.admin.rank() and member.id != tx.user_id)))
+
+  // Each call finishes the job or gets further with it, and touches nobody else's posts.
+  claim if succeeds and result { has_no_comments(db, id) and has_no_clues_up(db, id) }
+  claim if succeeds and not result { a_comment_went(db, old db) or a_clue_came_down(db, old db) }
+  claim only_her_comments_went(db, old db, id) and only_her_clues_came_down(db, old db, id)
+
+  // No result or rating changes, and nobody gains the right to an answer or a comment.
+  claim identical(db, State { ..old db, clues: db.clues, comments: db.comments })
+  claim every user_id: Text {
+    every clue_id: Text {
+      access.has_earned_spoilers(db, user_id, clue_id)
+        == access.has_earned_spoilers(old db, user_id, clue_id)
+    }
+  }
+
+  access.check_may_clear(tx, id)
+  true
+}
+
+// ## What the claims mean
+
+spec fn has_no_comments(db: State, member_id: Str) -> Bool {
+  every key: (Text, Text) { db.comments.row(key)?.owner != member_id }
+}
+
+spec fn has_no_clues_up(db: State, member_id: Str) -> Bool {
+  every id: Text {
+    if db.clues.row(id) is some(clue) and clue.author_id == member_id { clue.is_taken_down }
+  }
+}
+
+spec fn a_comment_went(db: State, before: State) -> Bool {
+  any key: (Text, Text) {
+    before.comments.row(key) is not none and db.comments.row(key) is none
+  }
+}
+
+spec fn a_clue_came_down(db: State, before: State) -> Bool {
+  any id: Text {
+    before.clues.row(id)?.is_taken_down == false and db.clues.row(id)?.is_taken_down == true
+  }
+}
+
+spec fn only_her_comments_went(db: State, before: State, member_id: Str) -> Bool {
+  every key: (Text, Text) {
+    identical(db.comments.row(key), before.comments.row(key))
+      or (db.comments.row(key) is none and before.comments.row(key)?.owner == member_id)
+  }
+}
+
+spec fn only_her_clues_came_down(db: State, before: State, member_id: Str) -> Bool {
+  every id: Text {
+    identical(db.clues.row(id), before.clues.row(id))
+      or (before.clues.row(id) is some(clue)
+        and clue.author_id == member_id
+        and db.clues.row(id) == Clue { ..clue, is_taken_down: true })
+  }
 }

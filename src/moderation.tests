@@ -1,9 +1,11 @@
 import test_tabs { css, role }
 import server/scenarios { TestClient }
 import ../share/entries { carpet }
+import ./account { signed_in }
 import ./comments { add_comments }
 import ./main { play }
 import ./people { invited }
+import ./roles { Role }
 import ./solving { posted, tester }
 import ./clues
 import ./board { post_star }
@@ -113,5 +115,23 @@ test "staff clear a disabled member's posts, and neither see a spoiler nor chang
     expect desk.is_visible("The author has closed this clue to new solvers.")
     expect not ["CARPET", "Neat.", "Comment 1"].any(secret => desk.received_text().contains(secret))
     expect sam.send(Server.comments.list(id)) fails e and e.kind is :forbidden
+  })
+}
+
+test "a member's posts are cleared just while she's disabled, and by those who could enable her"
+    with scenarios {
+  play(() => {
+    (rank, her_rank) =
+      (each(Role.member, Role.staff, Role.admin), each(Role.member, Role.staff, Role.admin))
+    ((caller, caller_id), (_, id)) = (invited("sam", rank), invited("cy", her_rank))
+    for target in [copy id, caller_id] {
+      expect caller.send(Server.moderation.clear_posts(target)) fails e and e.kind is :forbidden
+    }
+
+    signed_in("admin").send(Server.people.set_disabled(id, true))
+    clearing = caller.post_call(Server.moderation.clear_posts(id)).status()
+    enabling = caller.post_call(Server.people.set_disabled(id, false)).status()
+    is_allowed = (rank, her_rank) is (:staff, :member) | (:admin, _)
+    expect (clearing, enabling) == if is_allowed { (200, 200) } else { (403, 403) }
   })
 }
