@@ -1,10 +1,5 @@
 # Notes
 
-## Open questions
-The brief doesn't settle these. Each says what the app does for now.
-
-- **Should a member's posting be limited?** It isn't. A script can add 40,000 long comments to a clue in 20 seconds. Its comments then fail to load for everyone, so staff can't delete them from the page. Clues are taken down one at a time, and each still slows the board, which takes 0.3 seconds at 50,000. The alternatives are a daily limit, or a way for staff to remove all that a member has posted.
-
 ## Rules that always hold
 1. A clue is accepted only if its recipe produces exactly the answer's letters.
 2. A solver sees a clue's answer and its comments only after solving it or giving up. That goes for staff and admins too.
@@ -19,14 +14,14 @@ The brief doesn't settle these. Each says what the app does for now.
 11. A solver counts once toward each wrong answer.
 12. No new comment leaves its writer with more than 50 on that clue, even if two are sent at once.
 13. A comment is removed only by its writer, its clue's author or staff.
-14. Deleting a comment changes no result or rating, and shows nobody an answer or a comment that she hasn't earned.
+14. Deleting a comment or clearing a member changes no result or rating, and shows nobody an answer or a comment that she hasn't earned.
 
 ## Who may do what
 - **A visitor** can join or sign in, and sees no clues.
 - **A member** posts clues, and test-solves other people's. Until they finish a clue, they see its words, its author, the answer's length, its rating, and their own hints and guesses.
 - **A clue's author** sees all of it, with each finisher's result and the most common wrong answers. She can close it to new solvers and reopen it, and can delete it until someone has tried it. She can delete any comment on it, even staff's, and even while it's closed or taken down.
 - **A comment's writer** can delete it, as long as she can see its clue.
-- **Staff** can also take a clue down and restore it, even their own after an admin took it down. They can delete any comment that they can see, and invite or disable members.
+- **Staff** can also take a clue down and restore it, even their own after an admin took it down. They can delete any comment that they can see, invite or disable members, and clear the posts of a disabled member whom they could enable.
 - **Admins** can also give out roles.
 
 ## Other rules
@@ -45,5 +40,6 @@ The brief doesn't settle these. Each says what the app does for now.
 - **Ratings.** A rating is the mean score, and is shown from the first result. Its author sees it marked as early until the third. The levels are Gentle, Moderate, Tricky, Tough and Fiendish, and begin at 0, 20, 40, 60 and 80.
 - **Wrong answers.** The author sees the ten that most solvers gave, without names. Those who are still trying count.
 - **Comments** show how their writer did on the clue. They can't be edited. A member may have 50 on one clue, and so may its author. One more is refused and stays in its box, and deleting one makes room. Those that were saved before there was a limit stay, even above it.
+- **Clearing a member's posts** asks first. It deletes her comments on every clue, even one that's closed or taken down, and takes down all her clues. Whoever does it needn't have finished them. Attempts and other people's comments stay. Doing it twice is no error, and enabling her brings nothing back, though staff can restore each clue. Up to 50,000 comments and 10,000 clues go all at once. More go in batches, so if the page is closed before it says that it's done, press the button again.
 - **The board** leaves out a member's own clues, and begins with the least tested.
 - **A closed clue** stays open to those who had made a move on it. Staff can follow a link to it, and see what any solver sees before her first move, but nobody can begin it. **One that's taken down** is seen only by its author and staff, and keeps its results. Staff can still solve it, unless it's closed to them.

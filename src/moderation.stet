@@ -16,6 +16,11 @@ export mutation set_taken_down(staff: Staff, edit db: State, id: Text, is_taken_
 
 // ## Clearing a member's posts
 
+// Other writers wait for a change, and it may write only 64 MiB. A member's posts have no such
+// limit, so one call clears up to this many of them.
+const comments_per_call = 50_000
+const clues_per_call = 10_000
+
 // Deletes a disabled member's comments, and takes down her clues. Returns whether it has finished.
 // If not, call it again.
 export mutation clear_posts(_: Staff, edit db: State, edit tx: Tx, id: Text) -> Bool {
@@ -41,6 +46,59 @@ export mutation clear_posts(_: Staff, edit db: State, edit tx: Tx, id: Text) -> 
   }
 
   access.check_may_clear(tx, id)
+  are_comments_gone = delete_comments(edit db, id, comments_per_call)
+  are_clues_down = take_down_clues(edit db, id, clues_per_call)
+  are_comments_gone and are_clues_down
+}
+
+// Returns whether that was all of them.
+fn delete_comments(edit db: State, member_id: Str, limit: Size) -> Bool {
+  claim if result {
+    has_no_comments(db, member_id)
+  } else {
+    limit == 0 or a_comment_went(db, old db)
+  }
+
+  claim only_her_comments_went(db, old db, member_id)
+  claim identical(db, State { ..old db, comments: db.comments })
+
+  keys = db.comments.all_by(it => it.writer_and_clue).under(member_id).keys()
+  for done, key in keys {
+    invariant only_her_comments_went(db, old db, member_id)
+    invariant every i in 0..done { db.comments.row(keys[i]) is none }
+
+    if done == limit { return false }
+    db.comments.remove(key)
+  }
+
+  true
+}
+
+// Returns whether that was all of them.
+fn take_down_clues(edit db: State, member_id: Str, limit: Size) -> Bool {
+  claim if result {
+    has_no_clues_up(db, member_id)
+  } else {
+    limit == 0 or a_clue_came_down(db, old db)
+  }
+
+  claim only_her_clues_came_down(db, old db, member_id)
+  claim identical(db, State { ..old db, clues: db.clues })
+
+  var taken_down = 0
+  ids = db.clues.all_with_key(it => it.author, member_id).keys()
+  for done, id in ids {
+    invariant only_her_clues_came_down(db, old db, member_id)
+    invariant taken_down == 0 or a_clue_came_down(db, old db)
+    invariant every i in 0..done { db.clues.row(ids[i])?.is_taken_down == true }
+
+    clue = db.clues.get(id) else panic("the index found it")
+    if clue.is_taken_down { continue }
+    if taken_down == limit { return false }
+    db.clues.put(id, Clue { ..clue, is_taken_down: true })
+    taken_down += 1
+  }
+
   true
 }
 

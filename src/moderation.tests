@@ -1,10 +1,11 @@
+import tasks
 import test_tabs { css, role }
 import server/scenarios { TestClient }
 import ../share/entries { carpet }
 import ./account { signed_in }
 import ./comments { add_comments }
 import ./main { play }
-import ./people { invited }
+import ./people { id_of, invited }
 import ./roles { Role }
 import ./solving { posted, tester }
 import ./clues
@@ -133,5 +134,62 @@ test "a member's posts are cleared just while she's disabled, and by those who c
     enabling = caller.post_call(Server.people.set_disabled(id, false)).status()
     is_allowed = (rank, her_rank) is (:staff, :member) | (:admin, _)
     expect (clearing, enabling) == if is_allowed { (200, 200) } else { (403, 403) }
+  })
+}
+
+test "clearing twice is no error, and enabling her brings nothing back" with scenarios {
+  play(() => {
+    Flood { ann, bo, sam, id, clues_by_cy } = flooded()
+    cy_id = id_of(sam, "cy")
+    sam.send(Server.people.set_disabled(cy_id, true))
+    for _ in 0..2 { expect sam.send(Server.moderation.clear_posts(cy_id)) }
+    sam.send(Server.people.set_disabled(cy_id, false))
+    expect comments_on(id, ann) == ["Neat."] and waiting_for(bo).is_empty()
+    expect signed_in("cy").send(Server.solving.page(id)).progress?.wrong_guesses == ["CARPAL"]
+
+    sam.send(Server.moderation.set_taken_down(clues_by_cy[0], false))
+    expect waiting_for(bo) == ["Spam"]
+  })
+}
+
+test "only a disabled member has the button, and only for those who could enable her"
+    with scenarios, test_tabs {
+  play(() => {
+    Flood { ann, bo, sam, id, .. } = flooded()
+    (admin, cy_id, (_, di_id)) = (signed_in("admin"), id_of(sam, "cy"), invited("di", :staff))
+    expect not sam.open_tab("/people").is_visible("Clear posts by cy@example.com")
+    expect sam.send(Server.moderation.clear_posts(cy_id)) fails e and e.message.contains("Disable")
+
+    for member_id in [copy cy_id, copy di_id] {
+      admin.send(Server.people.set_disabled(member_id, true))
+    }
+
+    expect bo.send(Server.moderation.clear_posts(cy_id)) fails e and e.kind is :forbidden
+    expect sam.send(Server.moderation.clear_posts(di_id)) fails e and e.kind is :forbidden
+    expect sam.send(Server.moderation.clear_posts("nobody")) fails e and e.kind is :not_found
+    desk = sam.open_tab("/people")
+    expect desk.is_visible("Clear posts by cy@example.com")
+    expect not desk.is_visible("Clear posts by di@example.com")
+    expect admin.open_tab("/people").is_visible("Clear posts by di@example.com")
+    expect admin.send(Server.moderation.clear_posts(di_id)) and comments_on(id, ann).size == 4
+  })
+}
+
+test "posts that race with being disabled and cleared aren't left behind" with scenarios {
+  play(() => {
+    ((ann, id), admin) = (posted(), signed_in("admin"))
+    (cy, cy_id) = (tester("cy", id, guesses: ["planet"]), id_of(admin, "cy"))
+    simulate(only: [], () => {
+      _ = tasks.map_index(3, i => match i {
+        0 => {
+          admin.send(Server.people.set_disabled(cy_id, true))
+          admin.post_call(Server.moderation.clear_posts(cy_id))
+        }
+        1 => cy.post_call(Server.comments.add(id, "Spam"))
+        else => cy.post_call(Server.clues.post(carpet()))
+      })
+
+      expect comments_on(id, ann).is_empty() and waiting_for(ann).is_empty()
+    })
   })
 }

@@ -21,7 +21,7 @@ pub fn pending(name: Str, role: Role = :member) -> (Text, Text) {
   (id_of(admin, name), mailed_code(name, since))
 }
 
-fn id_of(staff: TestClient, name: Str) -> Text {
+pub fn id_of(staff: TestClient, name: Str) -> Text {
   everyone = staff.send(Server.people.list())
   copy (everyone.first_where(it => it.email == "{name}@example.com") else panic("not listed")).id
 }

@@ -1,5 +1,8 @@
 // The staff's list of accounts. For anyone else the query is refused, and they get the error page.
+import widgets/dialog
+import widgets/toasts
 import ../../src/account
+import ../../src/moderation
 import ../../src/people { Person }
 import ../../src/roles { Role }
 import ./layout { Field, NarrowShell }
@@ -36,6 +39,7 @@ view PeopleScreen() at "/people" in NarrowShell {
     }
     <button class="primary">"Invite"</button>
   </form>
+  <toasts.ToastList/>
 }
 
 view PersonRow(person: Person, is_admin: Bool) {
@@ -63,6 +67,11 @@ view PersonRow(person: Person, is_admin: Bool) {
       >
         {verb}
       </button>
+      if person.is_disabled {
+        <button aria-label="Clear posts by {person.email}" on.click={clear_posts(person)}>
+          "Clear posts"
+        </button>
+      }
       if person.is_invited {
         <button
           aria-label="Delete {person.email}"
@@ -73,4 +82,19 @@ view PersonRow(person: Person, is_admin: Bool) {
       }
     }
   </li>
+}
+
+// This is outside the view, so that it goes on if they leave the screen.
+action clear_posts(person: Person) {
+  overlap if running
+
+  is_sure = await dialog.confirm(
+    "Clear the posts of {person.name} ({person.email})?",
+    detail: "This deletes all their comments on every clue for good, and takes down all their clues. Results and ratings stay. Enabling them brings nothing back, but staff can restore each clue.",
+    accept: "Clear posts",
+    is_destructive: true,
+  )
+  if not is_sure { return }
+  while not await Server.moderation.clear_posts(person.id) {}
+  toasts.show("{person.name}'s posts have been cleared.", kind: :success)
 }
