@@ -6,7 +6,8 @@ import ./account { joined, signed_in }
 import ./board { post_star }
 import ./comments
 import ./main { play }
-import ./people { invited, pending }
+import ./moderation
+import ./people { id_of, invited, pending }
 import ./solving { tester }
 
 // This fails if a user can see or change what's another's, or use what's only for staff. It finds
@@ -63,6 +64,10 @@ fn set_up_users(name: Str) -> Customer {
     (invited("clerk-{name}", :staff), invited("left-{name}", :staff))
   (id, _) = (post_star(user, "A clue by {name}"), post_star(user, "An untried clue by {name}"))
   _ = tester("solver-{name}", id, hints: 1, guesses: ["arts", "star"])
+  _ = post_star(joined("flooder-{name}"), "Spam for {name}")
+  flooder_id = id_of(admin, "flooder-{name}")
+  admin.send(Server.people.set_disabled(flooder_id, true))
+  _ = admin.send(Server.moderation.clear_posts(flooder_id))
   user.send(Server.comments.add(id, "A comment by {name}"))
   (invitee_id, _) = pending("invited-{name}")
   admin.send(Server.people.set_role(invitee_id, :staff))

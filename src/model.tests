@@ -9,6 +9,7 @@ import ./clues
 import ./comments
 import ./main { play }
 import ./moderation
+import ./people { id_of }
 import ./reports
 import ./solving
 
@@ -37,6 +38,7 @@ type Deed =
   | close(Bool)
   | take_down(Bool)
   | delete
+  | get_cleared  // The admin disables her, clears her posts from both clues, and enables her.
 
 data Action { person: Person, which: Which, deed: Deed }
 type Actions = List<Action> where it.size <= 40
@@ -88,6 +90,11 @@ fn Model.act(edit self, person: Person, deed: Deed) -> Bool {
   }
 
   true
+}
+
+fn Model.clear(edit self, person: Person) {
+  @comments.retain(writer => writer != person)
+  if person == @which.author { @is_taken_down = true }
 }
 
 fn Model.make_move(edit self, person: Person, deed: Deed) -> Bool {
@@ -155,10 +162,20 @@ fn send(clients: [TestClient], id: Str, model: Model, action: Action) -> Bool {
     :close(is_closed) => client.post_call(Server.clues.set_closed(id, is_closed))
     :take_down(is_down) => client.post_call(Server.moderation.set_taken_down(id, is_down))
     :delete => client.post_call(Server.clues.delete(id))
+    :get_cleared => panic("that's the admin's doing")
   }
 
   expect reply.status() < 500
   reply.status() == 200
+}
+
+// Returns her new session.
+fn clear(admin: TestClient, person: Person) -> TestClient {
+  id = id_of(admin, person.name)
+  admin.send(Server.people.set_disabled(id, true))
+  expect admin.send(Server.moderation.clear_posts(id))
+  admin.send(Server.people.set_disabled(id, false))
+  signed_in(person.name)
 }
 
 fn compare_page(client: TestClient, person: Person, id: Str, model: Model) {
@@ -206,7 +223,7 @@ test "the server agrees with a plain model, before and after a crash" (actions: 
     with scenarios {
   set_time_limit(2m)
   play(() => {
-    clients = [joined("ann"), joined("bo"), joined("cy"), signed_in("admin")]
+    var clients = [joined("ann"), joined("bo"), joined("cy"), signed_in("admin")]
     ids = [
       clients[0].send(Server.clues.post(planet())),
       clients[1].send(Server.clues.post(anagram("Mad planet", "planet", "platen"))),
@@ -214,6 +231,13 @@ test "the server agrees with a plain model, before and after a crash" (actions: 
 
     var models = Which.all.map(which => Model { which })
     for action in actions {
+      if action.deed is :get_cleared {
+        if action.person is :admin { continue }
+        clients[Int(action.person)] = clear(clients[Int(Person.admin)], action.person)
+        for edit model in models { model.clear(action.person) }
+        continue
+      }
+
       (client, at) = (copy clients[Int(action.person)], Int(action.which))
       is_accepted = send(clients, ids[at], models[at], action)
       expect is_accepted == models[at].act(action.person, action.deed)

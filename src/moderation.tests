@@ -193,3 +193,14 @@ test "posts that race with being disabled and cleared aren't left behind" with s
     })
   })
 }
+
+test "a clearing is all or nothing, even if the server crashes or its disk fails" with scenarios {
+  play(() => {
+    Flood { ann, bo, sam, id, .. } = flooded()
+    cy_id = id_of(sam, "cy")
+    sam.send(Server.people.set_disabled(cy_id, true))
+    reply = simulate(() => sam.post_call(Server.moderation.clear_posts(cy_id)))
+    left = (comments_on(id, ann).size, waiting_for(bo).size)
+    expect left == (1, 0) or (left == (4, 2) and reply.end is not :status(200))
+  })
+}

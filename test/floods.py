@@ -1,0 +1,30 @@
+"""Floods the built server and clears it, for the scripts here and in slow/."""
+import time
+from concurrent.futures import ThreadPoolExecutor
+
+from built_server import call, sign_in
+
+STEPS = [{"id": 1, "kind": "word", "letters": "rats"}, {"id": 2, "kind": "reverse", "inputs": [1]}]
+
+
+def post_clue():
+    """Its text takes as many bytes as a clue's can."""
+    return call("clues/post", entry={"text": "🧩" * 200, "answer": "star", "steps": STEPS})
+
+
+def repeat(times, send):
+    with ThreadPoolExecutor(8) as pool:
+        return list(pool.map(lambda _: send(), range(times)))
+
+
+def clear(name):
+    """Has the admin disable her and clear her posts, as the page does. Returns how many calls it took."""
+    sign_in("admin")
+    [member] = [person for person in call("people/list") if person["name"] == name]
+    call("people/set_disabled", id=member["id"], is_disabled=True)
+    start = time.perf_counter()
+    for calls in range(1, 100):
+        if call("moderation/clear_posts", id=member["id"]):
+            print(f"Clearing {name} took {time.perf_counter() - start:.2f} s, in {calls} calls.")
+            return calls
+    raise AssertionError("it never finished")
