@@ -1,6 +1,6 @@
 import test_tabs { BrowserTab, css, wait }
 import server/scenarios { TestClient }
-import ../share/entries { Entry, anagram, planet }
+import ../share/entries { Entry, anagram, carpet, planet }
 import ./account { joined, signed_in }
 import ./clues
 import ./main { play }
@@ -156,6 +156,21 @@ test "a solver misses, takes the hints one at a time, and gets it" with test_tab
     guess_on(tab, "planet")
     expect tab.is_visible("You solved it after 3 hints and 1 wrong guess.")
     expect tab.texts(css(".sheet .squares")) == ["P L A N E T"] and not tab.is_visible("Give up")
+  })
+}
+
+// Stet's look gives these a red border.
+pub const marked_wrong = ":user-invalid, [aria-invalid=true]"
+
+test "a hint clears the last miss, and leaves the empty box as it was at first" with test_tabs {
+  play(() => {
+    (_, id) = posted(entry: carpet())
+    tab = joined("bo").open_tab("/clues/{id}")
+    guess_on(tab, "turkey")
+    expect tab.is_visible("It isn't TURKEY.")
+    tab.click("Uncover step 1")
+    expect tab.texts(css("del")) == ["TURKEY"] and tab.value("Your guess") == ""
+    expect (tab.is_visible("It isn't TURKEY."), tab.count(css(marked_wrong))) == (false, 0)
   })
 }
 
