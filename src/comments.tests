@@ -8,7 +8,7 @@ import ./clues
 import ./main { play }
 import ./moderation
 import ./people { invited }
-import ./solving { posted, tester }
+import ./solving { marked_wrong, posted, tester }
 
 with scenarios
 
@@ -81,6 +81,7 @@ test "a solver comments once she has finished, and the author replies" with test
     bo.click("Delete bo's comment")
     bo.click("Delete")
     expect bo.texts(css(".thread .text")) == ["Thanks!"]
+    expect bo.count(css(marked_wrong)) == 0
   })
 }
 

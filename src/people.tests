@@ -1,11 +1,12 @@
 import tasks
-import test_tabs { open_tab }
+import test_tabs { css, open_tab }
 import server/scenarios { TestClient, anonymous, checkpoint }
 import ./account { joined, mailed_code, signed_in }
 import ./main { play }
 import ./people
 import ./reset
 import ./roles { Role }
+import ./solving { marked_wrong }
 
 // Returns someone whom the admin has invited, and their account's id.
 pub fn invited(name: Str, role: Role = :member) -> (TestClient, Text) {
@@ -41,6 +42,7 @@ test "an admin invites someone as staff, demotes them, and disables them"
     expect ann.send(Server.people.list()).size == 2
     office.click("Make ann@example.com member")
     expect ann.send(Server.people.list()) fails e and e.kind is :forbidden
+    expect office.count(css(marked_wrong)) == 0
     office.click("Disable ann@example.com")
     expect ann.send(Server.people.list()) fails e and e.kind is :signed_out
   })

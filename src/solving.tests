@@ -174,6 +174,50 @@ test "a hint clears the last miss, and leaves the empty box as it was at first" 
   })
 }
 
+type BoxStep = miss | type_a_letter | erase | send_it_empty | hint
+type BoxSteps = List<BoxStep> where it.size <= 8
+
+test "the guess box is never marked as wrong, and a miss shows until she types or takes a hint" (
+  steps: BoxSteps,
+) with test_tabs {
+  set_time_limit(2m)
+  play(() => {
+    (_, id) = posted()
+    tab = joined("bo").open_tab("/clues/{id}")
+    var hints = 0, message = ""
+    for at, step in steps {
+      match step {
+        :miss => {
+          letters = "WRONG{"ABCDEFGH"[at..][..1]}"
+          guess_on(tab, letters)
+          message = "It isn't {letters}."
+        }
+        :hint if hints == 3 => continue
+        :hint => {
+          hints += 1
+          tab.click("Uncover step {hints}")
+        }
+        :type_a_letter => tab.type("Your guess", "{tab.value("Your guess")}x")
+        :erase => {
+          tab.type("Your guess", "x")
+          tab.type("Your guess", "")
+        }
+        :send_it_empty => {
+          tab.type("Your guess", "x")
+          guess_on(tab, "")
+        }
+      }
+
+      if step is not :miss { message = "" }
+      expect tab.count(css(marked_wrong)) == 0
+      expect tab.texts(css(".misses [role=status]")).join("") == message
+    }
+
+    tried = tab.texts(css("del"))
+    expect tried.size == steps.count(step => step is :miss)
+  })
+}
+
 test "giving up asks first" with test_tabs {
   play(() => {
     (_, id) = posted()
