@@ -34,7 +34,7 @@
 - **Cues.** A step's cue and the definition are optional, and have to be quoted from the clue. Each is marked where it first appears as whole words, or else where it first appears. The definition and the author's note are shown with the answer.
 - **Enumerations** such as (3,5) come from the answer. One that's typed after a clue is dropped, even if it doesn't fit this answer. Brackets that could fit no answer, such as (1066), stay. To end a clue with a number such as (18), type the enumeration after it.
 - **Drafts** stay on the device, and My clues links to each. If a rework's first clue is deleted, what she changed can still be read and copied, but not continued.
-- **Guesses.** One of the wrong length, or one that she has already tried, is refused and costs nothing. After 30 wrong guesses she can only take hints or give up.
+- **Guesses.** An empty one, one of the wrong length, or one that she has already tried, is refused and costs nothing. After 30 wrong guesses she can only take hints or give up. The message that a guess missed goes once she types again or takes a hint, and the box is never marked as wrong.
 - **Hints.** A hint says what its step does, and leaves the letters blank if they're the answer.
 - **Scores.** A solve scores 60 times the share of the steps that were uncovered, rounded down, plus 10 for each of the first three wrong guesses. Giving up scores 100, even without trying. Someone who never finishes doesn't count.
 - **Ratings.** A rating is the mean score, and is shown from the first result. Its author sees it marked as early until the third. The levels are Gentle, Moderate, Tricky, Tough and Fiendish, and begin at 0, 20, 40, 60 and 80.

@@ -77,6 +77,7 @@ test "a guess that couldn't be right is refused, and costs nothing" {
       ("mars", "The answer has 6 letters, and MARS has 4."),
       ("Sat urn", "You've already tried SATURN."),
       ("pl4net", "Guess with the letters A to Z."),
+      ("", "Guess with the letters A to Z."),
     ] {
       expect bo.send(Server.solving.guess(id, typed)) fails e and e.message == reason
     }

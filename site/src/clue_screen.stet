@@ -77,7 +77,11 @@ view Sheet(page: CluePage) {
     } else if is_shut_out(@card) {
       <p class="alert">"The author has closed this clue to new solvers."</p>
     } else {
-      <GuessForm card={@card} wrong_guesses={page.progress?.wrong_guesses else []}/>
+      <GuessForm
+        card={@card}
+        wrong_guesses={page.progress?.wrong_guesses else []}
+        hint_count={page.progress?.hints.size else 0}
+      />
     }
   </article>
 }

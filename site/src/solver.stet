@@ -8,10 +8,16 @@ import ../../src/solving
 import ./recipe_steps { RecipeSteps }
 import ./squares { Squares }
 
-pub view GuessForm(card: Card, wrong_guesses: [Text]) {
+pub view GuessForm(card: Card, wrong_guesses: [Text], hint_count: Int) {
   var typed = ""
   var last_miss: Text? = none
   live letters = answers.read_letters(@typed) else ""
+
+  task forget_miss {
+    restart on hint_count
+
+    @last_miss = none
+  }
 
   action guess() {
     skip if running
@@ -27,16 +33,17 @@ pub view GuessForm(card: Card, wrong_guesses: [Text]) {
     <label for="guess"><Squares class="large" pattern={card.pattern} letters={@letters}/></label>
     <div class="row entry">
       <div>
+        // If this were `required`, the browser would mark it as wrong once a miss had emptied it.
         <input
           id="guess"
           class="capitals"
           aria-label="Your guess"
           placeholder="Type your guess"
           value={edit @typed}
+          on.input={@last_miss = none}
           autocomplete="off"
           spellcheck="false"
           autofocus
-          required
         />
       </div>
       <button class="primary">"Guess"</button>
