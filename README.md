@@ -44,9 +44,17 @@ The compiler checks that a saved solution or comment can be opened only by the f
 - a clue's pattern and number of steps stay those of its solution, and an attempt's number of steps stays its clue's
 - hints go up one at a time, no hint or guess is taken back, and no solver has the same wrong guess twice
 - only the people whom NOTES.md names can close, delete or take down a clue
-- only a clue's author and its finishers add comments, and only a comment's writer or staff remove one.
+- only a clue's author and its finishers add comments, and no new comment leaves its writer with more than 50 on that clue
+- only a comment's writer, its clue's author or staff remove it.
 
-Deleting a comment is also proved to work just for those of them who can see it, and to remove no other.
+**Comments.** It's proved that someone who may comment is refused just when she already has 50 on that clue. Deleting a comment works just for those who may remove it and can see it, which always includes its clue's author, and changes nothing else. Who gets the button is only tested.
+
+**Clearing a member's posts.** It's proved that:
+- it works just for a disabled member, and just for staff who outrank her, or for another admin if she's one
+- each call either leaves none of her comments and none of her clues up, or else clears some and says that there's more to do
+- it changes nothing but her comments and whether her clues are taken down, so every result and rating stays, and nobody earns an answer or a comment.
+
+Only tested: that those are the people who could enable her, that the page calls until it's done, and that 40,000 long comments and 10,000 clues go in one call, which takes about 0.3 seconds.
 
 **Checked as it runs.** Only staff can set someone else's name, which is checked at each change. Rows that another build saved are outside the proofs, so a build that starts on them checks their solutions, patterns, step counts, wrong guesses and totals.
 
@@ -54,15 +62,14 @@ Deleting a comment is also proved to work just for those of them who can see it,
 
 The proofs take Stet's store and sign-in on trust, and say nothing of a call that panics, which saves nothing.
 
-Nothing limits how many clues or comments a member posts. Staff can disable one who floods the workshop, but what she posted stays, and enough comments stop a clue's list of them from loading. NOTES.md puts that to the owner.
-
 ## The code
 - share/ runs on both sides. Start at recipes.stet, which says what a recipe means.
 - src/ is the server. state.stet has the data and names its rules, access.stet says who may see and do what, and secrecy.stet has the proofs that replies keep secrets.
 - site/ is the page, which starts in site/src/app.stet.
-- The .tests files are the tests. `stet test --scripts` also runs the built server, on the largest clue and the longest searches, which needs Python 3 and Chromium.
+- The .tests files are the tests. `stet test --scripts` also runs the built server, on the largest clue, the longest searches, an older build's comments and 10,001 clues to clear, which needs Python 3 and Chromium.
+- slow/old_flood.py floods an older build, and has this one clear that away. It takes three minutes, so run it by hand.
 
-The page uses Stet's look, data tables, pagination, tabs, dialogs, drafts, avatars and icons. It leaves extra/tree_view, since a recipe is read in order with nothing to fold or select, and extra/sortable, since most drags would put a step before a piece that it needs.
+The page uses Stet's look, data tables, pagination, tabs, dialogs, toasts, drafts, avatars and icons. It leaves extra/tree_view, since a recipe is read in order with nothing to fold or select, and extra/sortable, since most drags would put a step before a piece that it needs.
 
 ## Putting it online
 Stet's pages are experimental.
