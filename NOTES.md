@@ -40,6 +40,6 @@
 - **Ratings.** A rating is the mean score, and is shown from the first result. Its author sees it marked as early until the third. The levels are Gentle, Moderate, Tricky, Tough and Fiendish, and begin at 0, 20, 40, 60 and 80.
 - **Wrong answers.** The author sees the ten that most solvers gave, without names. Those who are still trying count.
 - **Comments** show how their writer did on the clue. They can't be edited. A member may have 50 on one clue, and so may its author. One more is refused and stays in its box, and deleting one makes room. Those that were saved before there was a limit stay, even above it.
-- **Clearing a member's posts** asks first. It deletes her comments on every clue, even one that's closed or taken down, and takes down all her clues. Whoever does it needn't have finished them. Attempts and other people's comments stay. Doing it twice is no error, and enabling her brings nothing back, though staff can restore each clue. Up to 50,000 comments and 10,000 clues go all at once. More go in batches, so if the page is closed before it says that it's done, press the button again.
+- **Clearing a member's posts** asks first. It deletes her comments on every clue, even one that's closed or taken down, and takes down all her clues. Whoever does it needn't have finished them. Attempts and other people's comments stay. Doing it twice is no error, and enabling her brings nothing back, though staff can restore each clue. Up to 5,000 comments and 1,000 clues go all at once. More go in batches, so if the page is closed before it says that it's done, press the button again.
 - **The board** leaves out a member's own clues, and begins with the least tested.
 - **A closed clue** stays open to those who had made a move on it. Staff can follow a link to it, and see what any solver sees before her first move, but nobody can begin it. **One that's taken down** is seen only by its author and staff, and keeps its results. Staff can still solve it, unless it's closed to them.

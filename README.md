@@ -54,7 +54,7 @@ The compiler checks that a saved solution or comment can be opened only by the f
 - each call either leaves none of her comments and none of her clues up, or else clears some and says that there's more to do
 - it changes nothing but her comments and whether her clues are taken down, so every result and rating stays, and nobody earns an answer or a comment.
 
-Only tested: that those are the people who could enable her, that the page calls until it's done, and that 40,000 long comments and 10,000 clues go in one call, which takes about 0.3 seconds.
+Only tested: that those are the people who could enable her, that the page calls until it's done, that it works on a server whose memory is full, and that 40,000 long comments and 10,000 clues go in under a second.
 
 **Checked as it runs.** Only staff can set someone else's name, which is checked at each change. Rows that another build saved are outside the proofs, so a build that starts on them checks their solutions, patterns, step counts, wrong guesses and totals.
 
@@ -66,7 +66,7 @@ The proofs take Stet's store and sign-in on trust, and say nothing of a call tha
 - share/ runs on both sides. Start at recipes.stet, which says what a recipe means.
 - src/ is the server. state.stet has the data and names its rules, access.stet says who may see and do what, and secrecy.stet has the proofs that replies keep secrets.
 - site/ is the page, which starts in site/src/app.stet.
-- The .tests files are the tests. `stet test --scripts` also runs the built server, on the largest clue, the longest searches, an older build's comments and 10,001 clues to clear, which needs Python 3 and Chromium.
+- The .tests files are the tests. `stet test --scripts` also runs the built server, on the largest clue, the longest searches, an older build's comments and floods to clear, which needs Python 3 and Chromium.
 - slow/old_flood.py floods an older build, and has this one clear that away. It takes three minutes, so run it by hand.
 
 The page uses Stet's look, data tables, pagination, tabs, dialogs, toasts, drafts, avatars and icons. It leaves extra/tree_view, since a recipe is read in order with nothing to fold or select, and extra/sortable, since most drags would put a step before a piece that it needs.

@@ -43,15 +43,15 @@ with tempfile.TemporaryDirectory() as old, tempfile.TemporaryDirectory() as scra
             clue_id = post_clue()
             call("comments/add", clue_id=clue_id, text="Be kind.")
             flood("cy", clue_id, 40_000, 10_000, log)
-            # Each is too large for one call. Stet limits a member to 100,000 saves a day.
+            # Stet limits a member to 100,000 saves a day, so the larger floods have one each.
             flood("di", clue_id, 50_001, 0, log)
             flood("ed", clue_id, 0, 80_000, log)
 
         use_build_of(project)
         with server(log):
-            assert clear("cy") == 1
-            assert clear("di") == 2
-            assert clear("ed") == 8
+            assert clear("cy") == 10
+            assert clear("di") == 11
+            assert clear("ed") == 80
 
         with server(log):
             assert [it["text"] for it in call("comments/list", clue_id=clue_id)] == ["Be kind."]

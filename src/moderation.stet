@@ -16,10 +16,10 @@ export mutation set_taken_down(staff: Staff, edit db: State, id: Text, is_taken_
 
 // ## Clearing a member's posts
 
-// Other writers wait for a change, and it may write only 64 MiB. A member's posts have no such
-// limit, so one call clears up to this many of them.
-const comments_per_call = 50_000
-const clues_per_call = 10_000
+// One call clears up to this many posts. Other writers wait for it, and it has to fit in the memory
+// that's left once a flood has filled the server.
+const comments_per_call = 5_000
+const clues_per_call = 1_000
 
 // Deletes a disabled member's comments, and takes down her clues. Returns whether it has finished.
 // If not, call it again.

@@ -194,7 +194,8 @@ test "posts that race with being disabled and cleared aren't left behind" with s
   })
 }
 
-test "a clearing is all or nothing, even if the server crashes or its disk fails" with scenarios {
+test "a batch is cleared whole or not at all, even if the server crashes or its disk fails"
+    with scenarios {
   play(() => {
     Flood { ann, bo, sam, id, .. } = flooded()
     cy_id = id_of(sam, "cy")

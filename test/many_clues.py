@@ -1,5 +1,5 @@
 #!/usr/bin/env python3
-"""Clears a member who has one more clue than a call takes down, and checks it after a restart."""
+"""Clears a member who has one clue more than ten calls take down, and checks it after a restart."""
 from built_server import call, join, server
 from floods import clear, post_clue, repeat
 
@@ -10,7 +10,7 @@ with open("server.log", "w") as log:
         repeat(10_001, post_clue)
         call("solving/give_up", id=own_id)
         repeat(50, lambda: call("comments/add", clue_id=own_id, text="🧩" * 2000))
-        assert clear("cy") == 2
+        assert clear("cy") == 11
         assert clear("cy") == 1
 
     with server(log):

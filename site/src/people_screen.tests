@@ -1,7 +1,7 @@
 import test_server { TestRequest, TestResponse }
 import test_tabs { css, open_tab }
 
-// A real server would need over 10,000 clues to take more than one call.
+// A real server would need over 1,000 clues to take more than one call.
 type FloodedServer { batches_left: Int = 3 }
 
 const only_cy = """
