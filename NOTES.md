@@ -1,7 +1,10 @@
 # Notes
 
+## Open questions
+- **Should a Word's cue be left out of a hint if it spells the answer?** The Word RUSSIA can be cued by the "russia" in "Prussian", and its hint then quotes and highlights that. The four new kinds of wordplay leave such a cue out. The five older kinds of step still show it, since saved clues have to carry on as before.
+
 ## Rules that always hold
-1. A clue is accepted only if its recipe produces exactly the answer's letters.
+1. A clue is accepted only if its recipe produces exactly the answer's letters, and only a Pick, Hidden, Trim or Take out loses any.
 2. A solver sees a clue's answer and its comments only after solving it or giving up. That goes for staff and admins too.
 3. Each solver affects a clue's rating once. A result can't be changed or taken back.
 4. An author never affects her own clue's rating.
@@ -15,6 +18,8 @@
 12. No new comment leaves its writer with more than 50 on that clue, even if two are sent at once.
 13. A comment is removed only by its writer, its clue's author or staff.
 14. Deleting a comment or clearing a member changes no result or rating, and shows nobody an answer or a comment that she hasn't earned.
+15. Every letter that a Quote, Pick or Hidden gives is in the posted clue, in that order.
+16. Until a solver has finished, no hint shows her the answer by striking out or singling out letters.
 
 ## Who may do what
 - **A visitor** can join or sign in, and sees no clues.
@@ -27,15 +32,22 @@
 ## Other rules
 - **Accounts.** Each counts as one person. Two members may have the same name, and a member may post any number of clues.
 - **Letters.** Case, accents, apostrophes and `. , ! ?` are ignored in answers, recipes and guesses, and so are spaces and hyphens when they're compared. A digit or a letter of another alphabet is refused.
-- **Sizes.** An answer has up to 50 letters, a recipe 20 steps, a clue 200 characters, an author's note 500 and a comment 2,000.
-- **Recipes.** Each needs a word and at least one step of wordplay. Every piece but the last is used exactly once. A scramble has to change the order, and an insertion goes between two letters. Reversing a palindrome is allowed.
+- **Sizes.** An answer has up to 50 letters, a recipe 20 steps, a clue 200 characters, an author's note 500 and a comment 2,000. The letters that she types for a Word, a Scramble or a Hidden are also limited to 50, but a Quote or a piece that the app works out may have more.
+- **Recipes.** Each needs a Word or a Quote, and at least one step of wordplay. Every piece but the last is used exactly once. A scramble has to change the order, and an insertion goes between two letters. Reversing a palindrome is allowed.
+- **A Quote** is whole words that stand side by side in the clue, at the first place where they do. A word is a run of letters or digits, which apostrophes don't break, so "who's" is one and "half-term" is two. It's refused if it has part of a word, a digit or another alphabet's letter, or spells exactly the answer. The same words may be quoted twice.
+- **A Pick** takes a Quote, and keeps the first, last, outer or middle letters of each word, or the odd or even letters of the whole Quote, counted from 1. A one-letter word gives its letter once. The middle is one letter of an odd length, and two of an even.
+- **A Hidden** takes a Quote, and keeps an unbroken run that takes a letter from every word and leaves at least one over. If several runs would do, the first is marked.
+- **A Trim** removes the first, last, outer or middle letters of any piece, taken as one word.
+- **A Take out** removes one piece from another, at any place where it's an unbroken run. The page chooses the first place that makes the answer, or else the first. It chooses again if she picks another piece, or if her place is no longer there.
+- **The composer** shows each step's piece, or says at that step what's wrong, even after an earlier mistake. It doesn't complain of a step in which she hasn't yet typed. A step that makes no letters is refused.
 - **Words aren't judged.** The app checks letters, and not whether CAR is a fair reading of "vehicle". It warns an author if whole words of her clue spell its answer, but lets her post it.
 - **Reworking.** A clue is never edited. Its author reworks it as a new clue, with a rating of its own, and those who saw the first one still count.
 - **Cues.** A step's cue and the definition are optional, and have to be quoted from the clue. Each is marked where it first appears as whole words, or else where it first appears. The definition and the author's note are shown with the answer.
 - **Enumerations** such as (3,5) come from the answer. One that's typed after a clue is dropped, even if it doesn't fit this answer. Brackets that could fit no answer, such as (1066), stay. To end a clue with a number such as (18), type the enumeration after it.
 - **Drafts** stay on the device, and My clues links to each. If a rework's first clue is deleted, what she changed can still be read and copied, but not continued.
 - **Guesses.** An empty one, one of the wrong length, or one that she has already tried, is refused and costs nothing. After 30 wrong guesses she can only take hints or give up. The message that a guess missed goes once she types again or takes a hint, and the box is never marked as wrong.
-- **Hints.** A hint says what its step does, and leaves the letters blank if they're the answer.
+- **Hints.** A hint says what its step does, and leaves the letters blank if they're the answer. A Trim or Take out shows the removed letters struck through, and a Pick or Hidden marks its letters in the clue.
+- **A hint strikes out and marks nothing** if it's blank, if it uses a blank piece, if its struck letters would spell the answer, or if the letters marked in the clue would then spell it, as CAR and PET from two Hiddens might. A Pick, Hidden, Trim or Take out also leaves out a cue that spells the answer. The author and finishers see everything.
 - **Scores.** A solve scores 60 times the share of the steps that were uncovered, rounded down, plus 10 for each of the first three wrong guesses. Giving up scores 100, even without trying. Someone who never finishes doesn't count.
 - **Ratings.** A rating is the mean score, and is shown from the first result. Its author sees it marked as early until the third. The levels are Gentle, Moderate, Tricky, Tough and Fiendish, and begin at 0, 20, 40, 60 and 80.
 - **Wrong answers.** The author sees the ten that most solvers gave, without names. Those who are still trying count.
