@@ -177,6 +177,20 @@ test "a draft outlasts a reload, and is posted once though a reply is lost" with
   })
 }
 
+// The page of commit 2bf61b7 stored this, for CAR, PET and a Join.
+const old_draft: Str = embed "old_draft.json"
+
+test "a draft that an older page stored can be continued" with test_tabs {
+  play(() => {
+    tab = joined("ann").open_tab("/write")
+    tab.store(:unsent, "stet-draft/10f79fff-8440-46f3-b9ce-93da92da6899", old_draft)
+    tab.reload()
+    expect tab.value("Step 2 letters") == "pet"
+    tab.click("Post for testing")
+    expect tab.is_visible("Join CAR + PET")
+  })
+}
+
 test "My clues has her own, newest first, with how each is doing" with test_tabs {
   play(() => {
     (ann, id) = posted()
