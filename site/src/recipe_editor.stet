@@ -74,7 +74,7 @@ view StepEditor(
     <header>
       <span class="step-number">"{index + 1}"</span>
       <strong>{title_of(@typed.kind)}</strong>
-      if progress.lines.get(index) is some(line) { <Piece line={line}/> }
+      if progress.lines.get(index) is some(some(line)) { <Piece line={line}/> }
       <button
         type="button"
         class="ghost icon small end"
@@ -108,7 +108,7 @@ view StepEditor(
         autocomplete="off"
       />
     </div>
-    if progress.snag is some(snag) and snag.step == index and not is_untouched(@typed) {
+    if progress.snags.first_where(it => it.step == index) is some(snag) and not is_untouched(@typed) {
       <p class="warning">{snag.message}</p>
     }
   </div>

@@ -4,26 +4,51 @@ import unicode
 import ../../share/answers
 import ../../share/diagrams { Line }
 import ../../share/entries { Complaint, Entry, Kind, StepEntry }
-import ../../share/recipes { Step }
+import ../../share/recipes { Piece, Step }
 
 // The id in a step's inputs where no piece has been chosen.
 pub const no_piece = 0
 
-// `lines` has the steps that work, up to the first that doesn't, and `snag` says why it doesn't.
-pub data Progress { lines: List<Line>, snag: Complaint? }
+// Each step either has its line, or has none and a snag that says why.
+pub data Progress { lines: List<Line?>, snags: List<Complaint> }
+
+// The lines up to the first step that doesn't work.
+pub fn Progress.so_far(self) -> List<Line> {
+  @lines[..@snags.first()?.step else @lines.size].filter_map(line => copy line)
+}
 
 pub fn progress(entry: Entry) -> Progress {
-  var steps = List<Step>(), lines = List<Line>()
-  for index in 0..entry.steps.size {
-    steps.push(entries.read_step(entry, index) catch snag { return Progress { lines, snag } })
-    bench = recipes.work_out(steps) catch fault {
-      return Progress { lines, snag: entries.complaint_about(fault, []) }
+  var steps = List<Step>(), pieces = List<Piece>(), snags = List<Complaint>()
+  for _ in 0..entry.steps.size {
+    (step, piece) = try_step(entry, steps, snags) catch snag {
+      snags.push(snag)
+
+      // A stand-in keeps the later steps' places, so that they can still be worked out.
+      (Step { move: :word("X") }, "X".bytes.list())
     }
 
-    lines = diagrams.draw(steps, bench.pieces)
+    steps.push(step)
+    pieces.push(piece)
   }
 
-  Progress { lines, snag: none }
+  var lines = List<Line?>()
+  for index, line in diagrams.draw(steps, pieces) {
+    lines.push(if snags.any(snag => snag.step == index) { none } else { line })
+  }
+
+  Progress { lines, snags }
+}
+
+// Works out the step that comes after the `earlier` ones, which have these snags.
+fn try_step(entry: Entry, earlier: [Step], snags: [Complaint]) -> (Step, Piece) fails Complaint {
+  index = earlier.size
+  step = entries.read_step(entry, index)
+  if step.inputs.first_where(input => snags.any(snag => snag.step == input)) is some(stuck) {
+    fail Complaint { message: "This needs the piece from step {stuck + 1}.", step: index }
+  }
+
+  bench = recipes.work_out(earlier + [step]) catch fault { fail entries.complaint_about(fault, []) }
+  (step, bench.pieces[index])
 }
 
 // `letters` is "" while the step that makes it doesn't work.
@@ -36,7 +61,7 @@ pub fn choices(entry: Entry, index: Size) -> List<Choice> {
   for at, step in entry.steps[..index] {
     is_own = entry.steps.get(index)?.inputs.has(step.id) == true
     if is_own or not entry.steps.any(other => other.inputs.has(step.id)) {
-      free.push(Choice { id: step.id, number: at + 1, letters: lines.get(at)?.letters else "" })
+      free.push(Choice { id: step.id, number: at + 1, letters: lines[at]?.letters else "" })
     }
   }
 
