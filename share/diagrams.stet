@@ -2,6 +2,7 @@
 // came from, so that the page can color it.
 import ./answers
 import ./entries { Kind, Solution }
+import ./parts
 import ./recipes { Piece, Step }
 
 // `origins` has, for each letter, which of the recipe's words it came from, counting from 0. Both
@@ -13,11 +14,17 @@ pub data Line {
   size: Int,
   letters: Text,
   origins: List<Int>,
+  which: Text = "",  // the letters that the step names, such as "first"
+  struck: List<Struck> = [],
 }
+
+// A letter that a step removed, and where it was in its piece.
+pub data Struck { at: Int, letter: u8, origin: Int }
 
 // Whether a line says what this step does, and how long its piece is.
 spec fn describes(line: Line, step: Step, piece: [u8]) -> Bool {
   line.kind == entries.kind_of(step.move)
+    and line.which == entries.which_letters(step.move)
     and line.inputs == step.inputs
     and line.cue == step.cue
     and line.size == piece.size
@@ -70,6 +77,8 @@ pub fn draw(steps: [Step], pieces: [Piece]) -> List<Line> {
       size: pieces[index].size,
       letters: pieces[index].utf8_lossy(),
       origins: origins(step, lines),
+      which: entries.which_letters(step.move),
+      struck: struck(step, lines),
     })
   }
 
@@ -84,7 +93,22 @@ fn origins(step: Step, earlier: [Line]) -> List<Int> {
     :scramble(letters) => scrambled_origins(inputs[0], letters)
     :reverse => inputs[0].origins.reversed()
     :insert(after) => inputs[1].origins[..after] + inputs[0].origins + inputs[1].origins[after..]
+    :trim(part) => parts.trim(part, inputs[0].origins)
   }
+}
+
+fn struck(step: Step, earlier: [Line]) -> List<Struck> {
+  whole = earlier[step.inputs.last() else return []]
+  places = List.filled_by(whole.letters.size, at => Int(at))
+  removed: List<Int> = match step.move {
+    :trim(part) => {
+      kept = Set.of(parts.trim(part, places))
+      places.filter(at => not kept.has(at))
+    }
+    else => []
+  }
+
+  removed.map(at => Struck { at, letter: whole.letters[at], origin: whole.origins[at] })
 }
 
 // Each letter is taken to be the first like it that hasn't been placed yet.
@@ -122,9 +146,24 @@ pub fn hints(solution: Solution, count: Size) -> List<Line> {
   }
 
   answer = answers.letters_of(solution.answer)
-  first_lines(solution.steps, min(count, solution.steps.size)).map(line => {
-    if line.letters.bytes == answer { Line { ..line, letters: "", origins: [] } } else { copy line }
-  })
+  var shown = List<Line>()
+  for line in first_lines(solution.steps, min(count, solution.steps.size)) {
+    shown.push(as_hint(line, shown, answer))
+  }
+
+  shown
+}
+
+// Leaves out whatever would show the answer to someone who has the `earlier` hints.
+fn as_hint(line: Line, earlier: [Line], answer: [u8]) -> Line {
+  if line.letters.bytes == answer { return Line { ..line, letters: "", origins: [], struck: [] } }
+
+  uses_a_blank = line.inputs.any(input => earlier[input].letters.is_empty())
+  if uses_a_blank or line.struck.map(it => it.letter) == answer {
+    Line { ..line, struck: [] }
+  } else {
+    line
+  }
 }
 
 // Whether two solutions begin with the same `count` steps, and the same ones of those spell the

@@ -35,6 +35,35 @@ test "an earlier step that spells the answer is left blank too" {
   expect hints(palindrome, 2).map(hint => copy hint.letters) == ["", ""]
 }
 
+fn struck_in(lines: [Line]) -> List<Text> {
+  lines.map(line => line.struck.map(it => it.letter).utf8_lossy())
+}
+
+test "a hint strikes out what a trim removes, and each letter keeps its word" {
+  steps: List<Step> = [
+    word("XRA"),
+    word("TSY"),
+    step(:join, [0, 1]),
+    step(:trim(:outer), [2]),
+    step(:reverse, [3]),
+  ]
+
+  trim = hints(Solution { answer: "STAR", steps }, 4)[3]
+  expect trim.letters == "RATS" and trim.origins == [0, 0, 1, 1]
+  expect trim.struck
+    == [Struck { at: 0, letter: 'X', origin: 0 }, Struck { at: 5, letter: 'Y', origin: 1 }]
+}
+
+test "a hint doesn't strike out letters that spell the answer" {
+  solution = Solution {
+    answer: "AT",
+    steps: [word("ATAT"), step(:trim(:outer), [0]), step(:reverse, [1])],
+  }
+
+  expect struck_in(of_solution(solution)) == ["", "AT", ""]
+  expect struck_in(hints(solution, 3)) == ["", "", ""] and hints(solution, 3)[1].letters == "TA"
+}
+
 test "each of a word's letters reaches the answer" (seed: u32) {
   lines = of_solution(Solution { answer: "ABRACADABRA", steps: random_recipe("ABRACADABRA", seed) })
   last = lines[lines.size - 1]

@@ -3,6 +3,7 @@ import text_search
 import unicode
 import ./answers { Answer, Letters, max_letters }
 import ./faults
+import ./parts { Part }
 import ./recipes { Fault, Move, Piece, Step }
 
 pub const max_steps = 20
@@ -19,7 +20,7 @@ pub type Note = Text where it.char_count() <= 500, "Keep your note to 500 charac
 pub data Solution { answer: Answer, steps: List<Step>, definition: Text = "", note: Note = "" }
   where recipes.is_sound(steps, answers.letters_of(answer))
 
-pub type Kind = word | join | scramble | reverse | insert
+pub type Kind = word | join | scramble | reverse | insert | trim
 
 pub table kind_of(move: Move) -> Kind {
   :word(_)     => :word
@@ -27,10 +28,21 @@ pub table kind_of(move: Move) -> Kind {
   :scramble(_) => :scramble
   :reverse     => :reverse
   :insert(_)   => :insert
+  :trim(_)     => :trim
 }
 
-// `inputs` are the ids of earlier steps. Only a word or a scramble has `letters`, and only an
-// insertion has `after`.
+// Which letters a move names, such as "first", or else "".
+pub fn which_letters(move: Move) -> Text {
+  match move {
+    :trim(part) => part.name
+    else => ""
+  }
+}
+
+// `inputs` are the ids of earlier steps. `letters` has those that she types, or else names them, as
+// "first" does. Only an insertion has `after`.
+//
+// Drafts on people's devices hold these, and can't be put back if a field is added or changed.
 pub data StepEntry {
   key id: Int,
   kind: Kind,
@@ -88,6 +100,7 @@ spec fn is_typed_step(entry: Entry, index: Int, step: Step) -> Bool {
       answers.read_letters(typed.letters) == letters
     })
     and (if step.move is :insert(after) { after == typed.after })
+    and (if step.move is :trim(_) { which_letters(step.move) == typed.letters })
     and quoted_from(entry.words(), typed.cue) == step.cue
     and step.inputs.size == typed.inputs.size
     and (every i, input in step.inputs {
@@ -178,8 +191,7 @@ pub fn read_step(entry: Entry, index: Size) -> Step fails Complaint {
   }
 
   typed = entry.steps[index]
-  move = read_move(typed)
-    else fail Complaint { message: "Enter 1 to {max_letters} letters, from A to Z.", step: index }
+  move = read_move(typed) else fail Complaint { message: what_to_enter(typed.kind), step: index }
   cue = quoted_from(entry.words(), typed.cue)
     else fail Complaint { message: "The cue has to be words from the clue.", step: index }
 
@@ -198,6 +210,14 @@ fn read_move(typed: StepEntry) -> Move? {
     :scramble => :scramble(try answers.read_letters(typed.letters))
     :reverse => :reverse
     :insert => :insert(typed.after)
+    :trim => :trim(try Part.from_name(typed.letters))
+  }
+}
+
+fn what_to_enter(kind: Kind) -> Text {
+  match kind {
+    :trim => "Choose the first, last, outer or middle letters."
+    else => "Enter 1 to {max_letters} letters, from A to Z."
   }
 }
 
@@ -215,7 +235,11 @@ pub fn from_posted(text: Str, solution: Solution) -> Entry {
     entry.steps.push(StepEntry {
       id: index + 1,
       kind: kind_of(step.move),
-      letters: if step.move is :word(letters) | :scramble(letters) { letters } else { "" },
+      letters: if step.move is :word(letters) | :scramble(letters) {
+        letters
+      } else {
+        which_letters(step.move)
+      },
       inputs: step.inputs.map(input => input + 1),
       after: if step.move is :insert(after) { after } else { 1 },
       cue: step.cue,

@@ -26,6 +26,16 @@ pub fn carpet() -> Entry {
   Entry { text: "Vehicle with favourite floor covering", answer: "carpet", steps }
 }
 
+// BEAST, without its first letter.
+pub fn east() -> Entry {
+  steps: List<StepEntry> = [
+    StepEntry { id: 1, kind: :word, letters: "beast", cue: "animal" },
+    StepEntry { id: 2, kind: :trim, letters: "first", inputs: [1], cue: "headless" },
+  ]
+
+  Entry { text: "Headless animal points the way", answer: "east", steps }
+}
+
 // A clue whose recipe scrambles one word.
 pub fn anagram(text: Str, fodder: Str, answer: Str) -> Entry {
   steps: List<StepEntry> = [
@@ -112,6 +122,13 @@ test "each part that's missing or too long is named" {
   expect complaint_after(it => it.steps[1].letters = "").starts_with("Step 2: Enter 1 to 50")
   expect complaint_after(it => it.steps.clear()).starts_with("A recipe needs a word")
   expect complaint_after(it => it.steps.grow_by(18, copy it.steps[0])).contains("up to 20 steps")
+}
+
+test "a trim has to name a part of its word" {
+  var entry = east()
+  entry.steps[1].letters = each("", "odd", "B")
+  expect vet(entry) fails e
+    and e.text() == "Step 2: Choose the first, last, outer or middle letters."
 }
 
 test "whole words are found before parts of words" {

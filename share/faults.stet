@@ -9,7 +9,8 @@ pub fn explain(problem: Problem, answer: [u8]) -> Text {
       "{into.utf8_lossy()} isn't a scramble of {from.utf8_lossy()}: it {difference(into, from)}."
     :not_scrambled => "The letters are still in the same order."
     :not_inside(outer) => "Choose a place between two letters of {outer.utf8_lossy()}."
-    :no_wordplay => "A recipe needs a word, and a step that joins, scrambles, reverses or inserts."
+    :no_letters => "This step makes no letters."
+    :no_wordplay => "A recipe needs a word, and at least one step of wordplay."
     :left_over => "This piece is never used. Use it in a later step, or remove it."
     :not_the_answer(made) => "The recipe makes {made.utf8_lossy()} and not {answer.utf8_lossy()}: it {difference(made, answer)}."
   }

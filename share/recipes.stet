@@ -2,6 +2,7 @@
 // that earlier steps made, and the last piece has to be the answer. The page runs this as a
 // constructor types, and the server runs it again before it saves her clue.
 import ./answers { Letters }
+import ./parts { Part }
 
 pub type Piece = List<u8>
 
@@ -11,6 +12,7 @@ pub type Move =
   | scramble(Letters)  // into this order
   | reverse
   | insert(after: Int)  // the first input goes inside the second, after this many of its letters
+  | trim(Part)
 
 // `inputs` are the indexes of the steps whose pieces this one uses. `cue` is the part of the clue
 // that signals it, or "".
@@ -23,6 +25,7 @@ pub type Problem =
   | other_letters(from: Piece, into: Piece)
   | not_scrambled
   | not_inside(outer: Piece)
+  | no_letters
   | no_wordplay
   | left_over
   | not_the_answer(made: Piece)
@@ -43,6 +46,7 @@ spec fn makes(move: Move, inputs: [Piece], made: [u8]) -> Bool {
     :insert(after) => inputs.size == 2
       and 0 < after < inputs[1].size
       and made == inputs[1][..after] + inputs[0] + inputs[1][after..]
+    :trim(part) => inputs.size == 1 and made.size > 0 and parts.is_trimmed(part, inputs[0], made)
   }
 }
 
@@ -113,6 +117,15 @@ spec fn brought(move: Move, letter: u8) -> Int {
   if move is :word(letters) { letters.bytes.count_of(letter) } else { 0 }
 }
 
+spec fn may_lose_letters(move: Move) -> Bool { move is :trim(_) }
+
+// Whether these steps could leave `count` of this letter. That's as many as their words brought in,
+// or fewer if one of them may lose some.
+spec fn could_leave(steps: [Step], letter: u8, count: Int) -> Bool {
+  total = steps.sum(step => brought(step.move, letter))
+  count == total or (count < total and steps.any(step => may_lose_letters(step.move)))
+}
+
 spec fn held(pieces: [Piece], letter: u8) -> Int { pieces.sum(piece => piece.count_of(letter)) }
 
 // ## Working one out
@@ -124,11 +137,9 @@ pub fn check(steps: [Step], answer: [u8]) -> List<Piece> fails Fault {
     if is_good(steps, pieces, answer) { succeeds }
   }
 
-  // A solver is never left with a letter to spare, or one that came from nowhere.
+  // No letter comes from nowhere, and none goes missing without a step that's meant to lose some.
   claim if succeeds {
-    every letter: u8 {
-      answer.count_of(letter) == steps.sum(step => brought(step.move, letter))
-    }
+    every letter: u8 { could_leave(steps, letter, answer.count_of(letter)) }
   }
 
   if steps.size < 2 { fail Fault { step: 0, problem: :no_wordplay } }
@@ -170,9 +181,7 @@ spec fn is_worked_out(steps: [Step], bench: Bench) -> Bool {
     and (every i in 0..steps.size { loose[i].is_empty() or loose[i] == pieces[i] })
     and (every i in 0..steps.size { not pieces[i].is_empty() })
     and (steps.is_empty() or loose.last() == pieces.last())
-    and (every letter: u8 {
-      held(loose, letter) == steps.sum(step => brought(step.move, letter))
-    })
+    and (every letter: u8 { could_leave(steps, letter, held(loose, letter)) })
 }
 
 // Whether just those pieces have been used up that the steps use, and none of them twice.
@@ -284,7 +293,12 @@ fn apply(move: Move, inputs: [Piece]) -> Piece fails Problem {
 
   claim if succeeds {
     every letter: u8 {
-      result.count_of(letter) == held(inputs, letter) + brought(move, letter)
+      given = held(inputs, letter) + brought(move, letter)
+      if may_lose_letters(move) {
+        result.count_of(letter) <= given
+      } else {
+        result.count_of(letter) == given
+      }
     }
   }
 
@@ -297,8 +311,14 @@ fn apply(move: Move, inputs: [Piece]) -> Piece fails Problem {
       if not (0 < after < outer.size) { fail Problem.not_inside(outer) }
       concat([outer[..after], inner, outer[after..]])
     }
+    (:trim(part), [piece]) => not_empty(parts.trim(part, piece))
     else => fail Problem.wrong_input_count
   }
+}
+
+fn not_empty(take made: Piece) -> Piece fails Problem {
+  if made.is_empty() { fail Problem.no_letters }
+  made
 }
 
 fn scramble(from: [u8], into: [u8]) -> Piece fails Problem {

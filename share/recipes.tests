@@ -35,6 +35,27 @@ test "one word goes inside another, and not at either end" {
   expect fault_in(steps, "CAT") == (2, :not_inside("CT".bytes))
 }
 
+// The last step's piece, or none if the steps don't work.
+fn made_by(steps: [Step]) -> Text? {
+  bench = work_out(steps) catch _ { return none }
+  bench.pieces.last()?.utf8_lossy()
+}
+
+test "a trim removes the first, last, outer or middle letters" {
+  expect Part.all.map(part => made_by([word("BEAST"), step(:trim(part), [0])]) else "")
+    == ["EAST", "BEAS", "EAS", "BEST"]
+  expect made_by([word("PLANET"), step(:trim(:middle), [0])]) == "PLET"
+  expect made_by([word("AT"), step(:trim(:last), [0])]) == "A"
+}
+
+test "a trim has to leave a letter" {
+  expect fault_in([word("AT"), step(:trim(each(Part.outer, Part.middle)), [0])], "A")
+    == (1, :no_letters)
+  for part in Part.all {
+    expect fault_in([word("A"), step(:trim(part), [0])], "A") == (1, :no_letters)
+  }
+}
+
 test "each piece is used exactly once" {
   expect fault_in([word("TU"), step(:join, [0, 0])], "TUTU") == (1, :used_twice(0))
   expect fault_in([word("TU"), step(:reverse, [0]), step(:join, [0, 1])], "TUUT")

@@ -162,6 +162,25 @@ test "a join takes as many pieces as she likes" with test_tabs {
   })
 }
 
+test "a constructor trims a word, and her draft and her rework keep the part" with test_tabs {
+  play(() => {
+    tab = joined("ann").open_tab("/write")
+    tab.type("Clue", "Heartless animal is top")
+    tab.type("Answer", "best")
+    tab.type("Step 1 letters", "beast")
+    tab.click("Trim")
+    expect tab.texts(css(".struck")) == ["B"]
+    tab.type("Step 2 letters", "middle letters")
+    wait(2s)
+    tab.reload()
+    expect tab.texts(css(".struck")) == ["A"]
+    tab.click("Post for testing")
+    expect tab.is_visible("Remove the middle letter of BEAST")
+    tab.click("Rework")
+    expect tab.value("Step 2 letters") == "middle" and tab.is_visible("Every letter checks out.")
+  })
+}
+
 test "a draft outlasts a reload, and is posted once though a reply is lost" with test_tabs {
   play(() => {
     ann = joined("ann")

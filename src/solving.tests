@@ -1,6 +1,6 @@
 import test_tabs { BrowserTab, css, wait }
 import server/scenarios { TestClient }
-import ../share/entries { Entry, anagram, carpet, planet }
+import ../share/entries { Entry, StepEntry, anagram, carpet, east, planet }
 import ./account { joined, signed_in }
 import ./clues
 import ./main { play }
@@ -157,6 +157,37 @@ test "a solver misses, takes the hints one at a time, and gets it" with test_tab
     guess_on(tab, "planet")
     expect tab.is_visible("You solved it after 3 hints and 1 wrong guess.")
     expect tab.texts(css(".sheet .squares")) == ["P L A N E T"] and not tab.is_visible("Give up")
+  })
+}
+
+test "a deletion that makes the answer strikes nothing out until she has finished" with test_tabs {
+  play(() => {
+    (ann, id) = posted(entry: east())
+    tab = tester("bo", id, hints: 2).open_tab("/clues/{id}")
+    expect tab.texts(css(".steps p"))[1] == "Remove the first letter of BEAST (“Headless”)"
+    expect tab.texts(css(".steps .squares")) == ["B E A S T", ""]
+    expect tab.count(css(".steps .square")) == 5 + 4 and tab.count(css(".struck")) == 0
+
+    guess_on(tab, "west")
+    guess_on(tab, "east")
+    expect tab.texts(css(".steps .squares")) == ["B E A S T", "B E A S T"]
+    expect tab.texts(css(".struck.word-1")) == ["B"]
+      and tab.texts(css(".sheet .squares")) == ["E A S T"]
+    expect ann.send(Server.solving.page(id)).card.rating == 70
+  })
+}
+
+test "a later hint doesn't show a blank piece with a letter struck through" with test_tabs {
+  play(() => {
+    var entry = east()
+    entry.steps[0].letters = "east"
+    entry.steps.push(StepEntry { id: 3, kind: :word, letters: "e" })
+    entry.steps.push(StepEntry { id: 4, kind: :join, inputs: [3, 2] })
+    (ann, id) = posted(entry: entry)
+    tab = tester("cy", id, hints: 2).open_tab("/clues/{id}")
+    expect tab.texts(css(".steps .squares")) == ["", "A S T"] and tab.count(css(".struck")) == 0
+    expect tab.texts(css(".steps p"))[1] == "Remove the first letter of step 1 (“Headless”)"
+    expect ann.open_tab("/clues/{id}").texts(css(".struck")) == ["E"]
   })
 }
 

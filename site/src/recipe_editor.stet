@@ -2,6 +2,7 @@
 import editing { Draft }
 import icons { Icon }
 import ../../share/entries { Entry, Kind, StepEntry }
+import ../../share/parts { Part }
 import ./layout { Field }
 import ./recipe_steps { Piece }
 import ./workbench { Choice, Progress, no_piece }
@@ -12,6 +13,7 @@ table title_of(kind: Kind) -> Str {
   :scramble => "Scramble"
   :reverse  => "Reverse"
   :insert   => "Put inside"
+  :trim     => "Trim"
 }
 
 // `entry` is what the whole form now holds.
@@ -108,7 +110,8 @@ view StepEditor(
         autocomplete="off"
       />
     </div>
-    if progress.snags.first_where(it => it.step == index) is some(snag) and not is_untouched(@typed) {
+    if progress.snags.first_where(it => it.step == index) is some(snag)
+        and not is_untouched(@typed) {
       <p class="warning">{snag.message}</p>
     }
   </div>
@@ -137,6 +140,18 @@ view Inputs(edit step: Draft<StepEntry>, typed: StepEntry, name: Str, choices: [
       <select aria-label="{name} position" value={edit @step.after}>
         for (after, text) in positions(typed, choices) key after {
           <option value={after}>{text}</option>
+        }
+      </select>
+    </label>
+  }
+  if typed.kind is :trim {
+    <label>
+      "Remove"
+      <select aria-label="{name} letters" value={edit @step.letters}>
+        for part in Part.all {
+          <option value={part.name}>
+            "{part.name} {if part is :first | :last { "letter" } else { "letters" }}"
+          </option>
         }
       </select>
     </label>

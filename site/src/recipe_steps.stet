@@ -15,7 +15,25 @@ pub view RecipeSteps(lines: [Line], ...ol) {
 }
 
 pub view Piece(line: Line) {
-  <Squares pattern={"_".repeat(line.size)} letters={line.letters} origins={line.origins}/>
+  live whole = with_struck_letters(line)
+
+  <Squares
+    pattern={"_".repeat(line.size + line.struck.size)}
+    letters={@whole.0}
+    origins={@whole.1}
+    struck={line.struck.map(it => it.at)}
+  />
+}
+
+// A line's letters and their origins, with those that it removed back in their places.
+fn with_struck_letters(line: Line) -> (Text, List<Int>) {
+  var letters = line.letters.bytes.list(), origins = copy line.origins
+  for removed in line.struck {
+    letters.insert(removed.at, removed.letter)
+    origins.insert(removed.at, removed.origin)
+  }
+
+  (letters.utf8_lossy(), origins)
 }
 
 fn instruction(line: Line, lines: [Line]) -> Text {
@@ -28,6 +46,10 @@ fn instruction(line: Line, lines: [Line]) -> Text {
     :scramble => "Scramble {names[0]}"
     :reverse => "Reverse {names[0]}"
     :insert => "Put {names[0]} inside {names[1]}"
+    :trim => {
+      noun = if lines[line.inputs[0]].size - line.size == 1 { "letter" } else { "letters" }
+      "Remove the {line.which} {noun} of {names[0]}"
+    }
   }
 
   if line.cue.is_empty() { order } else { "{order} (“{line.cue}”)" }

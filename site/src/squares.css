@@ -24,3 +24,4 @@
 }
 .square[data-verdict=right] { background: var(--success-soft); color: var(--success) }
 .square[data-verdict=wrong] { background: var(--destructive-soft); color: var(--destructive); text-decoration: line-through }
+.square.struck { border-style: dashed; font-weight: 400; text-decoration: line-through 2px var(--destructive) }

@@ -11,20 +11,23 @@ pub table word_class(origin: Int) -> Literal {
 }
 
 // Fills the blanks of `pattern` with as many `letters` as there are. A long answer wraps between
-// its words if it can. With `wanted`, each letter is marked as right or wrong.
+// its words if it can. With `wanted`, each letter is marked as right or wrong. The letters at
+// the places in `struck` are struck through.
 pub view Squares(
   pattern: Str,
   letters: Str = "",
   origins: [Int] = [],
   wanted: Str? = none,
+  struck: [Int] = [],
   ...span,
 ) {
-  <span class="squares" role="img" aria-label={label(pattern, letters)} ...>
+  <span class="squares" role="img" aria-label={label(pattern, letters, struck)} ...>
     for i, word in words_of(pattern) key i {
       <span class="entry" class.hyphenated={word.has_hyphen}>
         for at in word.start..word.end {
           <span
             class="square {origins.get(at).map(origin => word_class(origin % 6)) else ""}"
+            class.struck={struck.has(at)}
             data-verdict={verdict(letters, wanted, at)}
           >
             if at < letters.size { {letters[at..at + 1]} }
@@ -40,7 +43,11 @@ fn verdict(letters: Str, wanted: Str?, at: Int) -> Literal? {
   if target.bytes.get(at) == letter { "right" } else { "wrong" }
 }
 
-fn label(pattern: Str, letters: Str) -> Text {
+fn label(pattern: Str, letters: Str, struck: [Int]) -> Text {
+  if not struck.is_empty() {
+    return "{letters}, with {struck.map(at => letters[at]).utf8_lossy()} struck out"
+  }
+
   if not letters.is_empty() { return letters }
   pattern.bytes.count(byte => byte == '_').with_noun("empty square", "empty squares")
 }

@@ -4,6 +4,7 @@ import unicode
 import ../../share/answers
 import ../../share/diagrams { Line }
 import ../../share/entries { Complaint, Entry, Kind, StepEntry }
+import ../../share/parts { Part }
 import ../../share/recipes { Piece, Step }
 
 // The id in a step's inputs where no piece has been chosen.
@@ -69,9 +70,9 @@ pub fn choices(entry: Entry, index: Size) -> List<Choice> {
 }
 
 pub table pieces_needed(kind: Kind) -> Size {
-  :word                 => 0
-  :scramble or :reverse => 1
-  :join or :insert      => 2
+  :word                          => 0
+  :scramble or :reverse or :trim => 1
+  :join or :insert               => 2
 }
 
 // A step to add at the end, filled in with the likeliest choices. It's none if there aren't enough
@@ -82,7 +83,8 @@ pub fn next_step(entry: Entry, kind: Kind) -> StepEntry? {
 
   used = if kind is :join { loose[..] } else { loose[loose.size - pieces_needed(kind)..] }
   id = (entry.steps.map(step => step.id).max() else no_piece) + 1
-  step = StepEntry { id, kind, inputs: used.map(choice => choice.id) }
+  letters = if kind is :trim { Part.first.name } else { "" }
+  step = StepEntry { id, kind, letters, inputs: used.map(choice => choice.id) }
   answer = answers.read_letters(entry.answer) else return step
   match kind {
     :scramble if used[0].letters.bytes.sorted() == answer.bytes.sorted() => StepEntry {
