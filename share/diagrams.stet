@@ -94,6 +94,7 @@ fn origins(step: Step, earlier: [Line]) -> List<Int> {
     :reverse => inputs[0].origins.reversed()
     :insert(after) => inputs[1].origins[..after] + inputs[0].origins + inputs[1].origins[after..]
     :trim(part) => parts.trim(part, inputs[0].origins)
+    :take_out(after) => inputs[1].origins[..after] + inputs[1].origins[after + inputs[0].size..]
   }
 }
 
@@ -105,6 +106,7 @@ fn struck(step: Step, earlier: [Line]) -> List<Struck> {
       kept = Set.of(parts.trim(part, places))
       places.filter(at => not kept.has(at))
     }
+    :take_out(after) => places.filter(at => after <= at < after + earlier[step.inputs[0]].size)
     else => []
   }
 

@@ -64,6 +64,25 @@ test "a hint doesn't strike out letters that spell the answer" {
   expect struck_in(hints(solution, 3)) == ["", "", ""] and hints(solution, 3)[1].letters == "TA"
 }
 
+test "a take-out strikes out the place that was chosen, but not in a blank hint" {
+  steps: List<Step> = [word("BANANA"), word("ANA"), step(:take_out(3), [1, 0])]
+  expect of_solution(Solution { answer: "BAN", steps })[2].struck.map(it => it.at) == [3, 4, 5]
+  expect hints(Solution { answer: "BAN", steps }, 3)[2]
+    == Line { kind: :take_out, inputs: [1, 0], cue: "", size: 3, letters: "", origins: [] }
+  expect struck_in(hints(Solution { answer: "NAB", steps: steps + [step(:reverse, [2])] }, 3))
+    == ["", "", "ANA"]
+}
+
+test "a hint doesn't show the answer being taken out of something" {
+  steps: List<Step> = [
+    word("RATSTARS"),
+    word("STAR"),
+    step(:take_out(3), [1, 0]),
+    step(:reverse, [2]),
+  ]
+  expect struck_in(hints(Solution { answer: "STAR", steps }, 3)) == ["", "", ""]
+}
+
 test "each of a word's letters reaches the answer" (seed: u32) {
   lines = of_solution(Solution { answer: "ABRACADABRA", steps: random_recipe("ABRACADABRA", seed) })
   last = lines[lines.size - 1]

@@ -20,7 +20,7 @@ pub type Note = Text where it.char_count() <= 500, "Keep your note to 500 charac
 pub data Solution { answer: Answer, steps: List<Step>, definition: Text = "", note: Note = "" }
   where recipes.is_sound(steps, answers.letters_of(answer))
 
-pub type Kind = word | join | scramble | reverse | insert | trim
+pub type Kind = word | join | scramble | reverse | insert | trim | take_out
 
 pub table kind_of(move: Move) -> Kind {
   :word(_)     => :word
@@ -29,6 +29,7 @@ pub table kind_of(move: Move) -> Kind {
   :reverse     => :reverse
   :insert(_)   => :insert
   :trim(_)     => :trim
+  :take_out(_) => :take_out
 }
 
 // Which letters a move names, such as "first", or else "".
@@ -40,7 +41,7 @@ pub fn which_letters(move: Move) -> Text {
 }
 
 // `inputs` are the ids of earlier steps. `letters` has those that she types, or else names them, as
-// "first" does. Only an insertion has `after`.
+// "first" does. Only an insertion or a take-out has `after`.
 //
 // Drafts on people's devices hold these, and can't be put back if a field is added or changed.
 pub data StepEntry {
@@ -99,7 +100,7 @@ spec fn is_typed_step(entry: Entry, index: Int, step: Step) -> Bool {
     and (if step.move is :word(letters) | :scramble(letters) {
       answers.read_letters(typed.letters) == letters
     })
-    and (if step.move is :insert(after) { after == typed.after })
+    and (if step.move is :insert(after) | :take_out(after) { after == typed.after })
     and (if step.move is :trim(_) { which_letters(step.move) == typed.letters })
     and quoted_from(entry.words(), typed.cue) == step.cue
     and step.inputs.size == typed.inputs.size
@@ -211,6 +212,7 @@ fn read_move(typed: StepEntry) -> Move? {
     :reverse => :reverse
     :insert => :insert(typed.after)
     :trim => :trim(try Part.from_name(typed.letters))
+    :take_out => :take_out(typed.after)
   }
 }
 
@@ -241,7 +243,7 @@ pub fn from_posted(text: Str, solution: Solution) -> Entry {
         which_letters(step.move)
       },
       inputs: step.inputs.map(input => input + 1),
-      after: if step.move is :insert(after) { after } else { 1 },
+      after: if step.move is :insert(after) | :take_out(after) { after } else { 1 },
       cue: step.cue,
     })
   }

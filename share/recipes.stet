@@ -13,6 +13,7 @@ pub type Move =
   | reverse
   | insert(after: Int)  // the first input goes inside the second, after this many of its letters
   | trim(Part)
+  | take_out(after: Int)  // the first input leaves the second, after this many of its letters
 
 // `inputs` are the indexes of the steps whose pieces this one uses. `cue` is the part of the clue
 // that signals it, or "".
@@ -25,6 +26,8 @@ pub type Problem =
   | other_letters(from: Piece, into: Piece)
   | not_scrambled
   | not_inside(outer: Piece)
+  | not_a_run(run: Piece, whole: Piece)
+  | not_at_that_place(run: Piece, whole: Piece)
   | no_letters
   | no_wordplay
   | left_over
@@ -47,6 +50,10 @@ spec fn makes(move: Move, inputs: [Piece], made: [u8]) -> Bool {
       and 0 < after < inputs[1].size
       and made == inputs[1][..after] + inputs[0] + inputs[1][after..]
     :trim(part) => inputs.size == 1 and made.size > 0 and parts.is_trimmed(part, inputs[0], made)
+    :take_out(after) => inputs.size == 2
+      and made.size > 0
+      and 0 <= after <= made.size
+      and inputs[1] == made[..after] + inputs[0] + made[after..]
   }
 }
 
@@ -117,7 +124,7 @@ spec fn brought(move: Move, letter: u8) -> Int {
   if move is :word(letters) { letters.bytes.count_of(letter) } else { 0 }
 }
 
-spec fn may_lose_letters(move: Move) -> Bool { move is :trim(_) }
+spec fn may_lose_letters(move: Move) -> Bool { move is :trim(_) | :take_out(_) }
 
 // Whether these steps could leave `count` of this letter. That's as many as their words brought in,
 // or fewer if one of them may lose some.
@@ -312,6 +319,7 @@ fn apply(move: Move, inputs: [Piece]) -> Piece fails Problem {
       concat([outer[..after], inner, outer[after..]])
     }
     (:trim(part), [piece]) => not_empty(parts.trim(part, piece))
+    (:take_out(after), [run, whole]) => not_empty(take_out(run, whole, after))
     else => fail Problem.wrong_input_count
   }
 }
@@ -325,4 +333,16 @@ fn scramble(from: [u8], into: [u8]) -> Piece fails Problem {
   if from.sorted() != into.sorted() { fail Problem.other_letters(from, into) }
   if from == into { fail Problem.not_scrambled }
   into
+}
+
+fn take_out(run: [u8], whole: [u8], after: Int) -> Piece fails Problem {
+  places = places_of(run, whole)
+  if places.is_empty() { fail Problem.not_a_run(run, whole) }
+  if not places.has(after) { fail Problem.not_at_that_place(run, whole) }
+  whole[..after] + whole[after + run.size..]
+}
+
+// Each place where `run` starts in `whole`, even if it overlaps another.
+pub fn places_of(run: [u8], whole: [u8]) -> List<Int> {
+  List.filled_by(whole.size, at => Int(at)).filter(at => whole[at..].starts_with(run))
 }

@@ -56,6 +56,26 @@ test "a trim has to leave a letter" {
   }
 }
 
+fn taken_out(run: Letters, whole: Letters, after: Int) -> List<Step> {
+  [word(whole), word(run), step(:take_out(after), [1, 0])]
+}
+
+test "a take-out removes an unbroken run, at any place where it appears" {
+  expect is_sound(taken_out("LAN", "PLANET", 1), "PET")
+  expect [-1, 0, 1, 2, 3, 4, Int.max_value()].map(
+    after => made_by(taken_out("ANA", "BANANA", after)) else ""
+  ) == ["", "", "BNA", "", "BAN", "", ""]
+  expect made_by(taken_out("PLAN", "PLANET", 0)) == "ET"
+  expect fault_in(taken_out("PAN", "PLANET", 0), "LET") is some((2, :not_a_run(_, _)))
+  expect fault_in(taken_out("PLANET", "PLANET", 0), "PET") == (2, :no_letters)
+}
+
+test "a take-out uses up both of its pieces" {
+  input = each(0, 1)
+  expect fault_in(taken_out("LAN", "PLANET", 1) + [step(:join, [2, input])], "PETLAN")
+    == (3, :used_twice(input))
+}
+
 test "each piece is used exactly once" {
   expect fault_in([word("TU"), step(:join, [0, 0])], "TUTU") == (1, :used_twice(0))
   expect fault_in([word("TU"), step(:reverse, [0]), step(:join, [0, 1])], "TUUT")

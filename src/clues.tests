@@ -181,6 +181,65 @@ test "a constructor trims a word, and her draft and her rework keep the part" wi
   })
 }
 
+fn write_take_out(tab: BrowserTab, first: Str, second: Str, answer: Str) {
+  tab.type("Clue", "Fruit loses girl in veto")
+  tab.type("Answer", answer)
+  tab.type("Step 1 letters", first)
+  tab.click("Word")
+  tab.type("Step 2 letters", second)
+  tab.click("Take out")
+}
+
+test "a take-out starts at the first place that makes the answer, or else the first"
+    with test_tabs {
+  play(() => {
+    tab = joined("ann").open_tab("/write")
+    (first, second, answer, after) = each(
+      ("banana", "ana", "ban", "3"),
+      ("ana", "banana", "ban", "3"),
+      ("banana", "ana", "nab", "1"),
+      ("banana", "ana", "", "1"),
+    )
+    write_take_out(tab, first, second, answer)
+    expect tab.texts(css(`[aria-label="Step 3 position"] option`))
+      == ["B(ANA)NA → BNA", "BAN(ANA) → BAN"]
+    expect tab.value("Step 3 position") == after
+  })
+}
+
+test "a take-out's place is chosen again when its pieces change" with test_tabs {
+  play(() => {
+    tab = joined("ann").open_tab("/write")
+    write_take_out(tab, "banana", "", "ban")
+    tab.type("Step 2 letters", "pan")
+    expect tab.texts(css(".step .warning")) == ["PAN isn't an unbroken run in BANANA."]
+    tab.type("Step 2 letters", "ana")
+    expect tab.is_visible("Every letter checks out.")
+
+    tab.type("Step 3 position", "B(ANA)NA → BNA")
+    for piece in ["Choose…", "2. ANA"] { tab.type("Step 3 piece 1", piece) }
+    expect tab.value("Step 3 position") == "3"
+  })
+}
+
+test "a rework and its draft keep a take-out's place" with test_tabs {
+  play(() => {
+    tab = joined("ann").open_tab("/write")
+    write_take_out(tab, "banana", "ana", "ban")
+    tab.click("Post for testing")
+    expect tab.is_visible("Take ANA out of BANANA")
+    tab.click("Rework")
+    expect tab.value("Step 3 position") == "3"
+    tab.reload()
+    expect tab.value("Step 3 position") == "3"
+
+    tab.type("Step 3 position", "B(ANA)NA → BNA")
+    wait(2s)
+    tab.reload()
+    expect tab.value("Step 3 position") == "1"
+  })
+}
+
 test "a draft outlasts a reload, and is posted once though a reply is lost" with test_tabs {
   play(() => {
     ann = joined("ann")

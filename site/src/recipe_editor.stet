@@ -14,6 +14,7 @@ table title_of(kind: Kind) -> Str {
   :reverse  => "Reverse"
   :insert   => "Put inside"
   :trim     => "Trim"
+  :take_out => "Take out"
 }
 
 // `entry` is what the whole form now holds.
@@ -87,7 +88,13 @@ view StepEditor(
       </button>
     </header>
     <div class="controls">
-      <Inputs step={edit @step} typed={@typed} name={@name} choices={@choices}/>
+      <Inputs
+        step={edit @step}
+        typed={@typed}
+        name={@name}
+        choices={@choices}
+        answer={entry.answer}
+      />
       if @typed.kind is :word | :scramble {
         <Field
           label={if @typed.kind is :word { "Letters" } else { "Into" }}
@@ -122,11 +129,42 @@ fn is_untouched(step: StepEntry) -> Bool {
   step.kind is :word | :scramble and step.letters.is_empty()
 }
 
-view Inputs(edit step: Draft<StepEntry>, typed: StepEntry, name: Str, choices: [Choice]) {
+view Inputs(
+  edit step: Draft<StepEntry>,
+  typed: StepEntry,
+  name: Str,
+  choices: [Choice],
+  answer: Str,
+) {
+  var suggested_place: Int? = none
+  live pieces = letters_of(typed.inputs, choices)
+
+  fn choose_place() {
+    now = @step.value() else return
+    [run, whole] = letters_of(now.inputs, choices) else return
+    @suggested_place = workbench.likeliest_place(run, whole, answer)
+    if @suggested_place is some(after) { @step.after.set(after) }
+  }
+
+  // A change to an earlier step can move the letters that this one takes out. A place that was
+  // suggested for half of a word may not be the best for all of it.
+  task follow_the_run {
+    restart on @pieces
+
+    [run, whole] = @pieces else return
+    if typed.kind is not :take_out { return }
+    is_gone = not workbench.places_to_take_out(run, whole).has(typed.after)
+    if is_gone or @suggested_place == typed.after { choose_place() }
+  }
+
   for slot, _ in typed.inputs key slot {
     <label>
       {input_label(typed.kind, slot)}
-      <select aria-label="{name} piece {slot + 1}" value={edit @step.inputs[slot]}>
+      <select
+        aria-label="{name} piece {slot + 1}"
+        value={edit @step.inputs[slot]}
+        on.change={if typed.kind is :take_out { choose_place() }}
+      >
         <option value={no_piece}>"Choose…"</option>
         for choice in choices {
           <option value={choice.id}>"{choice.number}. {choice.letters}"</option>
@@ -134,11 +172,11 @@ view Inputs(edit step: Draft<StepEntry>, typed: StepEntry, name: Str, choices: [
       </select>
     </label>
   }
-  if typed.kind is :insert {
+  if typed.kind is :insert | :take_out {
     <label>
       "Where"
       <select aria-label="{name} position" value={edit @step.after}>
-        for (after, text) in positions(typed, choices) key after {
+        for (after, text) in positions(typed, @pieces) key after {
           <option value={after}>{text}</option>
         }
       </select>
@@ -181,24 +219,36 @@ view Inputs(edit step: Draft<StepEntry>, typed: StepEntry, name: Str, choices: [
 }
 
 table input_label(kind: Kind, slot: Int) -> Str {
-  :join   | 0 => "First"
-  :join   | _ => "Then"
-  :insert | 0 => "Put"
-  :insert | _ => "Inside"
-  _       | _ => "Piece"
+  :join     | 0 => "First"
+  :join     | _ => "Then"
+  :insert   | 0 => "Put"
+  :insert   | _ => "Inside"
+  :take_out | 0 => "Take"
+  :take_out | _ => "Out of"
+  _         | _ => "Piece"
 }
 
-// Each place where an insertion could go, as in "P(LAN)ET". The one that's chosen is always listed,
-// even if the pieces have changed so that it no longer fits.
-fn positions(step: StepEntry, choices: [Choice]) -> List<(Int, Text)> {
-  [inner, outer] =
-    step.inputs.map(id => choices.first_where(it => it.id == id)?.letters else "") else return []
+fn letters_of(ids: [Int], choices: [Choice]) -> List<Text> {
+  ids.map(id => choices.first_where(it => it.id == id)?.letters else "")
+}
+
+// Each place where one piece could go into the other, as in "P(LAN)ET", or come out of it. The one
+// that's chosen is always listed, even if the pieces have changed so that it no longer fits.
+fn positions(step: StepEntry, pieces: [Text]) -> List<(Int, Text)> {
+  [inner, outer] = pieces else return []
 
   var places = List<(Int, Text)>()
-  for after in 1..outer.size {
-    places.push((after, "{outer[..after]}({inner}){outer[after..]}"))
+  if step.kind is :insert {
+    for after in 1..outer.size {
+      places.push((after, "{outer[..after]}({inner}){outer[after..]}"))
+    }
+  } else {
+    for after in workbench.places_to_take_out(inner, outer) {
+      (start, end) = (outer[..after], outer[after + inner.size..])
+      places.push((after, "{start}({inner}){end} → {start}{end}"))
+    }
   }
 
-  if not (1 <= step.after < outer.size) { places.push((step.after, "Choose…")) }
+  if not places.any(place => place.0 == step.after) { places.push((step.after, "Choose…")) }
   places
 }

@@ -50,6 +50,7 @@ fn instruction(line: Line, lines: [Line]) -> Text {
       noun = if lines[line.inputs[0]].size - line.size == 1 { "letter" } else { "letters" }
       "Remove the {line.which} {noun} of {names[0]}"
     }
+    :take_out => "Take {names[0]} out of {names[1]}"
   }
 
   if line.cue.is_empty() { order } else { "{order} (“{line.cue}”)" }

@@ -72,7 +72,7 @@ pub fn choices(entry: Entry, index: Size) -> List<Choice> {
 pub table pieces_needed(kind: Kind) -> Size {
   :word                          => 0
   :scramble or :reverse or :trim => 1
-  :join or :insert               => 2
+  :join or :insert or :take_out  => 2
 }
 
 // A step to add at the end, filled in with the likeliest choices. It's none if there aren't enough
@@ -85,7 +85,7 @@ pub fn next_step(entry: Entry, kind: Kind) -> StepEntry? {
   id = (entry.steps.map(step => step.id).max() else no_piece) + 1
   letters = if kind is :trim { Part.first.name } else { "" }
   step = StepEntry { id, kind, letters, inputs: used.map(choice => choice.id) }
-  answer = answers.read_letters(entry.answer) else return step
+  answer = answers.read_letters(entry.answer) else ""
   match kind {
     :scramble if used[0].letters.bytes.sorted() == answer.bytes.sorted() => StepEntry {
       ..step,
@@ -93,6 +93,12 @@ pub fn next_step(entry: Entry, kind: Kind) -> StepEntry? {
     }
     :insert =>
       fitted(step, used[1], used[0], answer) else fitted(step, used[0], used[1], answer) else step
+    :take_out => {
+      is_longer_last = used[1].letters.size > used[0].letters.size
+      (run, whole) = if is_longer_last { (used[0], used[1]) } else { (used[1], used[0]) }
+      after = likeliest_place(run.letters, whole.letters, entry.answer) else 0
+      StepEntry { ..step, inputs: [run.id, whole.id], after }
+    }
     else => step
   }
 }
@@ -106,6 +112,17 @@ fn fitted(step: StepEntry, inner: Choice, outer: Choice, answer: Str) -> StepEnt
   }
 
   none
+}
+
+// The first place where taking `run` out of `whole` makes the answer, or else the first of all.
+pub fn likeliest_place(run: Str, whole: Str, typed_answer: Str) -> Int? {
+  answer = answers.read_letters(typed_answer) else ""
+  places = places_to_take_out(run, whole)
+  places.first_where(at => whole[..at] + whole[at + run.size..] == answer) else try places.first()
+}
+
+pub fn places_to_take_out(run: Str, whole: Str) -> List<Int> {
+  if run.is_empty() { [] } else { recipes.places_of(run, whole) }
 }
 
 // Whether some of the clue's words, whole and side by side, spell its answer.
