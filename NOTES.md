@@ -39,7 +39,7 @@
 - **A Hidden** takes a Quote, and keeps an unbroken run that takes a letter from every word and leaves at least one over. If several runs would do, the first is marked.
 - **A Trim** removes the first, last, outer or middle letters of any piece, taken as one word.
 - **A Take out** removes one piece from another, at any place where it's an unbroken run. The page chooses the first place that makes the answer, or else the first. It chooses again if she picks another piece, or if her place is no longer there.
-- **The composer** shows each step's piece, or says at that step what's wrong, even after an earlier mistake. It doesn't complain of a step in which she hasn't yet typed. A step that makes no letters is refused.
+- **The composer** shows each step's piece, or says at that step what's wrong, even after an earlier mistake. It doesn't complain of a step in which she hasn't yet typed. A Quote takes the place of a new recipe's empty Word. A step that makes no letters is refused.
 - **Words aren't judged.** The app checks letters, and not whether CAR is a fair reading of "vehicle". It warns an author if whole words of her clue spell its answer, but lets her post it.
 - **Reworking.** A clue is never edited. Its author reworks it as a new clue, with a rating of its own, and those who saw the first one still count.
 - **Cues.** A step's cue and the definition are optional, and have to be quoted from the clue. Each is marked where it first appears as whole words, or else where it first appears. The definition and the author's note are shown with the answer.

@@ -25,6 +25,12 @@ pub fn letters_of(answer: Str) -> List<u8> {
 // The letters in what someone typed, as capitals without accents.
 pub spec fn typed_letters(typed: Str) -> [u8] { capitals(text_search.fold(typed).upper_ascii()) }
 
+pub fn letters_in(text: Str) -> List<u8> {
+  claim result == typed_letters(text)
+
+  letters_of(text_search.fold(text).upper_ascii())
+}
+
 spec fn capitals(text: [u8]) -> [u8] { text.filter(byte => 'A' <= byte <= 'Z') }
 
 // A letter, or something that's ignored between letters.

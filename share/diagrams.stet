@@ -76,7 +76,7 @@ pub fn draw(steps: [Step], pieces: [Piece]) -> List<Line> {
       cue: step.cue,
       size: pieces[index].size,
       letters: pieces[index].utf8_lossy(),
-      origins: origins(step, lines),
+      origins: origins(step, pieces[index].size, lines),
       which: entries.which_letters(step.move),
       struck: struck(step, lines),
     })
@@ -85,10 +85,10 @@ pub fn draw(steps: [Step], pieces: [Piece]) -> List<Line> {
   lines
 }
 
-fn origins(step: Step, earlier: [Line]) -> List<Int> {
+fn origins(step: Step, size: Size, earlier: [Line]) -> List<Int> {
   inputs = step.inputs.map(input => copy earlier[input])
   match step.move {
-    :word(letters) => List.filled(letters.size, earlier.count(line => line.kind is :word))
+    :word(_) | :quote(_) => List.filled(size, earlier.count(line => line.kind.is_word()))
     :join => inputs.flat_map(line => line.origins)
     :scramble(letters) => scrambled_origins(inputs[0], letters)
     :reverse => inputs[0].origins.reversed()

@@ -4,6 +4,7 @@ import unicode
 import ./answers { Answer, Letters, max_letters }
 import ./faults
 import ./parts { Part }
+import ./quotes
 import ./recipes { Fault, Move, Piece, Step }
 
 pub const max_steps = 20
@@ -20,7 +21,7 @@ pub type Note = Text where it.char_count() <= 500, "Keep your note to 500 charac
 pub data Solution { answer: Answer, steps: List<Step>, definition: Text = "", note: Note = "" }
   where recipes.is_sound(steps, answers.letters_of(answer))
 
-pub type Kind = word | join | scramble | reverse | insert | trim | take_out
+pub type Kind = word | quote | join | scramble | reverse | insert | trim | take_out
 
 pub table kind_of(move: Move) -> Kind {
   :word(_)     => :word
@@ -30,7 +31,11 @@ pub table kind_of(move: Move) -> Kind {
   :insert(_)   => :insert
   :trim(_)     => :trim
   :take_out(_) => :take_out
+  :quote(_)    => :quote
 }
+
+// A word brings in letters, and has a color of its own. Every other step is wordplay.
+pub fn Kind.is_word(self) -> Bool { self is :word | :quote }
 
 // Which letters a move names, such as "first", or else "".
 pub fn which_letters(move: Move) -> Text {
@@ -41,7 +46,7 @@ pub fn which_letters(move: Move) -> Text {
 }
 
 // `inputs` are the ids of earlier steps. `letters` has those that she types, or else names them, as
-// "first" does. Only an insertion or a take-out has `after`.
+// "first" does. Only an insertion or a take-out has `after`. A quote's words are its `cue`.
 //
 // Drafts on people's devices hold these, and can't be put back if a field is added or changed.
 pub data StepEntry {
@@ -102,7 +107,13 @@ spec fn is_typed_step(entry: Entry, index: Int, step: Step) -> Bool {
     })
     and (if step.move is :insert(after) | :take_out(after) { after == typed.after })
     and (if step.move is :trim(_) { which_letters(step.move) == typed.letters })
-    and quoted_from(entry.words(), typed.cue) == step.cue
+    and (if step.move is :quote(quote) {
+      quotes.read(entry.words(), typed.cue) returns found
+        and found == (quote, step.cue)
+        and quote.letters() != answers.typed_letters(entry.answer)
+    } else {
+      quoted_from(entry.words(), typed.cue) == step.cue
+    })
     and step.inputs.size == typed.inputs.size
     and (every i, input in step.inputs {
       entry.steps[..index].find_where(it => it.id == typed.inputs[i]) is some(at) and at == input
@@ -192,9 +203,9 @@ pub fn read_step(entry: Entry, index: Size) -> Step fails Complaint {
   }
 
   typed = entry.steps[index]
-  move = read_move(typed) else fail Complaint { message: what_to_enter(typed.kind), step: index }
-  cue = quoted_from(entry.words(), typed.cue)
-    else fail Complaint { message: "The cue has to be words from the clue.", step: index }
+  (move, cue) = read_move_and_cue(entry, typed) catch complaint {
+    fail Complaint { ..complaint, step: index }
+  }
 
   inputs = typed.inputs.filter_map(id => entry.steps[..index].find_where(it => it.id == id))
   if inputs.size < typed.inputs.size {
@@ -204,23 +215,39 @@ pub fn read_step(entry: Entry, index: Size) -> Step fails Complaint {
   Step { move, inputs: inputs.map(input => Int(input)), cue }
 }
 
-fn read_move(typed: StepEntry) -> Move? {
-  match typed.kind {
-    :word => :word(try answers.read_letters(typed.letters))
+fn read_move_and_cue(entry: Entry, typed: StepEntry) -> (Move, Text) fails Complaint {
+  move: Move = match typed.kind {
+    :word => :word(read_letters(typed.letters))
+    :quote => return read_quote(entry, typed.cue)
     :join => :join
-    :scramble => :scramble(try answers.read_letters(typed.letters))
+    :scramble => :scramble(read_letters(typed.letters))
     :reverse => :reverse
     :insert => :insert(typed.after)
-    :trim => :trim(try Part.from_name(typed.letters))
+    :trim => :trim(Part.from_name(typed.letters)
+      else fail Complaint { message: "Choose the first, last, outer or middle letters." })
     :take_out => :take_out(typed.after)
   }
+
+  cue = quoted_from(entry.words(), typed.cue)
+    else fail Complaint { message: "The cue has to be words from the clue." }
+  (move, cue)
 }
 
-fn what_to_enter(kind: Kind) -> Text {
-  match kind {
-    :trim => "Choose the first, last, outer or middle letters."
-    else => "Enter 1 to {max_letters} letters, from A to Z."
+fn read_letters(typed: Str) -> Letters fails Complaint {
+  answers.read_letters(typed)
+    else fail Complaint { message: "Enter 1 to {max_letters} letters, from A to Z." }
+}
+
+fn read_quote(entry: Entry, typed: Str) -> (Move, Text) fails Complaint {
+  (quote, cue) = quotes.read(entry.words(), typed) catch flaw {
+    fail Complaint { message: flaw.message }
   }
+
+  if quote.letters() == answers.letters_in(entry.answer) {
+    fail Complaint { message: "A Quote can't spell the answer itself." }
+  }
+
+  (:quote(quote), cue)
 }
 
 // The entry that would post this clue again.

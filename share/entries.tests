@@ -36,6 +36,16 @@ pub fn east() -> Entry {
   Entry { text: "Headless animal points the way", answer: "east", steps }
 }
 
+// A clue whose recipe is a Quote, and one step that uses it.
+pub fn quoting(text: Str, words: Str, kind: Kind, letters: Str, answer: Str) -> Entry {
+  steps: List<StepEntry> = [
+    StepEntry { id: 1, kind: :quote, cue: words },
+    StepEntry { id: 2, kind, letters, inputs: [1] },
+  ]
+
+  Entry { text, answer, steps }
+}
+
 // A clue whose recipe scrambles one word.
 pub fn anagram(text: Str, fodder: Str, answer: Str) -> Entry {
   steps: List<StepEntry> = [
@@ -129,6 +139,21 @@ test "a trim has to name a part of its word" {
   entry.steps[1].letters = each("", "odd", "B")
   expect vet(entry) fails e
     and e.text() == "Step 2: Choose the first, last, outer or middle letters."
+}
+
+test "a quote can't be the answer, and isn't wordplay" {
+  var entry = quoting("Level either way", "Level", :reverse, "", each("level", "lé-vel"))
+  expect vet(entry) fails e and e.text() == "Step 1: A Quote can't spell the answer itself."
+  entry.steps = [StepEntry { id: 1, kind: :quote, cue: "way" }]
+  expect vet(entry) fails e and e.text().starts_with("A recipe needs a word")
+}
+
+test "a quote's letters come from the clue, whatever else is sent" {
+  var entry = quoting("Mad cats", "cats", :reverse, "", "star")
+  entry.steps[0].letters = "rats"
+  expect vet(entry) fails e and e.text().contains("makes STAC and not STAR")
+  expect vet(quoting("Mad rats (4)", "rats (4)", :reverse, "", "star")) fails e
+    and e.text() == "Step 1: This Quote isn't in the clue."
 }
 
 test "whole words are found before parts of words" {

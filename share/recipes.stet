@@ -3,6 +3,7 @@
 // constructor types, and the server runs it again before it saves her clue.
 import ./answers { Letters }
 import ./parts { Part }
+import ./quotes { Quote }
 
 pub type Piece = List<u8>
 
@@ -14,6 +15,7 @@ pub type Move =
   | insert(after: Int)  // the first input goes inside the second, after this many of its letters
   | trim(Part)
   | take_out(after: Int)  // the first input leaves the second, after this many of its letters
+  | quote(Quote)
 
 // `inputs` are the indexes of the steps whose pieces this one uses. `cue` is the part of the clue
 // that signals it, or "".
@@ -54,6 +56,7 @@ spec fn makes(move: Move, inputs: [Piece], made: [u8]) -> Bool {
       and made.size > 0
       and 0 <= after <= made.size
       and inputs[1] == made[..after] + inputs[0] + made[after..]
+    :quote(quote) => inputs.is_empty() and made.size > 0 and made == quote.letters()
   }
 }
 
@@ -121,7 +124,11 @@ pub proof fn pieces_are_letters(steps: [Step], pieces: [Piece]) {
 
 // How many of this letter a move brings in from outside.
 spec fn brought(move: Move, letter: u8) -> Int {
-  if move is :word(letters) { letters.bytes.count_of(letter) } else { 0 }
+  match move {
+    :word(letters) => letters.bytes.count_of(letter)
+    :quote(quote) => quote.letters().count_of(letter)
+    else => 0
+  }
 }
 
 spec fn may_lose_letters(move: Move) -> Bool { move is :trim(_) | :take_out(_) }
@@ -320,6 +327,7 @@ fn apply(move: Move, inputs: [Piece]) -> Piece fails Problem {
     }
     (:trim(part), [piece]) => not_empty(parts.trim(part, piece))
     (:take_out(after), [run, whole]) => not_empty(take_out(run, whole, after))
+    (:quote(quote), []) => not_empty(quote.letters())
     else => fail Problem.wrong_input_count
   }
 }

@@ -240,6 +240,27 @@ test "a rework and its draft keep a take-out's place" with test_tabs {
   })
 }
 
+test "a constructor scrambles a quote, which takes the place of the empty first word"
+    with test_tabs {
+  play(() => {
+    tab = joined("ann").open_tab("/write")
+    tab.type("Clue", "Dirty room, in a mess, where students sleep")
+    tab.type("Answer", "dormitory")
+    tab.click("Quote")
+    expect tab.count(css(".step")) == 1 and tab.count(css(".step .warning")) == 0
+    tab.type("Step 1 words", "irty room")
+    expect tab.texts(css(".step .warning")) == ["A Quote has to be whole words of the clue."]
+    tab.type("Step 1 words", "dirty room")
+    expect tab.texts(css(".step .squares")) == ["D I R T Y R O O M"]
+    tab.click("Scramble")
+    wait(2s)
+    tab.reload()
+    tab.click("Post for testing")
+    expect tab.texts(css(".steps p")) == ["“Dirty room” gives", "Scramble DIRTYROOM"]
+    expect tab.texts(css("h1 .word-1")) == ["Dirty room"]
+  })
+}
+
 test "a draft outlasts a reload, and is posted once though a reply is lost" with test_tabs {
   play(() => {
     ann = joined("ann")

@@ -2,6 +2,7 @@
 import ../../share/answers
 import ../../share/diagrams { Line }
 import ../../share/entries
+import ../../share/quotes
 import ./squares { word_class }
 
 // A word's cue takes that word's color, another step's is in italics, and the definition is
@@ -40,10 +41,16 @@ fn runs(text: Str, lines: [Line], definition: Str) -> List<Run> {
 fn mark_bytes(text: Str, lines: [Line], definition: Str) -> List<Mark> {
   var marks = List.filled(text.size, Mark {})
   for index, line in lines {
-    span = entries.locate(text, line.cue) else continue
-    word = lines[..index].count(earlier => earlier.kind is :word)
+    found = if line.kind is :quote {
+      quotes.locate(text, line.cue)
+    } else {
+      entries.locate(text, line.cue)
+    }
+
+    span = found else continue
+    word = lines[..index].count(earlier => earlier.kind.is_word())
     for at in span.start..span.end {
-      if line.kind is :word { marks[at].word = word } else { marks[at].is_signal = true }
+      if line.kind.is_word() { marks[at].word = word } else { marks[at].is_signal = true }
     }
   }
 

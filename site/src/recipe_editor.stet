@@ -9,6 +9,7 @@ import ./workbench { Choice, Progress, no_piece }
 
 table title_of(kind: Kind) -> Str {
   :word     => "Word"
+  :quote    => "Quote"
   :join     => "Join"
   :scramble => "Scramble"
   :reverse  => "Reverse"
@@ -20,6 +21,12 @@ table title_of(kind: Kind) -> Str {
 // `entry` is what the whole form now holds.
 pub view RecipeEditor(edit steps: Draft<List<StepEntry>>, entry: Entry) {
   live progress = workbench.progress(entry)
+
+  fn add(step: StepEntry) {
+    // A new recipe starts with an empty Word, which she doesn't need if she begins with a Quote.
+    if step.kind is :quote and entry.steps == [workbench.first_step] { _ = @steps.pop() }
+    @steps.push(Draft.of(step))
+  }
 
   fn remove(index: Size) {
     id = entry.steps[index].id
@@ -49,7 +56,7 @@ pub view RecipeEditor(edit steps: Draft<List<StepEntry>>, entry: Entry) {
         <button
           type="button"
           disabled={next is none}
-          on.click={if next is some(step) { @steps.push(Draft.of(step)) }}
+          on.click={if next is some(step) { add(step) }}
         >
           <Icon name={icons.plus}/>
           {title_of(kind)}
@@ -57,7 +64,7 @@ pub view RecipeEditor(edit steps: Draft<List<StepEntry>>, entry: Entry) {
       }
     </div>
     <small class="muted">
-      "Start with words, and then combine them. Every piece has to end up in the answer."
+      "Start with words or quotes, and then work on them. Every piece but the last has to be used once."
     </small>
   </section>
 }
@@ -109,13 +116,24 @@ view StepEditor(
           autofocus={index > 0 and @typed.letters.is_empty()}
         />
       }
-      <Field
-        label="Cue in the clue"
-        aria-label="{@name} cue"
-        placeholder="Optional"
-        value={edit @step.cue}
-        autocomplete="off"
-      />
+      if @typed.kind is :quote {
+        <Field
+          label="Words from the clue"
+          aria-label="{@name} words"
+          placeholder="Whole words, side by side"
+          value={edit @step.cue}
+          autocomplete="off"
+          autofocus={@typed.cue.is_empty()}
+        />
+      } else {
+        <Field
+          label="Cue in the clue"
+          aria-label="{@name} cue"
+          placeholder="Optional"
+          value={edit @step.cue}
+          autocomplete="off"
+        />
+      }
     </div>
     if progress.snags.first_where(it => it.step == index) is some(snag)
         and not is_untouched(@typed) {
@@ -126,7 +144,11 @@ view StepEditor(
 
 // A step that has only just been added isn't a mistake.
 fn is_untouched(step: StepEntry) -> Bool {
-  step.kind is :word | :scramble and step.letters.is_empty()
+  match step.kind {
+    :word | :scramble => step.letters.is_empty()
+    :quote => step.cue.is_empty()
+    else => false
+  }
 }
 
 view Inputs(

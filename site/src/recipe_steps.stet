@@ -39,7 +39,11 @@ fn with_struck_letters(line: Line) -> (Text, List<Int>) {
 fn instruction(line: Line, lines: [Line]) -> Text {
   names = line.inputs.map(input => name_of(lines, input))
   order: Text = match line.kind {
-    :word => return if line.cue.is_empty() { "Take these letters" } else { "“{line.cue}” gives" }
+    :word | :quote => return if line.cue.is_empty() {
+      "Take these letters"
+    } else {
+      "“{line.cue}” gives"
+    }
     // Naming the pieces of a blank join, in order, would spell the answer after all.
     :join if line.letters.is_empty() => "Join steps {line.inputs.map(it => "{it + 1}").join(" + ")}"
     :join => "Join {names.join(" + ")}"

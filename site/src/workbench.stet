@@ -10,6 +10,8 @@ import ../../share/recipes { Piece, Step }
 // The id in a step's inputs where no piece has been chosen.
 pub const no_piece = 0
 
+pub const first_step: StepEntry = StepEntry { id: 1, kind: :word }
+
 // Each step either has its line, or has none and a snag that says why.
 pub data Progress { lines: List<Line?>, snags: List<Complaint> }
 
@@ -70,7 +72,7 @@ pub fn choices(entry: Entry, index: Size) -> List<Choice> {
 }
 
 pub table pieces_needed(kind: Kind) -> Size {
-  :word                          => 0
+  :word or :quote                => 0
   :scramble or :reverse or :trim => 1
   :join or :insert or :take_out  => 2
 }

@@ -3,11 +3,12 @@ import drafts
 import editing { Draft }
 import router
 import widgets/dialog
-import ../../share/entries { Entry, StepEntry }
+import ../../share/entries { Entry }
 import ../../src/clues
 import ./layout { Field, Shell }
 import ./recipe_editor { RecipeEditor }
 import ./verdict { Verdict }
+import ./workbench
 
 view WriteScreen() at "/write" in Shell {
   <title>"Write a clue"</title>
@@ -16,7 +17,7 @@ view WriteScreen() at "/write" in Shell {
       <h1>"Write a clue"</h1>
       <p>"Build its wordplay a step at a time. Each step becomes a hint for your test solvers."</p>
     </hgroup>
-    <Composer start={Entry { steps: [StepEntry { id: 1, kind: :word }] }}/>
+    <Composer start={Entry { steps: [workbench.first_step] }}/>
   </main>
 }
 
