@@ -3,7 +3,8 @@
 import ./answers
 import ./entries { Kind, Solution }
 import ./parts
-import ./recipes { Piece, Step }
+import ./quotes { Quote }
+import ./recipes { Move, Piece, Step }
 
 // `origins` has, for each letter, which of the recipe's words it came from, counting from 0. Both
 // are empty in a hint that would otherwise spell the answer.
@@ -16,10 +17,14 @@ pub data Line {
   origins: List<Int>,
   which: Text = "",  // the letters that the step names, such as "first"
   struck: List<Struck> = [],
+  picked: List<Picked> = [],
 }
 
 // A letter that a step removed, and where it was in its piece.
 pub data Struck { at: Int, letter: u8, origin: Int }
+
+// A letter that a step singled out, and where it is among the clue's letters.
+pub data Picked { at: Int, letter: u8 }
 
 // Whether a line says what this step does, and how long its piece is.
 spec fn describes(line: Line, step: Step, piece: [u8]) -> Bool {
@@ -79,6 +84,7 @@ pub fn draw(steps: [Step], pieces: [Piece]) -> List<Line> {
       origins: origins(step, pieces[index].size, lines),
       which: entries.which_letters(step.move),
       struck: struck(step, lines),
+      picked: picked(step.move, recipes.quote_used(steps, step)),
     })
   }
 
@@ -93,6 +99,7 @@ fn origins(step: Step, size: Size, earlier: [Line]) -> List<Int> {
     :scramble(letters) => scrambled_origins(inputs[0], letters)
     :reverse => inputs[0].origins.reversed()
     :insert(after) => inputs[1].origins[..after] + inputs[0].origins + inputs[1].origins[after..]
+    :pick(_) => inputs[0].origins[..size]
     :trim(part) => parts.trim(part, inputs[0].origins)
     :take_out(after) => inputs[1].origins[..after] + inputs[1].origins[after + inputs[0].size..]
   }
@@ -111,6 +118,20 @@ fn struck(step: Step, earlier: [Line]) -> List<Struck> {
   }
 
   removed.map(at => Struck { at, letter: whole.letters[at], origin: whole.origins[at] })
+}
+
+fn picked(move: Move, source: Quote?) -> List<Picked> {
+  quote = source else return []
+  var words = List<List<Picked>>(), start: Int = quote.start
+  for word in quote.words {
+    words.push(List.filled_by(word.size, i => Picked { at: start + i, letter: word[i] }))
+    start += word.size
+  }
+
+  match move {
+    :pick(which) => parts.pick(which, words)
+    else => []
+  }
 }
 
 // Each letter is taken to be the first like it that hasn't been placed yet.
@@ -158,14 +179,28 @@ pub fn hints(solution: Solution, count: Size) -> List<Line> {
 
 // Leaves out whatever would show the answer to someone who has the `earlier` hints.
 fn as_hint(line: Line, earlier: [Line], answer: [u8]) -> Line {
-  if line.letters.bytes == answer { return Line { ..line, letters: "", origins: [], struck: [] } }
+  var hint = copy line
+  is_blank = line.letters.bytes == answer
+  if is_blank { (hint.letters, hint.origins) = ("", []) }
 
-  uses_a_blank = line.inputs.any(input => earlier[input].letters.is_empty())
-  if uses_a_blank or line.struck.map(it => it.letter) == answer {
-    Line { ..line, struck: [] }
-  } else {
-    line
+  if is_blank
+      or line.inputs.any(input => earlier[input].letters.is_empty())
+      or struck_out(line) == answer
+      or singled_out(earlier, line) == answer {
+    (hint.struck, hint.picked) = ([], [])
   }
+
+  hint
+}
+
+fn struck_out(line: Line) -> List<u8> { line.struck.map(it => it.letter) }
+
+// All the letters that these lines mark in the clue, as they read from left to right.
+fn singled_out(earlier: [Line], line: Line) -> List<u8> {
+  var marked = earlier.flat_map(it => it.picked) + line.picked
+  marked.sort_by(it => it.at)
+  marked.dedup()
+  marked.map(it => it.letter)
 }
 
 // Whether two solutions begin with the same `count` steps, and the same ones of those spell the

@@ -1,4 +1,4 @@
-import ./entries { planet }
+import ./entries { Entry, StepEntry, planet, quoting }
 import ./recipes { random_recipe, step, word }
 
 test "each letter remembers its word, through every kind of step" {
@@ -81,6 +81,33 @@ test "a hint doesn't show the answer being taken out of something" {
     step(:reverse, [2]),
   ]
   expect struck_in(hints(Solution { answer: "STAR", steps }, 3)) == ["", "", ""]
+}
+
+fn picked_in(lines: [Line]) -> List<List<Int>> { lines.map(line => line.picked.map(it => it.at)) }
+
+test "a pick singles out its letters in the clue, but not in a blank hint" {
+  var entry = quoting("Où? Run away to sea", "run away to sea", :pick, "first", "rats")
+  expect picked_in(of_solution(entries.vet(entry).solution)) == [[], [2, 5, 9, 11]]
+  expect picked_in(hints(entries.vet(entry).solution, 2)) == [[], []]
+
+  entry.answer = "star"
+  entry.steps.push(StepEntry { id: 3, kind: :reverse, inputs: [2] })
+  expect picked_in(hints(entries.vet(entry).solution, 2)) == [[], [2, 5, 9, 11]]
+}
+
+test "two hints don't single out the answer between them" {
+  steps: List<StepEntry> = [
+    StepEntry { id: 1, kind: :quote, cue: "adore rising" },
+    StepEntry { id: 2, kind: :pick, letters: "first", inputs: [1] },
+    StepEntry { id: 3, kind: :quote, cue: "some troupe" },
+    StepEntry { id: 4, kind: :pick, letters: "first", inputs: [3] },
+    StepEntry { id: 5, kind: :join, inputs: [4, 2] },
+  ]
+
+  solution = entries.vet(Entry { ..entries.star(), steps }).solution
+  expect picked_in(of_solution(solution)) == [[], [19, 24], [], [9, 13], []]
+  expect picked_in(hints(solution, 5)) == [[], [19, 24], [], [], []]
+  expect hints(solution, 5)[3].letters == "ST" and hints(solution, 5)[3].origins == [1, 1]
 }
 
 test "each of a word's letters reaches the answer" (seed: u32) {

@@ -21,7 +21,7 @@ pub type Note = Text where it.char_count() <= 500, "Keep your note to 500 charac
 pub data Solution { answer: Answer, steps: List<Step>, definition: Text = "", note: Note = "" }
   where recipes.is_sound(steps, answers.letters_of(answer))
 
-pub type Kind = word | quote | join | scramble | reverse | insert | trim | take_out
+pub type Kind = word | quote | join | scramble | reverse | insert | pick | trim | take_out
 
 pub table kind_of(move: Move) -> Kind {
   :word(_)     => :word
@@ -32,6 +32,7 @@ pub table kind_of(move: Move) -> Kind {
   :trim(_)     => :trim
   :take_out(_) => :take_out
   :quote(_)    => :quote
+  :pick(_)     => :pick
 }
 
 // A word brings in letters, and has a color of its own. Every other step is wordplay.
@@ -40,6 +41,7 @@ pub fn Kind.is_word(self) -> Bool { self is :word | :quote }
 // Which letters a move names, such as "first", or else "".
 pub fn which_letters(move: Move) -> Text {
   match move {
+    :pick(which) => which.label()
     :trim(part) => part.name
     else => ""
   }
@@ -106,7 +108,7 @@ spec fn is_typed_step(entry: Entry, index: Int, step: Step) -> Bool {
       answers.read_letters(typed.letters) == letters
     })
     and (if step.move is :insert(after) | :take_out(after) { after == typed.after })
-    and (if step.move is :trim(_) { which_letters(step.move) == typed.letters })
+    and (if step.move is :pick(_) | :trim(_) { which_letters(step.move) == typed.letters })
     and (if step.move is :quote(quote) {
       quotes.read(entry.words(), typed.cue) returns found
         and found == (quote, step.cue)
@@ -226,6 +228,8 @@ fn read_move_and_cue(entry: Entry, typed: StepEntry) -> (Move, Text) fails Compl
     :trim => :trim(Part.from_name(typed.letters)
       else fail Complaint { message: "Choose the first, last, outer or middle letters." })
     :take_out => :take_out(typed.after)
+    :pick => :pick(parts.picks.first_where(it => it.label() == typed.letters)
+      else fail Complaint { message: "Choose which letters to keep." })
   }
 
   cue = quoted_from(entry.words(), typed.cue)

@@ -46,6 +46,16 @@ pub fn quoting(text: Str, words: Str, kind: Kind, letters: Str, answer: Str) -> 
   Entry { text, answer, steps }
 }
 
+pub fn star(which: Str = "first") -> Entry {
+  quoting(
+    "Leaders of some troupe adore rising celebrity",
+    "some troupe adore rising",
+    :pick,
+    which,
+    "star",
+  )
+}
+
 // A clue whose recipe scrambles one word.
 pub fn anagram(text: Str, fodder: Str, answer: Str) -> Entry {
   steps: List<StepEntry> = [
@@ -154,6 +164,64 @@ test "a quote's letters come from the clue, whatever else is sent" {
   expect vet(entry) fails e and e.text().contains("makes STAC and not STAR")
   expect vet(quoting("Mad rats (4)", "rats (4)", :reverse, "", "star")) fails e
     and e.text() == "Step 1: This Quote isn't in the clue."
+}
+
+// The last step's piece, or else what's wrong with a step.
+fn piece_of(entry: Entry) -> Text {
+  var steps = List<Step>()
+  for index in 0..entry.steps.size {
+    steps.push(read_step(entry, index) catch e { return e.text() })
+  }
+
+  bench = recipes.work_out(steps) catch fault { return complaint_about(fault, []).text() }
+  bench.pieces[steps.size - 1].utf8_lossy()
+}
+
+test "a pick keeps a part of each word, or every other letter of them all" {
+  expect vet(star()).solution.answer == "STAR"
+  (which, made) = each(
+    ("last", "EEEG"),
+    ("outer", "SETEAERG"),
+    ("middle", "OMOUOSI"),
+    ("odd", "SMTOPAOEIIG"),
+    ("even", "OERUEDRRSN"),
+  )
+  expect vet(star(which: which)) fails e
+    and e.text().starts_with("Step 2: The recipe makes {made} and not STAR")
+}
+
+test "a pick takes a one-letter word's letter once, and has to keep a letter" {
+  (clue, words) = ("Who's at half-term café, a B52?", "who's at half-term cafe, a")
+  expect piece_of(quoting(clue, words, :pick, "first", "x")) == "WAHTCA"
+  expect piece_of(quoting(clue, words, :pick, "outer", "x")) == "WSATHFTMCEA"
+  expect piece_of(quoting(clue, "a", :pick, "even", "x")) == "Step 2: This step makes no letters."
+  expect piece_of(quoting(clue, "a", :pick, "all", "x")) == "Step 2: Choose which letters to keep."
+}
+
+test "a pick takes a quote, and no other piece" {
+  var entry = star()
+  entry.steps.insert(1, StepEntry { id: 3, kind: :reverse, inputs: [1] })
+  entry.steps[2].inputs = [3]
+  expect piece_of(entry) == "Step 3: This step takes a Quote, and no other piece."
+  entry = star()
+  entry.steps[0] = StepEntry { id: 1, kind: :word, letters: "some troupe adore rising" }
+  expect piece_of(entry) == "Step 2: This step takes a Quote, and no other piece."
+}
+
+test "a trim takes a quote as one word" {
+  expect piece_of(quoting("Dirty room", "dirty room", :trim, "first", "x")) == "IRTYROOM"
+}
+
+pub fn international() -> Entry {
+  words = "imagine nervous travellers entering remote northern airports, taking instant orders, never asking locals"
+  quoting("Starts to {words} abroad", words, :pick, "first", "international")
+}
+
+test "a quote may have more than 50 letters, and so may a piece that's worked out" {
+  var entry = international()
+  expect vet(entry).solution.steps[0].move is :quote(quote) and quote.letters().size == 90
+  entry.steps[1].kind = :trim
+  expect piece_of(entry).size == 89 and piece_of(entry).starts_with("MAGINE")
 }
 
 test "whole words are found before parts of words" {

@@ -12,6 +12,7 @@ pub fn explain(problem: Problem, answer: [u8]) -> Text {
     :not_a_run(run, whole) => "{run.utf8_lossy()} isn't an unbroken run in {whole.utf8_lossy()}."
     :not_at_that_place(run, whole) =>
       "Choose a place where {run.utf8_lossy()} is in {whole.utf8_lossy()}."
+    :not_a_quote => "This step takes a Quote, and no other piece."
     :no_letters => "This step makes no letters."
     :no_wordplay => "A recipe needs a word, and at least one step of wordplay."
     :left_over => "This piece is never used. Use it in a later step, or remove it."

@@ -3,6 +3,19 @@
 
 pub type Part = first | last | outer | middle
 
+// Odd and even letters are counted from 1, across all of the words.
+pub type Pick = of_each(Part) | odd | even
+
+pub const picks: List<Pick> = Part.all.map(part => Pick.of_each(part)) + [Pick.odd, Pick.even]
+
+pub fn Pick.label(self) -> Text {
+  match self {
+    :of_each(part) => part.name
+    :odd => "odd"
+    :even => "even"
+  }
+}
+
 // Whether `left` is what remains of `word` when it loses this part.
 pub spec fn is_trimmed(part: Part, word: [u8], left: [u8]) -> Bool {
   (size, half) = (word.size, word.size / 2)
@@ -22,6 +35,47 @@ pub fn trim<T: Copy>(part: Part, word: [T]) -> List<T> {
     :last => word[..word.size - 1]
     :outer => word[1..word.size - 1]
     :middle => word[..flank(word.size)] + word[word.size - flank(word.size)..]
+  }
+}
+
+spec fn named_part(part: Part, word: [u8]) -> [u8] {
+  (size, half) = (word.size, word.size / 2)
+  if size <= 1 { return word }
+  match part {
+    :first => [word[0]]
+    :last => [word[size - 1]]
+    :outer => [word[0], word[size - 1]]
+    :middle if size % 2 == 1 => [word[half]]
+    :middle => [word[half - 1], word[half]]
+  }
+}
+
+// Whether `kept` is the letters that `which` names in these words.
+pub spec fn is_picked(which: Pick, words: [List<u8>], kept: [u8]) -> Bool {
+  all = words.flat_map(word => word)
+  match which {
+    :of_each(part) => kept == words.flat_map(word => named_part(part, word))
+    :odd => kept.size == (all.size + 1) / 2 and (every i, letter in kept { letter == all[2 * i] })
+    :even => kept.size == all.size / 2 and (every i, letter in kept { letter == all[2 * i + 1] })
+  }
+}
+
+pub fn pick<T: Copy>(which: Pick, words: [List<T>]) -> List<T> {
+  all = words.flat_map(word => word)
+  match which {
+    :of_each(part) => words.flat_map(word => keep(part, word))
+    :odd => List.filled_by((all.size + 1) / 2, i => copy all[2 * i])
+    :even => List.filled_by(all.size / 2, i => copy all[2 * i + 1])
+  }
+}
+
+fn keep<T: Copy>(part: Part, word: [T]) -> List<T> {
+  if word.size < 2 { return word }
+  match part {
+    :first => word[..1]
+    :last => word[word.size - 1..]
+    :outer => word[..1] + word[word.size - 1..]
+    :middle => word[flank(word.size)..word.size - flank(word.size)]
   }
 }
 

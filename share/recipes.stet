@@ -2,7 +2,7 @@
 // that earlier steps made, and the last piece has to be the answer. The page runs this as a
 // constructor types, and the server runs it again before it saves her clue.
 import ./answers { Letters }
-import ./parts { Part }
+import ./parts { Part, Pick }
 import ./quotes { Quote }
 
 pub type Piece = List<u8>
@@ -16,6 +16,7 @@ pub type Move =
   | trim(Part)
   | take_out(after: Int)  // the first input leaves the second, after this many of its letters
   | quote(Quote)
+  | pick(Pick)
 
 // `inputs` are the indexes of the steps whose pieces this one uses. `cue` is the part of the clue
 // that signals it, or "".
@@ -30,6 +31,7 @@ pub type Problem =
   | not_inside(outer: Piece)
   | not_a_run(run: Piece, whole: Piece)
   | not_at_that_place(run: Piece, whole: Piece)
+  | not_a_quote
   | no_letters
   | no_wordplay
   | left_over
@@ -38,10 +40,16 @@ pub type Problem =
 // What's wrong with a recipe, and the index of the step where it shows.
 pub data Fault { step: Size, problem: Problem }
 
+// The Quote that's this step's first input, or none if that's any other piece.
+pub fn quote_used(steps: [Step], step: Step) -> Quote? {
+  input = try steps.get(try step.inputs.first())
+  if input.move is :quote(quote) { quote } else { none }
+}
+
 // ## What a recipe means
 
-// Whether `move` turns these inputs into `made`.
-spec fn makes(move: Move, inputs: [Piece], made: [u8]) -> Bool {
+// Whether `move` turns these inputs into `made`. `source` is the first input, if that's a Quote.
+spec fn makes(move: Move, inputs: [Piece], source: Quote?, made: [u8]) -> Bool {
   match move {
     :word(letters) => inputs.is_empty() and made == letters.bytes
     :join => inputs.size >= 2 and made == inputs.flat_map(piece => piece)
@@ -57,19 +65,29 @@ spec fn makes(move: Move, inputs: [Piece], made: [u8]) -> Bool {
       and 0 <= after <= made.size
       and inputs[1] == made[..after] + inputs[0] + made[after..]
     :quote(quote) => inputs.is_empty() and made.size > 0 and made == quote.letters()
+    :pick(which) => inputs.size == 1
+      and made.size > 0
+      and source is some(quote)
+      and parts.is_picked(which, quote.words, made)
   }
 }
 
 // Whether the step at `index` makes its piece, and makes it from earlier ones.
-spec fn follows(step: Step, pieces: [Piece], index: Int) -> Bool {
+spec fn follows(steps: [Step], pieces: [Piece], index: Int) -> Bool {
+  step = steps.get(index) else return false
   0 <= index < pieces.size
     and step.inputs.all(input => 0 <= input < index)
-    and makes(step.move, step.inputs.map(input => pieces[input]), pieces[index])
+    and makes(
+      step.move,
+      step.inputs.map(input => pieces[input]),
+      quote_used(steps, step),
+      pieces[index],
+    )
 }
 
 // Whether the steps make these pieces, one each.
 pub spec fn yields(steps: [Step], pieces: [Piece]) -> Bool {
-  pieces.size == steps.size and (every i in 0..steps.size { follows(steps[i], pieces, i) })
+  pieces.size == steps.size and (every i in 0..steps.size { follows(steps, pieces, i) })
 }
 
 // Whether the steps make these pieces, of which the last is the answer.
@@ -131,7 +149,7 @@ spec fn brought(move: Move, letter: u8) -> Int {
   }
 }
 
-spec fn may_lose_letters(move: Move) -> Bool { move is :trim(_) | :take_out(_) }
+spec fn may_lose_letters(move: Move) -> Bool { move is :pick(_) | :trim(_) | :take_out(_) }
 
 // Whether these steps could leave `count` of this letter. That's as many as their words brought in,
 // or fewer if one of them may lose some.
@@ -191,7 +209,7 @@ spec fn is_worked_out(steps: [Step], bench: Bench) -> Bool {
   Bench { pieces, loose } = bench
   pieces.size == steps.size
     and loose.size == steps.size
-    and (every i in 0..steps.size { follows(steps[i], pieces, i) })
+    and (every i in 0..steps.size { follows(steps, pieces, i) })
     and (every i in 0..steps.size { loose[i].is_empty() or loose[i] == pieces[i] })
     and (every i in 0..steps.size { not pieces[i].is_empty() })
     and (steps.is_empty() or loose.last() == pieces.last())
@@ -238,7 +256,10 @@ pub fn work_out(steps: [Step]) -> Bench fails Fault {
       fail Fault { step: index, problem }
     }
 
-    made = apply(step.move, inputs) catch problem { fail Fault { step: index, problem } }
+    made = apply(step.move, inputs, quote_used(steps, step)) catch problem {
+      fail Fault { step: index, problem }
+    }
+
     bench.pieces.push(made)
     bench.loose.push(made)
   }
@@ -293,14 +314,15 @@ fn use_up(edit loose: List<Piece>, indexes: [Int]) -> List<Piece> fails Problem 
   taken
 }
 
-fn apply(move: Move, inputs: [Piece]) -> Piece fails Problem {
+fn apply(move: Move, inputs: [Piece], source: Quote?) -> Piece fails Problem {
+  proved require if source is some(quote) { inputs.first() == quote.letters() }
   claim if succeeds {
-    makes(move, inputs, result) and not is_idle_scramble(move, inputs)
+    makes(move, inputs, source, result) and not is_idle_scramble(move, inputs)
   }
 
   claim if succeeds and inputs.all(piece => not piece.is_empty()) { not result.is_empty() }
   claim every made: Piece {
-    if makes(move, inputs, made) and not is_idle_scramble(move, inputs) {
+    if makes(move, inputs, source, made) and not is_idle_scramble(move, inputs) {
       succeeds and result == made
     }
   }
@@ -328,6 +350,10 @@ fn apply(move: Move, inputs: [Piece]) -> Piece fails Problem {
     (:trim(part), [piece]) => not_empty(parts.trim(part, piece))
     (:take_out(after), [run, whole]) => not_empty(take_out(run, whole, after))
     (:quote(quote), []) => not_empty(quote.letters())
+    (:pick(which), [_]) => {
+      quote = source else fail Problem.not_a_quote
+      not_empty(parts.pick(which, quote.words))
+    }
     else => fail Problem.wrong_input_count
   }
 }

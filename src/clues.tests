@@ -1,7 +1,7 @@
 import tasks
 import test_tabs { BrowserTab, css, wait }
 import server/scenarios { anonymous, kill, start }
-import ../share/entries { planet }
+import ../share/entries { planet, star }
 import ./account { joined, sign_in_by_form }
 import ./board { post_star }
 import ./comments
@@ -258,6 +258,40 @@ test "a constructor scrambles a quote, which takes the place of the empty first 
     tab.click("Post for testing")
     expect tab.texts(css(".steps p")) == ["“Dirty room” gives", "Scramble DIRTYROOM"]
     expect tab.texts(css("h1 .word-1")) == ["Dirty room"]
+  })
+}
+
+test "a constructor picks letters from her quote, and sees them marked in the clue" with test_tabs {
+  play(() => {
+    tab = joined("ann").open_tab("/write")
+    tab.type("Clue", "Groß cafe\u{301} rosé")
+    tab.click("Quote")
+    tab.type("Step 1 words", "cafe rose")
+    tab.click("Word")
+    tab.click("Pick")
+    tab.click("Remove step 2")
+    expect tab.texts(css("aside mark")) == ["c", "r"]
+    tab.type("Step 2 letters", "last letters")
+    wait(2s)
+    tab.reload()
+    expect tab.texts(css("aside mark")) == ["e\u{301}", "é"]
+    expect tab.texts(css("aside .word-1")) == ["cafe\u{301} rosé"]
+  })
+}
+
+test "a rework is refused if its quote is no longer in the clue" with test_tabs {
+  play(() => {
+    (ann, id) = posted(entry: star())
+    tab = ann.open_tab("/clues/{id}")
+    expect tab.is_visible("Take the first letters of “some troupe adore rising”")
+    tab.click("Rework")
+    expect tab.is_visible("Every letter checks out.")
+    tab.type("Clue", "Leaders of some group adore rising celebrity")
+    expect tab.texts(css(".step .warning"))
+      == ["This Quote isn't in the clue.", "This needs the piece from step 1."]
+    expect tab.texts(css("aside .alert")) == ["Step 1: This Quote isn't in the clue."]
+    tab.click("Post for testing")
+    expect tab.address() == "/write/{id}" and ann.send(Server.clues.mine()).size == 1
   })
 }
 

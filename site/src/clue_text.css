@@ -2,3 +2,4 @@
 .signal { color: var(--primary-text); font-style: italic }
 .definition { text-decoration: underline double; text-decoration-thickness: 1px; text-underline-offset: 0.2em }
 .enumeration { color: var(--muted-foreground); white-space: nowrap }
+mark { padding: 0; border-radius: 0; border-bottom: 0.12em solid; background: none; color: inherit; font-weight: 700 }

@@ -14,6 +14,7 @@ table title_of(kind: Kind) -> Str {
   :scramble => "Scramble"
   :reverse  => "Reverse"
   :insert   => "Put inside"
+  :pick     => "Pick"
   :trim     => "Trim"
   :take_out => "Take out"
 }
@@ -200,6 +201,16 @@ view Inputs(
       <select aria-label="{name} position" value={edit @step.after}>
         for (after, text) in positions(typed, @pieces) key after {
           <option value={after}>{text}</option>
+        }
+      </select>
+    </label>
+  }
+  if typed.kind is :pick {
+    <label>
+      "Keep"
+      <select aria-label="{name} letters" value={edit @step.letters}>
+        for which in parts.picks key which.label() {
+          <option value={which.label()}>"{which.label()} letters"</option>
         }
       </select>
     </label>

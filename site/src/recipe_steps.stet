@@ -50,8 +50,9 @@ fn instruction(line: Line, lines: [Line]) -> Text {
     :scramble => "Scramble {names[0]}"
     :reverse => "Reverse {names[0]}"
     :insert => "Put {names[0]} inside {names[1]}"
+    :pick => "Take the {line.which} {letter_noun(line.size)} of {quoted(lines, line)}"
     :trim => {
-      noun = if lines[line.inputs[0]].size - line.size == 1 { "letter" } else { "letters" }
+      noun = letter_noun(lines[line.inputs[0]].size - line.size)
       "Remove the {line.which} {noun} of {names[0]}"
     }
     :take_out => "Take {names[0]} out of {names[1]}"
@@ -63,4 +64,10 @@ fn instruction(line: Line, lines: [Line]) -> Text {
 fn name_of(lines: [Line], index: Int) -> Text {
   letters = lines[index].letters
   if letters.is_empty() { "step {index + 1}" } else { letters }
+}
+
+fn quoted(lines: [Line], line: Line) -> Text { "“{lines[line.inputs[0]].cue}”" }
+
+fn letter_noun(count: Int) -> Text {
+  if count == 1 { "letter" } else { "letters" }
 }

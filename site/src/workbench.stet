@@ -72,9 +72,9 @@ pub fn choices(entry: Entry, index: Size) -> List<Choice> {
 }
 
 pub table pieces_needed(kind: Kind) -> Size {
-  :word or :quote                => 0
-  :scramble or :reverse or :trim => 1
-  :join or :insert or :take_out  => 2
+  :word or :quote                         => 0
+  :scramble or :reverse or :pick or :trim => 1
+  :join or :insert or :take_out           => 2
 }
 
 // A step to add at the end, filled in with the likeliest choices. It's none if there aren't enough
@@ -83,9 +83,15 @@ pub fn next_step(entry: Entry, kind: Kind) -> StepEntry? {
   loose = choices(entry, entry.steps.size)
   if loose.size < pieces_needed(kind) or entry.steps.size >= entries.max_steps { return none }
 
-  used = if kind is :join { loose[..] } else { loose[loose.size - pieces_needed(kind)..] }
+  last_quote = loose.find_last_where(choice => entry.steps[choice.number - 1].kind is :quote)
+  used = match (kind, last_quote) {
+    (:join, _) => loose[..]
+    (:pick, some(at)) => loose[at..at + 1]
+    else => loose[loose.size - pieces_needed(kind)..]
+  }
+
   id = (entry.steps.map(step => step.id).max() else no_piece) + 1
-  letters = if kind is :trim { Part.first.name } else { "" }
+  letters = if kind is :pick | :trim { Part.first.name } else { "" }
   step = StepEntry { id, kind, letters, inputs: used.map(choice => choice.id) }
   answer = answers.read_letters(entry.answer) else ""
   match kind {
