@@ -99,7 +99,7 @@ fn origins(step: Step, size: Size, earlier: [Line]) -> List<Int> {
     :scramble(letters) => scrambled_origins(inputs[0], letters)
     :reverse => inputs[0].origins.reversed()
     :insert(after) => inputs[1].origins[..after] + inputs[0].origins + inputs[1].origins[after..]
-    :pick(_) => inputs[0].origins[..size]
+    :pick(_) | :hidden(_) => inputs[0].origins[..size]
     :trim(part) => parts.trim(part, inputs[0].origins)
     :take_out(after) => inputs[1].origins[..after] + inputs[1].origins[after + inputs[0].size..]
   }
@@ -130,6 +130,10 @@ fn picked(move: Move, source: Quote?) -> List<Picked> {
 
   match move {
     :pick(which) => parts.pick(which, words)
+    :hidden(letters) => {
+      at = quote.hiding_place(letters) else panic("the step was worked out")
+      words.flat_map(word => word)[at..at + letters.size]
+    }
     else => []
   }
 }
@@ -188,6 +192,11 @@ fn as_hint(line: Line, earlier: [Line], answer: [u8]) -> Line {
       or struck_out(line) == answer
       or singled_out(earlier, line) == answer {
     (hint.struck, hint.picked) = ([], [])
+  }
+
+  // A cue can be part of a word, so a Hidden's could be the very letters that it finds.
+  if line.kind is :pick | :hidden | :trim | :take_out and answers.letters_in(line.cue) == answer {
+    hint.cue = ""
   }
 
   hint

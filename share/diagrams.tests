@@ -110,6 +110,14 @@ test "two hints don't single out the answer between them" {
   expect hints(solution, 5)[3].letters == "ST" and hints(solution, 5)[3].origins == [1, 1]
 }
 
+test "a hint leaves out a cue that's the hidden answer itself" {
+  var entry = entries.hidden_carpet()
+  (cue, shown) = each(("car, pet", ""), ("hides", "hides"))
+  entry.steps[1].cue = cue
+  solution = entries.vet(entry).solution
+  expect hints(solution, 2)[1].cue == shown and of_solution(solution)[1].cue == cue
+}
+
 test "each of a word's letters reaches the answer" (seed: u32) {
   lines = of_solution(Solution { answer: "ABRACADABRA", steps: random_recipe("ABRACADABRA", seed) })
   last = lines[lines.size - 1]

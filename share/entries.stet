@@ -21,7 +21,7 @@ pub type Note = Text where it.char_count() <= 500, "Keep your note to 500 charac
 pub data Solution { answer: Answer, steps: List<Step>, definition: Text = "", note: Note = "" }
   where recipes.is_sound(steps, answers.letters_of(answer))
 
-pub type Kind = word | quote | join | scramble | reverse | insert | pick | trim | take_out
+pub type Kind = word | quote | join | scramble | reverse | insert | pick | hidden | trim | take_out
 
 pub table kind_of(move: Move) -> Kind {
   :word(_)     => :word
@@ -33,6 +33,7 @@ pub table kind_of(move: Move) -> Kind {
   :take_out(_) => :take_out
   :quote(_)    => :quote
   :pick(_)     => :pick
+  :hidden(_)   => :hidden
 }
 
 // A word brings in letters, and has a color of its own. Every other step is wordplay.
@@ -104,7 +105,7 @@ pub data Vetted { text: ClueText, solution: Solution }
 spec fn is_typed_step(entry: Entry, index: Int, step: Step) -> Bool {
   typed = entry.steps.get(index) else return false
   kind_of(step.move) == typed.kind
-    and (if step.move is :word(letters) | :scramble(letters) {
+    and (if step.move is :word(letters) | :scramble(letters) | :hidden(letters) {
       answers.read_letters(typed.letters) == letters
     })
     and (if step.move is :insert(after) | :take_out(after) { after == typed.after })
@@ -228,6 +229,7 @@ fn read_move_and_cue(entry: Entry, typed: StepEntry) -> (Move, Text) fails Compl
     :trim => :trim(Part.from_name(typed.letters)
       else fail Complaint { message: "Choose the first, last, outer or middle letters." })
     :take_out => :take_out(typed.after)
+    :hidden => :hidden(read_letters(typed.letters))
     :pick => :pick(parts.picks.first_where(it => it.label() == typed.letters)
       else fail Complaint { message: "Choose which letters to keep." })
   }
@@ -268,7 +270,7 @@ pub fn from_posted(text: Str, solution: Solution) -> Entry {
     entry.steps.push(StepEntry {
       id: index + 1,
       kind: kind_of(step.move),
-      letters: if step.move is :word(letters) | :scramble(letters) {
+      letters: if step.move is :word(letters) | :scramble(letters) | :hidden(letters) {
         letters
       } else {
         which_letters(step.move)

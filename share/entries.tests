@@ -208,6 +208,33 @@ test "a pick takes a quote, and no other piece" {
   expect piece_of(entry) == "Step 2: This step takes a Quote, and no other piece."
 }
 
+pub fn hidden_carpet(run: Str = "carpet", words: Str = "Scar, petty") -> Entry {
+  quoting("Scar, petty, hides floor covering", words, :hidden, run, "carpet")
+}
+
+test "a hidden run is unbroken, takes a letter from every word, and leaves one over" {
+  expect vet(hidden_carpet()).solution.answer == "CARPET"
+  expect ["scarpet", "carpetty", "rp"].map(run => piece_of(hidden_carpet(run: run)))
+    == ["SCARPET", "CARPETTY", "RP"]
+  expect piece_of(hidden_carpet(words: "Scar, petty, hides"))
+    == "Step 2: CARPET has to take a letter from every word of the Quote."
+  expect piece_of(hidden_carpet(run: each("car", "pet"))).ends_with("from every word of the Quote.")
+  expect piece_of(hidden_carpet(run: "scarpetty")).ends_with("has to be left over.")
+  expect piece_of(hidden_carpet(run: "carpt"))
+    == "Step 2: CARPT isn't an unbroken run in SCARPETTY."
+}
+
+test "a hidden run needn't be at the first place where its letters appear" {
+  expect piece_of(quoting("Banana nut", "banana nut", :hidden, "an", "x")) == "AN"
+}
+
+test "letters can be hidden in one quoted word, but not in a Word" {
+  var entry = quoting("Country in Prussian hands", "prussian", :hidden, "russia", "russia")
+  expect vet(entry).solution.answer == "RUSSIA"
+  entry.steps[0] = StepEntry { id: 1, kind: :word, letters: "prussian", cue: "prussian" }
+  expect piece_of(entry) == "Step 2: This step takes a Quote, and no other piece."
+}
+
 test "a trim takes a quote as one word" {
   expect piece_of(quoting("Dirty room", "dirty room", :trim, "first", "x")) == "IRTYROOM"
 }

@@ -13,6 +13,8 @@ pub fn explain(problem: Problem, answer: [u8]) -> Text {
     :not_at_that_place(run, whole) =>
       "Choose a place where {run.utf8_lossy()} is in {whole.utf8_lossy()}."
     :not_a_quote => "This step takes a Quote, and no other piece."
+    :misses_a_word(run) => "{run.utf8_lossy()} has to take a letter from every word of the Quote."
+    :not_hidden => "At least one of the Quote's letters has to be left over."
     :no_letters => "This step makes no letters."
     :no_wordplay => "A recipe needs a word, and at least one step of wordplay."
     :left_over => "This piece is never used. Use it in a later step, or remove it."

@@ -11,6 +11,35 @@ pub data Quote { start: Size, words: List<Word> }
 
 pub fn Quote.letters(self) -> List<u8> { @words.flat_map(word => word) }
 
+// Whether `run` starts here in the Quote, takes a letter from every word, and leaves one over.
+pub spec fn Quote.hides_at(self, run: [u8], at: Int) -> Bool {
+  (all, end) = (@letters(), at + run.size)
+  0 <= at < end <= all.size
+    and all[at..end] == run
+    and run.size < all.size
+    and (every i, word in @words {
+      word_start = @words[..i].sum(it => it.size)
+      word_start < end and at < word_start + word.size
+    })
+}
+
+// The first place where the Quote hides this run.
+pub fn Quote.hiding_place(self, run: [u8]) -> Int? {
+  claim if result is some(at) {
+    @hides_at(run, at)
+  } else {
+    every at: Int { not @hides_at(run, at) }
+  }
+
+  (all, first, last) = (@letters(), try @words.first(), try @words.last())
+  if not (0 < run.size < all.size) { return none }
+  for at in 0..first.size {
+    if all[at..].starts_with(run) and at + run.size > all.size - last.size { return at }
+  }
+
+  none
+}
+
 pub table Flaw   | message: Str {
   no_words       | "Enter some words from the clue."
   not_in_clue    | "This Quote isn't in the clue."

@@ -17,6 +17,7 @@ pub type Move =
   | take_out(after: Int)  // the first input leaves the second, after this many of its letters
   | quote(Quote)
   | pick(Pick)
+  | hidden(Letters)
 
 // `inputs` are the indexes of the steps whose pieces this one uses. `cue` is the part of the clue
 // that signals it, or "".
@@ -32,6 +33,8 @@ pub type Problem =
   | not_a_run(run: Piece, whole: Piece)
   | not_at_that_place(run: Piece, whole: Piece)
   | not_a_quote
+  | misses_a_word(run: Piece)
+  | not_hidden
   | no_letters
   | no_wordplay
   | left_over
@@ -69,6 +72,10 @@ spec fn makes(move: Move, inputs: [Piece], source: Quote?, made: [u8]) -> Bool {
       and made.size > 0
       and source is some(quote)
       and parts.is_picked(which, quote.words, made)
+    :hidden(letters) => inputs.size == 1
+      and made == letters.bytes
+      and source is some(quote)
+      and (any at: Int { quote.hides_at(made, at) })
   }
 }
 
@@ -149,7 +156,9 @@ spec fn brought(move: Move, letter: u8) -> Int {
   }
 }
 
-spec fn may_lose_letters(move: Move) -> Bool { move is :pick(_) | :trim(_) | :take_out(_) }
+spec fn may_lose_letters(move: Move) -> Bool {
+  move is :pick(_) | :hidden(_) | :trim(_) | :take_out(_)
+}
 
 // Whether these steps could leave `count` of this letter. That's as many as their words brought in,
 // or fewer if one of them may lose some.
@@ -354,6 +363,7 @@ fn apply(move: Move, inputs: [Piece], source: Quote?) -> Piece fails Problem {
       quote = source else fail Problem.not_a_quote
       not_empty(parts.pick(which, quote.words))
     }
+    (:hidden(letters), [_]) => find_hidden(source else fail Problem.not_a_quote, letters.bytes)
     else => fail Problem.wrong_input_count
   }
 }
@@ -367,6 +377,15 @@ fn scramble(from: [u8], into: [u8]) -> Piece fails Problem {
   if from.sorted() != into.sorted() { fail Problem.other_letters(from, into) }
   if from == into { fail Problem.not_scrambled }
   into
+}
+
+fn find_hidden(quote: Quote, run: [u8]) -> Piece fails Problem {
+  if quote.hiding_place(run) is not none { return run }
+
+  whole = quote.letters()
+  if whole == run { fail Problem.not_hidden }
+  if whole.contains(run) { fail Problem.misses_a_word(run) }
+  fail Problem.not_a_run(run, whole)
 }
 
 fn take_out(run: [u8], whole: [u8], after: Int) -> Piece fails Problem {

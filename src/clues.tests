@@ -279,6 +279,25 @@ test "a constructor picks letters from her quote, and sees them marked in the cl
   })
 }
 
+test "a constructor finds a hidden word, and her draft and her rework keep it" with test_tabs {
+  play(() => {
+    tab = joined("ann").open_tab("/write")
+    tab.type("Clue", "Country in Prussian hands")
+    tab.type("Answer", "russia")
+    tab.click("Quote")
+    tab.type("Step 1 words", "prussian")
+    tab.click("Hidden")
+    expect tab.count(css(".step .warning")) == 0
+    tab.type("Step 2 letters", "russia")
+    wait(2s)
+    tab.reload()
+    tab.click("Post for testing")
+    expect tab.texts(css("h1 mark")) == ["russia"]
+    tab.click("Rework")
+    expect tab.value("Step 2 letters") == "RUSSIA" and tab.is_visible("Every letter checks out.")
+  })
+}
+
 test "a rework is refused if its quote is no longer in the clue" with test_tabs {
   play(() => {
     (ann, id) = posted(entry: star())

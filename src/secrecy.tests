@@ -3,7 +3,7 @@
 // anything different.
 import server/scenarios { anonymous }
 import server/two_worlds
-import ../share/entries { Entry, StepEntry, anagram, planet }
+import ../share/entries { Entry, StepEntry, anagram, hidden_carpet, planet }
 import ./account { joined, signed_in }
 import ./clues
 import ./main { play }
@@ -51,6 +51,23 @@ test "with one hint, a solver can't tell what the later steps, the definition or
     id = bo.send(Server.board.list()).cards[0].id
     bo.send(Server.solving.uncover(id, 1))
     _ = bo.send(Server.solving.guess(id, "saturn"))
+  })
+}
+
+test "with every hint, a solver can't tell where a hidden answer starts" {
+  set_time_limit(5m)
+  other = Entry { ..hidden_carpet(run: "arpett"), answer: "arpett" }
+  two_worlds.run(play, except: finishing, worlds => {
+    (ann, bo) = (joined("ann"), joined("bo"))
+    _ = worlds.secretly_either(
+      owner: ann,
+      outsiders: [bo, signed_in("admin"), anonymous()],
+      () => ann.post_call(Server.clues.post(hidden_carpet())),
+      () => ann.post_call(Server.clues.post(other)),
+    )
+
+    id = bo.send(Server.board.list()).cards[0].id
+    for number in 1..=2 { bo.send(Server.solving.uncover(id, number)) }
   })
 }
 

@@ -1,6 +1,6 @@
 import test_tabs { BrowserTab, css, wait }
 import server/scenarios { TestClient }
-import ../share/entries { Entry, StepEntry, anagram, carpet, east, planet }
+import ../share/entries { Entry, StepEntry, anagram, carpet, east, hidden_carpet, planet, quoting }
 import ./account { joined, signed_in }
 import ./clues
 import ./main { play }
@@ -188,6 +188,41 @@ test "a later hint doesn't show a blank piece with a letter struck through" with
     expect tab.texts(css(".steps .squares")) == ["", "A S T"] and tab.count(css(".struck")) == 0
     expect tab.texts(css(".steps p"))[1] == "Remove the first letter of step 1 (“Headless”)"
     expect ann.open_tab("/clues/{id}").texts(css(".struck")) == ["E"]
+  })
+}
+
+test "a hidden answer is marked in the clue only once she has finished" with test_tabs {
+  play(() => {
+    (ann, id) = posted(entry: hidden_carpet())
+    tab = tester("bo", id, hints: 1).open_tab("/clues/{id}")
+    expect tab.texts(css("h1 .word")) == ["Scar, petty"]
+    tab.click("Uncover step 2")
+    expect tab.texts(css(".steps p"))[1] == "Find the letters hidden in “Scar, petty”"
+    expect tab.texts(css(".steps .squares")) == ["S C A R P E T T Y", ""]
+    expect tab.count(css(".steps .square")) == 9 + 6 and tab.count(css("mark, .struck")) == 0
+    expect not tab.received_text().contains(`"CARPET"`)
+      and not tab.received_text().contains(`"at":`)
+
+    guess_on(tab, "carpet")
+    expect tab.texts(css("h1 mark")) == ["car", "pet"] and tab.received_text().contains(`"at":`)
+    expect tab.texts(css("h1")) == ["Scar, petty, hides floor covering (6)"]
+    expect tab.count(css(".sheet .square.word-1")) == 6
+    expect ann.send(Server.solving.page(id)).card.rating == 60
+    card = tester("cy", id, guesses: ["carpet"]).send(Server.solving.page(id)).card
+    expect card.rating == 30 and card.results == 2
+  })
+}
+
+test "a hint marks a hidden run that isn't the answer" with test_tabs {
+  play(() => {
+    var entry =
+      quoting("Celebrity turning up in opera tsunami", "opera tsunami", :hidden, "rats", "star")
+    entry.steps.push(StepEntry { id: 3, kind: :reverse, inputs: [2] })
+    (_, id) = posted(entry: entry)
+    tab = tester("bo", id, hints: 1).open_tab("/clues/{id}")
+    expect tab.count(css("mark")) == 0
+    tab.click("Uncover step 2")
+    expect tab.texts(css("h1 mark")) == ["ra", "ts"]
   })
 }
 

@@ -15,6 +15,7 @@ table title_of(kind: Kind) -> Str {
   :reverse  => "Reverse"
   :insert   => "Put inside"
   :pick     => "Pick"
+  :hidden   => "Hidden"
   :trim     => "Trim"
   :take_out => "Take out"
 }
@@ -103,13 +104,11 @@ view StepEditor(
         choices={@choices}
         answer={entry.answer}
       />
-      if @typed.kind is :word | :scramble {
+      if @typed.kind is :word | :scramble | :hidden {
         <Field
-          label={if @typed.kind is :word { "Letters" } else { "Into" }}
+          label={if @typed.kind is :scramble { "Into" } else { "Letters" }}
           aria-label="{@name} letters"
-          placeholder={
-            if @typed.kind is :word { "A synonym, or words from the clue" } else { "The new order" }
-          }
+          placeholder={letters_placeholder(@typed.kind)}
           class="capitals"
           value={edit @step.letters}
           autocomplete="off"
@@ -143,10 +142,16 @@ view StepEditor(
   </div>
 }
 
+table letters_placeholder(kind: Kind) -> Str {
+  :scramble => "The new order"
+  :hidden   => "The hidden run"
+  _         => "Such as a synonym"
+}
+
 // A step that has only just been added isn't a mistake.
 fn is_untouched(step: StepEntry) -> Bool {
   match step.kind {
-    :word | :scramble => step.letters.is_empty()
+    :word | :scramble | :hidden => step.letters.is_empty()
     :quote => step.cue.is_empty()
     else => false
   }

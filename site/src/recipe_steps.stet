@@ -51,6 +51,7 @@ fn instruction(line: Line, lines: [Line]) -> Text {
     :reverse => "Reverse {names[0]}"
     :insert => "Put {names[0]} inside {names[1]}"
     :pick => "Take the {line.which} {letter_noun(line.size)} of {quoted(lines, line)}"
+    :hidden => "Find the {letter_noun(line.size)} hidden in {quoted(lines, line)}"
     :trim => {
       noun = letter_noun(lines[line.inputs[0]].size - line.size)
       "Remove the {line.which} {noun} of {names[0]}"

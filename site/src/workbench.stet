@@ -72,9 +72,9 @@ pub fn choices(entry: Entry, index: Size) -> List<Choice> {
 }
 
 pub table pieces_needed(kind: Kind) -> Size {
-  :word or :quote                         => 0
-  :scramble or :reverse or :pick or :trim => 1
-  :join or :insert or :take_out           => 2
+  :word or :quote                                    => 0
+  :scramble or :reverse or :pick or :hidden or :trim => 1
+  :join or :insert or :take_out                      => 2
 }
 
 // A step to add at the end, filled in with the likeliest choices. It's none if there aren't enough
@@ -86,7 +86,7 @@ pub fn next_step(entry: Entry, kind: Kind) -> StepEntry? {
   last_quote = loose.find_last_where(choice => entry.steps[choice.number - 1].kind is :quote)
   used = match (kind, last_quote) {
     (:join, _) => loose[..]
-    (:pick, some(at)) => loose[at..at + 1]
+    (:pick | :hidden, some(at)) => loose[at..at + 1]
     else => loose[loose.size - pieces_needed(kind)..]
   }
 
