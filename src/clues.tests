@@ -343,6 +343,16 @@ test "a draft that an older page stored can be continued" with test_tabs {
   })
 }
 
+test "the Guide has an example of each step that she can add" with test_tabs {
+  play(() => {
+    tab = joined("ann").open_tab("/write")
+    kinds = tab.texts(css(`[aria-label="Add a step"] button`))
+    tab.click("Guide")
+    expect kinds.size == 10 and tab.texts(css(".kinds strong")) == kinds
+    expect tab.count(css(".kinds small")) == 10 and tab.is_visible("LAN out of PLANET makes PET")
+  })
+}
+
 test "My clues has her own, newest first, with how each is doing" with test_tabs {
   play(() => {
     (ann, id) = posted()

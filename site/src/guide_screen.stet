@@ -1,8 +1,10 @@
 // How recipes, hints and ratings work. Its numbers come from the code that uses them.
+import ../../share/entries { Kind }
 import ../../share/ratings { Level }
 import ./difficulty { Difficulty }
 import ./example { Example }
 import ./layout { Shell }
+import ./wording { title_of }
 
 view GuideScreen() at "/guide" in Shell {
   <title>"How the workshop works"</title>
@@ -30,15 +32,28 @@ view Recipes() {
   <section>
     <h2>"Writing a recipe"</h2>
     <p>
-      "A recipe starts from words, which may be in the clue or only hinted at by it. Each later step uses up earlier pieces, and the last has to spell the answer exactly. A step's cue is the part of the clue that signals it."
+      "A recipe starts from words, which may be quoted from the clue or only hinted at by it. Each later step uses up earlier pieces, and the last has to spell the answer exactly. A step's cue is the part of the clue that signals it."
     </p>
-    <ul class="list">
-      <li><strong>"Join"</strong><span class="end">"CAR + PET makes CARPET"</span></li>
-      <li><strong>"Scramble"</strong><span class="end">"CARTHORSE makes ORCHESTRA"</span></li>
-      <li><strong>"Reverse"</strong><span class="end">"STRESSED makes DESSERTS"</span></li>
-      <li><strong>"Put inside"</strong><span class="end">"WAR in COD makes COWARD"</span></li>
+    <ul class="list kinds">
+      for kind in Kind.all {
+        (rule, example) = explanation_of(kind)
+        <li><div><strong>{title_of(kind)}</strong>" {rule}"<small>{example}</small></div></li>
+      }
     </ul>
   </section>
+}
+
+table explanation_of(kind: Kind) -> (Str, Str) {
+  :word     => ("brings in letters that the clue hints at.", "“Vehicle” gives CAR")
+  :quote    => ("brings in whole words that stand side by side in the clue.", "“Dirty room” gives DIRTYROOM")
+  :join     => ("puts pieces end to end.", "CAR + PET makes CARPET")
+  :scramble => ("puts a piece in a new order.", "CARTHORSE makes ORCHESTRA")
+  :reverse  => ("turns a piece around.", "STRESSED makes DESSERTS")
+  :insert   => ("puts one piece between two letters of another.", "WAR in COD makes COWARD")
+  :pick     => ("keeps the first, last, outer or middle letters of each word in a Quote, or the odd or even letters of all of it.", "The first letters of “some troupe adore rising” make STAR")
+  :hidden   => ("keeps an unbroken run of a Quote, with a letter from every word and at least one left over.", "“Scar, petty” hides CARPET")
+  :trim     => ("removes a piece's first, last, outer or middle letters.", "BEAST without its first letter makes EAST")
+  :take_out => ("removes one piece from another.", "LAN out of PLANET makes PET")
 }
 
 view Ratings() {

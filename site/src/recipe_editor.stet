@@ -5,20 +5,8 @@ import ../../share/entries { Entry, Kind, StepEntry }
 import ../../share/parts { Part }
 import ./layout { Field }
 import ./recipe_steps { Piece }
+import ./wording { title_of }
 import ./workbench { Choice, Progress, no_piece }
-
-table title_of(kind: Kind) -> Str {
-  :word     => "Word"
-  :quote    => "Quote"
-  :join     => "Join"
-  :scramble => "Scramble"
-  :reverse  => "Reverse"
-  :insert   => "Put inside"
-  :pick     => "Pick"
-  :hidden   => "Hidden"
-  :trim     => "Trim"
-  :take_out => "Take out"
-}
 
 // `entry` is what the whole form now holds.
 pub view RecipeEditor(edit steps: Draft<List<StepEntry>>, entry: Entry) {

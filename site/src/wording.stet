@@ -1,6 +1,20 @@
 // Phrases that several screens use.
+import ../../share/entries { Kind }
 import ../../src/attempts { Summary }
 import ../../src/cards { Card }
+
+pub table title_of(kind: Kind) -> Str {
+  :word     => "Word"
+  :quote    => "Quote"
+  :join     => "Join"
+  :scramble => "Scramble"
+  :reverse  => "Reverse"
+  :insert   => "Put inside"
+  :pick     => "Pick"
+  :hidden   => "Hidden"
+  :trim     => "Trim"
+  :take_out => "Take out"
+}
 
 pub fn solved_by(card: Card) -> Text {
   if card.results == 0 { "No results yet" } else { "Solved by {card.solves} of {card.results}" }
