@@ -44,42 +44,45 @@ view PeopleScreen() at "/people" in NarrowShell {
 
 view PersonRow(person: Person, is_admin: Bool) {
   <li tabindex="-1">
-    <div>
+    <div class="member">
       "{person.name} ({person.email})"
       <small>
         {person.role.name}
         if person.is_invited { ", invited" }
+        if person.is_disabled { ", disabled" }
       </small>
     </div>
     if person.may_change {
-      for role in Role.all.filter(it => is_admin and it != person.role) key role {
+      <div class="row actions">
+        for role in Role.all.filter(it => is_admin and it != person.role) key role {
+          <button
+            aria-label="Make {person.email} {role.name}"
+            on.click={await Server.people.set_role(person.id, role)}
+          >
+            "Make {role.name}"
+          </button>
+        }
+        verb = if person.is_disabled { "Enable" } else { "Disable" }
         <button
-          aria-label="Make {person.email} {role.name}"
-          on.click={await Server.people.set_role(person.id, role)}
+          aria-label="{verb} {person.email}"
+          on.click={await Server.people.set_disabled(person.id, not person.is_disabled)}
         >
-          "Make {role.name}"
+          {verb}
         </button>
-      }
-      verb = if person.is_disabled { "Enable" } else { "Disable" }
-      <button
-        aria-label="{verb} {person.email}"
-        on.click={await Server.people.set_disabled(person.id, not person.is_disabled)}
-      >
-        {verb}
-      </button>
-      if person.is_disabled {
-        <button aria-label="Clear posts by {person.email}" on.click={clear_posts(person)}>
-          "Clear posts"
-        </button>
-      }
-      if person.is_invited {
-        <button
-          aria-label="Delete {person.email}"
-          on.click={await Server.people.withdraw(person.id)}
-        >
-          "Delete"
-        </button>
-      }
+        if person.is_disabled {
+          <button aria-label="Clear posts by {person.email}" on.click={clear_posts(person)}>
+            "Clear posts"
+          </button>
+        }
+        if person.is_invited {
+          <button
+            aria-label="Delete {person.email}"
+            on.click={await Server.people.withdraw(person.id)}
+          >
+            "Delete"
+          </button>
+        }
+      </div>
     }
   </li>
 }

@@ -33,3 +33,10 @@ test "clearing goes on until the server has finished" with test_tabs, Server = F
   tab.click(css("dialog button", text: "Clear posts"))
   expect tab.is_visible("Cy's posts have been cleared.") and Server.batches_left == 0
 }
+
+test "a disabled member is labeled, and her buttons are together"
+    with test_tabs, Server = FloodedServer {} {
+  tab = open_tab("/people")
+  expect tab.texts(css("li small")) == ["member, disabled"]
+  expect tab.texts(css("li .actions button")) == ["Enable", "Clear posts"]
+}
