@@ -1,7 +1,7 @@
 import tasks
-import test_tabs { BrowserTab, css, wait }
+import test_tabs { BrowserTab, browser_only, css, wait }
 import server/scenarios { anonymous, kill, start }
-import ../share/entries { planet, star }
+import ../share/entries { international, planet, star }
 import ./account { joined, sign_in_by_form }
 import ./board { post_star }
 import ./comments
@@ -350,6 +350,21 @@ test "the Guide has an example of each step that she can add" with test_tabs {
     tab.click("Guide")
     expect kinds.size == 10 and tab.texts(css(".kinds strong")) == kinds
     expect tab.count(css(".kinds small")) == 10 and tab.is_visible("LAN out of PLANET makes PET")
+  })
+}
+
+test "a long quote fits a phone, and so does a complaint about it" with test_tabs {
+  browser_only()
+  play(() => {
+    (ann, id) = posted(entry: international())
+    tab = ann.open_tab("/clues/{id}")
+    tab.resize(320, 640)
+    expect not tab.overflows_horizontally(css("main"))
+    tab.click("Rework")
+    tab.click("Remove step 2")
+    tab.click("Reverse")
+    tab.click("Post for testing")
+    expect not tab.overflows_horizontally(css("main"))
   })
 }
 

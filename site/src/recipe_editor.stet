@@ -72,9 +72,11 @@ view StepEditor(
 
   <div class="card step" role="group" aria-label={@name}>
     <header>
-      <span class="step-number">"{index + 1}"</span>
-      <strong>{title_of(@typed.kind)}</strong>
-      if progress.lines.get(index) is some(some(line)) { <Piece line={line}/> }
+      <div class="made">
+        <span class="step-number">"{index + 1}"</span>
+        <strong>{title_of(@typed.kind)}</strong>
+        if progress.lines.get(index) is some(some(line)) { <Piece line={line}/> }
+      </div>
       <button
         type="button"
         class="ghost icon small end"

@@ -24,4 +24,7 @@
 }
 .square[data-verdict=right] { background: var(--success-soft); color: var(--success) }
 .square[data-verdict=wrong] { background: var(--destructive-soft); color: var(--destructive); text-decoration: line-through }
-.square.struck { border-style: dashed; font-weight: 400; text-decoration: line-through 2px var(--destructive) }
+
+/* The spaces carry the line past the letter, so that it can't be taken for the bar of an E. */
+.square.struck::before, .square.struck::after { content: "\a0" }
+.square.struck { grid-auto-flow: column; place-content: center; border-style: dashed; font-weight: 400; text-decoration: line-through 2px var(--destructive) }

@@ -1,0 +1,1 @@
+.kinds small { white-space: normal }
