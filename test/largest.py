@@ -1,5 +1,5 @@
 #!/usr/bin/env python3
-"""Posts the largest clue that's allowed to the built server, and reads it back after a restart."""
+"""Posts the largest clues that are allowed to the built server, and reads them back after a restart."""
 from built_server import call, server
 
 
@@ -12,11 +12,28 @@ def largest_entry():
     return {"text": "é" * 200, "answer": " ".join("".join(words)[::-1]), "note": "🧩" * 500, "steps": steps}
 
 
+def longest_pieces():
+    """Each quote has 600 letters. They're joined into two pieces, and one is taken out of the other."""
+    text = "ﬃ" * 200
+    steps = [{"kind": "quote", "cue": text}] * 16 + [
+        {"kind": "join", "inputs": list(range(1, 9))},
+        {"kind": "join", "inputs": list(range(9, 17))},
+        {"kind": "trim", "letters": "outer", "inputs": [18]},
+        {"kind": "take_out", "inputs": [19, 17], "after": 1},
+    ]
+    return {"text": text, "answer": "fi", "steps": [{"id": i + 1, **step} for i, step in enumerate(steps)]}
+
+
 entry = largest_entry()
 with server():
     clue_id = call("clues/post", entry=entry)
+    long_id = call("clues/post", entry=longest_pieces())
 
 with server():
     solution = call("solving/page", id=clue_id)["solution"]
     assert len(solution["lines"]) == 20 and solution["note"] == entry["note"]
     assert solution["lines"][-1]["letters"] == "ED" * 4 + "CBA" * 14
+
+    last = call("solving/page", id=long_id)["solution"]["lines"][-1]
+    assert last["letters"] == "FI" and len(last["struck"]) == 8 * 600 - 2
+    call("clues/post", entry=call("clues/to_rework", id=long_id))
