@@ -31,7 +31,7 @@ pub fn letters_in(text: Str) -> List<u8> {
   letters_of(text_search.fold(text).upper_ascii())
 }
 
-spec fn capitals(text: [u8]) -> [u8] { text.filter(byte => 'A' <= byte <= 'Z') }
+pub spec fn capitals(text: [u8]) -> [u8] { text.filter(byte => 'A' <= byte <= 'Z') }
 
 // A letter, or something that's ignored between letters.
 spec fn is_allowed(char: Char) -> Bool {

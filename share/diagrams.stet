@@ -31,7 +31,6 @@ spec fn describes(line: Line, step: Step, piece: [u8]) -> Bool {
   line.kind == entries.kind_of(step.move)
     and line.which == entries.which_letters(step.move)
     and line.inputs == step.inputs
-    and line.cue == step.cue
     and line.size == piece.size
 }
 
@@ -50,7 +49,9 @@ fn first_lines(steps: [Step], count: Size) -> List<Line> {
   claim every pieces: List<Piece> {
     if recipes.yields(steps, pieces) {
       every i, line in result {
-        describes(line, steps[i], pieces[i]) and line.letters.bytes == pieces[i]
+        describes(line, steps[i], pieces[i])
+          and line.cue == steps[i].cue
+          and line.letters.bytes == pieces[i]
       }
     }
   }
@@ -70,7 +71,9 @@ fn first_lines(steps: [Step], count: Size) -> List<Line> {
 pub fn draw(steps: [Step], pieces: [Piece]) -> List<Line> {
   claim result.size == steps.size
   claim every i, line in result {
-    describes(line, steps[i], pieces[i]) and line.letters == pieces[i].utf8_lossy()
+    describes(line, steps[i], pieces[i])
+      and line.cue == steps[i].cue
+      and line.letters == pieces[i].utf8_lossy()
   }
 
   var lines = List<Line>()
@@ -150,20 +153,31 @@ fn scrambled_origins(from: Line, into: Str) -> List<Int> {
   placed
 }
 
+spec fn is_unmarked(line: Line) -> Bool { line.struck.is_empty() and line.picked.is_empty() }
+
+spec fn shown_cue(step: Step, answer: [u8]) -> Text {
+  may_drop = step.move is :pick(_) | :hidden(_) | :trim(_) | :take_out(_)
+  if may_drop and answers.typed_letters(step.cue) == answer { "" } else { step.cue }
+}
+
 // The first `count` steps, as a solver may see them before she has finished.
 pub fn hints(solution: Solution, count: Size) -> List<Line> {
   claim result.size == min(count, solution.steps.size)
 
   // Each is the step with its number, and has that step's letters unless they're the answer.
+  // If it makes the answer or uses it, it strikes out and singles out nothing.
   claim every pieces: List<Piece> {
     if recipes.yields(solution.steps, pieces) {
       every i, hint in result {
         describes(hint, solution.steps[i], pieces[i])
           and if pieces[i] == answers.letters_of(solution.answer) {
-            hint.letters.is_empty() and hint.origins.is_empty()
+            hint.letters.is_empty() and hint.origins.is_empty() and is_unmarked(hint)
           } else {
             hint.letters.bytes == pieces[i]
           }
+          and hint.cue == shown_cue(solution.steps[i], answers.letters_of(solution.answer))
+          and (is_unmarked(hint)
+            or hint.inputs.all(input => pieces[input] != answers.letters_of(solution.answer)))
       }
     }
   }
@@ -172,9 +186,40 @@ pub fn hints(solution: Solution, count: Size) -> List<Line> {
     hint.letters.is_empty() or hint.letters.bytes != answers.letters_of(solution.answer)
   }
 
-  answer = answers.letters_of(solution.answer)
+  // Neither a hint's struck letters, nor all that are marked in the clue, ever spell the answer.
+  claim every hint in result {
+    hint.struck.is_empty()
+      or hint.struck.map(it => it.letter) != answers.letters_of(solution.answer)
+  }
+
+  claim keeps_quiet(result.flat_map(hint => hint.picked), answers.letters_of(solution.answer))
+
+  lines = first_lines(solution.steps, min(count, solution.steps.size))
+  as_hints(lines, answers.letters_of(solution.answer))
+}
+
+spec fn keeps_quiet(marked: [Picked], answer: [u8]) -> Bool {
+  marked.is_empty() or in_clue_order(marked) != answer
+}
+
+// Whether each hint is its line, as it's shown after those before it.
+spec fn are_hints(lines: [Line], shown: [Line], answer: [u8]) -> Bool {
+  shown.size == lines.size
+    and (every i in 0..lines.size {
+      as_hint(lines[i], shown[..i], answer) returns _
+        and shown[i] == as_hint(lines[i], shown[..i], answer)
+    })
+}
+
+fn as_hints(lines: [Line], answer: [u8]) -> List<Line> {
+  claim are_hints(lines, result, answer)
+  claim keeps_quiet(result.flat_map(hint => hint.picked), answer)
+
   var shown = List<Line>()
-  for line in first_lines(solution.steps, min(count, solution.steps.size)) {
+  for index, line in lines {
+    invariant are_hints(lines[..index], shown, answer)
+    invariant keeps_quiet(shown.flat_map(hint => hint.picked), answer)
+
     shown.push(as_hint(line, shown, answer))
   }
 
@@ -185,46 +230,54 @@ pub fn hints(solution: Solution, count: Size) -> List<Line> {
 fn as_hint(line: Line, earlier: [Line], answer: [u8]) -> Line {
   var hint = copy line
   is_blank = line.letters.bytes == answer
+  uses_a_blank = line.inputs.any(input => earlier[input].letters.is_empty())
   if is_blank { (hint.letters, hint.origins) = ("", []) }
-
-  if is_blank
-      or line.inputs.any(input => earlier[input].letters.is_empty())
-      or struck_out(line) == answer
-      or singled_out(earlier, line) == answer {
+  if is_blank or uses_a_blank or marks_spell(line, earlier, answer) {
     (hint.struck, hint.picked) = ([], [])
   }
 
-  // A cue can be part of a word, so a Hidden's could be the very letters that it finds.
-  if line.kind is :pick | :hidden | :trim | :take_out and answers.letters_in(line.cue) == answer {
-    hint.cue = ""
-  }
-
+  if cue_spells(line, answer) { hint.cue = "" }
   hint
 }
 
-fn struck_out(line: Line) -> List<u8> { line.struck.map(it => it.letter) }
-
-// All the letters that these lines mark in the clue, as they read from left to right.
-fn singled_out(earlier: [Line], line: Line) -> List<u8> {
-  var marked = earlier.flat_map(it => it.picked) + line.picked
-  marked.sort_by(it => it.at)
-  marked.dedup()
-  marked.map(it => it.letter)
+fn marks_spell(line: Line, earlier: [Line], answer: [u8]) -> Bool {
+  line.struck.map(it => it.letter) == answer
+    or in_clue_order(earlier.flat_map(hint => hint.picked) + line.picked) == answer
 }
 
-// Whether two solutions begin with the same `count` steps, and the same ones of those spell the
-// answer, which a solver can tell because they're left blank. All else may differ: the answer, the
-// later steps, the definition and the note.
+// A cue can be part of a word, so a Hidden's could be the very letters that it finds.
+fn cue_spells(line: Line, answer: [u8]) -> Bool {
+  line.kind is :pick | :hidden | :trim | :take_out and answers.letters_in(line.cue) == answer
+}
+
+// Reads marked letters from left to right. One that's marked twice is only there once.
+fn in_clue_order(marked: [Picked]) -> List<u8> {
+  var ordered = marked.sorted_by(it => it.at)
+  ordered.dedup()
+  ordered.map(it => it.letter)
+}
+
+// Whether two solutions begin with the same `count` steps, and the same pieces, marks and cues of
+// those spell the answer, which a solver can tell because they're left out. All else may differ:
+// the answer, the later steps, the definition and the note.
 pub spec fn begin_alike(one: Solution, other: Solution, count: Size) -> Bool {
+  (answer, other_answer) = (answers.letters_of(one.answer), answers.letters_of(other.answer))
   count <= one.steps.size
     and count <= other.steps.size
     and one.steps[..count] == other.steps[..count]
-    and (every pieces: List<Piece> {
-      if recipes.yields(one.steps[..count], pieces) {
-        every piece in pieces {
-          (piece == answers.letters_of(one.answer)) == (piece == answers.letters_of(other.answer))
-        }
-      }
+    and (if first_lines(one.steps, count) returns lines and as_hints(lines, answer) returns shown {
+      every i in 0..lines.size { spells_alike(lines[i], shown[..i], answer, other_answer) }
+    })
+}
+
+spec fn spells_alike(line: Line, earlier: [Line], answer: [u8], other: [u8]) -> Bool {
+  (line.letters.bytes == answer) == (line.letters.bytes == other)
+    and (if marks_spell(line, earlier, answer) returns first
+        and marks_spell(line, earlier, other) returns second {
+          first == second
+        })
+    and (if cue_spells(line, answer) returns first and cue_spells(line, other) returns second {
+      first == second
     })
 }
 
@@ -235,11 +288,43 @@ pub proof fn hints_hide_the_rest(one: Solution, other: Solution, count: Size) {
     first == second
   }
 
+  (answer, other_answer) = (answers.letters_of(one.answer), answers.letters_of(other.answer))
   if begin_alike(one, other, count)
       and first_lines(one.steps, count) returns lines
       and first_lines(other.steps, count) returns other_lines
-      and recipes.work_out(one.steps[..count]) returns bench {
+      and as_hints(lines, answer) returns first
+      and as_hints(other_lines, other_answer) returns second {
+    lines_agree(one.steps, other.steps, count)
     prove lines == other_lines
-    recipes.pieces_are_letters(one.steps[..count], bench.pieces)
+    hints_agree(lines, first, second, answer, other_answer, count)
+  }
+}
+
+proof fn lines_agree(steps: List<Step>, others: List<Step>, count: Size) {
+  require count <= steps.size and count <= others.size and steps[..count] == others[..count]
+  claim if first_lines(steps, count) returns lines
+      and first_lines(others, count) returns other_lines {
+    lines == other_lines
+  }
+}
+
+proof fn hints_agree(
+  lines: [Line],
+  first: [Line],
+  second: [Line],
+  answer: [u8],
+  other: [u8],
+  count: Int,
+) {
+  require 0 <= count <= lines.size
+  require are_hints(lines, first, answer) and are_hints(lines, second, other)
+  require every i in 0..lines.size { spells_alike(lines[i], first[..i], answer, other) }
+  claim first[..count] == second[..count]
+  decreases count
+
+  if count > 0 {
+    hints_agree(lines, first, second, answer, other, count - 1)
+    prove spells_alike(lines[count - 1], first[..count - 1], answer, other)
+    prove first[count - 1] == second[count - 1]
   }
 }

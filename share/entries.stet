@@ -6,6 +6,7 @@ import ./faults
 import ./parts { Part }
 import ./quotes
 import ./recipes { Fault, Move, Piece, Step }
+import ./subsequences { is_subsequence }
 
 pub const max_steps = 20
 const max_clue_size = 200
@@ -113,7 +114,9 @@ spec fn is_typed_step(entry: Entry, index: Int, step: Step) -> Bool {
     and (if step.move is :quote(quote) {
       quotes.read(entry.words(), typed.cue) returns found
         and found == (quote, step.cue)
-        and quote.letters() != answers.typed_letters(entry.answer)
+        and entry.words().contains(step.cue)
+        and quote.spelling() == answers.typed_letters(step.cue)
+        and quote.spelling() != answers.typed_letters(entry.answer)
     } else {
       quoted_from(entry.words(), typed.cue) == step.cue
     })
@@ -135,6 +138,38 @@ pub spec fn is_as_typed(entry: Entry, text: Str, solution: Solution) -> Bool {
     and is_typed_recipe(entry, solution.steps)
     and quoted_from(text, entry.definition) == solution.definition
     and solution.note == unicode.trim(entry.note)
+}
+
+// Whether these letters are among those of some stretch of the clue, in the same order.
+spec fn are_in_clue(letters: [u8], clue: Str) -> Bool {
+  any stretch: Text {
+    clue.contains(stretch) and is_subsequence(letters, answers.typed_letters(stretch))
+  }
+}
+
+// Every letter that a Quote, Pick or Hidden gives is in the posted clue, in that order.
+pub proof fn letters_are_in_clue(
+  entry: Entry,
+  text: Str,
+  solution: Solution,
+  pieces: [Piece],
+  index: Int,
+) {
+  require is_as_typed(entry, text, solution) and recipes.yields(solution.steps, pieces)
+  require solution.steps.get(index)?.move is some(:quote(_) | :pick(_) | :hidden(_))
+  claim are_in_clue(pieces[index], text)
+
+  step = solution.steps[index]
+  if step.move is :quote(_) {
+    subsequences.of_run(pieces[index], 0, pieces[index].size)
+  } else {
+    recipes.picked_from_quote(solution.steps, pieces, index)
+  }
+
+  quoted = if step.move is :quote(_) { index } else { step.inputs[0] }
+  cue = solution.steps[quoted].cue
+  prove is_typed_step(entry, quoted, solution.steps[quoted])
+  prove text.contains(cue) and is_subsequence(pieces[index], answers.typed_letters(cue))
 }
 
 // Whether each field is within the limits in NOTES.md, and `steps` is the typed recipe, and is

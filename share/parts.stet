@@ -1,5 +1,6 @@
 // The parts of a word that wordplay can name. The functions work on any items, so that a diagram
 // can follow the letters' places through the same step as the letters.
+import ./subsequences { is_subsequence }
 
 pub type Part = first | last | outer | middle
 
@@ -28,6 +29,15 @@ pub spec fn is_trimmed(part: Part, word: [u8], left: [u8]) -> Bool {
   }
 }
 
+pub proof fn trims_add_no_letter(part: Part, word: [u8], left: [u8]) {
+  require is_trimmed(part, word, left)
+  claim every letter: u8 { left.count_of(letter) <= word.count_of(letter) }
+}
+
+pub proof fn trim_is_right(part: Part, word: List<u8>) {
+  claim if word.size >= 2 and trim(part, word) returns left { is_trimmed(part, word, left) }
+}
+
 pub fn trim<T: Copy>(part: Part, word: [T]) -> List<T> {
   if word.size < 2 { return [] }
   match part {
@@ -50,13 +60,54 @@ spec fn named_part(part: Part, word: [u8]) -> [u8] {
   }
 }
 
+pub spec fn run_together(words: [List<u8>]) -> [u8] { words.flat_map(word => word) }
+
 // Whether `kept` is the letters that `which` names in these words.
 pub spec fn is_picked(which: Pick, words: [List<u8>], kept: [u8]) -> Bool {
-  all = words.flat_map(word => word)
+  all = run_together(words)
   match which {
     :of_each(part) => kept == words.flat_map(word => named_part(part, word))
     :odd => kept.size == (all.size + 1) / 2 and (every i, letter in kept { letter == all[2 * i] })
     :even => kept.size == all.size / 2 and (every i, letter in kept { letter == all[2 * i + 1] })
+  }
+}
+
+pub proof fn picks_keep_order(which: Pick, words: [List<u8>], kept: [u8]) {
+  require is_picked(which, words, kept)
+  claim is_subsequence(kept, run_together(words))
+  decreases words.size
+
+  match which {
+    :odd => subsequences.of_every_other(kept, run_together(words), 0)
+    :even => subsequences.of_every_other(kept, run_together(words), 1)
+    :of_each(part) => if words.last() is some(last) {
+      earlier = words[..words.size - 1]
+      from_earlier = earlier.flat_map(word => named_part(part, word))
+      picks_keep_order(which, earlier, from_earlier)
+      part_keeps_order(part, last)
+      subsequences.joined(from_earlier, run_together(earlier), named_part(part, last), last)
+    }
+  }
+}
+
+proof fn part_keeps_order(part: Part, word: [u8]) {
+  claim is_subsequence(named_part(part, word), word)
+
+  size = word.size
+  if size > 0 {
+    subsequences.of_run(word, 0, 1)
+    subsequences.of_run(word, size - 1, size)
+    subsequences.of_run(word, (size - 1) / 2, size / 2 + 1)
+  }
+
+  if size > 1 { subsequences.of_run(word[..size - 1], 0, 1) }
+}
+
+pub proof fn pick_is_right(which: Pick, words: List<List<u8>>) {
+  claim if pick(which, words) returns kept { is_picked(which, words, kept) }
+
+  if which is :of_each(part) {
+    prove every word in words { keep(part, word) == named_part(part, word) }
   }
 }
 

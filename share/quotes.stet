@@ -3,17 +3,24 @@
 import text_search { Span }
 import unicode
 import ./answers
+import ./parts
 
 pub type Word = List<u8> where not it.is_empty() and it.all(byte => 'A' <= byte <= 'Z')
 
 // `start` is how many of the clue's letters come before these words.
 pub data Quote { start: Size, words: List<Word> }
 
-pub fn Quote.letters(self) -> List<u8> { @words.flat_map(word => word) }
+pub spec fn Quote.spelling(self) -> [u8] { parts.run_together(@words) }
+
+pub fn Quote.letters(self) -> List<u8> {
+  claim result == @spelling()
+
+  @words.flat_map(word => word)
+}
 
 // Whether `run` starts here in the Quote, takes a letter from every word, and leaves one over.
 pub spec fn Quote.hides_at(self, run: [u8], at: Int) -> Bool {
-  (all, end) = (@letters(), at + run.size)
+  (all, end) = (@spelling(), at + run.size)
   0 <= at < end <= all.size
     and all[at..end] == run
     and run.size < all.size
@@ -32,12 +39,29 @@ pub fn Quote.hiding_place(self, run: [u8]) -> Int? {
   }
 
   (all, first, last) = (@letters(), try @words.first(), try @words.last())
+  proof words_start_in_order(@words)
   if not (0 < run.size < all.size) { return none }
   for at in 0..first.size {
     if all[at..].starts_with(run) and at + run.size > all.size - last.size { return at }
   }
 
   none
+}
+
+proof fn words_start_in_order(words: [Word]) {
+  claim words.flat_map(word => word).size == words.sum(it => it.size)
+  claim every i in 0..words.size {
+    start = words[..i].sum(it => it.size)
+    words[0].size <= start + words[i].size
+      and start + words[words.size - 1].size <= words.sum(it => it.size)
+  }
+
+  claim if words.size > 0 {
+    words[..words.size - 1].sum(it => it.size) + words[words.size - 1].size
+      == words.sum(it => it.size)
+  }
+
+  if words.size > 0 { words_start_in_order(words[..words.size - 1]) }
 }
 
 pub table Flaw   | message: Str {
@@ -51,7 +75,7 @@ pub table Flaw   | message: Str {
 pub fn read(clue: Str, typed: Str) -> (Quote, Text) fails Flaw {
   claim if succeeds {
     (quote, cue) = result
-    clue.contains(cue) and quote.letters() == answers.typed_letters(cue)
+    clue.contains(cue) and quote.spelling() == answers.typed_letters(cue)
   }
 
   wanted = unicode.trim(typed)
@@ -59,6 +83,7 @@ pub fn read(clue: Str, typed: Str) -> (Quote, Text) fails Flaw {
   if not text_search.contains(clue, wanted) { fail Flaw.not_in_clue }
   span = locate(clue, wanted) else fail Flaw.part_of_a_word
   cue = clue[span.start..span.end]
+  prove appears_at(clue, cue, span.start)
   words = words_in(cue) else fail Flaw.not_letters
   if words.is_empty() { fail Flaw.no_words }
   (Quote { start: answers.letters_in(clue[..span.start]).size, words }, cue)
@@ -92,8 +117,14 @@ fn splits_a_word(text: Str, at: Size) -> Bool {
 
 // Returns none if a word has something that a square can't hold.
 fn words_in(text: Str) -> List<Word>? {
+  claim if result is some(found) { parts.run_together(found) == answers.typed_letters(text) }
+
   var words = List<Word>(), word = List<u8>()
   for char in text_search.fold(text).upper_ascii().chars {
+    invariant word.all(byte => 'A' <= byte <= 'Z')
+    invariant parts.run_together(words) + word + answers.capitals(_rest)
+      == answers.typed_letters(text)
+
     if char is 'A'..='Z' {
       word.push(u8(char))
     } else if is_letter_or_digit(char) {

@@ -4,6 +4,7 @@
 import ./answers { Letters }
 import ./parts { Part, Pick }
 import ./quotes { Quote }
+import ./subsequences { is_subsequence }
 
 pub type Piece = List<u8>
 
@@ -67,7 +68,7 @@ spec fn makes(move: Move, inputs: [Piece], source: Quote?, made: [u8]) -> Bool {
       and made.size > 0
       and 0 <= after <= made.size
       and inputs[1] == made[..after] + inputs[0] + made[after..]
-    :quote(quote) => inputs.is_empty() and made.size > 0 and made == quote.letters()
+    :quote(quote) => inputs.is_empty() and made.size > 0 and made == quote.spelling()
     :pick(which) => inputs.size == 1
       and made.size > 0
       and source is some(quote)
@@ -143,7 +144,12 @@ pub proof fn pieces_are_letters(steps: [Step], pieces: [Piece]) {
   claim every piece in pieces { piece.all(byte => 'A' <= byte <= 'Z') }
 
   if steps.size > 0 {
-    pieces_are_letters(steps[..steps.size - 1], pieces[..steps.size - 1])
+    last = steps.size - 1
+    pieces_are_letters(steps[..last], pieces[..last])
+    if steps[last].move is :pick(_) and quote_used(steps, steps[last]) is some(quote) {
+      picked_from_quote(steps, pieces, last)
+      subsequences.adds_no_letter(pieces[last], quote.spelling())
+    }
   }
 }
 
@@ -151,7 +157,7 @@ pub proof fn pieces_are_letters(steps: [Step], pieces: [Piece]) {
 spec fn brought(move: Move, letter: u8) -> Int {
   match move {
     :word(letters) => letters.bytes.count_of(letter)
-    :quote(quote) => quote.letters().count_of(letter)
+    :quote(quote) => quote.spelling().count_of(letter)
     else => 0
   }
 }
@@ -168,6 +174,81 @@ spec fn could_leave(steps: [Step], letter: u8, count: Int) -> Bool {
 }
 
 spec fn held(pieces: [Piece], letter: u8) -> Int { pieces.sum(piece => piece.count_of(letter)) }
+
+// What one step may do to the count of each letter that it's given.
+spec fn keeps_count(move: Move, inputs: [Piece], made: [u8]) -> Bool {
+  every letter: u8 {
+    given = held(inputs, letter) + brought(move, letter)
+    if may_lose_letters(move) {
+      made.count_of(letter) <= given
+    } else {
+      made.count_of(letter) == given
+    }
+  }
+}
+
+// No step gains a letter, and only a Pick, Hidden, Trim or Take out loses any.
+pub proof fn moves_keep_count(move: Move, inputs: [Piece], source: Quote?, made: [u8]) {
+  require makes(move, inputs, source, made)
+  require if source is some(quote) { inputs.first() == quote.spelling() }
+  claim keeps_count(move, inputs, made)
+
+  if move is :pick(_) | :hidden(_) and source is some(quote) {
+    quotes_keep_order(move, inputs, quote, made)
+    subsequences.adds_no_letter(made, quote.spelling())
+  }
+
+  match move {
+    :join => join_keeps_count(inputs)
+    :insert(after) => halves_keep_count(inputs[1], after)
+    :take_out(after) => halves_keep_count(made, after)
+    :trim(part) => parts.trims_add_no_letter(part, inputs[0], made)
+    else => {}
+  }
+}
+
+proof fn join_keeps_count(pieces: [Piece]) {
+  claim every letter: u8 {
+    pieces.flat_map(piece => piece).count_of(letter) == held(pieces, letter)
+  }
+
+  if pieces.size > 0 { join_keeps_count(pieces[..pieces.size - 1]) }
+}
+
+proof fn halves_keep_count(piece: [u8], at: Int) {
+  require 0 <= at <= piece.size
+  claim every letter: u8 {
+    piece.count_of(letter) == piece[..at].count_of(letter) + piece[at..].count_of(letter)
+  }
+}
+
+proof fn quotes_keep_order(move: Move, inputs: [Piece], quote: Quote, made: [u8]) {
+  require move is :pick(_) | :hidden(_) and makes(move, inputs, quote, made)
+  claim is_subsequence(made, quote.spelling())
+
+  if move is :pick(which) {
+    parts.picks_keep_order(which, quote.words, made)
+  } else {
+    prove every at: Int {
+      if quote.hides_at(made, at) { is_subsequence(made, quote.spelling()) }
+    } by {
+      subsequences.of_run(quote.spelling(), at, at + made.size)
+    }
+  }
+}
+
+// A Pick or a Hidden gives letters of its Quote, in their order.
+pub proof fn picked_from_quote(steps: [Step], pieces: [Piece], index: Int) {
+  require yields(steps, pieces) and steps.get(index)?.move is some(:pick(_) | :hidden(_))
+  claim quote_used(steps, steps[index]) is some(quote)
+    and is_subsequence(pieces[index], quote.spelling())
+
+  step = steps[index]
+  prove follows(steps, pieces, index)
+  if quote_used(steps, step) is some(quote) {
+    quotes_keep_order(step.move, step.inputs.map(input => pieces[input]), quote, pieces[index])
+  }
+}
 
 // ## Working one out
 
@@ -269,6 +350,7 @@ pub fn work_out(steps: [Step]) -> Bench fails Fault {
       fail Fault { step: index, problem }
     }
 
+    proof moves_keep_count(step.move, inputs, quote_used(steps, step), made)
     bench.pieces.push(made)
     bench.loose.push(made)
   }
@@ -324,7 +406,7 @@ fn use_up(edit loose: List<Piece>, indexes: [Int]) -> List<Piece> fails Problem 
 }
 
 fn apply(move: Move, inputs: [Piece], source: Quote?) -> Piece fails Problem {
-  proved require if source is some(quote) { inputs.first() == quote.letters() }
+  proved require if source is some(quote) { inputs.first() == quote.spelling() }
   claim if succeeds {
     makes(move, inputs, source, result) and not is_idle_scramble(move, inputs)
   }
@@ -333,17 +415,6 @@ fn apply(move: Move, inputs: [Piece], source: Quote?) -> Piece fails Problem {
   claim every made: Piece {
     if makes(move, inputs, source, made) and not is_idle_scramble(move, inputs) {
       succeeds and result == made
-    }
-  }
-
-  claim if succeeds {
-    every letter: u8 {
-      given = held(inputs, letter) + brought(move, letter)
-      if may_lose_letters(move) {
-        result.count_of(letter) <= given
-      } else {
-        result.count_of(letter) == given
-      }
     }
   }
 
@@ -361,6 +432,7 @@ fn apply(move: Move, inputs: [Piece], source: Quote?) -> Piece fails Problem {
     (:quote(quote), []) => not_empty(quote.letters())
     (:pick(which), [_]) => {
       quote = source else fail Problem.not_a_quote
+      proof parts.pick_is_right(which, quote.words)
       not_empty(parts.pick(which, quote.words))
     }
     (:hidden(letters), [_]) => find_hidden(source else fail Problem.not_a_quote, letters.bytes)
@@ -389,6 +461,12 @@ fn find_hidden(quote: Quote, run: [u8]) -> Piece fails Problem {
 }
 
 fn take_out(run: [u8], whole: [u8], after: Int) -> Piece fails Problem {
+  claim succeeds == (0 <= after <= whole.size and whole[after..].starts_with(run))
+  claim if succeeds { result == whole[..after] + whole[after + run.size..] }
+  claim if succeeds {
+    after <= result.size and whole == result[..after] + run + result[after..]
+  }
+
   places = places_of(run, whole)
   if places.is_empty() { fail Problem.not_a_run(run, whole) }
   if not places.has(after) { fail Problem.not_at_that_place(run, whole) }
@@ -397,5 +475,5 @@ fn take_out(run: [u8], whole: [u8], after: Int) -> Piece fails Problem {
 
 // Each place where `run` starts in `whole`, even if it overlaps another.
 pub fn places_of(run: [u8], whole: [u8]) -> List<Int> {
-  List.filled_by(whole.size, at => Int(at)).filter(at => whole[at..].starts_with(run))
+  List.filled_by(whole.size + 1, at => Int(at)).filter(at => whole[at..].starts_with(run))
 }
