@@ -1,6 +1,6 @@
 # Crossword Clue Workshop
 
-A web app where crossword constructors get fresh eyes on their wordplay clues. A constructor builds a clue's recipe from words that she joins, scrambles, reverses or puts inside one another, and the app checks it against the answer letter by letter. Test solvers guess, uncover the steps as hints or give up, and then comment. She gets a difficulty rating and the most common wrong answers.
+A web app where crossword constructors get fresh eyes on their wordplay clues. A constructor builds a clue's recipe from words of her own or quoted from the clue. She joins, scrambles, reverses or trims them, puts one inside another or takes it out, and picks or finds letters in a quote. The app checks it against the answer letter by letter. Test solvers guess, uncover the steps as hints or give up, and then comment. She gets a difficulty rating and the most common wrong answers.
 
     stet run --watch    # serves it at http://127.0.0.1:8081, and prints the code to join with
     stet test           # checks the code and runs its tests
@@ -18,16 +18,20 @@ It needs no settings to start, and Node 22.15 or later to develop. Anyone can jo
 **Posting.** It's proved that:
 - the check passes a recipe just when it's good: it has wordplay, each step makes its piece from earlier ones, each scramble moves a letter, every piece but the last is used once, and the last is the answer
 - a clue that's saved has the answer's letters, the steps and the note that were typed, and its recipe produces exactly those letters
-- a clue with a good recipe is accepted, if its fields are within their limits and its cues and definition are found in it
-- a cue or a definition that's saved is part of the clue.
+- a clue with a good recipe is accepted, if its fields are within their limits and its cues, Quotes and definition are found in it
+- a cue or a definition that's saved is part of the clue
+- no step gains a letter, and only a Pick, Hidden, Trim or Take out loses any
+- a Quote's letters are those of a part of the clue and aren't the answer, and every letter that a Pick or Hidden gives is in that part, in the same order.
 
-Only tested: folding case and accents, where an answer's spaces and hyphens go, that the clue's own words are kept when a typed enumeration is dropped, that a rework starts from the clue as it was posted, finding a cue in the clue, and the wording of complaints.
+Only tested: folding case and accents, where an answer's spaces and hyphens go, that the clue's own words are kept when a typed enumeration is dropped, that a rework starts from the clue as it was posted, finding a cue in the clue, that a Quote is whole words of A to Z and where it's divided into them, and the wording of complaints.
 
 **Moves.** It's proved that a guess that's accepted solves a clue just when its letters are that clue's own saved answer, that a hint never solves it, and that a move changes nobody else's attempt. Someone who may move is never refused a give-up, her next hint, or a new guess of the right length while she has guesses left.
 
 **Spoilers.** It's proved that a clue's page shows its solution just to its author and to those who have finished it, and that nobody else gets its comments, even by finishing another clue. For anyone else, it's proved that:
 - her n hints are the first n steps of that clue's recipe, with their letters, except that letters which are the answer are left blank
-- the page tells her those steps, which of them are blank, the answer's pattern and the number of steps, and nothing more of the answer, the later steps, the definition or the note
+- a hint that's blank, or uses a blank piece, strikes out and singles out nothing, and has no place for a run
+- neither one hint's struck letters, nor all the letters that her hints single out, spell the answer. Reading those in the clue's order is only tested, and so is that the right letters are struck or singled out at all
+- the page tells her those steps, which of their pieces, marks and cues are left out for spelling the answer, the answer's pattern and the number of steps, and nothing more of the answer, the later steps, the definition or the note
 - a guess that misses tells her only that, and the answer's length, and one that's refused doesn't tell her whether it was right
 - the board is the same whatever the solution is, and the list of comments is the same whatever has been written.
 
@@ -58,7 +62,7 @@ Only tested: that those are the people who could enable her, that the page calls
 
 **Checked as it runs.** Only staff can set someone else's name, which is checked at each change. Rows that another build saved are outside the proofs, so a build that starts on them checks their solutions, patterns, step counts, wrong guesses and totals.
 
-**Only tested:** everything in the browser, the colors that trace letters to their words, accounts and invitations, and what happens in a race, a crash or a bad network. src/model.tests also compares the server with a plain model of the rules, on generated actions.
+**Only tested:** everything in the browser, the colors that trace letters to their words, accounts and invitations, and what happens in a race, a crash or a bad network. src/model.tests also compares the server with a plain model of the rules, on generated actions, and share/recipe_model.tests does the same for recipes and their hints.
 
 The proofs take Stet's store and sign-in on trust, and say nothing of a call that panics, which saves nothing.
 
@@ -66,7 +70,8 @@ The proofs take Stet's store and sign-in on trust, and say nothing of a call tha
 - share/ runs on both sides. Start at recipes.stet, which says what a recipe means.
 - src/ is the server. state.stet has the data and names its rules, access.stet says who may see and do what, and secrecy.stet has the proofs that replies keep secrets.
 - site/ is the page, which starts in site/src/app.stet.
-- The .tests files are the tests. `stet test --scripts` also runs the built server, on the largest clue, the longest searches, an older build's comments and floods to clear, which needs Python 3 and Chromium.
+- The .tests files are the tests. `stet test --scripts` also runs the built server, on the largest clues, the longest searches, older builds' clues and comments, and floods to clear, which needs Python 3 and Chromium.
+- `stet test src/clues.tests --browser` also checks that a long Quote fits a phone.
 - slow/old_flood.py floods an older build, and has this one clear that away. It takes three minutes, so run it by hand.
 
 The page uses Stet's look, data tables, pagination, tabs, dialogs, toasts, drafts, avatars and icons. It leaves extra/tree_view, since a recipe is read in order with nothing to fold or select, and extra/sortable, since most drags would put a step before a piece that it needs.
@@ -74,7 +79,7 @@ The page uses Stet's look, data tables, pagination, tabs, dialogs, toasts, draft
 ## Putting it online
 Stet's pages are experimental.
 
-After changing a saved type, run `stet accept`. For a hosting service, run `stet release --verify --target x86_64-linux-gnu` and then `stet deploy docker`, which adds a Dockerfile and out/backup. Ship everything in out/, and give it these settings. `stet doc DEPLOY BACKUPS` has the rest.
+After changing a saved type, run `stet accept`. Back up before you deploy, since a build that has only five kinds of step can't read this one's data. For a hosting service, run `stet release --verify --target x86_64-linux-gnu` and then `stet deploy docker`, which adds a Dockerfile and out/backup. Ship everything in out/, and give it these settings. `stet doc DEPLOY BACKUPS` has the rest.
 - HOST=0.0.0.0 serves other machines, and PORT is 8080 by default. HOSTS lists the names that people call it by, separated by commas, such as notes.example.com or a router's nas.lan or nas.fritz.box. The server refuses any other, apart from an address or a local name such as localhost.
 - STET_BEHIND_PROXY=https says that a proxy in front of it handles TLS. With no proxy, as on a local network, set it to `none`. Passwords and cookies then travel unencrypted.
 - DATA is the folder that it saves in, which has to be on a disk that lasts. After the first start, set DATA_THERE=1, so that it won't start empty if that disk is missing. Back it up with `out/backup --from FOLDER --to NEW_FOLDER`, and never with cp.
