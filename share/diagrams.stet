@@ -199,6 +199,8 @@ pub fn hints(solution: Solution, count: Size) -> List<Line> {
 }
 
 spec fn keeps_quiet(marked: [Picked], answer: [u8]) -> Bool {
+  opaque
+
   marked.is_empty() or in_clue_order(marked) != answer
 }
 
@@ -241,8 +243,11 @@ fn as_hint(line: Line, earlier: [Line], answer: [u8]) -> Line {
 }
 
 fn marks_spell(line: Line, earlier: [Line], answer: [u8]) -> Bool {
-  line.struck.map(it => it.letter) == answer
-    or in_clue_order(earlier.flat_map(hint => hint.picked) + line.picked) == answer
+  line.struck.map(it => it.letter) == answer or singled_out(line, earlier) == answer
+}
+
+fn singled_out(line: Line, earlier: [Line]) -> List<u8> {
+  in_clue_order(earlier.flat_map(hint => hint.picked) + line.picked)
 }
 
 // A cue can be part of a word, so a Hidden's could be the very letters that it finds.
@@ -271,14 +276,14 @@ pub spec fn begin_alike(one: Solution, other: Solution, count: Size) -> Bool {
 }
 
 spec fn spells_alike(line: Line, earlier: [Line], answer: [u8], other: [u8]) -> Bool {
+  removed = line.struck.map(it => it.letter)
   (line.letters.bytes == answer) == (line.letters.bytes == other)
-    and (if marks_spell(line, earlier, answer) returns first
-        and marks_spell(line, earlier, other) returns second {
-          first == second
+    and (removed == answer) == (removed == other)
+    and (if line.kind is :pick | :hidden | :trim | :take_out
+        and answers.letters_in(line.cue) returns cue {
+          (cue == answer) == (cue == other)
         })
-    and (if cue_spells(line, answer) returns first and cue_spells(line, other) returns second {
-      first == second
-    })
+    and (if singled_out(line, earlier) returns marked { (marked == answer) == (marked == other) })
 }
 
 pub proof fn hints_hide_the_rest(one: Solution, other: Solution, count: Size) {
