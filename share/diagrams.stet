@@ -299,17 +299,7 @@ pub proof fn hints_hide_the_rest(one: Solution, other: Solution, count: Size) {
       and first_lines(other.steps, count) returns other_lines
       and as_hints(lines, answer) returns first
       and as_hints(other_lines, other_answer) returns second {
-    lines_agree(one.steps, other.steps, count)
-    prove lines == other_lines
     hints_agree(lines, first, second, answer, other_answer, count)
-  }
-}
-
-proof fn lines_agree(steps: List<Step>, others: List<Step>, count: Size) {
-  require count <= steps.size and count <= others.size and steps[..count] == others[..count]
-  claim if first_lines(steps, count) returns lines
-      and first_lines(others, count) returns other_lines {
-    lines == other_lines
   }
 }
 
@@ -327,9 +317,5 @@ proof fn hints_agree(
   claim first[..count] == second[..count]
   decreases count
 
-  if count > 0 {
-    hints_agree(lines, first, second, answer, other, count - 1)
-    prove spells_alike(lines[count - 1], first[..count - 1], answer, other)
-    prove first[count - 1] == second[count - 1]
-  }
+  if count > 0 { hints_agree(lines, first, second, answer, other, count - 1) }
 }

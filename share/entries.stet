@@ -165,11 +165,6 @@ pub proof fn letters_are_in_clue(
   } else {
     recipes.picked_from_quote(solution.steps, pieces, index)
   }
-
-  quoted = if step.move is :quote(_) { index } else { step.inputs[0] }
-  cue = solution.steps[quoted].cue
-  prove is_typed_step(entry, quoted, solution.steps[quoted])
-  prove text.contains(cue) and is_subsequence(pieces[index], answers.typed_letters(cue))
 }
 
 // Whether each field is within the limits in NOTES.md, and `steps` is the typed recipe, and is

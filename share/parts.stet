@@ -29,15 +29,6 @@ pub spec fn is_trimmed(part: Part, word: [u8], left: [u8]) -> Bool {
   }
 }
 
-pub proof fn trims_add_no_letter(part: Part, word: [u8], left: [u8]) {
-  require is_trimmed(part, word, left)
-  claim every letter: u8 { left.count_of(letter) <= word.count_of(letter) }
-}
-
-pub proof fn trim_is_right(part: Part, word: List<u8>) {
-  claim if word.size >= 2 and trim(part, word) returns left { is_trimmed(part, word, left) }
-}
-
 pub fn trim<T: Copy>(part: Part, word: [T]) -> List<T> {
   if word.size < 2 { return [] }
   match part {
@@ -94,21 +85,13 @@ proof fn part_keeps_order(part: Part, word: [u8]) {
   claim is_subsequence(named_part(part, word), word)
 
   size = word.size
-  if size > 0 {
-    subsequences.of_run(word, 0, 1)
-    subsequences.of_run(word, size - 1, size)
-    subsequences.of_run(word, (size - 1) / 2, size / 2 + 1)
-  }
+  if size > 0 { subsequences.of_run(word, (size - 1) / 2, size / 2 + 1) }
 
   if size > 1 { subsequences.of_run(word[..size - 1], 0, 1) }
 }
 
 pub proof fn pick_is_right(which: Pick, words: List<List<u8>>) {
   claim if pick(which, words) returns kept { is_picked(which, words, kept) }
-
-  if which is :of_each(part) {
-    prove every word in words { keep(part, word) == named_part(part, word) }
-  }
 }
 
 pub fn pick<T: Copy>(which: Pick, words: [List<T>]) -> List<T> {

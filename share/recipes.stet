@@ -198,13 +198,7 @@ pub proof fn moves_keep_count(move: Move, inputs: [Piece], source: Quote?, made:
     subsequences.adds_no_letter(made, quote.spelling())
   }
 
-  match move {
-    :join => join_keeps_count(inputs)
-    :insert(after) => halves_keep_count(inputs[1], after)
-    :take_out(after) => halves_keep_count(made, after)
-    :trim(part) => parts.trims_add_no_letter(part, inputs[0], made)
-    else => {}
-  }
+  if move is :join { join_keeps_count(inputs) }
 }
 
 proof fn join_keeps_count(pieces: [Piece]) {
@@ -213,13 +207,6 @@ proof fn join_keeps_count(pieces: [Piece]) {
   }
 
   if pieces.size > 0 { join_keeps_count(pieces[..pieces.size - 1]) }
-}
-
-proof fn halves_keep_count(piece: [u8], at: Int) {
-  require 0 <= at <= piece.size
-  claim every letter: u8 {
-    piece.count_of(letter) == piece[..at].count_of(letter) + piece[at..].count_of(letter)
-  }
 }
 
 proof fn quotes_keep_order(move: Move, inputs: [Piece], quote: Quote, made: [u8]) {
@@ -244,7 +231,6 @@ pub proof fn picked_from_quote(steps: [Step], pieces: [Piece], index: Int) {
     and is_subsequence(pieces[index], quote.spelling())
 
   step = steps[index]
-  prove follows(steps, pieces, index)
   if quote_used(steps, step) is some(quote) {
     quotes_keep_order(step.move, step.inputs.map(input => pieces[input]), quote, pieces[index])
   }
@@ -327,6 +313,8 @@ pub fn work_out(steps: [Step]) -> Bench fails Fault {
   var bench = Bench {}
   for index, step in steps {
     invariant is_worked_out(steps[..index], bench)
+
+    // So far no piece has been used twice, and each scramble has moved a letter.
     invariant is_accounted_for(steps[..index], bench.loose)
     invariant every i in 0..index {
       not is_idle_scramble(steps[i].move, steps[i].inputs.map(input => bench.pieces[input]))

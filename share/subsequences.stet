@@ -45,7 +45,6 @@ pub proof fn of_every_other(part: [u8], whole: [u8], start: Int) {
 
   if part.size > 0 {
     last = part.size - 1
-    prove 2 * last + start < whole.size and part[last] == whole[2 * last + start]
     rest = whole[..whole.size - 1]
     if 2 * last + start < rest.size {
       of_every_other(part, rest, start)
