@@ -1,11 +1,11 @@
 # Notes
 
 ## Open questions
-- **Should a Word's cue be left out of a hint if it spells the answer?** The Word RUSSIA can be cued by the "russia" in "Prussian", and its hint then quotes and highlights that. The four new kinds of wordplay leave such a cue out. The five older kinds of step still show it, since saved clues have to carry on as before.
+- **Is it right that a search finds only finished clues by their answers?** The ticket has a word match a clue's answer, and doesn't say for whom. On a clue that she hasn't finished, that would break rule 2 even if the card hid the answer, since she could try letters until it turned up. So there a word still matches only the clue's words and its author's name. To see how others clued CARPET, she has to have solved or given up on their clues.
 
 ## Rules that always hold
 1. A clue is accepted only if its recipe produces exactly the answer's letters, and only a Pick, Hidden, Trim or Take out loses any.
-2. A solver sees a clue's answer and its comments only after solving it or giving up. That goes for staff and admins too.
+2. A solver sees a clue's answer and its comments only after solving it or giving up. That goes for staff and admins too, and until then no search tells her anything about the answer.
 3. Each solver affects a clue's rating once. A result can't be changed or taken back.
 4. An author never affects her own clue's rating.
 5. Hints are uncovered one at a time and in order, and neither a hint nor a wrong guess can be taken back.
@@ -19,7 +19,9 @@
 13. A comment is removed only by its writer, its clue's author or staff.
 14. Deleting a comment or clearing a member changes no result or rating, and shows nobody an answer or a comment that she hasn't earned.
 15. Every letter that a Quote, Pick or Hidden gives is in the posted clue, in that order.
-16. Until a solver has finished, no hint shows her the answer by striking out or singling out letters.
+16. Until a solver has finished, no hint shows her the answer by striking out or singling out letters, or has a cue that spells it.
+17. A search finds, once each, all the clues on the shelf that it matches by their words and authors alone. Matching answers only adds to those, and doesn't change their order.
+18. Searching changes no attempt, result or rating.
 
 ## Who may do what
 - **A visitor** can join or sign in, and sees no clues.
@@ -47,11 +49,13 @@
 - **Drafts** stay on the device, and My clues links to each. If a rework's first clue is deleted, what she changed can still be read and copied, but not continued.
 - **Guesses.** An empty one, one of the wrong length, or one that she has already tried, is refused and costs nothing. After 30 wrong guesses she can only take hints or give up. The message that a guess missed goes once she types again or takes a hint, and the box is never marked as wrong.
 - **Hints.** A hint says what its step does, and leaves the letters blank if they're the answer. A Trim or Take out shows the removed letters struck through, and a Pick or Hidden marks its letters in the clue.
-- **A hint strikes out and marks nothing** if it's blank, if it uses a blank piece, if its struck letters would spell the answer, or if the letters marked in the clue would then spell it, as CAR and PET from two Hiddens might. A Pick, Hidden, Trim or Take out also leaves out a cue that spells the answer. The author and finishers see everything.
+- **A hint strikes out and marks nothing** if it's blank, if it uses a blank piece, if its struck letters would spell the answer, or if the letters marked in the clue would then spell it, as CAR and PET from two Hiddens might. Any kind of step leaves out a cue that spells the answer, and doesn't mark it in the clue, however long ago the clue was posted. The author and finishers see everything.
 - **Scores.** A solve scores 60 times the share of the steps that were uncovered, rounded down, plus 10 for each of the first three wrong guesses. Giving up scores 100, even without trying. Someone who never finishes doesn't count.
 - **Ratings.** A rating is the mean score, and is shown from the first result. Its author sees it marked as early until the third. The levels are Gentle, Moderate, Tricky, Tough and Fiendish, and begin at 0, 20, 40, 60 and 80.
 - **Wrong answers.** The author sees the ten that most solvers gave, without names. Those who are still trying count.
 - **Comments** show how their writer did on the clue. They can't be edited. A member may have 50 on one clue, and so may its author. One more is refused and stays in its box, and deleting one makes room. Those that were saved before there was a limit stay, even above it.
 - **Clearing a member's posts** asks first. It deletes her comments on every clue, even one that's closed or taken down, and takes down all her clues. Whoever does it needn't have finished them. Attempts and other people's comments stay. Doing it twice is no error, and enabling her brings nothing back, though staff can restore each clue. Up to 5,000 comments and 1,000 clues go all at once. More go in batches, so if the page is closed before it says that it's done, press the button again.
 - **The board** leaves out a member's own clues, and begins with the least tested.
+- **A search** finds the clues on the open shelf that every one of its words matches, and reads only its first 200 bytes. Each word may match the clue's words, its author's name or, if she has finished the clue, its answer. The shelves' counts ignore the search.
+- **A word matches an answer** if, read as a guess is, its letters are an unbroken run of the answer's, even across a space or a hyphen. One with no letters, or with a character that a guess can't have, matches none. A found clue's card shows its answer, with its spaces and hyphens, just when some word matches that answer, even if the word is in the clue too.
 - **A closed clue** stays open to those who had made a move on it. Staff can follow a link to it, and see what any solver sees before her first move, but nobody can begin it. **One that's taken down** is seen only by its author and staff, and keeps its results. Staff can still solve it, unless it's closed to them.
