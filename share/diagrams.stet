@@ -156,8 +156,7 @@ fn scrambled_origins(from: Line, into: Str) -> List<Int> {
 spec fn is_unmarked(line: Line) -> Bool { line.struck.is_empty() and line.picked.is_empty() }
 
 spec fn shown_cue(step: Step, answer: [u8]) -> Text {
-  may_drop = step.move is :pick(_) | :hidden(_) | :trim(_) | :take_out(_)
-  if may_drop and answers.typed_letters(step.cue) == answer { "" } else { step.cue }
+  if answers.typed_letters(step.cue) == answer { "" } else { step.cue }
 }
 
 // The first `count` steps, as a solver may see them before she has finished.
@@ -184,6 +183,10 @@ pub fn hints(solution: Solution, count: Size) -> List<Line> {
 
   claim every hint in result {
     hint.letters.is_empty() or hint.letters.bytes != answers.letters_of(solution.answer)
+  }
+
+  claim every hint in result {
+    hint.cue.is_empty() or answers.typed_letters(hint.cue) != answers.letters_of(solution.answer)
   }
 
   // Neither a hint's struck letters, nor all that are marked in the clue, ever spell the answer.
@@ -250,10 +253,8 @@ fn singled_out(line: Line, earlier: [Line]) -> List<u8> {
   in_clue_order(earlier.flat_map(hint => hint.picked) + line.picked)
 }
 
-// A cue can be part of a word, so a Hidden's could be the very letters that it finds.
-fn cue_spells(line: Line, answer: [u8]) -> Bool {
-  line.kind is :pick | :hidden | :trim | :take_out and answers.letters_in(line.cue) == answer
-}
+// A cue can be part of a word, so it could point at the answer, as "russia" does in "Prussian".
+fn cue_spells(line: Line, answer: [u8]) -> Bool { answers.letters_in(line.cue) == answer }
 
 // Reads marked letters from left to right. One that's marked twice is only there once.
 fn in_clue_order(marked: [Picked]) -> List<u8> {
@@ -279,10 +280,7 @@ spec fn spells_alike(line: Line, earlier: [Line], answer: [u8], other: [u8]) -> 
   removed = line.struck.map(it => it.letter)
   (line.letters.bytes == answer) == (line.letters.bytes == other)
     and (removed == answer) == (removed == other)
-    and (if line.kind is :pick | :hidden | :trim | :take_out
-        and answers.letters_in(line.cue) returns cue {
-          (cue == answer) == (cue == other)
-        })
+    and (if answers.letters_in(line.cue) returns cue { (cue == answer) == (cue == other) })
     and (if singled_out(line, earlier) returns marked { (marked == answer) == (marked == other) })
 }
 

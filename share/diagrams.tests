@@ -118,6 +118,23 @@ test "a hint leaves out a cue that's the hidden answer itself" {
   expect hints(solution, 2)[1].cue == shown and of_solution(solution)[1].cue == cue
 }
 
+test "each of the older kinds of step leaves out a cue that spells the answer, and no other" {
+  (cue, shown) = each(("S-tár", ""), ("stars", "stars"), ("sta", "sta"))
+  steps: List<Step> = [
+    word("A", cue),
+    word("R", cue),
+    step(:join, [0, 1], cue),
+    word("TS", cue),
+    step(:insert(1), [2, 3], cue),
+    step(:reverse, [4], cue),
+    step(:scramble("STAR"), [5], cue),
+  ]
+
+  solution = Solution { answer: "STAR", steps }
+  expect hints(solution, 7).map(hint => copy hint.cue) == List.filled(7, Text(shown))
+  expect of_solution(solution).all(line => line.cue == cue)
+}
+
 test "each of a word's letters reaches the answer" (seed: u32) {
   lines = of_solution(Solution { answer: "ABRACADABRA", steps: random_recipe("ABRACADABRA", seed) })
   last = lines[lines.size - 1]

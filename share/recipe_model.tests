@@ -1,5 +1,5 @@
 // Builds generated recipes with a plain model of NOTES.md, and compares what the app makes of them.
-// The words have only A and B, so that runs overlap, and pieces and marks often spell the answer.
+// The words have only A and B, so runs overlap, and pieces, marks and cues often spell the answer.
 import ./diagrams { Line }
 import ./entries { Entry, Kind, StepEntry }
 
@@ -58,9 +58,9 @@ fn Model.quote(edit self, words: [Text], wish: Wish) {
   @add(StepEntry { id: 0, kind: :quote, cue: words[from..to].join(", ") }, 0, Made { tiles })
 }
 
-fn Model.play(edit self, wish: Wish) {
+fn Model.play(edit self, wish: Wish, cue: Str) {
   top = copy @made[@loose.last() else return].tiles
-  var step = StepEntry { id: 0, kind: wish.kind }, made = Made { tiles: [] }, count = 1
+  var step = StepEntry { id: 0, kind: wish.kind, cue }, made = Made { tiles: [] }, count = 1
   match wish.kind {
     :pick => {
       step.letters = names[wish.y / 10]
@@ -138,10 +138,10 @@ fn model_of(words: [Text], wishes: [Wish]) -> Model {
       model.quote(words, wish)
     }
 
-    model.play(wish)
+    model.play(wish, words[wish.y % words.size])
   }
 
-  model.play(Wish { kind: :join, x: 0, y: 0 })
+  model.play(Wish { kind: :join, x: 0, y: 0 }, words.join(", "))
   model
 }
 
@@ -155,7 +155,8 @@ fn Model.check_lines(self, lines: [Line]) {
   }
 }
 
-// Each hint has all of its line's marks, or none if they would show the answer.
+// Each hint has all of its line's marks, or none if they would show the answer. It has its step's
+// cue, unless that spells the answer.
 fn Model.check_hints(self, hints: [Line], lines: [Line], answer: Str) {
   var marked = Set<Int>()
   for i, hint in hints {
@@ -163,10 +164,12 @@ fn Model.check_hints(self, hints: [Line], lines: [Line], answer: Str) {
       @clue.filter(tile => marked.has(tile.at) or lines[i].picked.any(it => it.at == tile.at))
     seen = [spell(@made[i].tiles), spell(@made[i].struck), spell(would_mark)]
       + @steps[i].inputs.map(id => spell(@made[id].tiles))
+    cue = if @steps[i].cue.replace(", ", "") == answer { "" } else { @steps[i].cue }
+    expect hint.cue == cue
     if seen.has(answer) {
       expect hint.struck.is_empty() and hint.picked.is_empty()
     } else {
-      expect hint == lines[i]
+      expect hint == Line { ..lines[i], cue }
     }
 
     for picked in hint.picked { marked.add(picked.at) }

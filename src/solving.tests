@@ -226,6 +226,28 @@ test "a hint marks a hidden run that isn't the answer" with test_tabs {
   })
 }
 
+test "a Word's cue that spells the answer is shown only once she has finished" with test_tabs {
+  play(() => {
+    steps: List<StepEntry> = [
+      StepEntry { id: 1, kind: :word, letters: "aissur", cue: "russia" },
+      StepEntry { id: 2, kind: :reverse, inputs: [1] },
+    ]
+
+    (ann, id) = posted(entry: Entry { text: "Some Prussian land", answer: "russia", steps })
+    tab = tester("bo", id, hints: 1).open_tab("/clues/{id}")
+    expect tab.texts(css(".steps p")) == ["Take these letters"]
+    expect tab.texts(css(".steps .squares")) == ["A I S S U R"]
+    expect tab.count(css("h1 .word, h1 .signal, h1 mark")) == 0
+    expect not tab.received_text().contains(`"russia"`)
+
+    guess_on(tab, "russia")
+    for shown in [tab, ann.open_tab("/clues/{id}")] {
+      expect shown.texts(css(".steps p")) == ["“russia” gives", "Reverse AISSUR"]
+      expect shown.texts(css("h1 .word")) == ["russia"]
+    }
+  })
+}
+
 // Stet's look gives these a red border.
 pub const marked_wrong = ":user-invalid, [aria-invalid=true]"
 
