@@ -57,5 +57,5 @@
 - **Clearing a member's posts** asks first. It deletes her comments on every clue, even one that's closed or taken down, and takes down all her clues. Whoever does it needn't have finished them. Attempts and other people's comments stay. Doing it twice is no error, and enabling her brings nothing back, though staff can restore each clue. Up to 5,000 comments and 1,000 clues go all at once. More go in batches, so if the page is closed before it says that it's done, press the button again.
 - **The board** leaves out a member's own clues, and begins with the least tested.
 - **A search** finds the clues on the open shelf that every one of its words matches, and reads only its first 200 bytes. Each word may match the clue's words, its author's name or, if she has finished the clue, its answer. The shelves' counts ignore the search.
-- **A word matches an answer** if, read as a guess is, its letters are an unbroken run of the answer's, even across a space or a hyphen. One with no letters, or with a character that a guess can't have, matches none. A found clue's card shows its answer, with its spaces and hyphens, just when some word matches that answer, even if the word is in the clue too.
+- **A word matches an answer** if, read as a guess is, its letters are an unbroken run of the answer's, even across a space or a hyphen. One with no letters, or with a character that a guess can't have, matches none. A found clue's card shows its answer, in capitals without accents and with its spaces and hyphens, just when some word matches that answer, even if the word is in the clue too.
 - **A closed clue** stays open to those who had made a move on it. Staff can follow a link to it, and see what any solver sees before her first move, but nobody can begin it. **One that's taken down** is seen only by its author and staff, and keeps its results. Staff can still solve it, unless it's closed to them.

@@ -1,6 +1,7 @@
 // The list of other people's clues, from which a member picks one to test.
 import text_search
 import server/backend { User }
+import ../share/answers { Letters }
 import ./access
 import ./cards { Card, Standing }
 import ./state { State }
@@ -39,8 +40,13 @@ export query list(
     every card in result.cards { access.may_move(db, user.id, user.role, card.id) }
   }
 
-  all = access.visible_clues(db, user).map(((id, clue)) => cards.of(db, user, id, clue))
-  words = search.first_bytes(200).words().list().map(word => text_search.fold(word))
+  words = read_words(search)
+  all = access.visible_clues(db, user).map(((id, clue)) => {
+    var card = cards.of(db, user, id, clue)
+    if is_on(shelf, card) { card.matched_answer = matched_answer(db, user, id, words) }
+    card
+  })
+
   var found = all.filter(card => is_on(shelf, card) and matches(card, words))
   found.sort_by(card => rank(card, order))
 
@@ -70,11 +76,33 @@ table shelf_for(standing: Standing, is_taken_down: Bool, is_closed: Bool) -> She
   :solved or :gave_up | _    | _    => :finished
 }
 
-// `words` have been folded. Folding is most of the work, so it's done once, and not for each word.
-fn matches(card: Card, words: [Text]) -> Bool {
+// A word of a search. `letters` is none if it couldn't be a guess.
+data Word { folded: Text, letters: Letters? }
+
+fn read_words(search: Str) -> List<Word> {
+  typed = search.first_bytes(200).words().list()
+  typed.map(word => Word { folded: text_search.fold(word), letters: answers.read_letters(word) })
+}
+
+fn Word.is_run_of(self, answer: [u8]) -> Bool { @letters is some(run) and answer.contains(run) }
+
+// The clue's answer, if some word matches it. Even being found by an answer would give it away, so
+// a search gets only the answers that she may see.
+fn matched_answer(db: State, user: User, id: Str, words: [Word]) -> Text? {
+  if words.is_empty() { return none }
+  answer = try access.solution(db, user, id)?.answer
+  letters = answers.letters_of(answer)
+  if words.any(word => word.is_run_of(letters)) { answer } else { none }
+}
+
+// Folding is most of the work, so it's done once, and not for each word.
+fn matches(card: Card, words: [Word]) -> Bool {
   if words.is_empty() { return true }
   (text, author) = (text_search.fold(card.text), text_search.fold(card.author))
-  words.all(word => text.contains(word) or author.contains(word))
+  answer = answers.letters_of(card.matched_answer else "")
+  words.all(
+    word => text.contains(word.folded) or author.contains(word.folded) or word.is_run_of(answer)
+  )
 }
 
 // The lowest comes first, and ties stay newest first. An unrated clue is neither easy nor hard, so

@@ -1,10 +1,12 @@
 import test_tabs { BrowserTab, css, open_tab, wait }
 import server/scenarios { TestClient, anonymous }
-import ../share/entries { anagram }
-import ./account { join_by_form, joined }
+import ../share/entries { Entry, anagram, carpet, planet }
+import ./account { join_by_form, joined, signed_in }
 import ./clues
 import ./main { play }
-import ./solving { tester }
+import ./moderation
+import ./reports
+import ./solving { posted, tester }
 
 // Posts a clue whose answer is STAR, and returns its id.
 pub fn post_star(author: TestClient, text: Str) -> Text {
@@ -96,5 +98,136 @@ test "the second page starts where the first one ends" with scenarios, test_tabs
     expect listed(tab).starts_with("22 21") and listed(tab).ends_with("4 3")
     tab.visit(each("/?page=2", "/?page=99"))
     expect listed(tab) == "2 1"
+  })
+}
+
+// ## Finding a clue by its answer
+
+// Ann and Cy post five clues. Bo gives up on STAR, and solves the rest. Returns Ann and Bo.
+fn five_finished() -> (TestClient, TestClient) {
+  (ann, bo, cy) = (joined("ann"), joined("bo"), joined("cy"))
+  for (author, entry) in [
+    (copy ann, Entry { ..carpet(), text: "Vehicle and favourite floor covering" }),
+    (copy ann, anagram("Mice care about a treat", "mice care", "ice cream")),
+    (copy cy, anagram("Mad rats, a celebrity", "rats", "star")),
+    (copy cy, anagram("Face upset in bistro", "face", "café")),
+    (copy cy, anagram("Carpet turned into a Scottish cap", "mat", "tam")),
+  ] {
+    id = author.send(Server.clues.post(entry))
+    if entry.answer == "star" {
+      bo.send(Server.solving.give_up(id))
+    } else {
+      expect bo.send(Server.solving.guess(id, entry.answer))
+    }
+  }
+
+  (ann, bo)
+}
+
+// Gives each card's first word, and then the answer that it shows, as in "Mad: STAR".
+fn search_for(tab: BrowserTab, search: Str) -> Text {
+  tab.type("Search", search)
+  wait(1s)
+  var found = List<Text>()
+  for index, clue in tab.texts(css(".cards .clue")) {
+    shown = tab.texts(css(".cards li:nth-child({index + 1}) .clue + .answer"))
+    found.push(([Text(clue.cut(' ').0)] + shown).join(": "))
+  }
+
+  found.join(", ")
+}
+
+test "a search finds finished clues by their answers, and shows the answers that it matched"
+    with scenarios, test_tabs {
+  play(() => {
+    (_, bo) = five_finished()
+    tab = bo.open_tab("/?shelf=finished&order=newest")
+    for (search, expected) in [
+      ("carpet", "Carpet, Vehicle: CARPET"),
+      ("star", "Mad: STAR"),
+      ("icecream", "Mice: ICE CREAM"),
+      ("ice-cream", "Mice: ICE CREAM"),
+      ("ICE CREAM", "Mice: ICE CREAM"),
+      ("ecre", "Mice: ICE CREAM"),
+      ("cafe", "Face: CAFE"),
+      ("CAFÉ!", "Face: CAFE"),
+      ("s.t'a’r?", "Mad: STAR"),
+      ("car", "Carpet, Mice, Vehicle: CARPET"),
+      ("mice ice", "Mice: ICE CREAM"),  // Both words are in the clue, and one is in the answer too.
+      ("carpets", ""),
+      ("crpt", ""),
+      ("ann carpet", "Vehicle: CARPET"),
+      ("cy carpet", "Carpet"),
+      ("carpet star", ""),
+      (",", "Mad"),
+      ("-", ""),
+      ("star1", ""),
+      ("starж", ""),
+      ("", "Carpet, Face, Mad, Mice, Vehicle"),
+    ] {
+      expect (search, search_for(tab, search)) == (search, expected)
+      expect tab.is_visible("Finished (5)")
+    }
+  })
+}
+
+test "clues that are found by their answers come in pages" with scenarios, test_tabs {
+  play(() => {
+    (ann, bo) = five_finished()
+    entry = Entry { ..planet(), text: "Favourite swallows network", definition: "" }
+    for _ in 0..22 {
+      expect bo.send(Server.solving.guess(ann.send(Server.clues.post(entry)), "planet"))
+    }
+
+    tab = bo.open_tab("/?shelf=finished&order=newest")
+    for (page, size) in [(1, 20), (2, 2)] {
+      tab.visit("/?shelf=finished&order=newest&search=planet&page={page}")
+      expect tab.count(css(".cards li")) == size and tab.is_visible("Finished (27)")
+      expect tab.texts(css(".answer")) == List.filled(size, "PLANET")
+    }
+  })
+}
+
+test "an answer finds nothing until she has finished its clue, even for an admin"
+    with scenarios, test_tabs {
+  play(() => {
+    (ann, id) = posted(entry: anagram("Mad rats", "rats", "st-ar"))
+    _ = tester("bo", post_star(ann, "Solved by Bo"), guesses: ["star"])
+    admin = signed_in("admin")
+    _ = admin.send(Server.solving.guess(post_star(ann, "Solved by the admin"), "star"))
+    is_begun = each(false, true)
+    if is_begun { admin.send(Server.solving.uncover(id, 1)) }
+    is_down = each(false, true)
+    admin.send(Server.moderation.set_taken_down(id, is_down))
+
+    shelf = if is_down { "taken_down" } else if is_begun { "started" } else { "waiting" }
+    tab = admin.open_tab("/?shelf={shelf}")
+    for (search, expected) in [("star", ""), ("mad star", ""), ("mad a", "Mad")] {
+      expect search_for(tab, search) == expected
+    }
+
+    expect not tab.received_text().contains("ST-AR")
+    admin.send(Server.solving.give_up(id))
+    tab.visit(if is_down { "/?shelf=taken_down" } else { "/?shelf=finished" })
+    expect search_for(tab, "mad star") == "Mad: ST-AR"
+  })
+}
+
+test "searching for an answer is no guess, and changes no result or rating" with scenarios {
+  play(() => {
+    (ann, id) = posted()
+    solvers = [tester("bo", id), tester("cy", id, hints: 1), tester("di", id, guesses: ["planet"])]
+    pages = solvers.map(solver => solver.send(Server.solving.page(id)))
+    report = ann.send(Server.reports.of_clue(id))
+    for solver in solvers {
+      for shelf in Shelf.all {
+        for search in ["planet", "saturn"] {
+          _ = solver.send(Server.board.list(shelf: shelf, search: search))
+        }
+      }
+    }
+
+    expect solvers.map(solver => solver.send(Server.solving.page(id))) == pages
+    expect ann.send(Server.reports.of_clue(id)) == report
   })
 }

@@ -1,4 +1,4 @@
-// What any member may know about a clue, and where they stand with it.
+// What a member may know about a clue, and where they stand with it.
 import server/backend { User }
 import ../share/ratings { Tally }
 import ./access
@@ -20,6 +20,7 @@ pub data Card {
   solves: Int,
   rating: Int?,
   standing: Standing,
+  matched_answer: Text? = none,  // Only a search sets this, and only on a clue that she has finished.
 }
 
 pub fn of(db: State, user: User, id: Str, clue: Clue) -> Card {

@@ -18,9 +18,12 @@ fn reply<T, E>(ask: fn() -> T fails E) -> Reply<T, E> {
   :sent(ask() catch refusal { return :refused(refusal) })
 }
 
+fn is_finisher(db: State, user: User, id: Str) -> Bool {
+  db.attempts.get((id, user.id))?.outcome is some(:solved | :gave_up)
+}
+
 fn is_author_or_finisher(db: State, user: User, id: Str) -> Bool {
-  db.clues.get(id)?.author_id == user.id
-    or db.attempts.get((id, user.id))?.outcome is some(:solved | :gave_up)
+  db.clues.get(id)?.author_id == user.id or is_finisher(db, user, id)
 }
 
 // Someone who hasn't taken a hint learns nothing at all.
@@ -66,7 +69,8 @@ pub fn page_hides_later_steps(
   proof_only(if is_alike { identical(before, after) })
 }
 
-// The board, at any search and in any order, doesn't depend on a solution at all.
+// Until she has finished a clue, her board doesn't depend on its solution, at any search and in any
+// order.
 pub fn board_hides_solution(
   edit db: State,
   user: User,
@@ -78,6 +82,8 @@ pub fn board_hides_solution(
   other: Solution,
 ) -> ProofOnly<Bool> fails nothing {
   claim result
+
+  if is_finisher(db, user, id) { return proof_only(true) }
 
   before = reply(() => board.list(user, db, shelf: shelf, order: order, search: search, page: page))
   db.solutions.put(id, Private(id, other))

@@ -9,5 +9,6 @@ a.card { display: flex; flex-direction: column; gap: 0.25rem; color: inherit; te
 a.card > * { margin: 0 }
 a.card:hover { border-color: var(--primary) }
 .clue { font-size: 1.3rem; line-height: 1.35 }
+.answer { color: var(--primary-text); font-weight: 600; overflow-wrap: anywhere }
 .byline, .figures { font-size: 0.9rem }
 a.card > .figures { --gap: 0.25rem 1rem; margin-top: auto; padding-top: 0.75rem }
