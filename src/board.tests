@@ -1,4 +1,4 @@
-import test_tabs { BrowserTab, css, open_tab, wait }
+import test_tabs { BrowserTab, browser_only, css, open_tab, wait }
 import server/scenarios { TestClient, anonymous }
 import ../share/entries { Entry, anagram, carpet, planet }
 import ./account { join_by_form, joined, signed_in }
@@ -142,6 +142,7 @@ test "a search finds finished clues by their answers, and shows the answers that
   play(() => {
     (_, bo) = five_finished()
     tab = bo.open_tab("/?shelf=finished&order=newest")
+    expect tab.attribute("Search", "placeholder") == "Search clues, answers or authors"
     for (search, expected) in [
       ("carpet", "Carpet, Vehicle: CARPET"),
       ("star", "Mad: STAR"),
@@ -229,5 +230,24 @@ test "searching for an answer is no guess, and changes no result or rating" with
 
     expect solvers.map(solver => solver.send(Server.solving.page(id))) == pages
     expect ann.send(Server.reports.of_clue(id)) == report
+  })
+}
+
+test "what the search box says fits a phone, and so does the longest answer"
+    with scenarios, test_tabs {
+  browser_only()
+  play(() => {
+    answer = "{"W".repeat(49)}M"
+    (_, id) = posted(entry: anagram("Wide", "M{"W".repeat(49)}", answer))
+    tab = tester("bo", id, guesses: [answer]).open_tab("/?shelf=finished")
+    for width in [320, 360, 390, 430, 1280] {
+      tab.resize(width, 640)
+
+      // A placeholder is cut off without overflowing, so this types the same words.
+      tab.type("Search", tab.attribute("Search", "placeholder") else panic("it has one"))
+      expect not tab.overflows_horizontally("Search")
+      expect search_for(tab, "wm") == "Wide: {answer}"
+      expect not tab.overflows_horizontally(css("main"))
+    }
   })
 }

@@ -20,7 +20,8 @@ pub data Card {
   solves: Int,
   rating: Int?,
   standing: Standing,
-  matched_answer: Text? = none,  // Only a search sets this, and only on a clue that she has finished.
+  // Only a search sets this, and only on a clue that she has finished.
+  matched_answer: Text? = none,
 }
 
 pub fn of(db: State, user: User, id: Str, clue: Clue) -> Card {

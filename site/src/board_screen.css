@@ -1,6 +1,7 @@
 .toolbar { display: flex; flex-wrap: wrap; align-items: center; justify-content: space-between; gap: 0.75rem 2rem }
-.filters { display: flex; flex: 0 1 26rem; min-width: 0; gap: 0.5rem }
-.filters input { flex: 1; min-width: 0 }
+.filters { display: flex; flex: 0 1 30rem; flex-wrap: wrap; min-width: 0; gap: 0.5rem }
+/* The order goes on a line of its own, sooner than cut off what the box says. */
+.filters input { flex: 1 1 19em; min-width: 0 }
 .filters select { width: auto }
 
 .cards { display: grid; grid-template-columns: repeat(auto-fill, minmax(min(100%, 24rem), 1fr)); gap: 1rem; margin: 0; padding: 0; list-style: none }

@@ -45,7 +45,7 @@ view BoardScreen(
         <input
           type="search"
           aria-label="Search"
-          placeholder="Search clues or authors"
+          placeholder="Search clues, answers or authors"
           value={edit @search}
           on.input={@page = 1}
         />
