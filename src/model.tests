@@ -219,6 +219,16 @@ fn compare_report(client: TestClient, person: Person, id: Str, model: Model) {
   expect own.give_ups == model.tries.count((_, it) => it.outcome is :gave_up)
 }
 
+fn compare_search(client: TestClient, person: Person, shelf: Shelf, id: Str, model: Model) {
+  // With its "!", this can't match either clue's words.
+  found = client.send(Server.board.list(shelf: shelf, search: "{model.which.answer}!")).cards
+  if model.shelf(person) == shelf and model.is_revealed_to(person) {
+    expect found.size == 1 and found[0].id == id and found[0].matched_answer == model.which.answer
+  } else {
+    expect found.is_empty()
+  }
+}
+
 test "the server agrees with a plain model, before and after a crash" (actions: Actions)
     with scenarios {
   set_time_limit(2m)
@@ -257,6 +267,7 @@ test "the server agrees with a plain model, before and after a crash" (actions: 
         listed = client.send(Server.board.list(shelf: shelf)).cards.map(card => copy card.id)
         expected = models.filter(it => it.shelf(person) == shelf).map(it => copy ids[Int(it.which)])
         expect listed.sorted() == expected.sorted()
+        for at, model in models { compare_search(client, person, shelf, ids[at], model) }
       }
     }
   })

@@ -8,7 +8,7 @@ import ./account { joined, signed_in }
 import ./clues
 import ./main { play }
 import ./solving { posted, tester }
-import ./board
+import ./board { post_star }
 
 with scenarios
 
@@ -30,6 +30,29 @@ test "with every hint and a wrong guess, a solver can't tell which of two answer
     for number in 1..=2 { bo.send(Server.solving.uncover(id, number)) }
     _ = bo.send(Server.solving.guess(id, "stra"))
     _ = bo.send(Server.clues.post(anagram("Mad rats", "rats", "star")))
+  })
+}
+
+test "a search doesn't tell a solver the answer, even if she has finished another clue" {
+  set_time_limit(5m)
+  two_worlds.run(play, except: finishing, worlds => {
+    (ann, bo) = (joined("ann"), joined("bo"))
+    bo.send(Server.solving.give_up(post_star(ann, "Rats turned")))
+    _ = worlds.secretly_either(
+      owner: ann,
+      outsiders: [bo, signed_in("admin"), anonymous()],
+      () => ann.post_call(Server.clues.post(anagram("Mad rats", "rats", "star"))),
+      () => ann.post_call(Server.clues.post(anagram("Mad rats", "rats", "tsar"))),
+    )
+
+    id = bo.send(Server.board.list(search: "mad")).cards[0].id
+    for shelf in [Shelf.waiting, :started, :finished] {
+      for search in ["star", "mad sa", "ts"] {
+        _ = bo.send(Server.board.list(shelf: shelf, search: search))
+      }
+
+      bo.send(Server.solving.uncover(id, 1))
+    }
   })
 }
 
