@@ -43,7 +43,10 @@ export query list(
   words = read_words(search)
   all = access.visible_clues(db, user).map(((id, clue)) => {
     var card = cards.of(db, user, id, clue)
-    if is_on(shelf, card) { card.matched_answer = matched_answer(db, user, id, words) }
+    if card.standing is :solved | :gave_up and is_on(shelf, card) {
+      card.matched_answer = matched_answer(db, user, id, words)
+    }
+
     card
   })
 
