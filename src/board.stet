@@ -40,6 +40,16 @@ export query list(
     every card in result.cards { access.may_move(db, user.id, user.role, card.id) }
   }
 
+  // An answer is shown only to someone who has earned it, and it's that clue's own.
+  claim if succeeds {
+    every card in result.cards {
+      if card.matched_answer is some(shown) {
+        access.has_earned_spoilers(db, user.id, card.id)
+          and access.saved_solution(db, card.id)?.answer == shown
+      }
+    }
+  }
+
   words = read_words(search)
   all = access.visible_clues(db, user).map(((id, clue)) => {
     var card = cards.of(db, user, id, clue)
@@ -50,9 +60,7 @@ export query list(
     card
   })
 
-  var found = all.filter(card => is_on(shelf, card) and matches(card, words))
-  found.sort_by(card => rank(card, order))
-
+  found = find(all, shelf, order, words)
   page_count = max(1, found.size.ceil_div(page_size))
   shown = page.clamp(1, page_count)
   Board {
@@ -63,6 +71,39 @@ export query list(
     started: all.count(card => is_on(:started, card)),
     finished: all.count(card => is_on(:finished, card)),
     taken_down: all.count(card => is_on(:taken_down, card)),
+  }
+}
+
+fn find(all: [Card], shelf: Shelf, order: Order, words: [Word]) -> List<Card> {
+  claim every card in result { all.has(card) and is_on(shelf, card) }
+
+  // Those that match without their answers are all found, once each.
+  claim is_permutation(
+    result.filter(card => matches_in_sight(card, words)),
+    all.filter(card => is_on(shelf, card) and matches_in_sight(card, words)),
+  )
+
+  // Which of two clues comes first doesn't depend on the search.
+  claim every j in 0..result.size {
+    every i in 0..j { comes_first(all, order, result[i], result[j]) }
+  }
+
+  var found = all.filter(card => is_on(shelf, card) and matches(card, words))
+  found.sort_by(card => rank(card, order))
+  found
+}
+
+spec fn comes_first(all: [Card], order: Order, one: Card, other: Card) -> Bool {
+  if rank(one, order) returns first and rank(other, order) returns second {
+    first < second or (first == second and appears_before(all, one, other))
+  }
+}
+
+// Whether each word is in the clue's words or in its author's name.
+spec fn matches_in_sight(card: Card, words: [Word]) -> Bool {
+  every word in words {
+    text_search.fold(card.text).contains(word.folded)
+      or text_search.fold(card.author).contains(word.folded)
   }
 }
 
@@ -92,6 +133,13 @@ fn Word.is_run_of(self, answer: [u8]) -> Bool { @letters is some(run) and answer
 // The clue's answer, if some word matches it. Even being found by an answer would give it away, so
 // a search gets only the answers that she may see.
 fn matched_answer(db: State, user: User, id: Str, words: [Word]) -> Text? {
+  spec saved = access.saved_solution(db, id)?.answer
+  claim result is none or result == saved
+  claim (result is not none)
+    == (access.has_earned_spoilers(db, user.id, id)
+      and saved is some(whole)
+      and words.any(word => word.letters is some(run) and answers.capitals(whole).contains(run)))
+
   if words.is_empty() { return none }
   answer = try access.solution(db, user, id)?.answer
   letters = answers.letters_of(answer)
