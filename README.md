@@ -1,6 +1,6 @@
 # Crossword Clue Workshop
 
-A web app where crossword constructors get fresh eyes on their wordplay clues. A constructor builds a clue's recipe from words of her own or quoted from the clue. She joins, scrambles, reverses or trims them, puts one inside another or takes it out, and picks or finds letters in a quote. The app checks it against the answer letter by letter. Test solvers guess, uncover the steps as hints or give up, and then comment. She gets a difficulty rating and the most common wrong answers.
+A web app where crossword constructors get fresh eyes on their wordplay clues. A constructor builds a clue's recipe from words of her own or quoted from the clue. She joins, scrambles, reverses or trims them, puts one inside another or takes it out, and picks or finds letters in a quote. The app checks it against the answer letter by letter. Test solvers guess, uncover the steps as hints or give up, and then comment. She gets a difficulty rating and the most common wrong answers. The board's search finds a clue by its words or its author, and by its answer for those who have finished it.
 
     stet run --watch    # serves it at http://127.0.0.1:8081, and prints the code to join with
     stet test           # checks the code and runs its tests
@@ -30,18 +30,21 @@ Only tested: folding case and accents, where an answer's spaces and hyphens go, 
 **Spoilers.** It's proved that a clue's page shows its solution just to its author and to those who have finished it, and that nobody else gets its comments, even by finishing another clue. For anyone else, it's proved that:
 - her n hints are the first n steps of that clue's recipe, with their letters, except that letters which are the answer are left blank
 - a hint that's blank, or uses a blank piece, strikes out and singles out nothing, and has no place for a run
+- a hint of any kind has its step's cue, unless that cue's letters are the answer's
 - neither one hint's struck letters, nor all the letters that her hints single out, spell the answer. Reading those in the clue's order is only tested, and so is that the right letters are struck or singled out at all
 - the page tells her those steps, which of their pieces, marks and cues are left out for spelling the answer, the answer's pattern and the number of steps, and nothing more of the answer, the later steps, the definition or the note
 - a guess that misses tells her only that, and the answer's length, and one that's refused doesn't tell her whether it was right
-- the board is the same whatever the solution is, and the list of comments is the same whatever has been written.
+- her board is the same whatever that clue's solution is, at any search, and the list of comments is the same whatever has been written.
 
 The compiler checks that a saved solution or comment can be opened only by the four functions behind those replies, and by the test that compares a clue with its solution. That no other route gives a secret away is only tested. Nothing checks how long a reply takes.
+
+**Searching.** It's proved that an answer on a card is that clue's own, and is shown only to someone who has earned it. It's also proved of the step that picks and sorts a shelf's cards that it keeps, once each, all those that match by their words and authors alone, and that which of two comes first doesn't depend on the search. The compiler checks that a search can't change the data. Only tested: how a search is read as words, that a match in an answer finds the clue and shows the answer, that nothing else is found, paging, and that a long search costs about as much as a short one.
 
 **Ratings.** It's proved of every change to the data that an author never attempts her own clue, that nobody moves in someone else's attempt, that a finished attempt never changes, and that a clue's totals are the sums of its attempts, of which each solver has at most one. It's also proved that the scores and levels are those in NOTES.md, and that the rating on a clue's page is its own totals' rounded mean. More hints or wrong guesses never lower a solve's score, and a solve scores less than giving up. The figures on the board and in My clues are only tested.
 
 **The author's report.** It's proved that only she gets it, and that it has each finisher's result once. It lists the ten wrong answers that most solvers gave, or all if there are fewer, with the commonest first and ties in alphabetical order. Each count is the number of solvers who gave that answer. The finishers' names are only tested.
 
-**Closed and taken-down clues.** It's proved that just the people whom NOTES.md names can open such a clue's page, give up on it or comment on it, and that nobody else can guess, take a hint, read its comments or find it on the board. Staff can take down any clue. It's proved of every change that nobody begins a closed clue, and that only staff move in one that's taken down. That the board leaves nothing out, and its order, search and counts, are only tested.
+**Closed and taken-down clues.** It's proved that just the people whom NOTES.md names can open such a clue's page, give up on it or comment on it, and that nobody else can guess, take a hint, read its comments or find it on the board. Staff can take down any clue. It's proved of every change that nobody begins a closed clue, and that only staff move in one that's taken down. That the board leaves nothing out, and its orders and counts, are only tested.
 
 **Other changes.** It's proved of every change that:
 - a posted clue's words and solution stay as they are
@@ -62,7 +65,7 @@ Only tested: that those are the people who could enable her, that the page calls
 
 **Checked as it runs.** Only staff can set someone else's name, which is checked at each change. Rows that another build saved are outside the proofs, so a build that starts on them checks their solutions, patterns, step counts, wrong guesses and totals.
 
-**Only tested:** everything in the browser, the colors that trace letters to their words, accounts and invitations, and what happens in a race, a crash or a bad network. src/model.tests also compares the server with a plain model of the rules, on generated actions, and share/recipe_model.tests does the same for recipes and their hints.
+**Only tested:** everything in the browser, the colors that trace letters to their words, accounts and invitations, and what happens in a race, a crash or a bad network. src/model.tests also compares the server with a plain model of the rules, on generated actions, and share/recipe_model.tests and src/search_model.tests do the same for recipes, hints and searches.
 
 The proofs take Stet's store and sign-in on trust, and say nothing of a call that panics, which saves nothing.
 
@@ -71,7 +74,7 @@ The proofs take Stet's store and sign-in on trust, and say nothing of a call tha
 - src/ is the server. state.stet has the data and names its rules, access.stet says who may see and do what, and secrecy.stet has the proofs that replies keep secrets.
 - site/ is the page, which starts in site/src/app.stet.
 - The .tests files are the tests. `stet test --scripts` also runs the built server, on the largest clues, the longest searches, older builds' clues and comments, and floods to clear, which needs Python 3 and Chromium.
-- `stet test src/clues.tests --browser` also checks that a long Quote fits a phone.
+- `stet test src/clues.tests --browser` also checks that a long Quote fits a phone, and `stet test src/board.tests --browser` that the search box and a long answer do.
 - slow/old_flood.py floods an older build, and has this one clear that away. It takes three minutes, so run it by hand.
 
 The page uses Stet's look, data tables, pagination, tabs, dialogs, toasts, drafts, avatars and icons. It leaves extra/tree_view, since a recipe is read in order with nothing to fold or select, and extra/sortable, since most drags would put a step before a piece that it needs.
