@@ -11,34 +11,37 @@ It needs no settings to start, and Node 22.15 or later to develop. Anyone can jo
 ## Its limits
 - **One account is taken to be one person.** Anyone can get a second, even from the same mailbox by adding +1 to the address. With it she can give up on a clue to see its answer and comments early, rate a clue again or rate her own, or come back after she's been disabled.
 - **Names needn't be unique,** so one member can pass for another, or for "Admin". Only the Author badge and the staff's list of addresses tell them apart.
-- **There's no limit on clues.** Each slows the board a little, even once it's taken down, and 50,000 take it 0.3 seconds.
+- **There's no limit on clues.** Each slows the board a little, even once it's taken down, and 50,000 take it 0.3 seconds. A script can fill the server's memory with them, which makes the board fail. Clearing its posts takes those clues down, but doesn't give that memory back.
 
 ## What's proved, and what's only tested
 
+The proofs are about what the server saves and sends. How the page shows that is only tested. To *finish* a clue is to solve it or give up, and a *piece* is the letters that one step makes.
+
 **Posting.** It's proved that:
-- the check passes a recipe just when it's good: it has wordplay, each step makes its piece from earlier ones, each scramble moves a letter, every piece but the last is used once, and the last is the answer
-- a clue that's saved has the answer's letters, the steps and the note that were typed, and its recipe produces exactly those letters
-- a clue with a good recipe is accepted, if its fields are within their limits and its cues, Quotes and definition are found in it
-- a cue or a definition that's saved is part of the clue
-- no step gains a letter, and only a Pick, Hidden, Trim or Take out loses any
-- a Quote's letters are those of a part of the clue and aren't the answer, and every letter that a Pick or Hidden gives is in that part, in the same order.
+- a recipe passes the check just when it has wordplay, each step makes its piece correctly, each scramble moves a letter, every piece but the last is used once, and the last is the answer
+- a saved clue has the answer's letters, the steps and the note that were typed, and its recipe produces exactly those letters
+- a clue whose recipe passes is accepted, if its fields are within their limits, the app finds its cues, Quotes and definition in it, and no Quote is the answer
+- a saved cue or definition is part of the clue
+- only a Word or a Quote brings in letters, and only a Pick, Hidden, Trim or Take out loses any
+- a Quote's letters come from a part of the clue and aren't the answer, and a Pick or Hidden gives only letters from that part, in the same order.
 
-Only tested: folding case and accents, where an answer's spaces and hyphens go, that the clue's own words are kept when a typed enumeration is dropped, that a rework starts from the clue as it was posted, finding a cue in the clue, that a Quote is whole words of A to Z and where it's divided into them, and the wording of complaints.
+Only tested: finding a cue, Quote or definition in the clue, that a Quote is whole words of A to Z, and dividing it into those words. So are ignoring case and accents, where an answer's spaces and hyphens go, dropping a typed enumeration such as (3,5) and nothing else, starting a rework from the posted clue, and the wording of complaints.
 
-**Moves.** It's proved that a guess that's accepted solves a clue just when its letters are that clue's own saved answer, that a hint never solves it, and that a move changes nobody else's attempt. Someone who may move is never refused a give-up, her next hint, or a new guess of the right length while she has guesses left.
+**Moves.** It's proved that an accepted guess solves a clue just when it has the letters of that clue's answer, that a hint never solves it, and that a move changes nobody else's attempt. Someone who may move is never refused a give-up, her next hint, or a new guess of the right length while she has guesses left.
 
-**Spoilers.** It's proved that a clue's page shows its solution just to its author and to those who have finished it, and that nobody else gets its comments, even by finishing another clue. For anyone else, it's proved that:
-- her n hints are the first n steps of that clue's recipe, with their letters, except that letters which are the answer are left blank
-- a hint that's blank, or uses a blank piece, strikes out and singles out nothing, and has no place for a run
-- a hint of any kind has its step's cue, unless that cue's letters are the answer's
-- neither one hint's struck letters, nor all the letters that her hints single out, spell the answer. Reading those in the clue's order is only tested, and so is that the right letters are struck or singled out at all
-- the page tells her those steps, which of their pieces, marks and cues are left out for spelling the answer, the answer's pattern and the number of steps, and nothing more of the answer, the later steps, the definition or the note
+**Spoilers.** It's proved that a clue's page has its solution just for its author and those who have finished it, and that nobody else gets its comments, even by finishing another clue. For someone who hasn't finished, it's proved that:
+- her hints are the recipe's first steps, each with its piece and its cue, but a piece or a cue that spells the answer is left out
+- a hint whose piece is left out doesn't say where that piece is hidden or cut from. Neither it, nor a hint that uses that piece, strikes out or singles out any letters
+- the letters that one hint strikes out don't spell the answer, and nor do all those that her hints single out in the clue, taken together
+- of the solution, her page tells her only the answer's word lengths, the number of steps, the steps that she has uncovered, and what was left out of those
 - a guess that misses tells her only that, and the answer's length, and one that's refused doesn't tell her whether it was right
-- her board is the same whatever that clue's solution is, at any search, and the list of comments is the same whatever has been written.
+- her board doesn't depend on that clue's solution, whatever she searches for.
 
-The compiler checks that a saved solution or comment can be opened only by the four functions behind those replies, and by the test that compares a clue with its solution. That no other route gives a secret away is only tested. Nothing checks how long a reply takes.
+These hold back only what spells exactly the answer. Hints can still make it plain, as CAR and PET do for CARPET, and two cues may spell it between them. It's only tested that the right letters are struck or singled out, and that those singled out are read in the clue's order.
 
-**Searching.** It's proved that an answer on a card is that clue's own, and is shown only to someone who has earned it. It's also proved of the step that picks and sorts a shelf's cards that it keeps, once each, all those that match by their words and authors alone, and that which of two comes first doesn't depend on the search. The compiler checks that a search can't change the data. Only tested: how a search is read as words, that a match in an answer finds the clue and shows the answer, that nothing else is found, paging, and that a long search costs about as much as a short one.
+The compiler checks that only four functions can open a saved solution or comment, apart from the check that a clue matches its solution. It's only tested that no other route passes on what they open. Nothing checks whether a reply's timing gives a secret away.
+
+**Searching.** It's proved that an answer on a card is that clue's own, and is shown only to someone who has finished that clue or wrote it. It's also proved that a search's filter keeps, once each, the clues that match by their words and authors alone, and that which of two comes first doesn't depend on the search. The compiler checks that a search can't change the data. Only tested: that the filter is given the right clues and the search's words, that a match in an answer finds the clue and shows the answer, that nothing else is found, paging, and that a long search costs about as much as a short one.
 
 **Ratings.** It's proved of every change to the data that an author never attempts her own clue, that nobody moves in someone else's attempt, that a finished attempt never changes, and that a clue's totals are the sums of its attempts, of which each solver has at most one. It's also proved that the scores and levels are those in NOTES.md, and that the rating on a clue's page is its own totals' rounded mean. More hints or wrong guesses never lower a solve's score, and a solve scores less than giving up. The figures on the board and in My clues are only tested.
 
@@ -54,7 +57,7 @@ The compiler checks that a saved solution or comment can be opened only by the f
 - only a clue's author and its finishers add comments, and no new comment leaves its writer with more than 50 on that clue
 - only a comment's writer, its clue's author or staff remove it.
 
-**Comments.** It's proved that someone who may comment is refused just when she already has 50 on that clue. Deleting a comment works just for those who may remove it and can see it, which always includes its clue's author, and changes nothing else. Who gets the button is only tested.
+**Comments.** It's proved that someone who may comment is refused just when she already has 50 on that clue. Deleting a comment works just for those who may remove it and can see it, which always includes its clue's author, and changes nothing else. Only tested: that an accepted comment is saved as it was written, that the list leaves none out, and who gets the Delete button.
 
 **Clearing a member's posts.** It's proved that:
 - it works just for a disabled member, and just for staff who outrank her, or for another admin if she's one
