@@ -1,7 +1,7 @@
 # Notes
 
 ## Open questions
-- **Is it right that a search finds only finished clues by their answers?** The ticket has a word match a clue's answer, and doesn't say for whom. On a clue that she hasn't finished, that would break rule 2 even if the card hid the answer, since she could try letters until it turned up. So there a word still matches only the clue's words and its author's name. To see how others clued CARPET, she has to have solved or given up on their clues.
+None.
 
 ## Rules that always hold
 1. A clue is accepted only if its recipe produces exactly the answer's letters, and only a Pick, Hidden, Trim or Take out loses any.
