@@ -2,7 +2,7 @@ import tasks
 import test_tabs { css, role }
 import server/scenarios { TestClient }
 import ../share/entries { carpet }
-import ./account { signed_in }
+import ./account { joined, signed_in }
 import ./comments { add_comments }
 import ./main { play }
 import ./people { id_of, invited }
@@ -116,6 +116,36 @@ test "staff clear a disabled member's posts, and neither see a spoiler nor chang
     expect desk.is_visible("The author has closed this clue to new solvers.")
     expect not ["CARPET", "Neat.", "Comment 1"].any(secret => desk.received_text().contains(secret))
     expect sam.send(Server.comments.list(id)) fails e and e.kind is :forbidden
+  })
+}
+
+test "clearing deletes her clues that nobody has tried, and takes down the rest"
+    with scenarios, test_tabs {
+  play(() => {
+    ((ann, anns), cy, admin) = (posted(), joined("cy"), signed_in("admin"))
+    untried = ["Commented", "Closed", "Taken down"].map(text => post_star(cy, text))
+    (hinted, solved) = (post_star(cy, "Hinted"), post_star(cy, "Solved"))
+    cy.send(Server.comments.add(untried[0], "Mine."))
+    cy.send(Server.clues.set_closed(untried[1], true))
+    admin.send(Server.moderation.set_taken_down(untried[2], true))
+    bo = tester("bo", hinted, hints: 1)
+    expect bo.send(Server.solving.guess(solved, "star"))
+    anns_page = ann.send(Server.solving.page(anns))
+
+    cy_id = id_of(admin, "cy")
+    admin.send(Server.people.set_disabled(cy_id, true))
+    for _ in 0..2 { expect admin.send(Server.moderation.clear_posts(cy_id)) }
+    desk = admin.open_tab("/?shelf=taken_down&order=newest")
+    expect desk.texts(css(".cards .clue")) == ["Solved (4)", "Hinted (4)"]
+    for id in untried {
+      desk.visit("/clues/{id}")
+      expect desk.is_visible("That clue isn't here. It may have been deleted.")
+    }
+
+    for id in [copy hinted, copy solved] { admin.send(Server.moderation.set_taken_down(id, false)) }
+    expect bo.send(Server.solving.page(hinted)).progress?.hints.size == 1
+    expect bo.send(Server.solving.page(solved)).card.rating == 0
+    expect ann.send(Server.solving.page(anns)) == anns_page
   })
 }
 

@@ -1,6 +1,7 @@
 #!/usr/bin/env python3
 """Posts the largest clues that are allowed to the built server, and reads them back after a restart."""
 from built_server import call, server
+from floods import longest_pieces
 
 
 def largest_entry():
@@ -10,18 +11,6 @@ def largest_entry():
     steps.append({"id": 19, "kind": "join", "inputs": list(range(1, 19))})
     steps.append({"id": 20, "kind": "reverse", "inputs": [19], "cue": "é" * 200})
     return {"text": "é" * 200, "answer": " ".join("".join(words)[::-1]), "note": "🧩" * 500, "steps": steps}
-
-
-def longest_pieces():
-    """Each quote has 600 letters. They're joined into two pieces, and one is taken out of the other."""
-    text = "ﬃ" * 200
-    steps = [{"kind": "quote", "cue": text}] * 16 + [
-        {"kind": "join", "inputs": list(range(1, 9))},
-        {"kind": "join", "inputs": list(range(9, 17))},
-        {"kind": "trim", "letters": "outer", "inputs": [18]},
-        {"kind": "take_out", "inputs": [19, 17], "after": 1},
-    ]
-    return {"text": text, "answer": "fi", "steps": [{"id": i + 1, **step} for i, step in enumerate(steps)]}
 
 
 entry = largest_entry()
