@@ -94,7 +94,8 @@ fn Model.act(edit self, person: Person, deed: Deed) -> Bool {
 
 fn Model.clear(edit self, person: Person) {
   @comments.retain(writer => writer != person)
-  if person == @which.author { @is_taken_down = true }
+  if person != @which.author { return }
+  if @tries.is_empty() { @is_deleted = true } else { @is_taken_down = true }
 }
 
 fn Model.make_move(edit self, person: Person, deed: Deed) -> Bool {

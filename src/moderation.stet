@@ -36,6 +36,16 @@ export mutation clear_posts(_: Staff, edit db: State, edit tx: Tx, id: Text) -> 
   claim if succeeds and not result { a_comment_went(db, old db) or a_clue_came_down(db, old db) }
   claim only_her_comments_went(db, old db, id) and only_her_clues_came_down(db, old db, id)
 
+  // A clue of hers takes up room afterward just if it holds someone else's work.
+  claim if succeeds and result {
+    every clue_id: Text {
+      if (old db).clues.row(clue_id)?.author_id == id {
+        db.clues.has(clue_id) == is_tried(old db, clue_id)
+          and db.solutions.has(clue_id) == is_tried(old db, clue_id)
+      }
+    }
+  }
+
   // No result or rating changes, and nobody gains the right to an answer or a comment.
   claim identical(db, State { ..old db, clues: db.clues, comments: db.comments })
   claim every user_id: Text {
@@ -103,6 +113,10 @@ fn take_down_clues(edit db: State, member_id: Str, limit: Size) -> Bool {
 }
 
 // ## What the claims mean
+
+spec fn is_tried(db: State, clue_id: Str) -> Bool {
+  any solver_id: Text { db.attempts.row((clue_id, solver_id)) is not none }
+}
 
 spec fn has_no_comments(db: State, member_id: Str) -> Bool {
   every key: (Text, Text) { db.comments.row(key)?.owner != member_id }
