@@ -17,7 +17,7 @@ None.
 11. A solver counts once toward each wrong answer.
 12. No new comment leaves its writer with more than 50 on that clue, even if two are sent at once.
 13. A comment is removed only by its writer, its clue's author or staff.
-14. Deleting a comment or clearing a member changes no result or rating, and shows nobody an answer or a comment that she hasn't earned.
+14. Deleting a comment or clearing a member changes no result or rating, and shows nobody an answer or a comment that she hasn't earned. A clue that someone has tried is never deleted.
 15. Every letter that a Quote, Pick or Hidden gives is in the posted clue, in that order.
 16. Until a solver has finished, no hint shows her the answer by striking out or singling out letters, or has a cue that spells it.
 17. A search finds, once each, all the clues on the shelf that it matches by their words and authors alone. Matching answers only adds to those, and doesn't change their order.
@@ -54,7 +54,7 @@ None.
 - **Ratings.** A rating is the mean score, and is shown from the first result. Its author sees it marked as early until the third. The levels are Gentle, Moderate, Tricky, Tough and Fiendish, and begin at 0, 20, 40, 60 and 80.
 - **Wrong answers.** The author sees the ten that most solvers gave, without names. Those who are still trying count.
 - **Comments** show how their writer did on the clue. They can't be edited. A member may have 50 on one clue, and so may its author. One more is refused and stays in its box, and deleting one makes room. Those that were saved before there was a limit stay, even above it.
-- **Clearing a member's posts** asks first. It deletes her comments on every clue, even one that's closed or taken down, and takes down all her clues. Whoever does it needn't have finished them. Attempts and other people's comments stay. Doing it twice is no error, and enabling her brings nothing back, though staff can restore each clue. Up to 5,000 comments and 1,000 clues go all at once. More go in batches, so if the page is closed before it says that it's done, press the button again.
+- **Clearing a member's posts** asks first. It deletes her comments on every clue, and her clues that nobody has tried, even those that are closed or taken down. It takes down her other clues. A hint, a guess or a give-up counts as trying. Whoever clears her needn't have finished any. Attempts and other people's comments stay. Doing it twice is no error, and enabling her brings nothing back, though staff can restore each clue that was taken down. The question says that what's deleted can't be restored. Up to 5,000 comments and 1,000 clues go all at once. More go in batches, comments first, so if the page is closed before it says that it's done, press the button again.
 - **The board** leaves out a member's own clues, and begins with the least tested.
 - **A search** finds the clues on the open shelf that every one of its words matches, and reads only its first 200 bytes. Each word may match the clue's words, its author's name or, if she has finished the clue, its answer. The shelves' counts ignore the search.
 - **A word matches an answer** if, read as a guess is, its letters are an unbroken run of the answer's, even across a space or a hyphen. One with no letters, or with a character that a guess can't have, matches none. A found clue's card shows its answer, in capitals without accents and with its spaces and hyphens, just when some word matches that answer, even if the word is in the clue too.

@@ -11,7 +11,7 @@ It needs no settings to start, and Node 22.15 or later to develop. Anyone can jo
 ## Its limits
 - **One account is taken to be one person.** Anyone can get a second, even from the same mailbox by adding +1 to the address. With it she can give up on a clue to see its answer and comments early, rate a clue again or rate her own, or come back after she's been disabled.
 - **Names needn't be unique,** so one member can pass for another, or for "Admin". Only the Author badge and the staff's list of addresses tell them apart.
-- **There's no limit on clues.** Each slows the board a little, even once it's taken down, and 50,000 take it 0.3 seconds. A script can fill the server's memory with them, which makes the board fail. Clearing its posts takes those clues down, but doesn't give that memory back.
+- **There's no limit on clues.** Each slows the board a little, even once it's taken down, and 50,000 take it 0.3 seconds. A script can fill the server's memory with them, which makes the board fail. Clearing its posts gives back the memory of those that nobody has tried. One that has been tried stays, even if that was from the flooder's second account.
 
 ## What's proved, and what's only tested
 
@@ -53,7 +53,7 @@ The compiler checks that only four functions can open a saved solution or commen
 - a posted clue's words and solution stay as they are
 - a clue's pattern and number of steps stay those of its solution, and an attempt's number of steps stays its clue's
 - hints go up one at a time, no hint or guess is taken back, and no solver has the same wrong guess twice
-- only the people whom NOTES.md names can close, delete or take down a clue
+- only the people whom NOTES.md names can close, delete or take down a clue, and one that someone has tried is never deleted
 - only a clue's author and its finishers add comments, and no new comment leaves its writer with more than 50 on that clue
 - only a comment's writer, its clue's author or staff remove it.
 
@@ -61,10 +61,10 @@ The compiler checks that only four functions can open a saved solution or commen
 
 **Clearing a member's posts.** It's proved that:
 - it works just for a disabled member, and just for staff who outrank her, or for another admin if she's one
-- each call either leaves none of her comments and none of her clues up, or else clears some and says that there's more to do
-- it changes nothing but her comments and whether her clues are taken down, so every result and rating stays, and nobody earns an answer or a comment.
+- each call either leaves none of her comments, none of her untried clues and none of her other clues up, or else clears some and says that there's more to do
+- it only deletes her comments and her untried clues, with their solutions, and takes down her other clues. So every result and rating stays, and nobody earns an answer or a comment.
 
-Only tested: that those are the people who could enable her, that the page calls until it's done, that it works on a server whose memory is full, and that 40,000 long comments and 10,000 clues go in under a second.
+Only tested: that those are the people who could enable her, that the page calls until it's done, that it works on a server whose memory is full and gives the room back, and that 40,000 long comments and 10,000 clues go in under a second.
 
 **Checked as it runs.** Only staff can set someone else's name, which is checked at each change. Rows that another build saved are outside the proofs, so a build that starts on them checks their solutions, patterns, step counts, wrong guesses and totals.
 

@@ -49,7 +49,7 @@ with tempfile.TemporaryDirectory() as old, tempfile.TemporaryDirectory() as scra
 
         use_build_of(project)
         with server(log):
-            assert clear("cy") == 10
+            assert clear("cy") == 17
             assert clear("di") == 11
             assert clear("ed") == 80
 
@@ -58,4 +58,4 @@ with tempfile.TemporaryDirectory() as old, tempfile.TemporaryDirectory() as scra
             card = call("solving/page", id=clue_id)["card"]
             assert (card["rating"], card["results"]) == (0, 3)
             board = call("board/list")
-            assert (board["waiting"], board["taken_down"]) == (0, 90_000)
+            assert (board["waiting"], board["taken_down"]) == (0, 0)

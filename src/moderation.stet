@@ -21,8 +21,8 @@ export mutation set_taken_down(staff: Staff, edit db: State, id: Text, is_taken_
 const comments_per_call = 5_000
 const clues_per_call = 1_000
 
-// Deletes a disabled member's comments, and takes down her clues. Returns whether it has finished.
-// If not, call it again.
+// Deletes a disabled member's comments and her untried clues, and takes down her other clues.
+// Returns whether it has finished. If not, call it again.
 export mutation clear_posts(_: Staff, edit db: State, edit tx: Tx, id: Text) -> Bool {
   claim succeeds
     == ((old tx).members.get(id) is some(member)
@@ -33,32 +33,47 @@ export mutation clear_posts(_: Staff, edit db: State, edit tx: Tx, id: Text) -> 
 
   // Each call finishes the job or gets further with it, and touches nobody else's posts.
   claim if succeeds and result { has_no_comments(db, id) and has_no_clues_up(db, id) }
-  claim if succeeds and not result { a_comment_went(db, old db) or a_clue_came_down(db, old db) }
-  claim only_her_comments_went(db, old db, id) and only_her_clues_came_down(db, old db, id)
+  claim if succeeds and not result { a_comment_went(db, old db) or a_clue_was_cleared(db, old db) }
+  claim only_her_comments_went(db, old db, id) and only_her_clues_were_cleared(db, old db, id)
 
   // A clue of hers takes up room afterward just if it holds someone else's work.
   claim if succeeds and result {
     every clue_id: Text {
       if (old db).clues.row(clue_id)?.author_id == id {
         db.clues.has(clue_id) == is_tried(old db, clue_id)
-          and db.solutions.has(clue_id) == is_tried(old db, clue_id)
+          and (is_tried(old db, clue_id) or not db.solutions.has(clue_id))
       }
     }
   }
 
-  // No result or rating changes, and nobody gains the right to an answer or a comment.
-  claim identical(db, State { ..old db, clues: db.clues, comments: db.comments })
+  // No call deletes a clue that someone has tried, or leaves her comments on one that has gone.
+  claim every clue_id: Text {
+    if (old db).clues.has(clue_id) and not db.clues.has(clue_id) {
+      not is_tried(old db, clue_id) and has_no_comments(db, id)
+    }
+  }
+
+  // No result or rating changes. Nobody gains the right to an answer or a comment, or loses it
+  // while the clue is there.
+  claim identical(db, State {
+    ..old db,
+    clues: db.clues,
+    solutions: db.solutions,
+    comments: db.comments,
+  })
+
   claim every user_id: Text {
     every clue_id: Text {
       access.has_earned_spoilers(db, user_id, clue_id)
-        == access.has_earned_spoilers(old db, user_id, clue_id)
+          == access.has_earned_spoilers(old db, user_id, clue_id)
+        or (user_id == id and not db.clues.has(clue_id) and (old db).clues.has(clue_id))
     }
   }
 
   access.check_may_clear(tx, id)
-  are_comments_gone = delete_comments(edit db, id, comments_per_call)
-  are_clues_down = take_down_clues(edit db, id, clues_per_call)
-  are_comments_gone and are_clues_down
+
+  // Only she can have commented on her untried clues, so in this order they have no comments left.
+  delete_comments(edit db, id, comments_per_call) and clear_clues(edit db, id, clues_per_call)
 }
 
 // Returns whether that was all of them.
@@ -85,28 +100,35 @@ fn delete_comments(edit db: State, member_id: Str, limit: Size) -> Bool {
 }
 
 // Returns whether that was all of them.
-fn take_down_clues(edit db: State, member_id: Str, limit: Size) -> Bool {
+fn clear_clues(edit db: State, member_id: Str, limit: Size) -> Bool {
   claim if result {
-    has_no_clues_up(db, member_id)
+    every id: Text { is_cleared(db, member_id, id) }
   } else {
-    limit == 0 or a_clue_came_down(db, old db)
+    limit == 0 or a_clue_was_cleared(db, old db)
   }
 
-  claim only_her_clues_came_down(db, old db, member_id)
-  claim identical(db, State { ..old db, clues: db.clues })
+  claim only_her_clues_were_cleared(db, old db, member_id)
+  claim identical(db, State { ..old db, clues: db.clues, solutions: db.solutions })
 
-  var taken_down = 0
+  var cleared = 0
   ids = db.clues.all_with_key(it => it.author, member_id).keys()
   for done, id in ids {
-    invariant only_her_clues_came_down(db, old db, member_id)
-    invariant taken_down == 0 or a_clue_came_down(db, old db)
-    invariant every i in 0..done { db.clues.row(ids[i])?.is_taken_down == true }
+    invariant only_her_clues_were_cleared(db, old db, member_id)
+    invariant cleared == 0 or a_clue_was_cleared(db, old db)
+    invariant every i in 0..done { is_cleared(db, member_id, ids[i]) }
 
     clue = db.clues.get(id) else panic("the index found it")
-    if clue.is_taken_down { continue }
-    if taken_down == limit { return false }
-    db.clues.put(id, Clue { ..clue, is_taken_down: true })
-    taken_down += 1
+    is_untried = db.attempts.count_under(id) == 0
+    if clue.is_taken_down and not is_untried { continue }
+    if cleared == limit { return false }
+    if is_untried {
+      db.clues.remove(id)
+      db.solutions.remove(id)
+    } else {
+      db.clues.put(id, Clue { ..clue, is_taken_down: true })
+    }
+
+    cleared += 1
   }
 
   true
@@ -128,15 +150,21 @@ spec fn has_no_clues_up(db: State, member_id: Str) -> Bool {
   }
 }
 
+spec fn is_cleared(db: State, member_id: Str, id: Str) -> Bool {
+  clue = db.clues.row(id) else return true
+  clue.author_id != member_id or (clue.is_taken_down and is_tried(db, id))
+}
+
 spec fn a_comment_went(db: State, before: State) -> Bool {
   any key: (Text, Text) {
     before.comments.row(key) is not none and db.comments.row(key) is none
   }
 }
 
-spec fn a_clue_came_down(db: State, before: State) -> Bool {
+spec fn a_clue_was_cleared(db: State, before: State) -> Bool {
   any id: Text {
-    before.clues.row(id)?.is_taken_down == false and db.clues.row(id)?.is_taken_down == true
+    (before.clues.has(id) and not db.clues.has(id))
+      or (before.clues.row(id)?.is_taken_down == false and db.clues.row(id)?.is_taken_down == true)
   }
 }
 
@@ -147,11 +175,21 @@ spec fn only_her_comments_went(db: State, before: State, member_id: Str) -> Bool
   }
 }
 
-spec fn only_her_clues_came_down(db: State, before: State, member_id: Str) -> Bool {
+spec fn only_her_clues_were_cleared(db: State, before: State, member_id: Str) -> Bool {
   every id: Text {
-    identical(db.clues.row(id), before.clues.row(id))
+    is_untouched(db, before, id)
       or (before.clues.row(id) is some(clue)
         and clue.author_id == member_id
-        and db.clues.row(id) == Clue { ..clue, is_taken_down: true })
+        and if is_tried(before, id) {
+          db.clues.row(id) == Clue { ..clue, is_taken_down: true }
+            and identical(db.solutions.row(id), before.solutions.row(id))
+        } else {
+          not db.clues.has(id) and not db.solutions.has(id)
+        })
   }
+}
+
+spec fn is_untouched(db: State, before: State, id: Str) -> Bool {
+  identical(db.clues.row(id), before.clues.row(id))
+    and identical(db.solutions.row(id), before.solutions.row(id))
 }

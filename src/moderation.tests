@@ -72,7 +72,7 @@ test "staff can't begin a closed clue, even while it's taken down" with scenario
 data Flood { ann: TestClient, bo: TestClient, sam: TestClient, id: Text, clues_by_cy: List<Text> }
 
 // Bo has solved Ann's clue and commented. Cy has missed, given up, commented three times and posted
-// two clues. Ann has closed hers, and Sam has made no move.
+// two clues. Ann has taken a hint on the first, and has closed her own. Sam has made no move.
 fn flooded() -> Flood {
   (ann, id) = posted(entry: carpet())
   (bo, cy) = (tester("bo", id, guesses: ["carpet"]), tester("cy", id, guesses: ["carpal"]))
@@ -80,6 +80,7 @@ fn flooded() -> Flood {
   cy.send(Server.solving.give_up(id))
   add_comments(cy, id, 3)
   clues_by_cy = [post_star(cy, "Spam"), post_star(cy, "More spam")]
+  ann.send(Server.solving.uncover(clues_by_cy[0], 1))
   ann.send(Server.clues.set_closed(id, true))
   Flood { ann, bo, sam: invited("sam", :staff).0, id, clues_by_cy }
 }
@@ -100,6 +101,7 @@ test "staff clear a disabled member's posts, and neither see a spoiler nor chang
     desk.click("Disable cy@example.com")
     desk.click("Clear posts by cy@example.com")
     expect desk.has_text(role(:dialog), "deletes all their comments")
+    expect desk.has_text(role(:dialog), "The deleted clues and comments can't be restored.")
     desk.click("Cancel")
     expect comments_on(id, ann).size == 4 and waiting_for(bo) == ["More spam", "Spam"]
 
@@ -178,6 +180,8 @@ test "clearing twice is no error, and enabling her brings nothing back" with sce
     expect signed_in("cy").send(Server.solving.page(id)).progress?.wrong_guesses == ["CARPAL"]
 
     sam.send(Server.moderation.set_taken_down(clues_by_cy[0], false))
+    expect sam.send(Server.moderation.set_taken_down(clues_by_cy[1], false)) fails e
+      and e.kind is :not_found
     expect waiting_for(bo) == ["Spam"]
   })
 }
@@ -220,6 +224,30 @@ test "posts that race with being disabled and cleared aren't left behind" with s
       })
 
       expect comments_on(id, ann).is_empty() and waiting_for(ann).is_empty()
+    })
+  })
+}
+
+test "a first move that races with clearing either keeps its clue or is refused" with scenarios {
+  play(() => {
+    Flood { bo, sam, clues_by_cy, .. } = flooded()
+    (id, cy_id) = (copy clues_by_cy[1], id_of(sam, "cy"))
+    sam.send(Server.people.set_disabled(cy_id, true))
+    simulate(only: [], () => {
+      statuses = tasks.map_index(2, i => {
+        if i == 0 {
+          sam.post_call(Server.moderation.clear_posts(cy_id)).status()
+        } else {
+          bo.post_call(Server.solving.give_up(id)).status()
+        }
+      })
+
+      if statuses == [200, 200] {
+        card = sam.send(Server.solving.page(id)).card
+        expect card.is_taken_down and card.rating == 100
+      } else {
+        expect statuses == [200, 404] and sam.post_call(Server.solving.page(id)).status() == 404
+      }
     })
   })
 }

@@ -1,6 +1,7 @@
 // The tests behind `State.rules` and `State.invariants`. Each looks only at the rows that differ
 // between `before` and `after`.
 import server/private_rows
+import server/saved_state { Tx }
 import ../share/answers
 import ../share/ratings { Tally }
 import ./access
@@ -26,12 +27,18 @@ pub fn clues_are_fixed(before: State, after: State) -> Bool {
     )
 }
 
-pub fn authors_manage_clues(before: State, after: State, user_id: Str) -> Bool {
+pub fn authors_close_clues(before: State, after: State, user_id: Str) -> Bool {
+  after.clues.all_changes(before.clues, (_, old_clue, new_clue) => {
+    (some(previous), some(current)) = (old_clue, new_clue) else return true
+    previous.author_id == user_id or current.is_closed == previous.is_closed
+  })
+}
+
+pub fn only_untried_clues_go(before: State, after: State, tx: Tx) -> Bool {
   after.clues.all_changes(before.clues, (id, old_clue, new_clue) => {
-    previous = old_clue else return true
-    is_author = previous.author_id == user_id
-    current = new_clue else return is_author and before.attempts.count_under(id) == 0
-    is_author or current.is_closed == previous.is_closed
+    (some(deleted), none) = (old_clue, new_clue) else return true
+    is_clearing = tx.role >= Role.staff.rank() and tx.members.get(deleted.author_id)?.disabled == true
+    (deleted.author_id == tx.user_id or is_clearing) and before.attempts.count_under(id) == 0
   })
 }
 

@@ -104,11 +104,17 @@ pub State is saved_state.Stored {
     fixed_clues = tx.keeps_rule("a posted clue never changes", rules.clues_are_fixed(before, after))
     proved require fixed_clues
 
-    managed_clues = tx.keeps_rule(
-      "only its author closes a clue, or deletes it while it's untried",
-      rules.authors_manage_clues(before, after, tx.user_id),
+    closed_clues = tx.keeps_rule(
+      "only its author closes a clue or reopens it",
+      rules.authors_close_clues(before, after, tx.user_id),
     )
-    proved require managed_clues
+    proved require closed_clues
+
+    deleted_clues = tx.keeps_rule(
+      "a clue is deleted only while it's untried, by its author or, if she's disabled, by staff",
+      rules.only_untried_clues_go(before, after, tx),
+    )
+    proved require deleted_clues
 
     moderated = tx.keeps_rule(
       "only staff take a clue down or restore it",

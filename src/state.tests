@@ -205,7 +205,7 @@ test "only its writer, its clue's author or staff can remove a comment" {
     .contains("can remove a comment")
 }
 
-test "only its author closes a clue, or deletes it while it's untried" {
+test "only its author closes a clue, or deletes it while it's untried and she isn't disabled" {
   closer = each("ann", "bo")
   closing =
     broken_by(closer, :admin, db => { _ = db.clues.update("1", clue => clue.is_closed = true) })

@@ -29,6 +29,11 @@ def repeat(times, send):
         return list(pool.map(lambda _: send(), range(times)))
 
 
+def give_up_on(clue_ids):
+    with ThreadPoolExecutor(8) as pool:
+        list(pool.map(lambda clue_id: call("solving/give_up", id=clue_id), clue_ids))
+
+
 def clear(name):
     """Has the admin disable her and clear her posts, as the page does. Returns how many calls it took."""
     sign_in("admin")

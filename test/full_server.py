@@ -3,8 +3,8 @@
 import os
 import urllib.error
 
-from built_server import call, join, server
-from floods import clear, post_clue, repeat
+from built_server import call, join, server, sign_in
+from floods import clear, give_up_on, post_clue, repeat
 
 
 def fill(clue_ids):
@@ -18,8 +18,12 @@ def fill(clue_ids):
 os.environ["STET_MEMORY"] = "300M"
 with open("server.log", "w") as log, server(log):
     join("cy", log)
-    fill(repeat(10_000, post_clue))
+    clue_ids = repeat(10_000, post_clue)
+    sign_in("admin")
+    give_up_on(clue_ids[:2_000])
+    sign_in("cy")
+    fill(clue_ids)
     clear("cy")
     board = call("board/list")
-    assert (board["waiting"], board["taken_down"]) == (0, 10_000)
+    assert (board["waiting"], board["taken_down"]) == (0, 2_000)
     post_clue()

@@ -93,7 +93,7 @@ action clear_posts(person: Person) {
 
   is_sure = await dialog.confirm(
     "Clear the posts of {person.name} ({person.email})?",
-    detail: "This deletes all their comments on every clue for good, and takes down all their clues. Results and ratings stay. Enabling them brings nothing back, but staff can restore each clue.",
+    detail: "This deletes all their comments on every clue, and their clues that nobody has tried. The deleted clues and comments can't be restored. Their other clues are taken down, and staff can restore each of those. Results and ratings stay, and enabling them brings nothing back.",
     accept: "Clear posts",
     is_destructive: true,
   )
