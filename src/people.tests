@@ -1,6 +1,6 @@
 import tasks
 import test_tabs { css, open_tab }
-import server/scenarios { TestClient, anonymous, checkpoint }
+import server/scenarios { TestClient, anonymous, checkpoint, kill, start }
 import ./account { joined, mailed_code, signed_in }
 import ./main { play }
 import ./people
@@ -17,9 +17,23 @@ pub fn invited(name: Str, role: Role = :member) -> (TestClient, Text) {
 
 // Has the admin invite someone who doesn't accept. Returns their id, and the code in their link.
 pub fn pending(name: Str, role: Role = :member) -> (Text, Text) {
-  (admin, since) = (signed_in("admin"), checkpoint())
-  admin.send(Server.people.invite(name, "{name}@example.com", role))
-  (id_of(admin, name), mailed_code(name, since))
+  admin = signed_in("admin")
+  code = invite_as(admin, name, role)
+  (id_of(admin, name), code)
+}
+
+// Returns the code in their link.
+pub fn invite_as(sender: TestClient, name: Str, role: Role = :member) -> Text {
+  since = checkpoint()
+  sender.send(Server.people.invite(name, "{name}@example.com", role))
+  mailed_code(name, since)
+}
+
+// Follows an invitation's link, and returns whether that worked.
+pub fn accepts(code: Str) -> Bool {
+  status = anonymous().post_call(Server.reset.set_password(code, "a-password")).status()
+  expect status is 200 | 403
+  status == 200
 }
 
 pub fn id_of(staff: TestClient, name: Str) -> Text {
@@ -119,5 +133,45 @@ test "of accepting an invitation and withdrawing it at once, just one works" wit
       expect worked[0] != worked[1]
       expect names(admin) == if worked[0] { ["Admin", "ann"] } else { ["Admin"] }
     })
+  })
+}
+
+// ## An invitation's sender
+
+test "disabling someone withdraws the open invitations that she was the last to send"
+    with scenarios, test_tabs {
+  play(() => {
+    ((al, al_id), admin) = (invited("al", :admin), signed_in("admin"))
+    (di, ed) = (invite_as(al, "di", :admin), invite_as(al, "ed"))
+    expect accepts(invite_as(al, "flo"))
+    _ = invite_as(al, "gus")
+    gus = invite_as(admin, "gus")
+    kill()
+    start([])
+
+    office = admin.open_tab("/people")
+    office.click("Disable al@example.com")
+    expect office.texts(css(".member")) == [
+      "Admin (admin@example.com) admin",
+      "al (al@example.com) admin, disabled",
+      "flo (flo@example.com) member",
+      "gus (gus@example.com) member, invited",
+    ]
+    expect not accepts(di) and not accepts(ed)
+    admin.send(Server.people.set_disabled(al_id, false))
+    expect not accepts(di) and not accepts(ed)
+
+    expect signed_in("flo").send(Server.account.my_name()) == "flo"
+    expect accepts(gus) and accepts(invite_as(admin, "di"))
+  })
+}
+
+test "lowering someone's role withdraws her invitations, and raising it doesn't" with scenarios {
+  play(() => {
+    ((al, al_id), (sam, sam_id)) = (invited("al", :admin), invited("sam", :staff))
+    (di, ed, admin) = (invite_as(al, "di", :admin), invite_as(sam, "ed"), signed_in("admin"))
+    admin.send(Server.people.set_role(al_id, :staff))
+    admin.send(Server.people.set_role(sam_id, :admin))
+    expect not accepts(di) and accepts(ed)
   })
 }
