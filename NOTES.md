@@ -22,6 +22,7 @@ None.
 16. Until a solver has finished, no hint shows her the answer by striking out or singling out letters, or has a cue that spells it.
 17. A search finds, once each, all the clues on the shelf that it matches by their words and authors alone. Matching answers only adds to those, and doesn't change their order.
 18. Searching changes no attempt, result or rating.
+19. An invitation never works once its sender has been disabled or demoted, unless it was sent before senders were recorded.
 
 ## Who may do what
 - **A visitor** can join or sign in, and sees no clues.
@@ -33,6 +34,7 @@ None.
 
 ## Other rules
 - **Accounts.** Each counts as one person. Two members may have the same name, and a member may post any number of clues.
+- **Invitations.** One belongs to whoever last sent it, even if someone else has since changed its role. Disabling her, or lowering her role, withdraws all of hers that haven't been accepted. Those invitees leave People, and can be invited afresh. Enabling or promoting her brings none back.
 - **Letters.** Case, accents, apostrophes and `. , ! ?` are ignored in answers, recipes and guesses, and so are spaces and hyphens when they're compared. A digit or a letter of another alphabet is refused.
 - **Sizes.** An answer has up to 50 letters, a recipe 20 steps, a clue 200 characters, an author's note 500 and a comment 2,000. The letters that she types for a Word, a Scramble or a Hidden are also limited to 50, but a Quote or a piece that the app works out may have more.
 - **Recipes.** Each needs a Word or a Quote, and at least one step of wordplay. Every piece but the last is used exactly once. A scramble has to change the order, and an insertion goes between two letters. Reversing a palindrome is allowed.

@@ -11,6 +11,8 @@ It needs no settings to start, and Node 22.15 or later to develop. Anyone can jo
 ## Its limits
 - **One account is taken to be one person.** Anyone can get a second, even from the same mailbox by adding +1 to the address. With it she can give up on a clue to see its answer and comments early, rate a clue again or rate her own, or come back after she's been disabled.
 - **Names needn't be unique,** so one member can pass for another, or for "Admin". Only the Author badge and the staff's list of addresses tell them apart.
+- **Invitations from older builds have no recorded sender,** so they aren't withdrawn when that person is disabled or demoted. Delete any that you don't trust at /people, or send them again.
+- **A sender's invitations are all withdrawn in the change that disables or demotes her.** That takes 3 seconds for 99,000. A server whose memory is full may refuse it if she has over 1,000, and then nothing changes until it's given more.
 - **There's no limit on clues.** Each slows the board a little, even once it's taken down, and 50,000 take it 0.3 seconds. A script can fill the server's memory with them, which makes the board fail. Clearing its posts gives back the memory of those that nobody has tried. One that has been tried stays, even if that was from the flooder's second account.
 
 ## What's proved, and what's only tested
@@ -66,9 +68,11 @@ The compiler checks that only four functions can open a saved solution or commen
 
 Only tested: that those are the people who could enable her, that the page calls until it's done, that it works on a server whose memory is full and gives the room back, and that 40,000 long comments and 10,000 clues go in under a second.
 
+**Invitations.** It's proved of every change that nobody records an invitation in someone else's name. The compiler checks that only one route disables a member, and that only two set a role. It's only tested that an invitation's sender is recorded, and that disabling or demoting her withdraws just her open ones.
+
 **Checked as it runs.** Only staff can set someone else's name, which is checked at each change. Rows that another build saved are outside the proofs, so a build that starts on them checks their solutions, patterns, step counts, wrong guesses and totals.
 
-**Only tested:** everything in the browser, the colors that trace letters to their words, accounts and invitations, and what happens in a race, a crash or a bad network. src/model.tests also compares the server with a plain model of the rules, on generated actions, and share/recipe_model.tests and src/search_model.tests do the same for recipes, hints and searches.
+**Only tested:** everything in the browser, the colors that trace letters to their words, accounts, and what happens in a race, a crash or a bad network. src/model.tests also compares the server with a plain model of the rules, on generated actions, and share/recipe_model.tests, src/search_model.tests and src/invitation_model.tests do the same for recipes, hints, searches and invitations.
 
 The proofs take Stet's store and sign-in on trust, and say nothing of a call that panics, which saves nothing.
 
@@ -76,7 +80,7 @@ The proofs take Stet's store and sign-in on trust, and say nothing of a call tha
 - share/ runs on both sides. Start at recipes.stet, which says what a recipe means.
 - src/ is the server. state.stet has the data and names its rules, access.stet says who may see and do what, and secrecy.stet has the proofs that replies keep secrets.
 - site/ is the page, which starts in site/src/app.stet.
-- The .tests files are the tests. `stet test --scripts` also runs the built server, on the largest clues, the longest searches, older builds' clues and comments, and floods to clear, which needs Python 3 and Chromium.
+- The .tests files are the tests. `stet test --scripts` also runs the built server, on the largest clues, the longest searches, older builds' clues, comments and invitations, and floods to clear, which needs Python 3 and Chromium.
 - `stet test src/clues.tests --browser` also checks that a long Quote fits a phone, and `stet test src/board.tests --browser` that the search box and a long answer do.
 - slow/old_flood.py floods an older build, and has this one clear that away. It takes three minutes, so run it by hand.
 
@@ -85,7 +89,7 @@ The page uses Stet's look, data tables, pagination, tabs, dialogs, toasts, draft
 ## Putting it online
 Stet's pages are experimental.
 
-After changing a saved type, run `stet accept`. Back up before you deploy, since a build that has only five kinds of step can't read this one's data. For a hosting service, run `stet release --verify --target x86_64-linux-gnu` and then `stet deploy docker`, which adds a Dockerfile and out/backup. Ship everything in out/, and give it these settings. `stet doc DEPLOY BACKUPS` has the rest.
+After changing a saved type, run `stet accept`. Back up before you deploy, since a build that doesn't record invitations' senders refuses this one's data. For a hosting service, run `stet release --verify --target x86_64-linux-gnu` and then `stet deploy docker`, which adds a Dockerfile and out/backup. Ship everything in out/, and give it these settings. `stet doc DEPLOY BACKUPS` has the rest.
 - HOST=0.0.0.0 serves other machines, and PORT is 8080 by default. HOSTS lists the names that people call it by, separated by commas, such as notes.example.com or a router's nas.lan or nas.fritz.box. The server refuses any other, apart from an address or a local name such as localhost.
 - STET_BEHIND_PROXY=https says that a proxy in front of it handles TLS. With no proxy, as on a local network, set it to `none`. Passwords and cookies then travel unencrypted.
 - DATA is the folder that it saves in, which has to be on a disk that lasts. After the first start, set DATA_THERE=1, so that it won't start empty if that disk is missing. Back it up with `out/backup --from FOLDER --to NEW_FOLDER`, and never with cp.

@@ -10,6 +10,7 @@ import server/compression
 import server/config
 import server/earlier_pages
 import server/http
+import server/members
 import server/private_rows
 import server/saved_state
 import ./access
@@ -26,6 +27,11 @@ claim never uses private_rows.read_as except [
   access.attempt_after_guess,
   state.State.invariants,
 ]
+
+// The first two withdraw the invitations of someone who is removed or demoted. The third sets only
+// an invitee's role, and she has sent none.
+claim never uses members.disable except [people.set_disabled]
+claim never uses members.set_role except [people.set_role, people.Invitation.save]
 
 fn main() {
   system.private_file_modes()  // so that this machine's other users can't read what it saves

@@ -1,5 +1,5 @@
 import tasks
-import test_tabs { css, open_tab }
+import test_tabs { css, open_tab, wait }
 import server/scenarios { TestClient, anonymous, checkpoint, kill, start }
 import ./account { joined, mailed_code, signed_in }
 import ./main { play }
@@ -31,9 +31,9 @@ pub fn invite_as(sender: TestClient, name: Str, role: Role = :member) -> Text {
 
 // Follows an invitation's link, and returns whether that worked.
 pub fn accepts(code: Str) -> Bool {
-  status = anonymous().post_call(Server.reset.set_password(code, "a-password")).status()
-  expect status is 200 | 403
-  status == 200
+  reply = anonymous().post_call(Server.reset.set_password(code, "a-password"))
+  expect reply.status() == 200 or reply.contains("This link has been used or has expired.")
+  reply.status() == 200
 }
 
 pub fn id_of(staff: TestClient, name: Str) -> Text {
@@ -173,5 +173,63 @@ test "lowering someone's role withdraws her invitations, and raising it doesn't"
     admin.send(Server.people.set_role(al_id, :staff))
     admin.send(Server.people.set_role(sam_id, :admin))
     expect not accepts(di) and accepts(ed)
+  })
+}
+
+test "an invitation that races with its sender's removal is withdrawn, unless it was accepted first"
+    with scenarios {
+  play(() => {
+    ((al, al_id), admin) = (invited("al", :admin), signed_in("admin"))
+    (code, is_demotion) = (invite_as(al, "di", :admin), each(true, false))
+    simulate(only: [], () => {
+      worked = tasks.map_index(3, i => {
+        reply = match i {
+          0 => anonymous().post_call(Server.reset.set_password(code, "a-password"))
+          1 => al.post_call(Server.people.invite("ed", "ed@example.com", :admin))
+          _ if is_demotion => admin.post_call(Server.people.set_role(al_id, :staff))
+          else => admin.post_call(Server.people.set_disabled(al_id, true))
+        }
+
+        reply.status() == 200
+      })
+
+      expect worked[2] and not accepts(code)
+      expect names(admin) == if worked[0] { ["Admin", "al", "di"] } else { ["Admin", "al"] }
+    })
+  })
+}
+
+test "a removal and its withdrawals are saved together, even if the server crashes or its disk fails"
+    with scenarios {
+  play(() => {
+    ((al, al_id), admin) = (invited("al", :admin), signed_in("admin"))
+    code = invite_as(al, "di", :admin)
+    reply = simulate(() => admin.post_call(Server.people.set_disabled(al_id, true)))
+    is_disabled = admin.send(Server.people.list()).any(person => person.is_disabled)
+    expect accepts(code) != is_disabled and (is_disabled or reply.end is not :status(200))
+  })
+}
+
+test "someone who has accepted can disable the admin who invited her" with scenarios {
+  play(() => {
+    (al, al_id) = invited("al", :admin)
+    expect accepts(invite_as(al, "di", :admin))
+    signed_in("di").send(Server.people.set_disabled(al_id, true))
+    expect names(signed_in("di")) == ["Admin", "al", "di"]
+  })
+}
+
+test "an invitee who is disabled, or has asked for another link, is withdrawn too"
+    with scenarios, test_tabs {
+  play(() => {
+    ((al, al_id), admin) = (invited("al", :admin), signed_in("admin"))
+    _ = (invite_as(al, "di", :admin), invite_as(al, "ed", :admin))
+    admin.send(Server.people.set_disabled(id_of(admin, "di"), true))
+    wait(1h)
+    since = checkpoint()
+    anonymous().send(Server.reset.send_link("ed@example.com"))
+    code = mailed_code("ed", since)
+    admin.send(Server.people.set_disabled(al_id, true))
+    expect names(admin) == ["Admin", "al"] and not accepts(code)
   })
 }

@@ -9,6 +9,12 @@ import ./attempts { Attempt }
 import ./roles { Role }
 import ./state { Clue, State }
 
+// ## People
+
+pub fn invitations_are_own(before: State, after: State, user_id: Str) -> Bool {
+  after.inviters.all_new_values(before.inviters, sender_id => sender_id, id => id == user_id)
+}
+
 // ## Clues
 
 pub fn clues_are_own(before: State, after: State, user_id: Str) -> Bool {
@@ -37,7 +43,8 @@ pub fn authors_close_clues(before: State, after: State, user_id: Str) -> Bool {
 pub fn only_untried_clues_go(before: State, after: State, tx: Tx) -> Bool {
   after.clues.all_changes(before.clues, (id, old_clue, new_clue) => {
     (some(deleted), none) = (old_clue, new_clue) else return true
-    is_clearing = tx.role >= Role.staff.rank() and tx.members.get(deleted.author_id)?.disabled == true
+    is_clearing =
+      tx.role >= Role.staff.rank() and tx.members.get(deleted.author_id)?.disabled == true
     (deleted.author_id == tx.user_id or is_clearing) and before.attempts.count_under(id) == 0
   })
 }

@@ -45,9 +45,19 @@ pub CommentIndexes is store.Indexes<(Text, Text), Private<Comment>> {
   }
 }
 
+pub data InviterIndexes { sender: store.Index<Text> }
+
+pub InviterIndexes is store.Indexes<Text, Text> {
+  fn add_keys(edit self, _invitee_id: Text, sender_id: Text) { @sender.add(sender_id) }
+}
+
 pub type State {
   // By user id. Show these to others, and not email addresses.
   pub names: store.Table<Text, UserName> = store.Table(),
+
+  // By an invitee's id, the id of whoever last invited her. She may have accepted since, and the
+  // invitations of builds before this table have no row.
+  pub inviters: store.Table<Text, Text, store.InMemory, InviterIndexes> = store.Table(),
   pub clues: store.Table<Text, Clue, store.InMemory, ClueIndexes> = store.Table(),  // by id
 
   // By clue id, which is also each row's owner. Only access.stet can look inside.
@@ -87,13 +97,20 @@ pub State is saved_state.Stored {
   // nothing is saved. state.tests breaks each rule on purpose.
   fn rules(before: State, after: State, edit tx: saved_state.Tx) {
     // A new table won't compile until it's listed here. Give it a rule in rules.stet.
-    State { names, clues: _, solutions: _, attempts: _, tallies: _, comments: _ } = after
+    State { names, inviters: _, clues: _, solutions: _, attempts: _, tallies: _, comments: _ } =
+      after
 
     only_own_name = names.all_changes(before.names, (member_id, _, _) => member_id == tx.user_id)
     tx.guard_rule(
       "only staff can set someone else's name",
       only_own_name or tx.role >= Role.staff.rank(),
     )
+
+    own_invitations = tx.keeps_rule(
+      "nobody invites in someone else's name",
+      rules.invitations_are_own(before, after, tx.user_id),
+    )
+    proved require own_invitations
 
     own_clues = tx.keeps_rule(
       "nobody posts a clue in someone else's name",

@@ -58,6 +58,11 @@ test "only staff can set someone else's name" {
   expect broken_by("bo", db => db.names.put("ann", "Ann")).contains("someone else's name")
 }
 
+test "nobody invites in someone else's name" {
+  expect broken_by("al", :admin, db => db.inviters.put("di", "al")) == ""
+  expect broken_by("al", :admin, db => db.inviters.put("di", "sam")).contains("someone else's name")
+}
+
 test "nobody posts a clue in someone else's name" {
   expect broken_by("ann", db => post(edit db, "2", "ann")) == ""
   expect broken_by("bo", db => post(edit db, "2", "ann")).contains("someone else's name")

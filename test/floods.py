@@ -1,5 +1,6 @@
 """Floods the built server and clears it, for the scripts here and in slow/."""
 import time
+import urllib.error
 from concurrent.futures import ThreadPoolExecutor
 
 from built_server import call, sign_in
@@ -29,19 +30,43 @@ def repeat(times, send):
         return list(pool.map(lambda _: send(), range(times)))
 
 
+def post_large_clues(count):
+    entry = {**longest_pieces(), "note": "🧩" * 500}
+    repeat(count, lambda: call("clues/post", entry=entry))
+
+
+def fill_with_large_clues():
+    try:
+        post_large_clues(50_000)
+    except urllib.error.HTTPError as error:
+        assert error.code == 507, error
+    else:
+        raise AssertionError("the server never filled")
+
+
 def give_up_on(clue_ids):
     with ThreadPoolExecutor(8) as pool:
         list(pool.map(lambda clue_id: call("solving/give_up", id=clue_id), clue_ids))
 
 
+def id_of(name):
+    [member] = [person for person in call("people/list") if person["name"] == name]
+    return member["id"]
+
+
+def disable(name):
+    """Later calls are made as the admin."""
+    sign_in("admin")
+    call("people/set_disabled", id=id_of(name), is_disabled=True)
+
+
 def clear(name):
     """Has the admin disable her and clear her posts, as the page does. Returns how many calls it took."""
-    sign_in("admin")
-    [member] = [person for person in call("people/list") if person["name"] == name]
-    call("people/set_disabled", id=member["id"], is_disabled=True)
+    disable(name)
+    member_id = id_of(name)
     start = time.perf_counter()
     for calls in range(1, 100):
-        if call("moderation/clear_posts", id=member["id"]):
+        if call("moderation/clear_posts", id=member_id):
             print(f"Clearing {name} took {time.perf_counter() - start:.2f} s, in {calls} calls.")
             return calls
     raise AssertionError("it never finished")
