@@ -1,0 +1,81 @@
+// Checks that members' names fit wherever they're shown. That takes a real layout, so run it with
+// `stet test src/names.tests --browser`.
+import test_tabs { BrowserTab, browser_only, css }
+import server/scenarios { TestClient, checkpoint }
+import ../share/entries { Entry, planet }
+import ./account { UserName, mailed_code, signed_in }
+import ./clues
+import ./comments
+import ./main { play }
+import ./people { accepts, invited }
+import ./solving
+
+with scenarios, test_tabs
+
+// Her address is cy@example.com.
+fn member_named(name: UserName) -> TestClient {
+  since = checkpoint()
+  signed_in("admin").send(Server.people.invite(name, "cy@example.com", :member))
+  expect accepts(mailed_code("cy", since))
+  signed_in("cy")
+}
+
+// At each width, nothing spills sideways, and each of these controls is whole and uncovered.
+fn check_fits(tab: BrowserTab, controls: [Str]) {
+  for width in [320, 390, 800, 1200] {
+    tab.resize(width, 800)
+    expect not tab.overflows_horizontally(css("html, header, main, .card, li, dialog"))
+    for control in controls {
+      box = tab.bounding_box(control)
+      expect box.x >= 0.0 and box.x + box.width <= F64(width)
+      expect not tab.overflows_horizontally(control)
+
+      // This fails if something else is at that point.
+      for x in [4.0, box.width / 2.0, box.width - 4.0] {
+        tab.point_at(control, x, box.height / 2.0)
+      }
+    }
+  }
+}
+
+// She posts a clue, and solves one of Bo's and comments on it.
+fn check_every_page(name: UserName) {
+  ((bo, _), cy) = (invited("bo"), member_named(name))
+  (his, hers) = (bo.send(Server.clues.post(planet())), cy.send(Server.clues.post(planet())))
+  expect cy.send(Server.solving.guess(his, "planet"))
+  cy.send(Server.comments.add(his, "Neat."))
+
+  tab = bo.open_tab("/")
+  check_fits(tab, ["Sign out"])
+  tab.visit("/clues/{hers}")
+  check_fits(tab, ["Guess", "Give up"])
+  tab.visit("/clues/{his}")
+  check_fits(tab, [css(".thread button"), "Add comment"])
+
+  own = cy.open_tab("/")
+  for address in [
+    Text("/"),
+    "/write",
+    "/mine",
+    "/guide",
+    "/account",
+    "/clues/{hers}",
+    "/clues/{his}",
+  ] {
+    own.visit(address)
+    check_fits(own, ["Sign out", "Your account", "Guide"])
+  }
+
+  check_fits(signed_in("admin").open_tab("/people"), ["Disable cy@example.com"])
+}
+
+test "a long name neither covers a control nor makes a page scroll sideways" {
+  browser_only()
+  set_time_limit(2m)
+  name = each(
+    "W".repeat(100),
+    "Margaret Featherstonehaugh",
+    "margaret.featherstonehaugh.crosswordsociety.example.org",
+  )
+  play(() => check_every_page(name))
+}
