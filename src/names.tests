@@ -2,7 +2,7 @@
 // `stet test src/names.tests --browser`.
 import test_tabs { BrowserTab, browser_only, css }
 import server/scenarios { TestClient, checkpoint }
-import ../share/entries { Entry, planet }
+import ../share/entries { planet }
 import ./account { UserName, mailed_code, signed_in }
 import ./clues
 import ./comments
@@ -38,7 +38,7 @@ fn check_fits(tab: BrowserTab, controls: [Str]) {
   }
 }
 
-// She posts a clue, and solves one of Bo's and comments on it.
+// She posts a clue with a note, solves one of Bo's and comments on it, and is then cleared.
 fn check_every_page(name: UserName) {
   ((bo, _), cy) = (invited("bo"), member_named(name))
   (his, hers) = (bo.send(Server.clues.post(planet())), cy.send(Server.clues.post(planet())))
@@ -49,6 +49,10 @@ fn check_every_page(name: UserName) {
   check_fits(tab, ["Sign out"])
   tab.visit("/clues/{hers}")
   check_fits(tab, ["Guess", "Give up"])
+  bo.send(Server.solving.give_up(hers))
+  tab.reload()
+  expect tab.is_visible(css(".note"))
+  check_fits(tab, ["Add comment"])
   tab.visit("/clues/{his}")
   check_fits(tab, [css(".thread button"), "Add comment"])
 
@@ -66,16 +70,33 @@ fn check_every_page(name: UserName) {
     check_fits(own, ["Sign out", "Your account", "Guide"])
   }
 
-  check_fits(signed_in("admin").open_tab("/people"), ["Disable cy@example.com"])
+  office = signed_in("admin").open_tab("/people")
+  check_fits(office, ["Disable cy@example.com"])
+  office.click("Disable cy@example.com")
+  office.click("Clear posts by cy@example.com")
+  check_fits(office, ["Cancel", css("dialog button", text: "Clear posts")])
+  office.click(css("dialog button", text: "Clear posts"))
+  office.hover("Dismiss")  // so that the toast stays
+  check_fits(office, ["Dismiss"])
 }
 
 test "a long name neither covers a control nor makes a page scroll sideways" {
   browser_only()
-  set_time_limit(2m)
+  set_time_limit(5m)
   name = each(
     "W".repeat(100),
     "Margaret Featherstonehaugh",
     "margaret.featherstonehaugh.crosswordsociety.example.org",
   )
   play(() => check_every_page(name))
+}
+
+test "the longest name of each kind fits everywhere" {
+  browser_only()
+  set_time_limit(10m)
+
+  // Words, lines, emoji, a script with no spaces, one that runs leftward, and a pile of accents.
+  piece = each("Wm ", "W\n", "🧩", "字", "ش", "\u{301}")
+  name = "W{piece.repeat(99 / piece.char_count())}"
+  play(() => check_every_page(UserName.of(name) else panic("it has 100 characters at most")))
 }
