@@ -34,6 +34,7 @@ None.
 
 ## Other rules
 - **Accounts.** Each counts as one person. Two members may have the same name, and a member may post any number of clues.
+- **A name** has up to 100 characters. It wraps wherever it's shown, but is cut short in her own header, and never covers a control or makes a page scroll sideways.
 - **Invitations.** One belongs to whoever last sent it, even if someone else has since changed its role. Disabling her, or lowering her role, withdraws all of hers that haven't been accepted. Those invitees leave People, and can be invited afresh. Enabling or promoting her brings none back.
 - **Letters.** Case, accents, apostrophes and `. , ! ?` are ignored in answers, recipes and guesses, and so are spaces and hyphens when they're compared. A digit or a letter of another alphabet is refused.
 - **Sizes.** An answer has up to 50 letters, a recipe 20 steps, a clue 200 characters, an author's note 500 and a comment 2,000. The letters that she types for a Word, a Scramble or a Hidden are also limited to 50, but a Quote or a piece that the app works out may have more.

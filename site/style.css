@@ -42,7 +42,14 @@ h1.clue { font-size: clamp(1.45rem, 4.5vw, 2rem); line-height: 1.35 }
 
 .logo { width: 1.6rem; height: 1.6rem; flex: none }
 .brand { font-family: var(--font-heading); font-size: 1.2rem }
-.account { color: inherit; text-decoration: none }
+
+/* Whatever shows a member's name, which may be one long word or a tall pile of accents. */
+.named, .avatar, .toast, dialog h2 { min-width: 0; overflow: clip; overflow-wrap: anywhere }
+
+/* Her own name gets what's left of the header, and is cut short. */
+.shell > header > .row { flex: 1 1 0; flex-wrap: nowrap; justify-content: end; gap: 0 }
+.account { display: grid; grid-template-columns: auto; grid-auto-flow: column; grid-auto-columns: minmax(0, max-content); gap: 0.5rem; color: inherit; text-decoration: none }
+.account .named { max-width: 16rem; white-space: nowrap; text-overflow: ellipsis }
 
 .sign-in { width: 100%; max-width: 24rem; margin-inline: auto }
 .signed-out { visibility: hidden }

@@ -24,7 +24,7 @@ fn member_named(name: UserName) -> TestClient {
 fn check_fits(tab: BrowserTab, controls: [Str]) {
   for width in [320, 390, 800, 1200] {
     tab.resize(width, 800)
-    expect not tab.overflows_horizontally(css("html, header, main, .card, li, dialog"))
+    expect not tab.overflows_horizontally(css("html, header, main, .card, li, dialog, .toast"))
     for control in controls {
       box = tab.bounding_box(control)
       expect box.x >= 0.0 and box.x + box.width <= F64(width)

@@ -76,7 +76,7 @@ view ClueCard(card: Card) {
   <a class="card" href="/clues/{card.id}">
     <p class="clue"><ClueText text={card.text} pattern={card.pattern}/></p>
     if card.matched_answer is some(answer) { <p class="answer capitals">{answer}</p> }
-    <p class="muted byline">
+    <p class="muted byline named">
       "By {card.author}, " <RelativeTime at={card.posted_at} is_past={true}/>
     </p>
     <div class="row figures">

@@ -52,7 +52,9 @@ view Sheet(page: CluePage) {
 
   <article class="card sheet">
     <header>
-      <p class="muted">"By {@card.author}, " <RelativeTime at={@card.posted_at} is_past={true}/></p>
+      <p class="muted named">
+        "By {@card.author}, " <RelativeTime at={@card.posted_at} is_past={true}/>
+      </p>
       <Difficulty rating={@card.rating}/>
     </header>
     <h1 class="clue">

@@ -13,7 +13,7 @@ pub view Discussion(clue_id: Text, author: Str, note: Str, is_author: Bool) {
   <section>
     <h2>"Comments"</h2>
     if not note.is_empty() {
-      <blockquote class="note">
+      <blockquote class="note named">
         <small class="muted">"A note from {author}"</small><p>{note}</p>
       </blockquote>
     }
@@ -57,7 +57,7 @@ view CommentRow(clue_id: Text, comment: Comment) {
     <Avatar name={comment.writer}/>
     <div>
       <p class="byline">
-        <strong>{comment.writer}</strong>
+        <strong class="named">{comment.writer}</strong>
         if comment.result is some(result) {
           <span class="muted">{wording.result(result)}</span>
         } else {

@@ -40,7 +40,7 @@ pub view Shell(children: view()) in Layout {
       <div class="row">
         <a class="row account" href="/account" aria-label="Your account">
           <Avatar name={@name}/>
-          <span class="wide-only">{@name}</span>
+          <span class="wide-only named">{@name}</span>
         </a>
         <button class="ghost small" on.click={Server.sign_out("/")}>"Sign out"</button>
       </div>

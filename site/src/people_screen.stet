@@ -44,7 +44,7 @@ view PeopleScreen() at "/people" in NarrowShell {
 
 view PersonRow(person: Person, is_admin: Bool) {
   <li tabindex="-1">
-    <div class="member">
+    <div class="member named">
       "{person.name} ({person.email})"
       <small>
         {person.role.name}

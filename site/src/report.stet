@@ -92,7 +92,7 @@ view Bars(bars: [Bar], empty: Str) {
 
 view FinisherTable(finishers: List<Finisher>) {
   live columns = [
-    data_table.column("name", "Solver"),
+    data_table.column("name", "Solver", cell_class: "wrap named"),
     data_table.column("outcome", "Result", cell_class: "card-top"),
     data_table.column("hints", "Hints"),
     data_table.column("wrong_guesses", "Wrong guesses"),
