@@ -222,6 +222,47 @@ test "a take-out's place is chosen again when its pieces change" with test_tabs 
   })
 }
 
+// The place that step 3 shows.
+fn place_in(tab: BrowserTab) -> Text {
+  after = tab.value("Step 3 position")
+  tab.texts(css(`[aria-label="Step 3 position"] option[value="` + after + `"]`)).join("")
+}
+
+test "a take-out finds its place though its letters, or the answer, are typed last" with test_tabs {
+  play(() => {
+    tab = joined("ann").open_tab("/write")
+    (whole, run, answer, place) =
+      each(("stars", "s", "star", "STAR(S) → STAR"), ("banana", "ana", "ban", "BAN(ANA) → BAN"))
+    if each(true, false) {
+      write_take_out(tab, whole, "", answer)
+      tab.type("Step 2 letters", run)
+    } else {
+      write_take_out(tab, whole, run, "")
+      tab.type("Answer", answer)
+    }
+
+    expect place_in(tab) == place and tab.is_visible("Every letter checks out.")
+  })
+}
+
+test "a place that she picked stays when she edits the clue, retypes the answer or reloads"
+    with test_tabs {
+  play(() => {
+    tab = joined("ann").open_tab("/write")
+    write_take_out(tab, "banana", "", "ban")
+    tab.type("Step 2 letters", "ana")
+    tab.type("Step 3 position", "B(ANA)NA → BNA")
+    for _ in 0..2 {
+      tab.type("Clue", "Veto fruit without girl")
+      tab.type("Answer", "ban")
+      expect place_in(tab) == "B(ANA)NA → BNA"
+      wait(2s)
+      tab.reload()
+      expect place_in(tab) == "B(ANA)NA → BNA"
+    }
+  })
+}
+
 test "a rework and its draft keep a take-out's place" with test_tabs {
   play(() => {
     tab = joined("ann").open_tab("/write")
