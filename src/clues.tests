@@ -223,7 +223,7 @@ test "a take-out's place is chosen again when its pieces change" with test_tabs 
 }
 
 // The place that step 3 shows.
-fn place_in(tab: BrowserTab) -> Text {
+pub fn place_in(tab: BrowserTab) -> Text {
   after = tab.value("Step 3 position")
   tab.texts(css(`[aria-label="Step 3 position"] option[value="` + after + `"]`)).join("")
 }
