@@ -43,7 +43,7 @@ None.
 - **A Pick** takes a Quote, and keeps the first, last, outer or middle letters of each word, or the odd or even letters of the whole Quote, counted from 1. A one-letter word gives its letter once. The middle is one letter of an odd length, and two of an even.
 - **A Hidden** takes a Quote, and keeps an unbroken run that takes a letter from every word and leaves at least one over. If several runs would do, the first is marked.
 - **A Trim** removes the first, last, outer or middle letters of any piece, taken as one word.
-- **A Take out** removes one piece from another, at any place where it's an unbroken run. The page chooses the first place that makes the answer, or else the first. It chooses again if she picks another piece, or if her place is no longer there.
+- **A Take out** removes one piece from another, at any place where it's an unbroken run. Until she picks a place, the page keeps to the first that makes the answer, or else the first, in whatever order she types. A place that she picked stays, even after a reload, and so does a rework's or an older page's draft's. The page takes over again if she picks another piece, or if there are other places and hers is no longer among them. Which piece comes out of which is filled in once, when the step is added.
 - **The composer** shows each step's piece, or says at that step what's wrong, even after an earlier mistake. It doesn't complain of a step in which she hasn't yet typed. A Quote takes the place of a new recipe's empty Word. A step that makes no letters is refused.
 - **Words aren't judged.** The app checks letters, and not whether CAR is a fair reading of "vehicle". It warns an author if whole words of her clue spell its answer, but lets her post it.
 - **Reworking.** A clue is never edited. Its author reworks it as a new clue, with a rating of its own, and those who saw the first one still count.

@@ -72,7 +72,7 @@ Only tested: that those are the people who could enable her, that the page calls
 
 **Checked as it runs.** Only staff can set someone else's name, which is checked at each change. Rows that another build saved are outside the proofs, so a build that starts on them checks their solutions, patterns, step counts, wrong guesses and totals.
 
-**Only tested:** everything in the browser, the colors that trace letters to their words, accounts, and what happens in a race, a crash or a bad network. src/model.tests also compares the server with a plain model of the rules, on generated actions, and share/recipe_model.tests, src/search_model.tests and src/invitation_model.tests do the same for recipes, hints, searches and invitations.
+**Only tested:** everything in the browser, the colors that trace letters to their words, accounts, and what happens in a race, a crash or a bad network. src/model.tests also compares the server with a plain model of the rules, on generated actions, and share/recipe_model.tests, src/search_model.tests, src/invitation_model.tests and src/take_out_model.tests do the same for recipes, hints, searches, invitations and a Take out's place.
 
 The proofs take Stet's store and sign-in on trust, and say nothing of a call that panics, which saves nothing.
 

@@ -51,6 +51,7 @@ pub fn which_letters(move: Move) -> Text {
 
 // `inputs` are the ids of earlier steps. `letters` has those that she types, or else names them, as
 // "first" does. Only an insertion or a take-out has `after`. A quote's words are its `cue`.
+// A take-out's `letters` are only for the composer (see `workbench.unpicked`).
 //
 // Drafts on people's devices hold these, and can't be put back if a field is added or changed.
 pub data StepEntry {

@@ -263,6 +263,22 @@ test "a place that she picked stays when she edits the clue, retypes the answer 
   })
 }
 
+test "a picked place outlasts retyping a clue that its pieces are quoted from" with test_tabs {
+  play(() => {
+    tab = joined("ann").open_tab("/write")
+    tab.type("Clue", "Banana loses girl in veto")
+    tab.type("Answer", "ban")
+    tab.click("Quote")
+    tab.type("Step 1 words", "banana")
+    tab.click("Word")
+    tab.type("Step 2 letters", "ana")
+    tab.click("Take out")
+    tab.type("Step 3 position", "B(ANA)NA → BNA")
+    tab.type("Clue", "Girl leaves banana in veto")
+    expect place_in(tab) == "B(ANA)NA → BNA"
+  })
+}
+
 test "a rework and its draft keep a take-out's place" with test_tabs {
   play(() => {
     tab = joined("ann").open_tab("/write")
@@ -272,6 +288,7 @@ test "a rework and its draft keep a take-out's place" with test_tabs {
     tab.click("Rework")
     expect tab.value("Step 3 position") == "3"
     tab.reload()
+    tab.type("Answer", "bna")
     expect tab.value("Step 3 position") == "3"
 
     tab.type("Step 3 position", "B(ANA)NA → BNA")

@@ -6,7 +6,7 @@ import ../../share/parts { Part }
 import ./layout { Field }
 import ./recipe_steps { Piece }
 import ./wording { title_of }
-import ./workbench { Choice, Progress, no_piece }
+import ./workbench { Choice, Progress, no_piece, unpicked }
 
 // `entry` is what the whole form now holds.
 pub view RecipeEditor(edit steps: Draft<List<StepEntry>>, entry: Entry) {
@@ -154,25 +154,20 @@ view Inputs(
   choices: [Choice],
   answer: Str,
 ) {
-  var suggested_place: Int? = none
   live pieces = letters_of(typed.inputs, choices)
 
-  fn choose_place() {
-    now = @step.value() else return
-    [run, whole] = letters_of(now.inputs, choices) else return
-    @suggested_place = workbench.likeliest_place(run, whole, answer)
-    if @suggested_place is some(after) { @step.after.set(after) }
-  }
+  // A take-out keeps to its likeliest place, unless she has picked one that's still there. While it
+  // has no place at all, as when a word is half typed, her pick isn't forgotten.
+  task follow_the_likeliest_place {
+    restart on @pieces, answer, typed.letters
 
-  // A change to an earlier step can move the letters that this one takes out. A place that was
-  // suggested for half of a word may not be the best for all of it.
-  task follow_the_run {
-    restart on @pieces
-
-    [run, whole] = @pieces else return
     if typed.kind is not :take_out { return }
-    is_gone = not workbench.places_to_take_out(run, whole).has(typed.after)
-    if is_gone or @suggested_place == typed.after { choose_place() }
+    [run, whole] = @pieces else return
+    likeliest = workbench.likeliest_place(run, whole, answer) else return
+    if typed.letters == unpicked or not workbench.places_to_take_out(run, whole).has(typed.after) {
+      @step.letters.set(unpicked)
+      @step.after.set(likeliest)
+    }
   }
 
   for slot, _ in typed.inputs key slot {
@@ -181,7 +176,7 @@ view Inputs(
       <select
         aria-label="{name} piece {slot + 1}"
         value={edit @step.inputs[slot]}
-        on.change={if typed.kind is :take_out { choose_place() }}
+        on.change={if typed.kind is :take_out { @step.letters.set(unpicked) }}
       >
         <option value={no_piece}>"Choose…"</option>
         for choice in choices {
@@ -193,7 +188,11 @@ view Inputs(
   if typed.kind is :insert | :take_out {
     <label>
       "Where"
-      <select aria-label="{name} position" value={edit @step.after}>
+      <select
+        aria-label="{name} position"
+        value={edit @step.after}
+        on.change={@step.letters.set("")}
+      >
         for (after, text) in positions(typed, @pieces) key after {
           <option value={after}>{text}</option>
         }

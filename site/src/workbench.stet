@@ -10,6 +10,10 @@ import ../../share/recipes { Piece, Step }
 // The id in a step's inputs where no piece has been chosen.
 pub const no_piece = 0
 
+// A take-out has this for its `letters` while the page chooses its place, so that a draft remembers
+// whose choice that is. A rework's has none, so its place stays.
+pub const unpicked = "unpicked"
+
 pub const first_step: StepEntry = StepEntry { id: 1, kind: :word }
 
 // Each step either has its line, or has none and a snag that says why.
@@ -105,7 +109,7 @@ pub fn next_step(entry: Entry, kind: Kind) -> StepEntry? {
       is_longer_last = used[1].letters.size > used[0].letters.size
       (run, whole) = if is_longer_last { (used[0], used[1]) } else { (used[1], used[0]) }
       after = likeliest_place(run.letters, whole.letters, entry.answer) else 0
-      StepEntry { ..step, inputs: [run.id, whole.id], after }
+      StepEntry { ..step, letters: unpicked, inputs: [run.id, whole.id], after }
     }
     else => step
   }
