@@ -143,6 +143,67 @@ test "a constructor is warned if her clue has its answer in it" with test_tabs {
   })
 }
 
+// Writes a clue whose recipe reverses one word.
+fn write_reversal(tab: BrowserTab, clue: Str, answer: Str) {
+  tab.type("Clue", clue)
+  tab.type("Answer", answer)
+  tab.type("Step 1 letters", answer.bytes.reversed().utf8_lossy())
+  tab.click("Reverse")
+}
+
+fn warnings_in(tab: BrowserTab) -> List<Text> { tab.texts(css("aside .warning")) }
+
+test "brackets that aren't an enumeration stay, even through a rework" with test_tabs {
+  play(() => {
+    tab = joined("ann").open_tab("/write")
+    clue = "Mad rats, below zero {each("(-5)", "(,4,)", "(4-)", "(1066)")}"
+    write_reversal(tab, clue, "star")
+    expect warnings_in(tab).is_empty()
+    tab.click("Post for testing")
+    expect tab.texts(css("h1")) == ["{clue} (4)"]
+    tab.click("Rework")
+    expect tab.value("Clue") == clue and tab.texts(css("aside .clue")) == ["{clue} (4)"]
+  })
+}
+
+test "an enumeration that fits the answer is dropped without a warning" with test_tabs {
+  play(() => {
+    tab = joined("ann").open_tab("/write")
+    (clue, answer, shown) = each(
+      ("Mad rats (18) (4)", "star", "Mad rats (18) (4)"),
+      ("Mice care about a treat (3,5)", "ice cream", "Mice care about a treat (3,5)"),
+      ("Mice care about a treat (3, 5)", "ice cream", "Mice care about a treat (3,5)"),
+      ("Mice care about a treat (3 5)", "ice cream", "Mice care about a treat (3,5)"),
+      ("Lock co. (1'5)", "o'clock", "Lock co. (6)"),
+      ("Ray x (1–3)", "x-ray", "Ray x (1-3)"),
+    )
+    write_reversal(tab, clue, answer)
+    expect warnings_in(tab).is_empty()
+    tab.click("Post for testing")
+    expect tab.texts(css("h1")) == [Text(shown)]
+  })
+}
+
+test "she's warned of an enumeration that isn't her answer's, and may still post" with test_tabs {
+  play(() => {
+    tab = joined("ann").open_tab("/write")
+    write_reversal(tab, "Mice care about a treat (3,5)", "icecream")
+    for not_an_answer in ["", "ice cr3am"] {
+      tab.type("Answer", not_an_answer)
+      expect warnings_in(tab).is_empty()
+    }
+
+    for (answer, own) in [("ice-cream", "(3-5)"), ("icecream", "(8)")] {
+      tab.type("Answer", answer)
+      expect warnings_in(tab)
+        == ["You typed (3,5), but solvers will see the answer's {own} instead."]
+    }
+
+    tab.click("Post for testing")
+    expect tab.texts(css("h1")) == ["Mice care about a treat (8)"]
+  })
+}
+
 test "a join takes as many pieces as she likes" with test_tabs {
   play(() => {
     tab = joined("ann").open_tab("/write")
