@@ -319,3 +319,51 @@ test "numbers in brackets are dropped just when some answer has words of those l
   fits_an_answer = not words.has("") and answers.read_answer(words.join(" ")) is not none
   expect vet(anagram(text, "rats", "star")).text == if fits_an_answer { "Mad rats" } else { text }
 }
+
+// Every text of up to five of these characters.
+fn all_bracket_contents() -> List<Text> {
+  var all: List<Text> = [""], longest: List<Text> = [""]
+  for _ in 0..5 {
+    longest = longest.flat_map(start => "015 ,-'x".bytes.map(byte => "{start}{Char(byte)}"))
+    all.extend(longest)
+  }
+
+  all
+}
+
+// A plain model of NOTES.md. It spells each number as that many letters, and reads that as an
+// answer, so "1'2-1" describes AAA-A.
+fn answer_described_by(contents: Str) -> Text? {
+  typed = contents.trim()
+  is_digit_at = typed.bytes.map(byte => byte.is_digit())
+  if is_digit_at.first() != true or is_digit_at.last() != true { return none }
+
+  var spelled = "", number = 0
+  for at, byte in typed.bytes {
+    match byte {
+      '0' if number == 0 => return none
+      '0'..='9' => number = 10 * number + Int(byte - '0')
+      '\'' if not (is_digit_at[at - 1] and is_digit_at[at + 1]) => return none
+      '\'' | ' ' | ',' | '-' => {
+        spelled.add("{"a".repeat(number)}{if byte == ',' { ' ' } else { Char(byte) }}")
+        number = 0
+      }
+      else => return none
+    }
+  }
+
+  Text(try answers.read_answer(spelled + "a".repeat(number)))
+}
+
+test "brackets are dropped just when they describe an answer, and a posted clue's never are" {
+  solution = vet(anagram("Mad rats", "rats", "star")).solution
+  for contents in all_bracket_contents() {
+    text = "Mad rats ({contents})"
+    is_enumeration = answer_described_by(contents) is not none
+    expect (contents, Entry { text }.words())
+      == (contents, if is_enumeration { Text("Mad rats") } else { text })
+
+    // An older build may have posted any of them as words.
+    expect from_posted(text, solution).words() == text
+  }
+}
