@@ -48,7 +48,8 @@ None.
 - **Words aren't judged.** The app checks letters, and not whether CAR is a fair reading of "vehicle". It warns an author if whole words of her clue spell its answer, but lets her post it.
 - **Reworking.** A clue is never edited. Its author reworks it as a new clue, with a rating of its own, and those who saw the first one still count.
 - **Cues.** A step's cue and the definition are optional, and have to be quoted from the clue. Each is marked where it first appears as whole words, or else where it first appears. The definition and the author's note are shown with the answer.
-- **Enumerations** such as (3,5) come from the answer. One that's typed after a clue is dropped, even if it doesn't fit this answer. Brackets that could fit no answer, such as (1066), stay. To end a clue with a number such as (18), type the enumeration after it.
+- **Enumerations** such as (3,5) come from the answer. One that's typed after a clue is dropped. Brackets are one only if what's in them begins and ends with a digit, spaces aside, and could fit some answer, so (-5) and (1066) stay. An apostrophe that touches a number on each side adds them, so (1'5) means (6). To end a clue with a number such as (18), type the enumeration after it.
+- **A dropped enumeration that differs from the answer's,** in its lengths or its hyphens, gets a warning in the composer once she has typed a valid answer. That names hers as she typed it, and the answer's. She may still post.
 - **Drafts** stay on the device, and My clues links to each. If a rework's first clue is deleted, what she changed can still be read and copied, but not continued.
 - **Guesses.** An empty one, one of the wrong length, or one that she has already tried, is refused and costs nothing. After 30 wrong guesses she can only take hints or give up. The message that a guess missed goes once she types again or takes a hint, and the box is never marked as wrong.
 - **Hints.** A hint says what its step does, and leaves the letters blank if they're the answer. A Trim or Take out shows the removed letters struck through, and a Pick or Hidden marks its letters in the clue.

@@ -27,7 +27,7 @@ The proofs are about what the server saves and sends. How the page shows that is
 - only a Word or a Quote brings in letters, and only a Pick, Hidden, Trim or Take out loses any
 - a Quote's letters come from a part of the clue and aren't the answer, and a Pick or Hidden gives only letters from that part, in the same order.
 
-Only tested: finding a cue, Quote or definition in the clue, that a Quote is whole words of A to Z, and dividing it into those words. So are ignoring case and accents, where an answer's spaces and hyphens go, dropping a typed enumeration such as (3,5) and nothing else, starting a rework from the posted clue, and the wording of complaints.
+Only tested: finding a cue, Quote or definition in the clue, that a Quote is whole words of A to Z, and dividing it into those words. So are ignoring case and accents, where an answer's spaces and hyphens go, dropping a typed enumeration such as (3,5) and nothing else, warning when it isn't the answer's, starting a rework from the posted clue, and the wording of complaints.
 
 **Moves.** It's proved that an accepted guess solves a clue just when it has the letters of that clue's answer, that a hint never solves it, and that a move changes nobody else's attempt. Someone who may move is never refused a give-up, her next hint, or a new guess of the right length while she has guesses left.
 

@@ -73,25 +73,55 @@ pub data Entry {
 
 // The clue, without an enumeration such as "(3,5)" at its end. Constructors type one out of habit,
 // but the app adds its own from the answer.
-pub fn Entry.words(self) -> Text {
-  text = unicode.trim(@text)
-  (before, some(after)) = text.cut_last('(') else return text
-  lengths = after.strip_suffix(")") else return text
-  if is_enumeration(lengths) { unicode.trim(before) } else { text }
+pub fn Entry.words(self) -> Text { @words_and_enumeration().0 }
+
+// The enumeration that she typed and her answer's own, if she has an answer and they differ.
+pub fn Entry.mismatched_enumerations(self) -> (Text, Text)? {
+  dropped = try @words_and_enumeration().1
+  pattern = answers.pattern_of(try answers.read_answer(@answer))
+  if dropped.pattern == pattern { none } else { (dropped.typed, answers.enumeration(pattern)) }
 }
 
-// Whether these could be the lengths of an answer's words, as "3,5" could and "1914-18" couldn't.
-fn is_enumeration(typed: Str) -> Bool {
-  if typed.char_count() > max_clue_size { return false }
+data Enumeration { typed: Text, pattern: Text }
 
-  var total = 0
-  for number in text_search.fold(typed).replace(",", " ").replace("-", " ").words() {
-    length = number.parse_digits(10) else return false
-    if number.starts_with("0") or length > max_letters - total { return false }
-    total += length
+fn Entry.words_and_enumeration(self) -> (Text, Enumeration?) {
+  text = unicode.trim(@text)
+  (before, some(after)) = text.cut_last('(') else return (text, none)
+  lengths = after.strip_suffix(")") else return (text, none)
+  pattern = pattern_with(lengths) else return (text, none)
+  (unicode.trim(before), Enumeration { typed: "({lengths})", pattern })
+}
+
+// The pattern of an answer whose words have these lengths, so that "3,1'2" gives "___ ___". It's
+// none if no answer could, as for "1914-18" or "-5".
+fn pattern_with(typed: Str) -> Text? {
+  if typed.char_count() > max_clue_size { return none }
+  lengths = text_search.fold(typed).trim()
+  if lengths.bytes.first()?.is_digit() != true or lengths.bytes.last()?.is_digit() != true {
+    return none
   }
 
-  total > 0
+  var pattern = "", gap = ""
+  for part in lengths.replace(",", " ").replace("-", " - ").words() {
+    if part == "-" {
+      gap = "-"
+      continue
+    }
+
+    pattern.add(gap)
+    for number in part.split('\'') {
+      length = try number.parse_digits(10)
+      if number.starts_with("0") or length > max_letters - answers.square_count(pattern) {
+        return none
+      }
+
+      pattern.add("_".repeat(length))
+    }
+
+    gap = " "
+  }
+
+  pattern
 }
 
 // Why an entry can't be posted, with the index of the step that's at fault, if one is.

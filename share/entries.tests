@@ -100,6 +100,14 @@ test "an enumeration is dropped whichever dash or space it has" {
   expect vet(anagram(text, "rats", "star")).text == "Mad rats"
 }
 
+test "an apostrophe of either kind adds two lengths, up to the longest answer" {
+  for text in ["Mad rats (1’3)", "Mad rats (1'1'2)", "Mad rats (25'25)"] {
+    expect Entry { text }.words() == "Mad rats"
+  }
+
+  expect Entry { text: "Mad rats (25'26)" }.words() == "Mad rats (25'26)"
+}
+
 test "reworking a clue keeps a number at its end" {
   posted = vet(anagram("Mad rats, for adults (18) (4)", "rats", "star"))
   expect posted.text == "Mad rats, for adults (18)"
@@ -365,5 +373,15 @@ test "brackets are dropped just when they describe an answer, and a posted clue'
 
     // An older build may have posted any of them as words.
     expect from_posted(text, solution).words() == text
+  }
+}
+
+test "a dropped enumeration is named just when its lengths or hyphens aren't the answer's" {
+  (answer, own) = each(("aa", "(2)"), ("a a", "(1,1)"), ("a-a", "(1-1)"), ("a-aaaaa a", "(1-5,1)"))
+  for contents in all_bracket_contents() {
+    described = answer_described_by(contents)
+    differs = described is not none and described != answer.upper_ascii()
+    expect Entry { text: "A clue ({contents})", answer }.mismatched_enumerations()
+      == if differs { some((Text("({contents})"), Text(own))) } else { none }
   }
 }

@@ -45,6 +45,11 @@ pub view Verdict(entry: Entry) {
       <p class="alert success">"Every letter checks out."</p>
     }
   </div>
+  if entry.mismatched_enumerations() is some((typed, own)) {
+    <p class="alert warning">
+      "You typed {typed}, but solvers will see the answer's {own} instead."
+    </p>
+  }
   if workbench.gives_itself_away(entry) {
     <p class="alert warning">"The clue has its own answer in it."</p>
   }
