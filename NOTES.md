@@ -22,7 +22,7 @@ None.
 16. Until a solver has finished, no hint shows her the answer by striking out or singling out letters, or has a cue that spells it.
 17. A search finds, once each, all the clues on the shelf that it matches by their words and authors alone. Matching answers only adds to those, and doesn't change their order.
 18. Searching changes no attempt, result or rating.
-19. An invitation never works once its sender has been disabled or demoted, unless it was sent before senders were recorded.
+19. An invitation never works if its sender has been disabled or demoted since she sent it, apart from those sent before senders were recorded.
 
 ## Who may do what
 - **A visitor** can join or sign in, and sees no clues.
@@ -47,7 +47,7 @@ None.
 - **The composer** shows each step's piece, or says at that step what's wrong, even after an earlier mistake. It doesn't complain of a step in which she hasn't yet typed. A Quote takes the place of a new recipe's empty Word. A step that makes no letters is refused.
 - **Words aren't judged.** The app checks letters, and not whether CAR is a fair reading of "vehicle". It warns an author if whole words of her clue spell its answer, but lets her post it.
 - **Reworking.** A clue is never edited. Its author reworks it as a new clue, with a rating of its own, and those who saw the first one still count.
-- **Cues.** A step's cue and the definition are optional, and have to be quoted from the clue. Each is marked where it first appears as whole words, or else where it first appears. The definition and the author's note are shown with the answer.
+- **Cues.** A step's cue and the definition are optional, and have to be quoted from the clue. Each is marked where it first appears as whole words, or else where it first appears, and here an apostrophe ends a word. Like a Quote, each has to have the clue's own spaces and punctuation between its words. The definition and the author's note are shown with the answer.
 - **Enumerations** such as (3,5) come from the answer. One that's typed after a clue is dropped. Brackets are one only if what's in them begins and ends with a digit, spaces aside, and could fit some answer, so (-5) and (1066) stay. An apostrophe that touches a number on each side adds them, so (1'5) means (6). To end a clue with a number such as (18), type the enumeration after it.
 - **A dropped enumeration that differs from the answer's,** in its lengths or its hyphens, gets a warning in the composer once she has typed a valid answer. That names hers as she typed it, and the answer's. She may still post.
 - **Drafts** stay on the device, and My clues links to each. If a rework's first clue is deleted, what she changed can still be read and copied, but not continued.
@@ -58,7 +58,7 @@ None.
 - **Ratings.** A rating is the mean score, and is shown from the first result. Its author sees it marked as early until the third. The levels are Gentle, Moderate, Tricky, Tough and Fiendish, and begin at 0, 20, 40, 60 and 80.
 - **Wrong answers.** The author sees the ten that most solvers gave, without names. Those who are still trying count.
 - **Comments** show how their writer did on the clue. They can't be edited. A member may have 50 on one clue, and so may its author. One more is refused and stays in its box, and deleting one makes room. Those that were saved before there was a limit stay, even above it.
-- **Clearing a member's posts** asks first. It deletes her comments on every clue, and her clues that nobody has tried, even those that are closed or taken down. It takes down her other clues. A hint, a guess or a give-up counts as trying. Whoever clears her needn't have finished any. Attempts and other people's comments stay. Doing it twice is no error, and enabling her brings nothing back, though staff can restore each clue that was taken down. The question says that what's deleted can't be restored. Up to 5,000 comments and 1,000 clues go all at once. More go in batches, comments first, so if the page is closed before it says that it's done, press the button again.
+- **Clearing a member's posts** asks first. It deletes her comments on every clue, and her clues that nobody has tried, even those that are closed or taken down. It takes down her other clues. A hint, an accepted guess or a give-up counts as trying. Whoever clears her needn't have finished any. Attempts and other people's comments stay. Doing it twice is no error, and enabling her brings nothing back, though staff can restore each clue that was taken down. The question says that what's deleted can't be restored. Up to 5,000 comments and 1,000 clues go all at once. More go in batches, comments first, so if the page is closed before it says that it's done, press the button again.
 - **The board** leaves out a member's own clues, and begins with the least tested.
 - **A search** finds the clues on the open shelf that every one of its words matches, and reads only its first 200 bytes. Each word may match the clue's words, its author's name or, if she has finished the clue, its answer. The shelves' counts ignore the search.
 - **A word matches an answer** if, read as a guess is, its letters are an unbroken run of the answer's, even across a space or a hyphen. One with no letters, or with a character that a guess can't have, matches none. A found clue's card shows its answer, in capitals without accents and with its spaces and hyphens, just when some word matches that answer, even if the word is in the clue too.

@@ -10,6 +10,7 @@ It needs no settings to start, and Node 22.15 or later to develop. Anyone can jo
 
 ## Its limits
 - **One account is taken to be one person.** Anyone can get a second, even from the same mailbox by adding +1 to the address. With it she can give up on a clue to see its answer and comments early, rate a clue again or rate her own, or come back after she's been disabled.
+- **A cleared member's results still count.** If she gave up on many clues, their ratings keep that, and their authors' reports keep her name and her wrong guesses.
 - **Names needn't be unique,** so one member can pass for another, or for "Admin". Only the Author badge and the staff's list of addresses tell them apart.
 - **Invitations from older builds have no recorded sender,** so they aren't withdrawn when that person is disabled or demoted. Delete any that you don't trust at /people, or send them again.
 - **A sender's invitations are all withdrawn in the change that disables or demotes her.** That takes 3 seconds for 99,000. A server whose memory is full may refuse it if she has over 1,000, and then nothing changes until it's given more.
@@ -68,7 +69,7 @@ The compiler checks that only four functions can open a saved solution or commen
 
 Only tested: that those are the people who could enable her, that the page calls until it's done, that it works on a server whose memory is full and gives the room back, and that 40,000 long comments and 10,000 clues go in under a second.
 
-**Invitations.** It's proved of every change that nobody records an invitation in someone else's name. The compiler checks that only one route disables a member, and that only two set a role. It's only tested that an invitation's sender is recorded, and that disabling or demoting her withdraws just her open ones.
+**Invitations.** It's proved of every change that nobody records an invitation in someone else's name. The compiler checks that only one route disables a member, and that only two change a role. It's only tested that an invitation's sender is recorded, and that disabling or demoting her withdraws just her open ones.
 
 **Checked as it runs.** Only staff can set someone else's name, which is checked at each change. Rows that another build saved are outside the proofs, so a build that starts on them checks their solutions, patterns, step counts, wrong guesses and totals.
 
