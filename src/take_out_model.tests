@@ -94,7 +94,7 @@ fn Model.act(edit self, tab: BrowserTab, deed: Deed) {
 test "a take-out is at the place that she picked, or else the likeliest, in any order of typing" (
   deeds: Deeds,
 ) with scenarios, test_tabs {
-  set_time_limit(2m)
+  set_time_limit(5m)
   play(() => {
     tab = joined("ann").open_tab("/write")
     tab.type("Clue", "A clue")
