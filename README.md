@@ -15,6 +15,10 @@ It needs no settings to start, and Node 22.15 or later to develop. Anyone can jo
 - **Invitations from older builds have no recorded sender,** so they aren't withdrawn when that person is disabled or demoted. Delete any that you don't trust at /people, or send them again.
 - **A sender's invitations are all withdrawn in the change that disables or demotes her.** That takes 3 seconds for 99,000. A server whose memory is full may refuse it if she has over 1,000, and then nothing changes until it's given more.
 - **There's no limit on clues.** Each slows the board a little, even once it's taken down, and 50,000 take it 0.3 seconds. A script can fill the server's memory with them, which makes the board fail. Clearing its posts gives back the memory of those that nobody has tried. One that has been tried stays, even if that was from the flooder's second account.
+- **A cue or a definition can be marked inside another word** if its words overlap an earlier match, as "no no" is in "Boot a casino no no".
+- **A search can find nothing** if its words are parted by a no-break or full-width space, or if it includes the enumeration.
+- **Staff can't read the comments on a closed clue** that they hadn't begun.
+- **A clue's text may hold control characters.**
 
 ## What's proved, and what's only tested
 
