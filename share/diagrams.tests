@@ -1,5 +1,5 @@
-import ./entries { Entry, StepEntry, planet, quoting }
-import ./recipes { random_recipe, step, word }
+import ./entries { Entry, StepEntry }
+import ./samples { hidden_carpet, picked_star, planet, quoting, random_recipe, step, word }
 
 test "each letter remembers its word, through every kind of step" {
   steps: List<Step> = [
@@ -104,14 +104,14 @@ test "two hints don't single out the answer between them" {
     StepEntry { id: 5, kind: :join, inputs: [4, 2] },
   ]
 
-  solution = entries.vet(Entry { ..entries.star(), steps }).solution
+  solution = entries.vet(Entry { ..picked_star(), steps }).solution
   expect picked_in(of_solution(solution)) == [[], [19, 24], [], [9, 13], []]
   expect picked_in(hints(solution, 5)) == [[], [19, 24], [], [], []]
   expect hints(solution, 5)[3].letters == "ST" and hints(solution, 5)[3].origins == [1, 1]
 }
 
 test "a hint leaves out a cue that's the hidden answer itself" {
-  var entry = entries.hidden_carpet()
+  var entry = hidden_carpet()
   (cue, shown) = each(("car, pet", ""), ("hides", "hides"))
   entry.steps[1].cue = cue
   solution = entries.vet(entry).solution

@@ -1,69 +1,6 @@
-import ./recipes { random_recipe }
-
-// PET, with LAN inside it after the P.
-pub fn planet() -> Entry {
-  Entry {
-    text: "Favourite swallows network, for example Mars",
-    answer: "planet",
-    definition: "for example Mars",
-    note: "Is the definition too easy?",
-    steps: [
-      StepEntry { id: 1, kind: :word, letters: "pet", cue: "favourite" },
-      StepEntry { id: 2, kind: :word, letters: "lan", cue: "network" },
-      StepEntry { id: 3, kind: :insert, inputs: [2, 1], after: 1, cue: "swallows" },
-    ],
-  }
-}
-
-// CAR, joined to PET.
-pub fn carpet() -> Entry {
-  steps: List<StepEntry> = [
-    StepEntry { id: 1, kind: :word, letters: "car", cue: "vehicle" },
-    StepEntry { id: 2, kind: :word, letters: "pet", cue: "favourite" },
-    StepEntry { id: 3, kind: :join, inputs: [1, 2] },
-  ]
-
-  Entry { text: "Vehicle with favourite floor covering", answer: "carpet", steps }
-}
-
-// BEAST, without its first letter.
-pub fn east() -> Entry {
-  steps: List<StepEntry> = [
-    StepEntry { id: 1, kind: :word, letters: "beast", cue: "animal" },
-    StepEntry { id: 2, kind: :trim, letters: "first", inputs: [1], cue: "headless" },
-  ]
-
-  Entry { text: "Headless animal points the way", answer: "east", steps }
-}
-
-// A clue whose recipe is a Quote, and one step that uses it.
-pub fn quoting(text: Str, words: Str, kind: Kind, letters: Str, answer: Str) -> Entry {
-  steps: List<StepEntry> = [
-    StepEntry { id: 1, kind: :quote, cue: words },
-    StepEntry { id: 2, kind, letters, inputs: [1] },
-  ]
-
-  Entry { text, answer, steps }
-}
-
-pub fn star(which: Str = "first") -> Entry {
-  quoting(
-    "Leaders of some troupe adore rising celebrity",
-    "some troupe adore rising",
-    :pick,
-    which,
-    "star",
-  )
-}
-
-// A clue whose recipe scrambles one word.
-pub fn anagram(text: Str, fodder: Str, answer: Str) -> Entry {
-  steps: List<StepEntry> = [
-    StepEntry { id: 1, kind: :word, letters: fodder },
-    StepEntry { id: 2, kind: :scramble, letters: answer, inputs: [1] },
-  ]
-
-  Entry { text, answer, steps }
+import ./samples {
+  anagram, each_extension, each_separator, east, hidden_carpet, international, picked_star, planet,
+  quoting, random_recipe,
 }
 
 fn complaint_after(change: fn(edit Entry)) -> Text {
@@ -186,7 +123,7 @@ fn piece_of(entry: Entry) -> Text {
 }
 
 test "a pick keeps a part of each word, or every other letter of them all" {
-  expect vet(star()).solution.answer == "STAR"
+  expect vet(picked_star()).solution.answer == "STAR"
   (which, made) = each(
     ("last", "EEEG"),
     ("outer", "SETEAERG"),
@@ -194,7 +131,7 @@ test "a pick keeps a part of each word, or every other letter of them all" {
     ("odd", "SMTOPAOEIIG"),
     ("even", "OERUEDRRSN"),
   )
-  expect vet(star(which: which)) fails e
+  expect vet(picked_star(which: which)) fails e
     and e.text().starts_with("Step 2: The recipe makes {made} and not STAR")
 }
 
@@ -207,17 +144,13 @@ test "a pick takes a one-letter word's letter once, and has to keep a letter" {
 }
 
 test "a pick takes a quote, and no other piece" {
-  var entry = star()
+  var entry = picked_star()
   entry.steps.insert(1, StepEntry { id: 3, kind: :reverse, inputs: [1] })
   entry.steps[2].inputs = [3]
   expect piece_of(entry) == "Step 3: This step takes a Quote, and no other piece."
-  entry = star()
+  entry = picked_star()
   entry.steps[0] = StepEntry { id: 1, kind: :word, letters: "some troupe adore rising" }
   expect piece_of(entry) == "Step 2: This step takes a Quote, and no other piece."
-}
-
-pub fn hidden_carpet(run: Str = "carpet", words: Str = "Scar, petty") -> Entry {
-  quoting("Scar, petty, hides floor covering", words, :hidden, run, "carpet")
 }
 
 test "a hidden run is unbroken, takes a letter from every word, and leaves one over" {
@@ -247,11 +180,6 @@ test "a trim takes a quote as one word" {
   expect piece_of(quoting("Dirty room", "dirty room", :trim, "first", "x")) == "IRTYROOM"
 }
 
-pub fn international() -> Entry {
-  words = "imagine nervous travellers entering remote northern airports, taking instant orders, never asking locals"
-  quoting("Starts to {words} abroad", words, :pick, "first", "international")
-}
-
 test "a quote may have more than 50 letters, and so may a piece that's worked out" {
   var entry = international()
   expect vet(entry).solution.steps[0].move is :quote(quote) and quote.letters().size == 90
@@ -270,14 +198,6 @@ test "a dash or a curly quote ends a word, and a digit doesn't" {
   expect locate("Singer ‘in’ bar", "in")?.start == 10
   expect locate("10 or 1", "1")?.start == 6
 }
-
-// What may come between two of a clue's words.
-pub fn each_separator() -> Text {
-  Text(each(" ", "\u{a0}", ",", ": ", ";", "-", "—", "…", "/", "(", ")", "\"", "“", "‘", "’", "★"))
-}
-
-// What makes a word into a longer one.
-pub fn each_extension() -> Text { Text(each("s", "é", "ж", "e\u{301}", "2")) }
 
 test "a cue is found where it stands alone, whatever is on each side of it" {
   (before, after, more) = (each_separator(), each_separator(), each_extension())

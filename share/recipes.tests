@@ -1,7 +1,4 @@
-import random
-
-pub fn word(letters: Letters, cue: Str = "") -> Step { Step { move: :word(letters), cue } }
-pub fn step(move: Move, inputs: [Int], cue: Str = "") -> Step { Step { move, inputs, cue } }
+import ./samples { random_recipe, step, word }
 
 fn fault_in(steps: [Step], answer: Str) -> (Int, Problem)? {
   _ = check(steps, answer.bytes) catch fault { return (Int(fault.step), fault.problem) }
@@ -92,35 +89,6 @@ test "a step uses only earlier pieces, and as many as it needs" {
 test "a bare word isn't wordplay" {
   expect fault_in([], "") == (0, :no_wordplay)
   expect fault_in([word("STAR")], "STAR") == (0, :no_wordplay)
-}
-
-// Works backward from some letters, adding the steps of a random recipe that makes them. Returns
-// the index of its last step.
-fn invent(edit steps: List<Step>, edit dice: random.Rng, made: Str, depth: Int) -> Int {
-  letters = Letters.of(made) else panic("a part of some letters is letters")
-  cut = 1 + dice.below(max(1, made.size - 2))
-  rotated = made[cut..] + made[..cut]
-  choice: (Move, List<Text>) = match if depth == 0 { 0 } else { 1 + dice.below(4) } {
-    1 if made.size >= 2 => (:join, [made[..cut], made[cut..]])
-    2 if made.size >= 3 =>
-      (:insert(cut), [made[cut..made.size - 1], made[..cut] + made[made.size - 1..]])
-    3 if rotated != made => (:scramble(letters), [rotated])
-    0 => (:word(letters), [])
-    else => (:reverse, [made.bytes.reversed().utf8_lossy()])
-  }
-
-  (move, parts) = choice
-  var inputs = List<Int>()
-  for part in parts { inputs.push(invent(edit steps, edit dice, part, depth - 1)) }
-  steps.push(step(move, inputs))
-  steps.size - 1
-}
-
-// Returns a recipe for `answer` whose steps are nested up to three deep.
-pub fn random_recipe(answer: Str, seed: u32) -> List<Step> {
-  var steps = List<Step>(), dice = random.new(seed)
-  _ = invent(edit steps, edit dice, answer, 1 + Int(seed % 3))
-  steps
 }
 
 test "any sound recipe is accepted, and is refused if one letter of the answer changes" (

@@ -1,6 +1,7 @@
 import test_tabs { BrowserTab, browser_only, css, open_tab, wait }
 import server/scenarios { TestClient, anonymous }
-import ../share/entries { Entry, anagram, carpet, planet }
+import ../share/entries { Entry }
+import ../share/samples { anagram, carpet, planet }
 import ./account { join_by_form, joined, signed_in }
 import ./clues
 import ./main { play }

@@ -1,7 +1,7 @@
 import tasks
 import test_tabs { BrowserTab, browser_only, css, wait }
 import server/scenarios { anonymous, kill, start }
-import ../share/entries { international, planet, star }
+import ../share/samples { international, picked_star, planet }
 import ./account { joined, sign_in_by_form }
 import ./board { post_star }
 import ./comments
@@ -419,7 +419,7 @@ test "a constructor finds a hidden word, and her draft and her rework keep it" w
 
 test "a rework is refused if its quote is no longer in the clue" with test_tabs {
   play(() => {
-    (ann, id) = posted(entry: star())
+    (ann, id) = posted(entry: picked_star())
     tab = ann.open_tab("/clues/{id}")
     expect tab.is_visible("Take the first letters of “some troupe adore rising”")
     tab.click("Rework")

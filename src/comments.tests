@@ -1,7 +1,7 @@
 import tasks
 import test_tabs { css, in_row }
 import server/scenarios { TestClient, becomes_true }
-import ../share/entries { anagram, carpet }
+import ../share/samples { anagram, carpet }
 import ./account { joined, signed_in }
 import ./board { post_star }
 import ./clues

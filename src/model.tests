@@ -1,7 +1,7 @@
 // Plays generated actions on the server and on a plain model of NOTES.md, and compares all that
 // each person can then see. The model uses none of the server's code.
 import server/scenarios { TestClient, kill, start }
-import ../share/entries { anagram, planet }
+import ../share/samples { anagram, planet }
 import ./account { joined, signed_in }
 import ./attempts { Outcome }
 import ./board { Shelf }

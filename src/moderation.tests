@@ -1,16 +1,16 @@
 import tasks
 import test_tabs { css, role }
 import server/scenarios { TestClient }
-import ../share/entries { carpet }
+import ../share/samples { carpet }
 import ./account { joined, signed_in }
+import ./board { post_star }
+import ./clues
 import ./comments { add_comments }
 import ./main { play }
 import ./people { id_of, invited }
+import ./reports
 import ./roles { Role }
 import ./solving { posted, tester }
-import ./clues
-import ./board { post_star }
-import ./reports
 
 test "staff take a clue down, and restore it with its results" with scenarios, test_tabs {
   play(() => {

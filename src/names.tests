@@ -2,7 +2,7 @@
 // `stet test src/names.tests --browser`.
 import test_tabs { BrowserTab, browser_only, css }
 import server/scenarios { TestClient, checkpoint }
-import ../share/entries { planet }
+import ../share/samples { planet }
 import ./account { UserName, mailed_code, signed_in }
 import ./clues
 import ./comments

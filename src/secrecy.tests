@@ -3,12 +3,13 @@
 // anything different.
 import server/scenarios { anonymous }
 import server/two_worlds
-import ../share/entries { Entry, StepEntry, anagram, hidden_carpet, planet }
+import ../share/entries { Entry, StepEntry }
+import ../share/samples { anagram, hidden_carpet, planet }
 import ./account { joined, signed_in }
+import ./board { post_star }
 import ./clues
 import ./main { play }
 import ./solving { posted, tester }
-import ./board { post_star }
 
 with scenarios
 

@@ -1,6 +1,7 @@
 import test_tabs { BrowserTab, css, wait }
 import server/scenarios { TestClient }
-import ../share/entries { Entry, StepEntry, anagram, carpet, east, hidden_carpet, planet, quoting }
+import ../share/entries { Entry, StepEntry }
+import ../share/samples { anagram, carpet, east, hidden_carpet, planet, quoting }
 import ./account { joined, signed_in }
 import ./clues
 import ./main { play }

@@ -1,7 +1,7 @@
 // These tests break each rule in `State.rules` on purpose. The mutations never do, so nothing else
 // would notice if a rule were weakened or removed.
 import ../share/answers { Letters }
-import ../share/entries { planet }
+import ../share/samples { anagram, planet }
 
 fn post(edit db: State, id: Str, author_id: Str) {
   entries.Vetted { text, solution } = entries.vet(planet()) catch _ { panic("it's sound") }
@@ -72,7 +72,7 @@ test "a posted clue never changes" {
   reworded = broken_by("ann", db => { _ = db.clues.update("1", clue => clue.text = "Mars?") })
   expect reworded.contains("never changes")
 
-  other = entries.vet(entries.anagram("Mars?", "platen", "planet")).solution
+  other = entries.vet(anagram("Mars?", "platen", "planet")).solution
   expect broken_by("ann", db => db.solutions.put("1", Private("1", other)))
     .contains("never changes")
 }

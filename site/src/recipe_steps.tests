@@ -1,5 +1,5 @@
 import ../../share/entries { Solution }
-import ../../share/recipes { step, word }
+import ../../share/samples { step, word }
 
 fn instructions(lines: [Line]) -> List<Text> { lines.map(line => instruction(line, lines)) }
 

@@ -1,4 +1,4 @@
-import ../../share/entries { anagram, each_extension, each_separator, planet }
+import ../../share/samples { anagram, each_extension, each_separator, planet }
 
 fn with_words(answer: Str, words: [Str]) -> Entry {
   var entry = Entry { answer }
