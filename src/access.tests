@@ -2,13 +2,12 @@ import server/access_test { Customer }
 import server/request_search
 import server/scenarios { anonymous }
 import server/two_worlds
-import ./account { joined, signed_in }
-import ./board { post_star }
 import ./comments
+import ./helpers/posts { post_scrambled_star, tester }
+import ./helpers/users { id_of, invited, joined, pending, signed_in }
 import ./main { play }
 import ./moderation
-import ./people { id_of, invited, pending }
-import ./solving { tester }
+import ./people
 
 // This fails if a user can see or change what's another's, or use what's only for staff. It finds
 // each export by itself, and the list has those that are meant to be shared.
@@ -39,7 +38,7 @@ test "only staff can tell what a member's email address is" with scenarios {
       () => admin.post_call(Server.people.invite("Ann", "amy@example.com", :member)),
     )
 
-    _ = post_star(bo, "Mad rats")
+    _ = post_scrambled_star(bo, "Mad rats")
   })
 }
 
@@ -62,9 +61,12 @@ fn set_up_users(name: Str) -> Customer {
   expect signed_out.post("/_calls/sign_out", "").status() == 204
   ((clerk, _), (leaver, leaver_id)) =
     (invited("clerk-{name}", :staff), invited("left-{name}", :staff))
-  (id, _) = (post_star(user, "A clue by {name}"), post_star(user, "An untried clue by {name}"))
+  (id, _) = (
+    post_scrambled_star(user, "A clue by {name}"),
+    post_scrambled_star(user, "An untried clue by {name}"),
+  )
   _ = tester("solver-{name}", id, hints: 1, guesses: ["arts", "star"])
-  _ = post_star(joined("flooder-{name}"), "Spam for {name}")
+  _ = post_scrambled_star(joined("flooder-{name}"), "Spam for {name}")
   flooder_id = id_of(admin, "flooder-{name}")
   admin.send(Server.people.set_disabled(flooder_id, true))
   _ = admin.send(Server.moderation.clear_posts(flooder_id))

@@ -2,17 +2,13 @@ import test_tabs { BrowserTab, browser_only, css, open_tab, wait }
 import server/scenarios { TestClient, anonymous }
 import ../share/entries { Entry }
 import ../share/samples { anagram, carpet, planet }
-import ./account { join_by_form, joined, signed_in }
 import ./clues
+import ./helpers/posts { post_scrambled_star, posted, tester }
+import ./helpers/users { join_by_form, joined, signed_in }
 import ./main { play }
 import ./moderation
 import ./reports
-import ./solving { posted, tester }
-
-// Posts a clue whose answer is STAR, and returns its id.
-pub fn post_star(author: TestClient, text: Str) -> Text {
-  author.send(Server.clues.post(anagram(text, "rats", "star")))
-}
+import ./solving
 
 fn listed(tab: BrowserTab) -> Text { tab.texts(css(".cards .clue")).join(" ").replace(" (4)", "") }
 
@@ -44,8 +40,8 @@ test "each of other people's clues is on the shelf for how far she has got"
     with scenarios, test_tabs {
   play(() => {
     (ann, bo) = (joined("ann"), joined("bo"))
-    ids = ["A", "B", "C", "D", "E", "F"].map(text => post_star(ann, text))
-    _ = post_star(bo, "Mine")
+    ids = ["A", "B", "C", "D", "E", "F"].map(text => post_scrambled_star(ann, text))
+    _ = post_scrambled_star(bo, "Mine")
     bo.send(Server.solving.uncover(ids[0], 1))
     _ = bo.send(Server.solving.guess(ids[1], "star"))
     bo.send(Server.solving.give_up(ids[2]))
@@ -69,8 +65,11 @@ test "each of other people's clues is on the shelf for how far she has got"
 test "the board can be put in order, and searched" with scenarios, test_tabs {
   play(() => {
     ann = joined("ann")
-    (hard, _, easy) =
-      (post_star(ann, "Hard"), post_star(ann, "Fresh"), post_star(joined("Zed"), "Easy"))
+    (hard, _, easy) = (
+      post_scrambled_star(ann, "Hard"),
+      post_scrambled_star(ann, "Fresh"),
+      post_scrambled_star(joined("Zed"), "Easy"),
+    )
     tester("bo", hard).send(Server.solving.give_up(hard))
     _ = (tester("cy", easy, guesses: ["star"]), tester("di", easy, guesses: ["star"]))
 
@@ -94,7 +93,7 @@ test "the board can be put in order, and searched" with scenarios, test_tabs {
 test "the second page starts where the first one ends" with scenarios, test_tabs {
   play(() => {
     ann = joined("ann")
-    for number in 1..=22 { _ = post_star(ann, "{number}") }
+    for number in 1..=22 { _ = post_scrambled_star(ann, "{number}") }
     tab = joined("bo").open_tab("/")
     expect listed(tab).starts_with("22 21") and listed(tab).ends_with("4 3")
     tab.visit(each("/?page=2", "/?page=99"))
@@ -194,9 +193,9 @@ test "an answer finds nothing until she has finished its clue, even for an admin
     with scenarios, test_tabs {
   play(() => {
     (ann, id) = posted(entry: anagram("Mad rats", "rats", "st-ar"))
-    _ = tester("bo", post_star(ann, "Solved by Bo"), guesses: ["star"])
+    _ = tester("bo", post_scrambled_star(ann, "Solved by Bo"), guesses: ["star"])
     admin = signed_in("admin")
-    _ = admin.send(Server.solving.guess(post_star(ann, "Solved by the admin"), "star"))
+    _ = admin.send(Server.solving.guess(post_scrambled_star(ann, "Solved by the admin"), "star"))
     is_begun = each(false, true)
     if is_begun { admin.send(Server.solving.uncover(id, 1)) }
     is_down = each(false, true)

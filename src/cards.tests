@@ -2,9 +2,10 @@
 import tasks
 import test_tabs { css }
 import server/scenarios { TestClient, becomes_true }
-import ./account { joined }
+import ./helpers/posts { posted, tester }
+import ./helpers/users { joined }
 import ./main { play }
-import ./solving { posted, tester }
+import ./solving
 
 with scenarios
 

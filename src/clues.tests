@@ -2,11 +2,13 @@ import tasks
 import test_tabs { BrowserTab, browser_only, css, wait }
 import server/scenarios { anonymous, kill, start }
 import ../share/samples { international, picked_star, planet }
-import ./account { joined, sign_in_by_form }
-import ./board { post_star }
 import ./comments
+import ./helpers/forms { place_in }
+import ./helpers/posts { post_scrambled_star, posted, tester }
+import ./helpers/users { joined, sign_in_by_form }
 import ./main { play }
-import ./solving { posted, tester }
+import ./board
+import ./solving
 
 with scenarios
 
@@ -283,12 +285,6 @@ test "a take-out's place is chosen again when its pieces change" with test_tabs 
   })
 }
 
-// The place that step 3 shows.
-pub fn place_in(tab: BrowserTab) -> Text {
-  after = tab.value("Step 3 position")
-  tab.texts(css(`[aria-label="Step 3 position"] option[value="` + after + `"]`)).join("")
-}
-
 test "a take-out finds its place though its letters, or the answer, are typed last" with test_tabs {
   play(() => {
     tab = joined("ann").open_tab("/write")
@@ -495,7 +491,7 @@ test "My clues has her own, newest first, with how each is doing" with test_tabs
     tester("di", id).send(Server.solving.give_up(id))
     for _ in 0..4 { bo.send(Server.comments.add(id, "Nice.")) }
     wait(1h)
-    _ = (post_star(ann, "Mad rats"), post_star(bo, "Not hers"))
+    _ = (post_scrambled_star(ann, "Mad rats"), post_scrambled_star(bo, "Not hers"))
 
     expect ann.open_tab("/mine").texts(css("tbody tr")) == [
       "Mad rats STAR Unrated 0 0 0 now",

@@ -2,17 +2,15 @@ import tasks
 import test_tabs { css, in_row }
 import server/scenarios { TestClient, becomes_true }
 import ../share/samples { anagram, carpet }
-import ./account { joined, signed_in }
-import ./board { post_star }
 import ./clues
+import ./helpers/forms { marked_wrong }
+import ./helpers/posts { add_comments, post_scrambled_star, posted, tester, thread, thread_texts }
+import ./helpers/users { invited, joined, signed_in }
 import ./main { play }
 import ./moderation
-import ./people { invited }
-import ./solving { marked_wrong, posted, tester }
+import ./solving
 
 with scenarios
-
-fn thread(member: TestClient, id: Str) -> List<Comment> { member.send(Server.comments.list(id)) }
 
 test "nobody reads, adds or deletes a comment until they've finished that clue" {
   play(() => {
@@ -38,7 +36,7 @@ test "each clue has its own comments" {
     other_id = ann.send(Server.clues.post(anagram("Sun", "rats", "star")))
     ann.send(Server.comments.add(id, "One"))
     ann.send(Server.comments.add(other_id, "Two"))
-    expect thread(ann, id).map(comment => copy comment.text) == ["One"]
+    expect thread_texts(ann, id) == ["One"]
   })
 }
 
@@ -113,7 +111,7 @@ test "an author deletes a comment on her closed clue, and its rating stays" with
 test "an author deletes comments just on her own clue, even staff's, and while it's taken down" {
   play(() => {
     ((ann, _), bo, (sam, _)) = (posted(entry: carpet()), joined("bo"), invited("sam", :staff))
-    id = post_star(bo, "Mad rats")
+    id = post_scrambled_star(bo, "Mad rats")
     cy = tester("cy", id, guesses: ["star"])
     for finisher in [copy ann, copy sam] { finisher.send(Server.solving.give_up(id)) }
     for writer in [cy, copy sam] { writer.send(Server.comments.add(id, "You fool.")) }
@@ -131,16 +129,12 @@ test "an author deletes comments just on her own clue, even staff's, and while i
 
 // ## The limit
 
-pub fn add_comments(writer: TestClient, id: Str, count: Int) {
-  for number in 1..=count { writer.send(Server.comments.add(id, "Comment {number}")) }
-}
-
 const limit_message = "You can have at most 50 comments on one clue. Delete some to make room."
 
 test "a 51st comment is refused, and stays in its box until she has made room" with test_tabs {
   play(() => {
     (ann, id) = posted(entry: carpet())
-    (cy, other_id) = (tester("cy", id, guesses: ["carpet"]), post_star(ann, "Mad rats"))
+    (cy, other_id) = (tester("cy", id, guesses: ["carpet"]), post_scrambled_star(ann, "Mad rats"))
     add_comments(cy, id, 50)
     tab = cy.open_tab("/clues/{id}")
     tab.type("Your comment", "One more")

@@ -1,10 +1,10 @@
 // Plays generated invitations and changes of role on the server, and checks against a plain model
 // of NOTES.md who is still invited, and which links work.
 import server/scenarios { TestClient, checkpoint, kill, start }
-import ./account { mailed_code, signed_in }
+import ./helpers/users { accepts, id_of, invited, mailed_code, signed_in }
 import ./main { play }
-import ./people { accepts, id_of, invited }
 import ./roles { Role }
+import ./people
 
 type Sender = al | sam
 type Guest = di | ed | flo

@@ -2,16 +2,16 @@
 // each person can then see. The model uses none of the server's code.
 import server/scenarios { TestClient, kill, start }
 import ../share/samples { anagram, planet }
-import ./account { joined, signed_in }
 import ./attempts { Outcome }
 import ./board { Shelf }
 import ./clues
 import ./comments
+import ./helpers/users { id_of, joined, signed_in }
 import ./main { play }
 import ./moderation
-import ./people { id_of }
 import ./reports
 import ./solving
+import ./people
 
 type Person = ann | bo | cy | admin
 

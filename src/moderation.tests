@@ -2,15 +2,16 @@ import tasks
 import test_tabs { css, role }
 import server/scenarios { TestClient }
 import ../share/samples { carpet }
-import ./account { joined, signed_in }
-import ./board { post_star }
 import ./clues
-import ./comments { add_comments }
+import ./helpers/posts { add_comments, post_scrambled_star, posted, tester, thread_texts }
+import ./helpers/users { id_of, invited, joined, signed_in }
 import ./main { play }
-import ./people { id_of, invited }
 import ./reports
 import ./roles { Role }
-import ./solving { posted, tester }
+import ./solving
+import ./comments
+import ./board
+import ./people
 
 test "staff take a clue down, and restore it with its results" with scenarios, test_tabs {
   play(() => {
@@ -79,14 +80,10 @@ fn flooded() -> Flood {
   bo.send(Server.comments.add(id, "Neat."))
   cy.send(Server.solving.give_up(id))
   add_comments(cy, id, 3)
-  clues_by_cy = [post_star(cy, "Spam"), post_star(cy, "More spam")]
+  clues_by_cy = [post_scrambled_star(cy, "Spam"), post_scrambled_star(cy, "More spam")]
   ann.send(Server.solving.uncover(clues_by_cy[0], 1))
   ann.send(Server.clues.set_closed(id, true))
   Flood { ann, bo, sam: invited("sam", :staff).0, id, clues_by_cy }
-}
-
-fn comments_on(id: Str, reader: TestClient) -> List<Text> {
-  reader.send(Server.comments.list(id)).map(comment => copy comment.text)
 }
 
 fn waiting_for(member: TestClient) -> List<Text> {
@@ -103,12 +100,12 @@ test "staff clear a disabled member's posts, and neither see a spoiler nor chang
     expect desk.has_text(role(:dialog), "deletes all their comments")
     expect desk.has_text(role(:dialog), "The deleted clues and comments can't be restored.")
     desk.click("Cancel")
-    expect comments_on(id, ann).size == 4 and waiting_for(bo) == ["More spam", "Spam"]
+    expect thread_texts(ann, id).size == 4 and waiting_for(bo) == ["More spam", "Spam"]
 
     desk.click("Clear posts by cy@example.com")
     desk.click(css("dialog button", text: "Clear posts"))
     expect desk.is_visible("cy's posts have been cleared.")
-    expect comments_on(id, ann) == ["Neat."] and waiting_for(bo).is_empty()
+    expect thread_texts(ann, id) == ["Neat."] and waiting_for(bo).is_empty()
     card = ann.send(Server.solving.page(id)).card
     expect card.rating == 50 and card.results == 2
     wrong_answers = ann.send(Server.reports.of_clue(id)).wrong_answers
@@ -125,8 +122,8 @@ test "clearing deletes her clues that nobody has tried, and takes down the rest"
     with scenarios, test_tabs {
   play(() => {
     ((ann, anns), cy, admin) = (posted(), joined("cy"), signed_in("admin"))
-    untried = ["Commented", "Closed", "Taken down"].map(text => post_star(cy, text))
-    (hinted, solved) = (post_star(cy, "Hinted"), post_star(cy, "Solved"))
+    untried = ["Commented", "Closed", "Taken down"].map(text => post_scrambled_star(cy, text))
+    (hinted, solved) = (post_scrambled_star(cy, "Hinted"), post_scrambled_star(cy, "Solved"))
     cy.send(Server.comments.add(untried[0], "Mine."))
     cy.send(Server.clues.set_closed(untried[1], true))
     admin.send(Server.moderation.set_taken_down(untried[2], true))
@@ -176,7 +173,7 @@ test "clearing twice is no error, and enabling her brings nothing back" with sce
     sam.send(Server.people.set_disabled(cy_id, true))
     for _ in 0..2 { expect sam.send(Server.moderation.clear_posts(cy_id)) }
     sam.send(Server.people.set_disabled(cy_id, false))
-    expect comments_on(id, ann) == ["Neat."] and waiting_for(bo).is_empty()
+    expect thread_texts(ann, id) == ["Neat."] and waiting_for(bo).is_empty()
     expect signed_in("cy").send(Server.solving.page(id)).progress?.wrong_guesses == ["CARPAL"]
 
     sam.send(Server.moderation.set_taken_down(clues_by_cy[0], false))
@@ -205,7 +202,7 @@ test "only a disabled member has the button, and only for those who could enable
     expect desk.is_visible("Clear posts by cy@example.com")
     expect not desk.is_visible("Clear posts by di@example.com")
     expect admin.open_tab("/people").is_visible("Clear posts by di@example.com")
-    expect admin.send(Server.moderation.clear_posts(di_id)) and comments_on(id, ann).size == 4
+    expect admin.send(Server.moderation.clear_posts(di_id)) and thread_texts(ann, id).size == 4
   })
 }
 
@@ -223,7 +220,7 @@ test "posts that race with being disabled and cleared aren't left behind" with s
         else => cy.post_call(Server.clues.post(carpet()))
       })
 
-      expect comments_on(id, ann).is_empty() and waiting_for(ann).is_empty()
+      expect thread_texts(ann, id).is_empty() and waiting_for(ann).is_empty()
     })
   })
 }
@@ -259,7 +256,7 @@ test "a batch is cleared whole or not at all, even if the server crashes or its 
     cy_id = id_of(sam, "cy")
     sam.send(Server.people.set_disabled(cy_id, true))
     reply = simulate(() => sam.post_call(Server.moderation.clear_posts(cy_id)))
-    left = (comments_on(id, ann).size, waiting_for(bo).size)
+    left = (thread_texts(ann, id).size, waiting_for(bo).size)
     expect left == (1, 0) or (left == (4, 2) and reply.end is not :status(200))
   })
 }

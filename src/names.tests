@@ -1,24 +1,16 @@
 // Checks that members' names fit wherever they're shown. That takes a real layout, so run it with
 // `stet test src/names.tests --browser`.
 import test_tabs { BrowserTab, browser_only, css }
-import server/scenarios { TestClient, checkpoint }
+import server/scenarios
 import ../share/samples { planet }
-import ./account { UserName, mailed_code, signed_in }
+import ./account { UserName }
 import ./clues
 import ./comments
+import ./helpers/users { invited, signed_in }
 import ./main { play }
-import ./people { accepts, invited }
 import ./solving
 
 with scenarios, test_tabs
-
-// Her address is cy@example.com.
-fn member_named(name: UserName) -> TestClient {
-  since = checkpoint()
-  signed_in("admin").send(Server.people.invite(name, "cy@example.com", :member))
-  expect accepts(mailed_code("cy", since))
-  signed_in("cy")
-}
 
 // At each width, nothing spills sideways, and each of these controls is whole and uncovered.
 fn check_fits(tab: BrowserTab, controls: [Str]) {
@@ -40,7 +32,7 @@ fn check_fits(tab: BrowserTab, controls: [Str]) {
 
 // She posts a clue with a note, solves one of Bo's and comments on it, and is then cleared.
 fn check_every_page(name: UserName) {
-  ((bo, _), cy) = (invited("bo"), member_named(name))
+  ((bo, _), (cy, _)) = (invited("bo"), invited("cy", shown_as: name))
   (his, hers) = (bo.send(Server.clues.post(planet())), cy.send(Server.clues.post(planet())))
   expect cy.send(Server.solving.guess(his, "planet"))
   cy.send(Server.comments.add(his, "Neat."))

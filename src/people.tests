@@ -1,45 +1,14 @@
 import tasks
 import test_tabs { css, open_tab, wait }
 import server/scenarios { TestClient, anonymous, checkpoint, kill, start }
-import ./account { joined, mailed_code, signed_in }
+import ./helpers/forms { marked_wrong }
+import ./helpers/users {
+  accepts, id_of, invite_as, invited, joined, mailed_code, pending, signed_in,
+}
 import ./main { play }
 import ./people
 import ./reset
 import ./roles { Role }
-import ./solving { marked_wrong }
-
-// Returns someone whom the admin has invited, and their account's id.
-pub fn invited(name: Str, role: Role = :member) -> (TestClient, Text) {
-  (id, code) = pending(name, role)
-  anonymous().send(Server.reset.set_password(code, "a-password"))
-  (signed_in(name), id)
-}
-
-// Has the admin invite someone who doesn't accept. Returns their id, and the code in their link.
-pub fn pending(name: Str, role: Role = :member) -> (Text, Text) {
-  admin = signed_in("admin")
-  code = invite_as(admin, name, role)
-  (id_of(admin, name), code)
-}
-
-// Returns the code in their link.
-pub fn invite_as(sender: TestClient, name: Str, role: Role = :member) -> Text {
-  since = checkpoint()
-  sender.send(Server.people.invite(name, "{name}@example.com", role))
-  mailed_code(name, since)
-}
-
-// Follows an invitation's link, and returns whether that worked.
-pub fn accepts(code: Str) -> Bool {
-  reply = anonymous().post_call(Server.reset.set_password(code, "a-password"))
-  expect reply.status() == 200 or reply.contains("This link has been used or has expired.")
-  reply.status() == 200
-}
-
-pub fn id_of(staff: TestClient, name: Str) -> Text {
-  everyone = staff.send(Server.people.list())
-  copy (everyone.first_where(it => it.email == "{name}@example.com") else panic("not listed")).id
-}
 
 test "an admin invites someone as staff, demotes them, and disables them"
     with scenarios, test_tabs {

@@ -1,8 +1,9 @@
 import test_tabs { css }
 import server/scenarios
-import ./account { signed_in }
+import ./helpers/posts { posted, tester }
+import ./helpers/users { signed_in }
 import ./main { play }
-import ./solving { posted, tester }
+import ./solving
 
 with scenarios
 

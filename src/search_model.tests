@@ -2,9 +2,9 @@
 // answers have only A and B, so that a word often matches several of them.
 import server/scenarios
 import ../share/entries { Entry, StepEntry }
-import ./account { joined }
 import ./board { Order, Shelf }
 import ./clues
+import ./helpers/users { joined }
 import ./main { play }
 import ./solving
 

@@ -5,11 +5,10 @@ import server/scenarios { anonymous }
 import server/two_worlds
 import ../share/entries { Entry, StepEntry }
 import ../share/samples { anagram, hidden_carpet, planet }
-import ./account { joined, signed_in }
-import ./board { post_star }
 import ./clues
+import ./helpers/posts { post_scrambled_star, posted, tester }
+import ./helpers/users { joined, signed_in }
 import ./main { play }
-import ./solving { posted, tester }
 
 with scenarios
 
@@ -38,7 +37,7 @@ test "a search doesn't tell a solver the answer, even if she has finished anothe
   set_time_limit(5m)
   two_worlds.run(play, except: finishing, worlds => {
     (ann, bo) = (joined("ann"), joined("bo"))
-    bo.send(Server.solving.give_up(post_star(ann, "Rats turned")))
+    bo.send(Server.solving.give_up(post_scrambled_star(ann, "Rats turned")))
     _ = worlds.secretly_either(
       owner: ann,
       outsiders: [bo, signed_in("admin"), anonymous()],

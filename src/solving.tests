@@ -2,26 +2,13 @@ import test_tabs { BrowserTab, css, wait }
 import server/scenarios { TestClient }
 import ../share/entries { Entry, StepEntry }
 import ../share/samples { anagram, carpet, east, hidden_carpet, planet, quoting }
-import ./account { joined, signed_in }
 import ./clues
+import ./helpers/forms { marked_wrong }
+import ./helpers/posts { posted, tester }
+import ./helpers/users { joined, signed_in }
 import ./main { play }
 
 with scenarios
-
-// Has Ann post a clue, and returns her and its id.
-pub fn posted(entry: Entry = planet()) -> (TestClient, Text) {
-  ann = joined("ann")
-  id = ann.send(Server.clues.post(entry))
-  (ann, id)
-}
-
-// Has someone join, uncover some hints, and make these guesses.
-pub fn tester(name: Str, id: Str, hints: Int = 0, guesses: [Str] = []) -> TestClient {
-  solver = joined(name)
-  for number in 1..=hints { solver.send(Server.solving.uncover(id, number)) }
-  for typed in guesses { _ = solver.send(Server.solving.guess(id, typed)) }
-  solver
-}
 
 fn progress_of(solver: TestClient, id: Str) -> Progress {
   solver.send(Server.solving.page(id)).progress else panic("they've made a move")
@@ -248,9 +235,6 @@ test "a Word's cue that spells the answer is shown only once she has finished" w
     }
   })
 }
-
-// Stet's look gives these a red border.
-pub const marked_wrong = ":user-invalid, [aria-invalid=true]"
 
 test "a hint clears the last miss, and leaves the empty box as it was at first" with test_tabs {
   play(() => {

@@ -2,8 +2,8 @@
 // NOTES.md after each edit.
 import test_tabs { BrowserTab, wait }
 import server/scenarios
-import ./account { joined }
-import ./clues { place_in }
+import ./helpers/forms { place_in }
+import ./helpers/users { joined }
 import ./main { play }
 
 table Whole | letters: Str {

@@ -1,0 +1,11 @@
+// How scenes fill in the page's forms, and read them back.
+import test_tabs { BrowserTab, css }
+
+// Stet's look gives these a red border.
+pub const marked_wrong = ":user-invalid, [aria-invalid=true]"
+
+// The place that step 3 shows.
+pub fn place_in(tab: BrowserTab) -> Text {
+  after = tab.value("Step 3 position")
+  tab.texts(css(`[aria-label="Step 3 position"] option[value="` + after + `"]`)).join("")
+}
