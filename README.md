@@ -86,7 +86,7 @@ The proofs take Stet's store and sign-in on trust, and say nothing of a call tha
 - src/ is the server. state.stet has the data and names its rules, access.stet says who may see and do what, and secrecy.stet has the proofs that replies keep secrets.
 - site/ is the page, which starts in site/src/app.stet.
 - The .tests files are the tests. `stet test --scripts` also runs the built server, on the largest clues, the longest searches, older builds' clues, comments and invitations, and floods to clear, which needs Python 3 and Chromium.
-- `stet test src/clues.tests --browser` also checks that a long Quote fits a phone, and `stet test src/board.tests --browser` that the search box and a long answer do. `stet test src/names.tests --browser` checks long names on every page, and takes four minutes.
+- `stet test src/composer.tests --browser` also checks that a long Quote fits a phone, and `stet test src/board.tests --browser` that the search box and a long answer do. `stet test src/names.tests --browser` checks long names on every page, and takes four minutes.
 - slow/old_flood.py floods an older build, and has this one clear that away. It takes three minutes, so run it by hand.
 
 The page uses Stet's look, data tables, pagination, tabs, dialogs, toasts, drafts, avatars and icons. It leaves extra/tree_view, since a recipe is read in order with nothing to fold or select, and extra/sortable, since most drags would put a step before a piece that it needs.

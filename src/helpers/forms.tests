@@ -9,3 +9,14 @@ pub fn place_in(tab: BrowserTab) -> Text {
   after = tab.value("Step 3 position")
   tab.texts(css(`[aria-label="Step 3 position"] option[value="` + after + `"]`)).join("")
 }
+
+// Writes a clue for PLANET, whose third step puts LAN inside PET.
+pub fn write_planet(tab: BrowserTab) {
+  tab.type("Clue", "Favourite swallows network, for example Mars")
+  tab.type("Answer", "planet")
+  tab.type("Step 1 letters", "pet")
+  tab.click("Word")
+  tab.type("Step 2 letters", "lan")
+  tab.click("Put inside")
+  tab.type("Step 3 cue", "swallows")
+}
