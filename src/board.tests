@@ -101,6 +101,26 @@ test "the second page starts where the first one ends" with scenarios, test_tabs
   })
 }
 
+test "a page before the first gives the first" with scenarios, test_tabs {
+  play(() => {
+    ann = joined("ann")
+    for number in 1..=20 { _ = post_scrambled_star(ann, "{number}") }
+    _ = post_scrambled_star(ann, "Mad rats")
+    (bo, page) = (joined("bo"), each(0, -3))
+    expect bo.send(Server.board.list(page: page)) == bo.send(Server.board.list(page: 1))
+    expect listed(bo.open_tab("/?page={page}")).starts_with("Mad rats 20 19")
+  })
+}
+
+test "only the first 200 bytes of a search are read" with scenarios {
+  play(() => {
+    _ = post_scrambled_star(joined("ann"), "Mad rats")
+    bo = joined("bo")
+    expect bo.send(Server.board.list(search: "rats ".repeat(40) + "zebra")).cards.size == 1
+    expect bo.send(Server.board.list(search: "rats ".repeat(39) + "zebra")).cards.is_empty()
+  })
+}
+
 // ## Finding a clue by its answer
 
 // Ann and Cy post five clues. Bo gives up on STAR, and solves the rest. Returns Ann and Bo.

@@ -57,6 +57,21 @@ test "a comment can be deleted by its writer, its clue's author or staff, but no
   })
 }
 
+test "deleting a comment that has gone is no error, except for someone who hasn't finished" {
+  play(() => {
+    (ann, id) = posted()
+    bo = joined("bo")
+    bo.send(Server.solving.give_up(id))
+    bo.send(Server.comments.add(id, "Too hard."))
+    comment_id = thread(bo, id)[0].id
+    ann.send(Server.comments.delete(id, comment_id))
+    expect thread(bo, id).is_empty()
+    bo.send(Server.comments.delete(id, comment_id))
+    expect joined("cy").send(Server.comments.delete(id, comment_id)) fails e
+      and e.kind is :forbidden
+  })
+}
+
 test "a solver comments once she has finished, and the author replies" with test_tabs {
   play(() => {
     (ann, id) = posted()

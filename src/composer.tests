@@ -2,7 +2,7 @@
 import test_tabs { BrowserTab, browser_only, css, wait }
 import server/scenarios
 import ../share/samples { international }
-import ./helpers/forms { write_planet }
+import ./helpers/forms { place_in, write_planet }
 import ./helpers/posts { posted }
 import ./helpers/users { joined }
 import ./main { play }
@@ -50,6 +50,18 @@ test "removing a step clears every place where it was chosen, and no other" with
     for slot, piece in chosen {
       expect tab.value("Step 2 piece {slot + 1}") == if piece == "1. PET" { "0" } else { "2" }
     }
+  })
+}
+
+test "no step can be added to twenty, until she removes one" with test_tabs {
+  play(() => {
+    tab = joined("ann").open_tab("/write")
+    for _ in 1..20 { tab.click("Word") }
+    kinds = tab.texts(css(`[aria-label="Add a step"] button`))
+    expect tab.count(css(".step")) == 20
+    expect kinds.size == 10 and kinds.all(kind => tab.is_disabled(kind))
+    tab.click("Remove step 20")
+    expect not tab.is_disabled("Word") and not tab.is_disabled("Join")
   })
 }
 
@@ -158,6 +170,18 @@ test "a join takes as many pieces as she likes" with test_tabs {
     tab.click("Step 4: more pieces")
     tab.type("Step 4 piece 3", "3. LE")
     expect tab.is_visible("Every letter checks out.")
+  })
+}
+
+test "a Put inside's place isn't chosen again when it no longer fits" with test_tabs {
+  play(() => {
+    tab = joined("ann").open_tab("/write")
+    write_planet(tab)
+    tab.type("Step 3 position", "PE(LAN)T")
+    tab.type("Step 1 letters", "pe")
+    expect place_in(tab) == "Choose…"
+    expect tab.texts(css(`[aria-label="Step 3"] .warning`))
+      == ["Choose a place between two letters of PE."]
   })
 }
 

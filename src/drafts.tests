@@ -3,7 +3,7 @@ import test_tabs { css, wait }
 import server/scenarios
 import ./board
 import ./clues
-import ./helpers/forms { write_planet }
+import ./helpers/forms { load_old_draft, write_planet }
 import ./helpers/posts { posted }
 import ./helpers/users { joined, sign_in_by_form }
 import ./main { play }
@@ -26,13 +26,12 @@ test "a draft outlasts a reload, and is posted once though a reply is lost" with
 }
 
 // The page of commit 2bf61b7 stored this, for CAR, PET and a Join.
-const old_draft: Str = embed "old_draft.json"
+const old_draft: Str = embed "old_drafts/join.json"
 
 test "a draft that an older page stored can be continued" with test_tabs {
   play(() => {
     tab = joined("ann").open_tab("/write")
-    tab.store(:unsent, "stet-draft/10f79fff-8440-46f3-b9ce-93da92da6899", old_draft)
-    tab.reload()
+    load_old_draft(tab, old_draft)
     expect tab.value("Step 2 letters") == "pet"
     tab.click("Post for testing")
     expect tab.is_visible("Join CAR + PET")

@@ -148,6 +148,34 @@ test "clearing deletes her clues that nobody has tried, and takes down the rest"
   })
 }
 
+test "a wrong guess counts as trying a clue, and a refused one doesn't" with scenarios {
+  play(() => {
+    (bo, cy, admin) = (joined("bo"), joined("cy"), signed_in("admin"))
+    (refused, missed, solved) = (
+      post_scrambled_star(cy, "Refused"),
+      post_scrambled_star(cy, "Missed"),
+      post_scrambled_star(cy, "Solved"),
+    )
+    expect bo.send(Server.solving.guess(refused, "STARS")) fails e and e.kind is :invalid
+    expect not bo.send(Server.solving.guess(missed, "TSAR"))
+    expect bo.send(Server.solving.guess(solved, "STAR"))
+    bo.send(Server.comments.add(solved, "Neat."))
+    cy.send(Server.comments.add(solved, "Thanks."))
+
+    cy_id = id_of(admin, "cy")
+    admin.send(Server.people.set_disabled(cy_id, true))
+    expect admin.send(Server.moderation.clear_posts(cy_id))
+    expect admin.send(Server.solving.page(refused)) fails e and e.kind is :not_found
+    for id in [copy missed, copy solved] {
+      expect admin.send(Server.solving.page(id)).card.is_taken_down
+      admin.send(Server.moderation.set_taken_down(id, false))
+    }
+
+    expect bo.send(Server.solving.page(missed)).progress?.wrong_guesses == ["TSAR"]
+    expect thread_texts(bo, solved) == ["Neat."]
+  })
+}
+
 test "a member's posts are cleared just while she's disabled, and by those who could enable her"
     with scenarios {
   play(() => {

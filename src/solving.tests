@@ -29,6 +29,22 @@ test "an author sees her answer, her recipe and what each word does" with test_t
   })
 }
 
+test "a seventh word has the first color again" with test_tabs {
+  play(() => {
+    text = "one two three four five six seven"
+    var steps = List<StepEntry>()
+    for i, cue in text.words().list() {
+      steps.push(StepEntry { id: i + 1, kind: :word, letters: "ABCDEFG"[i..i + 1], cue })
+    }
+
+    steps.push(StepEntry { id: 8, kind: :join, inputs: [1, 2, 3, 4, 5, 6, 7] })
+    (ann, id) = posted(entry: Entry { text, answer: "ABCDEFG", steps })
+    tab = ann.open_tab("/clues/{id}")
+    expect tab.texts(css(".sheet .word-6")) == ["six", "F"]
+    expect tab.texts(css(".sheet .word-1")) == ["one", "seven", "A", "G"]
+  })
+}
+
 test "the answer isn't sent until it's solved or given up, even with every hint or to an admin" {
   play(() => {
     (_, id) = posted()

@@ -2,7 +2,7 @@
 // typing.
 import test_tabs { BrowserTab, css, wait }
 import server/scenarios
-import ./helpers/forms { place_in }
+import ./helpers/forms { load_old_draft, place_in }
 import ./helpers/users { joined }
 import ./main { play }
 
@@ -116,5 +116,29 @@ test "a rework and its draft keep a take-out's place" with test_tabs {
     wait(2s)
     tab.reload()
     expect tab.value("Step 3 position") == "1"
+  })
+}
+
+// The page of commit 62395bf stored these, for ANA out of BANANA and the answer BAN.
+const unpicked_draft: Str = embed "old_drafts/unpicked_take_out.json"
+const picked_draft: Str = embed "old_drafts/picked_take_out.json"
+
+test "an older page's draft follows the answer if she hadn't picked a place" with test_tabs {
+  play(() => {
+    tab = joined("ann").open_tab("/write")
+    load_old_draft(tab, unpicked_draft)
+    expect place_in(tab) == "BAN(ANA) → BAN"
+    tab.type("Answer", "BNA")
+    expect place_in(tab) == "B(ANA)NA → BNA"
+  })
+}
+
+test "an older page's draft keeps a place that she had picked" with test_tabs {
+  play(() => {
+    tab = joined("ann").open_tab("/write")
+    load_old_draft(tab, picked_draft)
+    expect tab.value("Answer") == "BAN" and place_in(tab) == "B(ANA)NA → BNA"
+    tab.type("Answer", "ban")
+    expect place_in(tab) == "B(ANA)NA → BNA"
   })
 }

@@ -20,3 +20,9 @@ pub fn write_planet(tab: BrowserTab) {
   tab.click("Put inside")
   tab.type("Step 3 cue", "swallows")
 }
+
+// Reloads the composer with one of the files in src/old_drafts, which all have this id.
+pub fn load_old_draft(tab: BrowserTab, draft: Str) {
+  tab.store(:unsent, "stet-draft/10f79fff-8440-46f3-b9ce-93da92da6899", draft)
+  tab.reload()
+}
