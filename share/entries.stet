@@ -49,11 +49,14 @@ pub fn which_letters(move: Move) -> Text {
   }
 }
 
-// `inputs` are the ids of earlier steps. `letters` has those that she types, or else names them, as
-// "first" does. Only an insertion or a take-out has `after`. A quote's words are its `cue`.
-// A take-out's `letters` are only for the composer (see `workbench.unpicked`).
+// `inputs` are the ids of earlier steps. Only a Put inside or a Take out has `after`. A Quote's
+// words are its `cue`.
 //
-// Drafts on people's devices hold these, and can't be put back if a field is added or changed.
+// Drafts on people's devices hold these, and can't be put back if a field is added or changed. So
+// `letters` serves several kinds:
+// - a Word, Scramble or Hidden has the letters that she typed
+// - a Pick or Trim has the name of a part, such as "first"
+// - a Take out has a mark that only site/src/take_out.stet reads or writes.
 pub data StepEntry {
   key id: Int,
   kind: Kind,

@@ -26,6 +26,16 @@ pub fn quoting(text: Str, words: Str, kind: Kind, letters: Str, answer: Str) -> 
   Entry { text, answer, steps }
 }
 
+// A recipe that has only Words so far.
+pub fn with_words(answer: Str, words: [Str]) -> Entry {
+  var entry = Entry { answer }
+  for i, letters in words {
+    entry.steps.push(StepEntry { id: i + 1, kind: :word, letters })
+  }
+
+  entry
+}
+
 // PET, with LAN inside it after the P.
 pub fn planet() -> Entry {
   Entry {

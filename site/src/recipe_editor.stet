@@ -4,9 +4,12 @@ import icons { Icon }
 import ../../share/entries { Entry, Kind, StepEntry }
 import ../../share/parts { Part }
 import ./layout { Field }
+import ./new_steps
 import ./recipe_steps { Piece }
+import ./step_selects { PieceSelects, Place, PlaceSelect }
+import ./take_out { TakeOutControls }
 import ./wording { title_of }
-import ./workbench { Choice, Progress, no_piece, unpicked }
+import ./workbench { Choice, Progress, no_piece }
 
 // `entry` is what the whole form now holds.
 pub view RecipeEditor(edit steps: Draft<List<StepEntry>>, entry: Entry) {
@@ -14,7 +17,7 @@ pub view RecipeEditor(edit steps: Draft<List<StepEntry>>, entry: Entry) {
 
   fn add(step: StepEntry) {
     // A new recipe starts with an empty Word, which she doesn't need if she begins with a Quote.
-    if step.kind is :quote and entry.steps == [workbench.first_step] { _ = @steps.pop() }
+    if step.kind is :quote and entry.steps == [new_steps.first_step] { _ = @steps.pop() }
     @steps.push(Draft.of(step))
   }
 
@@ -42,7 +45,7 @@ pub view RecipeEditor(edit steps: Draft<List<StepEntry>>, entry: Entry) {
     }
     <div class="row" role="group" aria-label="Add a step">
       for kind in Kind.all {
-        next = workbench.next_step(entry, kind)
+        next = new_steps.next_step(entry, kind)
         <button
           type="button"
           disabled={next is none}
@@ -87,7 +90,7 @@ view StepEditor(
       </button>
     </header>
     <div class="controls">
-      <Inputs
+      <StepChoices
         step={edit @step}
         typed={@typed}
         name={@name}
@@ -147,81 +150,69 @@ fn is_untouched(step: StepEntry) -> Bool {
   }
 }
 
-view Inputs(
+// What she chooses in a step, as opposed to what she types.
+view StepChoices(
   edit step: Draft<StepEntry>,
   typed: StepEntry,
   name: Str,
   choices: [Choice],
   answer: Str,
 ) {
-  live pieces = letters_of(typed.inputs, choices)
-
-  // A take-out keeps to its likeliest place, unless she has picked one that's still there. While it
-  // has no place at all, as when a word is half typed, her pick isn't forgotten.
-  task follow_the_likeliest_place {
-    restart on @pieces, answer, typed.letters
-
-    if typed.kind is not :take_out { return }
-    [run, whole] = @pieces else return
-    likeliest = workbench.likeliest_place(run, whole, answer) else return
-    if typed.letters == unpicked or not workbench.places_to_take_out(run, whole).has(typed.after) {
-      @step.letters.set(unpicked)
-      @step.after.set(likeliest)
+  if typed.kind is :take_out {
+    <TakeOutControls step={edit @step} typed={typed} name={name} choices={choices} answer={answer}/>
+  } else {
+    <PieceSelects step={edit @step} typed={typed} name={name} choices={choices}/>
+    match typed.kind {
+      :insert => {
+        places = places_inside(workbench.chosen_letters(typed.inputs, choices))
+        <PlaceSelect step={edit @step} typed={typed} name={name} places={places}/>
+      }
+      :pick => <PickSelect step={edit @step} name={name}/>
+      :trim => <TrimSelect step={edit @step} name={name}/>
+      :join => <JoinButtons step={edit @step} typed={typed} name={name} choices={choices}/>
+      else => {}
     }
   }
+}
 
-  for slot, _ in typed.inputs key slot {
-    <label>
-      {input_label(typed.kind, slot)}
-      <select
-        aria-label="{name} piece {slot + 1}"
-        value={edit @step.inputs[slot]}
-        on.change={if typed.kind is :take_out { @step.letters.set(unpicked) }}
-      >
-        <option value={no_piece}>"Choose…"</option>
-        for choice in choices {
-          <option value={choice.id}>"{choice.number}. {choice.letters}"</option>
-        }
-      </select>
-    </label>
+// Each place where the first piece could go inside the second.
+fn places_inside(pieces: [Text]) -> List<Place> {
+  [inner, outer] = pieces else return []
+
+  var places = List<Place>()
+  for after in 1..outer.size {
+    places.push(Place { after, label: "{outer[..after]}({inner}){outer[after..]}" })
   }
-  if typed.kind is :insert | :take_out {
-    <label>
-      "Where"
-      <select
-        aria-label="{name} position"
-        value={edit @step.after}
-        on.change={@step.letters.set("")}
-      >
-        for (after, text) in positions(typed, @pieces) key after {
-          <option value={after}>{text}</option>
-        }
-      </select>
-    </label>
-  }
-  if typed.kind is :pick {
-    <label>
-      "Keep"
-      <select aria-label="{name} letters" value={edit @step.letters}>
-        for which in parts.picks key which.label() {
-          <option value={which.label()}>"{which.label()} letters"</option>
-        }
-      </select>
-    </label>
-  }
-  if typed.kind is :trim {
-    <label>
-      "Remove"
-      <select aria-label="{name} letters" value={edit @step.letters}>
-        for part in Part.all {
-          <option value={part.name}>
-            "{part.name} {if part is :first | :last { "letter" } else { "letters" }}"
-          </option>
-        }
-      </select>
-    </label>
-  }
-  if typed.kind is :join and max(choices.size, typed.inputs.size) > 2 {
+
+  places
+}
+
+view PickSelect(edit step: Draft<StepEntry>, name: Str) {
+  <label>
+    "Keep"
+    <select aria-label="{name} letters" value={edit @step.letters}>
+      for which in parts.picks key which.label() {
+        <option value={which.label()}>"{which.label()} letters"</option>
+      }
+    </select>
+  </label>
+}
+
+view TrimSelect(edit step: Draft<StepEntry>, name: Str) {
+  <label>
+    "Remove"
+    <select aria-label="{name} letters" value={edit @step.letters}>
+      for part in Part.all {
+        <option value={part.name}>
+          "{part.name} {if part is :first | :last { "letter" } else { "letters" }}"
+        </option>
+      }
+    </select>
+  </label>
+}
+
+view JoinButtons(edit step: Draft<StepEntry>, typed: StepEntry, name: Str, choices: [Choice]) {
+  if max(choices.size, typed.inputs.size) > 2 {
     <div class="row resize">
       <button
         type="button"
@@ -243,39 +234,4 @@ view Inputs(
       </button>
     </div>
   }
-}
-
-table input_label(kind: Kind, slot: Int) -> Str {
-  :join     | 0 => "First"
-  :join     | _ => "Then"
-  :insert   | 0 => "Put"
-  :insert   | _ => "Inside"
-  :take_out | 0 => "Take"
-  :take_out | _ => "Out of"
-  _         | _ => "Piece"
-}
-
-fn letters_of(ids: [Int], choices: [Choice]) -> List<Text> {
-  ids.map(id => choices.first_where(it => it.id == id)?.letters else "")
-}
-
-// Each place where one piece could go into the other, as in "P(LAN)ET", or come out of it. The one
-// that's chosen is always listed, even if the pieces have changed so that it no longer fits.
-fn positions(step: StepEntry, pieces: [Text]) -> List<(Int, Text)> {
-  [inner, outer] = pieces else return []
-
-  var places = List<(Int, Text)>()
-  if step.kind is :insert {
-    for after in 1..outer.size {
-      places.push((after, "{outer[..after]}({inner}){outer[after..]}"))
-    }
-  } else {
-    for after in workbench.places_to_take_out(inner, outer) {
-      (start, end) = (outer[..after], outer[after + inner.size..])
-      places.push((after, "{start}({inner}){end} → {start}{end}"))
-    }
-  }
-
-  if not places.any(place => place.0 == step.after) { places.push((step.after, "Choose…")) }
-  places
 }

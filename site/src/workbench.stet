@@ -3,18 +3,11 @@ import text_search
 import unicode
 import ../../share/answers
 import ../../share/diagrams { Line }
-import ../../share/entries { Complaint, Entry, Kind, StepEntry }
-import ../../share/parts { Part }
+import ../../share/entries { Complaint, Entry }
 import ../../share/recipes { Piece, Step }
 
 // The id in a step's inputs where no piece has been chosen.
 pub const no_piece = 0
-
-// A take-out has this for its `letters` while the page chooses its place, so that a draft remembers
-// whose choice that is. A rework's has none, so its place stays.
-pub const unpicked = "unpicked"
-
-pub const first_step: StepEntry = StepEntry { id: 1, kind: :word }
 
 // Each step either has its line, or has none and a snag that says why.
 pub data Progress { lines: List<Line?>, snags: List<Complaint> }
@@ -75,66 +68,8 @@ pub fn choices(entry: Entry, index: Size) -> List<Choice> {
   free
 }
 
-pub table pieces_needed(kind: Kind) -> Size {
-  :word or :quote                                    => 0
-  :scramble or :reverse or :pick or :hidden or :trim => 1
-  :join or :insert or :take_out                      => 2
-}
-
-// A step to add at the end, filled in with the likeliest choices. It's none if there aren't enough
-// loose pieces for it.
-pub fn next_step(entry: Entry, kind: Kind) -> StepEntry? {
-  loose = choices(entry, entry.steps.size)
-  if loose.size < pieces_needed(kind) or entry.steps.size >= entries.max_steps { return none }
-
-  last_quote = loose.find_last_where(choice => entry.steps[choice.number - 1].kind is :quote)
-  used = match (kind, last_quote) {
-    (:join, _) => loose[..]
-    (:pick | :hidden, some(at)) => loose[at..at + 1]
-    else => loose[loose.size - pieces_needed(kind)..]
-  }
-
-  id = (entry.steps.map(step => step.id).max() else no_piece) + 1
-  letters = if kind is :pick | :trim { Part.first.name } else { "" }
-  step = StepEntry { id, kind, letters, inputs: used.map(choice => choice.id) }
-  answer = answers.read_letters(entry.answer) else ""
-  match kind {
-    :scramble if used[0].letters.bytes.sorted() == answer.bytes.sorted() => StepEntry {
-      ..step,
-      letters: answer,
-    }
-    :insert =>
-      fitted(step, used[1], used[0], answer) else fitted(step, used[0], used[1], answer) else step
-    :take_out => {
-      is_longer_last = used[1].letters.size > used[0].letters.size
-      (run, whole) = if is_longer_last { (used[0], used[1]) } else { (used[1], used[0]) }
-      after = likeliest_place(run.letters, whole.letters, entry.answer) else 0
-      StepEntry { ..step, letters: unpicked, inputs: [run.id, whole.id], after }
-    }
-    else => step
-  }
-}
-
-// Finds where to put `inner` inside `outer` so that they spell a part of the answer.
-fn fitted(step: StepEntry, inner: Choice, outer: Choice, answer: Str) -> StepEntry? {
-  for after in 1..outer.letters.size {
-    if answer.contains(outer.letters[..after] + inner.letters + outer.letters[after..]) {
-      return StepEntry { ..step, inputs: [inner.id, outer.id], after }
-    }
-  }
-
-  none
-}
-
-// The first place where taking `run` out of `whole` makes the answer, or else the first of all.
-pub fn likeliest_place(run: Str, whole: Str, typed_answer: Str) -> Int? {
-  answer = answers.read_letters(typed_answer) else ""
-  places = places_to_take_out(run, whole)
-  places.first_where(at => whole[..at] + whole[at + run.size..] == answer) else try places.first()
-}
-
-pub fn places_to_take_out(run: Str, whole: Str) -> List<Int> {
-  if run.is_empty() { [] } else { recipes.places_of(run, whole) }
+pub fn chosen_letters(ids: [Int], choices: [Choice]) -> List<Text> {
+  ids.map(id => choices.first_where(it => it.id == id)?.letters else "")
 }
 
 // Whether some of the clue's words, whole and side by side, spell its answer.

@@ -1,13 +1,5 @@
-import ../../share/samples { anagram, each_extension, each_separator, planet }
-
-fn with_words(answer: Str, words: [Str]) -> Entry {
-  var entry = Entry { answer }
-  for i, letters in words {
-    entry.steps.push(StepEntry { id: i + 1, kind: :word, letters })
-  }
-
-  entry
-}
+import ../../share/entries { StepEntry }
+import ../../share/samples { anagram, each_extension, each_separator, planet, with_words }
 
 fn snags_in(entry: Entry) -> List<Text> { progress(entry).snags.map(snag => snag.text()) }
 
@@ -36,20 +28,6 @@ test "each step after a mistake has its piece too, or says what's wrong" {
 test "a piece is offered only to the step that has taken it" {
   expect choices(planet(), 2).map(choice => choice.number) == [1, 2]
   expect choices(planet(), 3) == [Choice { id: 3, number: 3, letters: "PLANET" }]
-}
-
-test "a step isn't offered without enough loose pieces" {
-  expect next_step(with_words("", []), each(:join, :scramble, :reverse, :insert)) is none
-  expect next_step(planet(), each(:join, :insert)) is none
-  expect next_step(planet(), :reverse) == StepEntry { id: 4, kind: :reverse, inputs: [3] }
-}
-
-test "a new step is filled in from the answer" {
-  expect next_step(with_words("notable", ["no", "tab", "le"]), :join)?.inputs == [1, 2, 3]
-  expect next_step(with_words("orchestra", ["cart horse"]), :scramble)?.letters == "ORCHESTRA"
-  expect next_step(with_words("orchestras", ["cart horse"]), :scramble)?.letters == ""
-  expect next_step(with_words("coward", ["war", "cod"]), :insert)
-    == StepEntry { id: 3, kind: :insert, inputs: [1, 2], after: 2 }
 }
 
 test "a clue gives itself away only with the whole of its answer" {

@@ -6,9 +6,9 @@ import widgets/dialog
 import ../../share/entries { Entry }
 import ../../src/clues
 import ./layout { Field, Shell }
+import ./new_steps
 import ./recipe_editor { RecipeEditor }
 import ./verdict { Verdict }
-import ./workbench
 
 view WriteScreen() at "/write" in Shell {
   <title>"Write a clue"</title>
@@ -17,7 +17,7 @@ view WriteScreen() at "/write" in Shell {
       <h1>"Write a clue"</h1>
       <p>"Build its wordplay a step at a time. Each step becomes a hint for your test solvers."</p>
     </hgroup>
-    <Composer start={Entry { steps: [workbench.first_step] }}/>
+    <Composer start={Entry { steps: [new_steps.first_step] }}/>
   </main>
 }
 
