@@ -101,10 +101,3 @@ pub fn pattern_of(answer: Str) -> Text {
 }
 
 pub fn square_count(pattern: Str) -> Int { pattern.bytes.count(byte => byte == '_') }
-
-// The lengths that are printed after a clue, so that "___ _____" gives "(3,5)".
-pub fn enumeration(pattern: Str) -> Text {
-  words = pattern.split(' ').list()
-  lengths = words.map(word => word.split('-').list().map(part => "{part.size}").join("-"))
-  "({lengths.join(",")})"
-}

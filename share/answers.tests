@@ -13,12 +13,6 @@ test "an answer has up to fifty letters, however many words they make" {
   expect read_answer("a".repeat(51)) is none
 }
 
-test "the enumeration gives each word's length" {
-  expect enumeration(pattern_of("STAR")) == "(4)"
-  expect enumeration(pattern_of("ICE-CREAM VAN")) == "(3-5,3)"
-  expect square_count(pattern_of("ICE-CREAM VAN")) == 11
-}
-
 test "a pattern has none of the answer's letters" (typed: Text) {
   expect letters_of(pattern_of(typed)).is_empty()
 }

@@ -2,6 +2,7 @@
 import text_search
 import unicode
 import ./answers { Answer, Letters, max_letters }
+import ./enumerations
 import ./faults
 import ./parts { Part }
 import ./quotes
@@ -76,55 +77,13 @@ pub data Entry {
 
 // The clue, without an enumeration such as "(3,5)" at its end. Constructors type one out of habit,
 // but the app adds its own from the answer.
-pub fn Entry.words(self) -> Text { @words_and_enumeration().0 }
+pub fn Entry.words(self) -> Text { enumerations.split_off(@text, max_clue_size).0 }
 
 // The enumeration that she typed and her answer's own, if she has an answer and they differ.
 pub fn Entry.mismatched_enumerations(self) -> (Text, Text)? {
-  dropped = try @words_and_enumeration().1
+  dropped = try enumerations.split_off(@text, max_clue_size).1
   pattern = answers.pattern_of(try answers.read_answer(@answer))
-  if dropped.pattern == pattern { none } else { (dropped.typed, answers.enumeration(pattern)) }
-}
-
-data Enumeration { typed: Text, pattern: Text }
-
-fn Entry.words_and_enumeration(self) -> (Text, Enumeration?) {
-  text = unicode.trim(@text)
-  (before, some(after)) = text.cut_last('(') else return (text, none)
-  lengths = after.strip_suffix(")") else return (text, none)
-  pattern = pattern_with(lengths) else return (text, none)
-  (unicode.trim(before), Enumeration { typed: "({lengths})", pattern })
-}
-
-// The pattern of an answer whose words have these lengths, so that "3,1'2" gives "___ ___". It's
-// none if no answer could, as for "1914-18" or "-5".
-fn pattern_with(typed: Str) -> Text? {
-  if typed.char_count() > max_clue_size { return none }
-  lengths = text_search.fold(typed).trim()
-  if lengths.bytes.first()?.is_digit() != true or lengths.bytes.last()?.is_digit() != true {
-    return none
-  }
-
-  var pattern = "", gap = ""
-  for part in lengths.replace(",", " ").replace("-", " - ").words() {
-    if part == "-" {
-      gap = "-"
-      continue
-    }
-
-    pattern.add(gap)
-    for number in part.split('\'') {
-      length = try number.parse_digits(10)
-      if number.starts_with("0") or length > max_letters - answers.square_count(pattern) {
-        return none
-      }
-
-      pattern.add("_".repeat(length))
-    }
-
-    gap = " "
-  }
-
-  pattern
+  if dropped.pattern == pattern { none } else { (dropped.text, enumerations.of_pattern(pattern)) }
 }
 
 // Why an entry can't be posted, with the index of the step that's at fault, if one is.
@@ -327,7 +286,7 @@ pub fn from_posted(text: Str, solution: Solution) -> Entry {
 
   // If the clue ends in something like an enumeration, the real one follows, to be dropped instead.
   if entry.words() != text {
-    entry.text.add(" {answers.enumeration(answers.pattern_of(answer))}")
+    entry.text.add(" {enumerations.of_pattern(answers.pattern_of(answer))}")
   }
 
   for index, step in steps {

@@ -3,6 +3,7 @@ import unicode
 import ../../share/answers
 import ../../share/diagrams { Line }
 import ../../share/entries
+import ../../share/enumerations
 import ../../share/quotes
 import ./squares { word_class }
 
@@ -23,7 +24,7 @@ pub view ClueText(text: Str, pattern: Str, lines: [Line] = [], definition: Str =
     </span>
   }
   if not pattern.is_empty() {
-    " " <span class="enumeration">{answers.enumeration(pattern)}</span>
+    " " <span class="enumeration">{enumerations.of_pattern(pattern)}</span>
   }
 }
 
