@@ -1,7 +1,7 @@
 // A clue as its constructor types it, and the checks that turn that into one that can be posted.
-import text_search
 import unicode
 import ./answers { Answer, Letters, max_letters }
+import ./cues
 import ./enumerations
 import ./faults
 import ./parts { Part }
@@ -111,7 +111,7 @@ spec fn is_typed_step(entry: Entry, index: Int, step: Step) -> Bool {
         and quote.spelling() == answers.typed_letters(step.cue)
         and quote.spelling() != answers.typed_letters(entry.answer)
     } else {
-      quoted_from(entry.words(), typed.cue) == step.cue
+      cues.read(entry.words(), typed.cue) == step.cue
     })
     and step.inputs.size == typed.inputs.size
     and (every i, input in step.inputs {
@@ -129,7 +129,7 @@ pub spec fn is_as_typed(entry: Entry, text: Str, solution: Solution) -> Bool {
     and answers.read_answer(entry.answer) == solution.answer
     and answers.letters_of(solution.answer) == answers.typed_letters(entry.answer)
     and is_typed_recipe(entry, solution.steps)
-    and quoted_from(text, entry.definition) == solution.definition
+    and cues.read(text, entry.definition) == solution.definition
     and solution.note == unicode.trim(entry.note)
 }
 
@@ -166,7 +166,7 @@ pub spec fn is_postable(entry: Entry, steps: [Step], pieces: [Piece]) -> Bool {
   not entry.words().is_blank()
     and entry.words().char_count() <= 200
     and answers.read_answer(entry.answer) is not none
-    and quoted_from(entry.words(), entry.definition) is not none
+    and cues.read(entry.words(), entry.definition) is not none
     and unicode.trim(entry.note).char_count() <= 500
     and steps.size <= 20
     and is_typed_recipe(entry, steps)
@@ -189,7 +189,7 @@ pub fn vet(entry: Entry) -> Vetted fails Complaint {
     else fail Complaint { message: "Write a clue of up to 200 characters." }
   answer = answers.read_answer(entry.answer)
     else fail Complaint { message: "Give an answer of 1 to {max_letters} letters, from A to Z." }
-  definition = quoted_from(text, entry.definition)
+  definition = cues.read(text, entry.definition)
     else fail Complaint { message: "The definition has to be words from the clue." }
   note = Note.of(unicode.trim(entry.note))
     else fail Complaint { message: "Keep your note to 500 characters." }
@@ -257,7 +257,7 @@ fn read_move_and_cue(entry: Entry, typed: StepEntry) -> (Move, Text) fails Compl
       else fail Complaint { message: "Choose which letters to keep." })
   }
 
-  cue = quoted_from(entry.words(), typed.cue)
+  cue = cues.read(entry.words(), typed.cue)
     else fail Complaint { message: "The cue has to be words from the clue." }
   (move, cue)
 }
@@ -305,30 +305,4 @@ pub fn from_posted(text: Str, solution: Solution) -> Entry {
   }
 
   entry
-}
-
-// Returns the part of `clue` that was typed, as the clue spells it, or "" if nothing was. A hint
-// shows its step's cue, and this is what keeps that from saying more than the clue does.
-fn quoted_from(clue: Str, typed: Str) -> Text? {
-  claim if result is some(quote) { clue.contains(quote) }
-
-  words = unicode.trim(typed)
-  if words.is_empty() { return "" }
-  span = try locate(clue, words)
-  quote = clue[span.start..span.end]
-  prove appears_at(clue, quote, span.start)
-  quote
-}
-
-// Finds `words` in a clue. A match of whole words is preferred, so that "in" isn't found in
-// "Singer" if it also stands alone.
-pub fn locate(clue: Str, words: Str) -> text_search.Span? {
-  spans = text_search.find_all(clue, words)
-  spans.first_where(span => stands_alone(clue, span)) else try spans.first()
-}
-
-fn stands_alone(text: Str, span: text_search.Span) -> Bool {
-  var before = text[..span.start], after = text[span.end..]
-  not unicode.is_word_char(before.next_back() else ' ')
-    and not unicode.is_word_char(after.next_char() else ' ')
 }

@@ -1,6 +1,5 @@
 import ./samples {
-  anagram, each_extension, each_separator, east, hidden_carpet, international, picked_star, planet,
-  quoting, random_recipe,
+  anagram, east, hidden_carpet, international, picked_star, planet, quoting, random_recipe,
 }
 
 fn complaint_after(change: fn(edit Entry)) -> Text {
@@ -155,24 +154,6 @@ test "a quote may have more than 50 letters, and so may a piece that's worked ou
   expect vet(entry).solution.steps[0].move is :quote(quote) and quote.letters().size == 90
   entry.steps[1].kind = :trim
   expect piece_of(entry).size == 89 and piece_of(entry).starts_with("MAGINE")
-}
-
-test "whole words are found before parts of words" {
-  expect locate("Singer in bar", "in")?.start == 7
-  expect locate("Singer at bar", "in")?.start == 1
-  expect locate("Singer at bar", "pub") is none
-}
-
-test "a dash or a curly quote ends a word, and a digit doesn't" {
-  expect locate(each("Singer—in bar", "Singer…in bar"), "in")?.start == 9
-  expect locate("Singer ‘in’ bar", "in")?.start == 10
-  expect locate("10 or 1", "1")?.start == 6
-}
-
-test "a cue is found where it stands alone, whatever is on each side of it" {
-  (before, after, more) = (each_separator(), each_separator(), each_extension())
-  start = "{more}in in{more}{before}"
-  expect locate("{start}in{after}bar", "in")?.start == start.size
 }
 
 test "no entry makes the checks panic" (steps: List<StepEntry>, answer: Text) {

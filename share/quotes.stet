@@ -1,5 +1,5 @@
 // Words that a recipe brings in from the clue itself. A word is a run of letters or digits, which
-// apostrophes don't break.
+// apostrophes don't break. cues.stet says how that differs from a cue's.
 import text_search { Span }
 import unicode
 import ./answers
@@ -81,7 +81,7 @@ pub fn read(clue: Str, typed: Str) -> (Quote, Text) fails Flaw {
   wanted = unicode.trim(typed)
   if wanted.is_empty() { fail Flaw.no_words }
   if not text_search.contains(clue, wanted) { fail Flaw.not_in_clue }
-  span = locate(clue, wanted) else fail Flaw.part_of_a_word
+  span = find_whole_words(clue, wanted) else fail Flaw.part_of_a_word
   cue = clue[span.start..span.end]
   prove appears_at(clue, cue, span.start)
   words = words_in(cue) else fail Flaw.not_letters
@@ -90,7 +90,7 @@ pub fn read(clue: Str, typed: Str) -> (Quote, Text) fails Flaw {
 }
 
 // Finds the first place where `words` are whole words of the clue.
-pub fn locate(clue: Str, words: Str) -> Span? {
+pub fn find_whole_words(clue: Str, words: Str) -> Span? {
   wanted = text_search.fold(words)
 
   // Matches can overlap, as "ha ha" does in "aha ha ha", so each search starts inside the last.

@@ -37,12 +37,12 @@ test "a character that stands for two letters gives both, and can't be halved" {
 
 test "a quote is found where it first stands whole, even if that overlaps a part" {
   expect read("Who's who, WHO?", "who") == (Quote { start: 4, words: ["WHO".bytes] }, "who")
-  expect locate("Aha ha ha", "ha ha") == Span { start: 4, end: 9 }
+  expect find_whole_words("Aha ha ha", "ha ha") == Span { start: 4, end: 9 }
 }
 
 test "no text makes the search panic" (before: Text, words: Text, after: Text) {
   clue = before + words + after
   (quote, cue) = read(clue, words) catch _ { return }
-  expect locate(clue, cue) is some(span) and clue[span.start..span.end] == cue
+  expect find_whole_words(clue, cue) is some(span) and clue[span.start..span.end] == cue
   expect answers.letters_in(clue)[quote.start..].starts_with(quote.letters())
 }

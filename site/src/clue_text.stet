@@ -1,8 +1,8 @@
 // A clue's words, marked to show the job that each of them does.
 import unicode
 import ../../share/answers
+import ../../share/cues
 import ../../share/diagrams { Line }
-import ../../share/entries
 import ../../share/enumerations
 import ../../share/quotes
 import ./squares { word_class }
@@ -75,9 +75,9 @@ fn mark_bytes(text: Str, lines: [Line], definition: Str) -> List<Mark> {
   var marks = List.filled(text.size, Mark {})
   for index, line in lines {
     found = if line.kind is :quote {
-      quotes.locate(text, line.cue)
+      quotes.find_whole_words(text, line.cue)
     } else {
-      entries.locate(text, line.cue)
+      cues.find_best_match(text, line.cue)
     }
 
     span = found else continue
@@ -87,7 +87,7 @@ fn mark_bytes(text: Str, lines: [Line], definition: Str) -> List<Mark> {
     }
   }
 
-  if entries.locate(text, definition) is some(span) {
+  if cues.find_best_match(text, definition) is some(span) {
     for at in span.start..span.end { marks[at].is_definition = true }
   }
 

@@ -72,7 +72,8 @@ pub fn chosen_letters(ids: [Int], choices: [Choice]) -> List<Text> {
   ids.map(id => choices.first_where(it => it.id == id)?.letters else "")
 }
 
-// Whether some of the clue's words, whole and side by side, spell its answer.
+// Whether some of the clue's words, whole and side by side, spell its answer. Here an apostrophe
+// ends a word. share/cues.stet compares this with how a cue and a Quote are found.
 pub fn gives_itself_away(entry: Entry) -> Bool {
   answer = answers.read_letters(entry.answer) else return false
   text = text_search.fold(entry.text).upper_ascii()

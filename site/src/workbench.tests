@@ -1,4 +1,6 @@
+import ../../share/cues
 import ../../share/entries { StepEntry }
+import ../../share/quotes
 import ../../share/samples { anagram, each_extension, each_separator, planet, with_words }
 
 fn snags_in(entry: Entry) -> List<Text> { progress(entry).snags.map(snag => snag.text()) }
@@ -52,4 +54,19 @@ test "an answer is noticed where it stands alone, and never as part of a longer 
 test "an answer of several words is noticed however the clue separates them" {
   answer = each("cat's cradle", "cats-cradle", "catscradle")
   expect gives_itself_away(anagram("Mad cat’s{each_separator()}cradle", "cradlecats", answer))
+}
+
+test "a cue, a Quote and the warning each have their own idea of a word" {
+  cases: List<(Str, Str, Int?, Int?, Bool)> = [
+    ("Singer", "in", 1, none, false),
+    ("Cat's act", "cat", 0, none, true),
+    ("Boot a casino no no", "no no", 11, 14, true),
+    ("Ice, cream", "ice cream", none, none, true),
+  ]
+
+  for (clue, words, cue_start, quote_start, is_given_away) in cases {
+    expect cues.find_best_match(clue, words).map(span => Int(span.start)) == cue_start
+    expect quotes.find_whole_words(clue, words).map(span => Int(span.start)) == quote_start
+    expect gives_itself_away(Entry { text: clue, answer: words }) == is_given_away
+  }
 }
