@@ -12,11 +12,9 @@ import ./subsequences { is_subsequence }
 pub const max_steps = 20
 const max_clue_size = 200
 
-pub type ClueText = Text
-  where not it.is_blank() and it.char_count() <= max_clue_size,
-    "Write a clue of up to 200 characters."
-
-pub type Note = Text where it.char_count() <= 500, "Keep your note to 500 characters."
+// No form or route takes these types, so `vet` has the messages for a text that doesn't fit.
+pub type ClueText = Text where not it.is_blank() and it.char_count() <= max_clue_size
+pub type Note = Text where it.char_count() <= 500
 
 // The part of a clue that's hidden from a solver. `definition` is the words of the clue that mean
 // the answer, or "". Only a recipe that makes the answer's letters can be put in one.
