@@ -88,7 +88,7 @@ pub fn own_clue(db: State, user_id: Str, id: Str) -> Clue {
 
 // Once someone has made a move, the clue holds their work too.
 pub fn may_delete_clue(db: State, user_id: Str, id: Str) -> Bool {
-  db.clues.get(id)?.author_id == user_id and db.attempts.count_under(id) == 0
+  db.clues.get(id)?.author_id == user_id and db.is_untried(id)
 }
 
 fn missing_clue() -> calls.CallError {

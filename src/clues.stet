@@ -58,8 +58,7 @@ export mutation delete(edit db: State, edit tx: Tx, id: Text) {
     fail calls.forbidden("Someone has tried this clue, so it can't be deleted. Close it instead.")
   }
 
-  db.clues.remove(id)
-  db.solutions.remove(id)
+  db.remove_clue_and_solution(id)
   _ = db.comments.remove_range(:under(id))
 }
 

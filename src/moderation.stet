@@ -24,6 +24,7 @@ const clues_per_call = 1_000
 // Deletes a disabled member's comments and her untried clues, and takes down her other clues.
 // Returns whether it has finished. If not, call it again.
 export mutation clear_posts(_: Staff, edit db: State, edit tx: Tx, id: Text) -> Bool {
+  // It works just for staff who could enable her, and just while she's disabled.
   claim succeeds
     == ((old tx).members.get(id) is some(member)
       and member.disabled
@@ -31,30 +32,15 @@ export mutation clear_posts(_: Staff, edit db: State, edit tx: Tx, id: Text) -> 
       and (member.role < tx.role
         or (member.role == tx.role and tx.role >= Role.admin.rank() and member.id != tx.user_id)))
 
-  // Each call finishes the job or gets further with it, and touches nobody else's posts.
-  claim if succeeds and result { has_no_comments(db, id) and has_no_clues_up(db, id) }
-  claim if succeeds and not result { a_comment_went(db, old db) or a_clue_was_cleared(db, old db) }
-  claim only_her_comments_went(db, old db, id) and only_her_clues_were_cleared(db, old db, id)
-
-  // A clue of hers takes up room afterward just if it holds someone else's work.
+  // Each call finishes the job, or gets further with it.
   claim if succeeds and result {
-    every clue_id: Text {
-      if (old db).clues.row(clue_id)?.author_id == id {
-        db.clues.has(clue_id) == is_tried(old db, clue_id)
-          and (is_tried(old db, clue_id) or not db.solutions.has(clue_id))
-      }
-    }
+    has_no_comments(db, id) and (every clue_id: Text { is_cleared(db, old db, id, clue_id) })
   }
 
-  // No call deletes a clue that someone has tried, or leaves her comments on one that has gone.
-  claim every clue_id: Text {
-    if (old db).clues.has(clue_id) and not db.clues.has(clue_id) {
-      not is_tried(old db, clue_id) and has_no_comments(db, id)
-    }
-  }
+  claim if succeeds and not result { a_post_changed(db, old db) }
 
-  // No result or rating changes. Nobody gains the right to an answer or a comment, or loses it
-  // while the clue is there.
+  // It changes nothing else, so every result and rating stays.
+  claim only_her_comments_went(db, old db, id) and only_her_clues_were_cleared(db, old db, id)
   claim identical(db, State {
     ..old db,
     clues: db.clues,
@@ -62,6 +48,15 @@ export mutation clear_posts(_: Staff, edit db: State, edit tx: Tx, id: Text) -> 
     comments: db.comments,
   })
 
+  // The last two rule out harm, whatever `is_cleared` says. No call deletes a clue that someone has
+  // tried, or leaves her comments on one that has gone.
+  claim every clue_id: Text {
+    if (old db).clues.has(clue_id) and not db.clues.has(clue_id) {
+      not is_tried(old db, clue_id) and has_no_comments(db, id)
+    }
+  }
+
+  // Nobody gains the right to an answer or a comment, or loses it while the clue is there.
   claim every user_id: Text {
     every clue_id: Text {
       access.has_earned_spoilers(db, user_id, clue_id)
@@ -81,7 +76,7 @@ fn delete_comments(edit db: State, member_id: Str, limit: Size) -> Bool {
   claim if result {
     has_no_comments(db, member_id)
   } else {
-    limit == 0 or a_comment_went(db, old db)
+    limit == 0 or a_post_changed(db, old db)
   }
 
   claim only_her_comments_went(db, old db, member_id)
@@ -102,9 +97,9 @@ fn delete_comments(edit db: State, member_id: Str, limit: Size) -> Bool {
 // Returns whether that was all of them.
 fn clear_clues(edit db: State, member_id: Str, limit: Size) -> Bool {
   claim if result {
-    every id: Text { is_cleared(db, member_id, id) }
+    every id: Text { is_cleared(db, old db, member_id, id) }
   } else {
-    limit == 0 or a_clue_was_cleared(db, old db)
+    limit == 0 or a_post_changed(db, old db)
   }
 
   claim only_her_clues_were_cleared(db, old db, member_id)
@@ -114,20 +109,20 @@ fn clear_clues(edit db: State, member_id: Str, limit: Size) -> Bool {
   ids = db.clues.all_with_key(it => it.author, member_id).keys()
   for done, id in ids {
     invariant only_her_clues_were_cleared(db, old db, member_id)
-    invariant cleared == 0 or a_clue_was_cleared(db, old db)
-    invariant every i in 0..done { is_cleared(db, member_id, ids[i]) }
+    invariant cleared == 0 or a_post_changed(db, old db)
+    invariant every i in 0..done { is_cleared(db, old db, member_id, ids[i]) }
 
     clue = db.clues.get(id) else panic("the index found it")
-    is_untried = db.attempts.count_under(id) == 0
+    is_untried = db.is_untried(id)
     if clue.is_taken_down and not is_untried { continue }
     if cleared == limit { return false }
     if is_untried {
-      db.clues.remove(id)
-      db.solutions.remove(id)
+      db.remove_clue_and_solution(id)
     } else {
       db.clues.put(id, Clue { ..clue, is_taken_down: true })
     }
 
+    prove is_cleared(db, old db, member_id, id)
     cleared += 1
   }
 
@@ -136,36 +131,37 @@ fn clear_clues(edit db: State, member_id: Str, limit: Size) -> Bool {
 
 // ## What the claims mean
 
+// Whether a clue is as clearing this member should leave it. Anyone else's is untouched. Hers is
+// taken down if someone has tried it, and otherwise has gone, along with its solution.
+spec fn is_cleared(db: State, before: State, member_id: Str, id: Str) -> Bool {
+  match before.clues.row(id) {
+    some(clue) if clue.author_id == member_id => if is_tried(before, id) {
+      db.clues.row(id) == Clue { ..clue, is_taken_down: true }
+        and identical(db.solutions.row(id), before.solutions.row(id))
+    } else {
+      not db.clues.has(id) and not db.solutions.has(id)
+    }
+    else => is_untouched(db, before, id)
+  }
+}
+
 spec fn is_tried(db: State, clue_id: Str) -> Bool {
   any solver_id: Text { db.attempts.row((clue_id, solver_id)) is not none }
 }
 
+spec fn is_untouched(db: State, before: State, id: Str) -> Bool {
+  identical(db.clues.row(id), before.clues.row(id))
+    and identical(db.solutions.row(id), before.solutions.row(id))
+}
+
+spec fn only_her_clues_were_cleared(db: State, before: State, member_id: Str) -> Bool {
+  every id: Text {
+    is_untouched(db, before, id) or is_cleared(db, before, member_id, id)
+  }
+}
+
 spec fn has_no_comments(db: State, member_id: Str) -> Bool {
   every key: (Text, Text) { db.comments.row(key)?.owner != member_id }
-}
-
-spec fn has_no_clues_up(db: State, member_id: Str) -> Bool {
-  every id: Text {
-    if db.clues.row(id) is some(clue) and clue.author_id == member_id { clue.is_taken_down }
-  }
-}
-
-spec fn is_cleared(db: State, member_id: Str, id: Str) -> Bool {
-  clue = db.clues.row(id) else return true
-  clue.author_id != member_id or (clue.is_taken_down and is_tried(db, id))
-}
-
-spec fn a_comment_went(db: State, before: State) -> Bool {
-  any key: (Text, Text) {
-    before.comments.row(key) is not none and db.comments.row(key) is none
-  }
-}
-
-spec fn a_clue_was_cleared(db: State, before: State) -> Bool {
-  any id: Text {
-    (before.clues.has(id) and not db.clues.has(id))
-      or (before.clues.row(id)?.is_taken_down == false and db.clues.row(id)?.is_taken_down == true)
-  }
 }
 
 spec fn only_her_comments_went(db: State, before: State, member_id: Str) -> Bool {
@@ -175,21 +171,8 @@ spec fn only_her_comments_went(db: State, before: State, member_id: Str) -> Bool
   }
 }
 
-spec fn only_her_clues_were_cleared(db: State, before: State, member_id: Str) -> Bool {
-  every id: Text {
-    is_untouched(db, before, id)
-      or (before.clues.row(id) is some(clue)
-        and clue.author_id == member_id
-        and if is_tried(before, id) {
-          db.clues.row(id) == Clue { ..clue, is_taken_down: true }
-            and identical(db.solutions.row(id), before.solutions.row(id))
-        } else {
-          not db.clues.has(id) and not db.solutions.has(id)
-        })
-  }
-}
-
-spec fn is_untouched(db: State, before: State, id: Str) -> Bool {
-  identical(db.clues.row(id), before.clues.row(id))
-    and identical(db.solutions.row(id), before.solutions.row(id))
+spec fn a_post_changed(db: State, before: State) -> Bool {
+  (any key: (Text, Text) {
+    before.comments.row(key) is not none and db.comments.row(key) is none
+  }) or (any id: Text { db.clues.row(id) != before.clues.row(id) })
 }

@@ -216,6 +216,15 @@ pub State is saved_state.Stored {
   }
 }
 
+// Whether nobody has taken a hint, had a guess accepted or given up.
+pub fn State.is_untried(self, clue_id: Str) -> Bool { @attempts.count_under(clue_id) == 0 }
+
+// The caller sees to the clue's comments.
+pub fn State.remove_clue_and_solution(edit self, id: Str) {
+  @clues.remove(id)
+  @solutions.remove(id)
+}
+
 pub fn State.count_comments(self, writer_id: Str, clue_id: Str) -> Int {
   // It counts all of her comments on that clue, and nothing else.
   spec counted = @comments.rows_with(it => it.writer_and_clue, (writer_id, clue_id))
