@@ -18,7 +18,8 @@ os.environ.update(PORT=str(port), URL=f"http://127.0.0.1:{port}")
 sys.path.insert(0, str(project / "test"))
 
 from built_server import call, join, server
-from floods import clear, post_clue, repeat
+from floods import clear, repeat
+from sample_clues import post_clue
 
 
 def use_build_of(folder):

@@ -1,4 +1,4 @@
-"""Starts the built server and calls it, for the scripts in this folder."""
+"""Starts the built server, calls it and manages its members, for the scripts here and in slow/."""
 import contextlib
 import http.cookiejar
 import json
@@ -71,3 +71,14 @@ def join(name, log):
                 return call("account/join", code=code[0], **details)
         time.sleep(0.1)
     raise SystemExit("No code was mailed.")
+
+
+def id_of(name):
+    [member] = [person for person in call("people/list") if person["name"] == name]
+    return member["id"]
+
+
+def disable(name):
+    """Later calls are made as the admin."""
+    sign_in("admin")
+    call("people/set_disabled", id=id_of(name), is_disabled=True)

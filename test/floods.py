@@ -1,28 +1,11 @@
 """Floods the built server and clears it, for the scripts here and in slow/."""
+import contextlib
 import time
 import urllib.error
 from concurrent.futures import ThreadPoolExecutor
 
-from built_server import call, sign_in
-
-STEPS = [{"id": 1, "kind": "word", "letters": "rats"}, {"id": 2, "kind": "reverse", "inputs": [1]}]
-
-
-def post_clue():
-    """Its text takes as many bytes as a clue's can."""
-    return call("clues/post", entry={"text": "🧩" * 200, "answer": "star", "steps": STEPS})
-
-
-def longest_pieces():
-    """Each quote has 600 letters. They're joined into two pieces, and one is taken out of the other."""
-    text = "ﬃ" * 200
-    steps = [{"kind": "quote", "cue": text}] * 16 + [
-        {"kind": "join", "inputs": list(range(1, 9))},
-        {"kind": "join", "inputs": list(range(9, 17))},
-        {"kind": "trim", "letters": "outer", "inputs": [18]},
-        {"kind": "take_out", "inputs": [19, 17], "after": 1},
-    ]
-    return {"text": text, "answer": "fi", "steps": [{"id": i + 1, **step} for i, step in enumerate(steps)]}
+from built_server import call, disable, id_of
+from sample_clues import longest_pieces
 
 
 def repeat(times, send):
@@ -35,29 +18,31 @@ def post_large_clues(count):
     repeat(count, lambda: call("clues/post", entry=entry))
 
 
-def fill_with_large_clues():
+@contextlib.contextmanager
+def until_full():
+    """Ends its block once the server has no memory to save more, and fails if that never happens."""
     try:
-        post_large_clues(50_000)
+        yield
     except urllib.error.HTTPError as error:
         assert error.code == 507, error
     else:
         raise AssertionError("the server never filled")
 
 
+def fill_with_large_clues():
+    with until_full():
+        post_large_clues(50_000)
+
+
+def fill_with_comments(clue_ids):
+    with until_full():
+        for clue_id in clue_ids:
+            repeat(50, lambda: call("comments/add", clue_id=clue_id, text="🧩" * 2000))
+
+
 def give_up_on(clue_ids):
     with ThreadPoolExecutor(8) as pool:
         list(pool.map(lambda clue_id: call("solving/give_up", id=clue_id), clue_ids))
-
-
-def id_of(name):
-    [member] = [person for person in call("people/list") if person["name"] == name]
-    return member["id"]
-
-
-def disable(name):
-    """Later calls are made as the admin."""
-    sign_in("admin")
-    call("people/set_disabled", id=id_of(name), is_disabled=True)
 
 
 def clear(name):

@@ -1,7 +1,7 @@
 #!/usr/bin/env python3
 """Posts the largest clues that are allowed to the built server, and reads them back after a restart."""
 from built_server import call, server
-from floods import longest_pieces
+from sample_clues import longest_pieces
 
 
 def largest_entry():

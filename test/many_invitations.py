@@ -3,8 +3,8 @@
 import os
 import uuid
 
-from built_server import call, join, server, sign_in
-from floods import disable, fill_with_large_clues, id_of, repeat
+from built_server import call, disable, id_of, join, server, sign_in
+from floods import fill_with_large_clues, repeat
 
 
 def invite():

@@ -1,7 +1,7 @@
 #!/usr/bin/env python3
 """Starts the built server on comments that were saved before there was a limit on them.
 
-The build of commit 7dfbc8f wrote sixty_comments.tar.gz. In it, Cy has solved Ann's clue, and has
+The build of commit 7dfbc8f wrote old_comments.tar.gz. In it, Cy has solved Ann's clue, and has
 added "Comment 1" to "Comment 60".
 """
 import pathlib
@@ -9,7 +9,7 @@ import shutil
 
 from built_server import call, refusal, server, sign_in
 
-shutil.unpack_archive(pathlib.Path(__file__).with_name("sixty_comments.tar.gz"))
+shutil.unpack_archive(pathlib.Path(__file__).with_name("old_comments.tar.gz"))
 with server():
     sign_in("ann")
     [clue] = call("clues/mine")

@@ -7,8 +7,7 @@ and Ed.
 import pathlib
 import shutil
 
-from built_server import call, server, sign_in
-from floods import disable
+from built_server import call, disable, server, sign_in
 
 shutil.unpack_archive(pathlib.Path(__file__).with_name("old_invitations.tar.gz"))
 with server():

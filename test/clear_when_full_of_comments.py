@@ -1,19 +1,10 @@
 #!/usr/bin/env python3
-"""Floods the built server until it has no memory to save more, and clears that away."""
+"""Fills a server that has 300 MB with comments, and checks that clearing still has room to work."""
 import os
-import urllib.error
 
 from built_server import call, join, server, sign_in
-from floods import clear, give_up_on, post_clue, repeat
-
-
-def fill(clue_ids):
-    try:
-        for clue_id in clue_ids:
-            repeat(50, lambda: call("comments/add", clue_id=clue_id, text="🧩" * 2000))
-    except urllib.error.HTTPError as error:
-        assert error.code == 507, error
-
+from floods import clear, fill_with_comments, give_up_on, repeat
+from sample_clues import post_clue
 
 os.environ["STET_MEMORY"] = "300M"
 with open("server.log", "w") as log, server(log):
@@ -22,7 +13,7 @@ with open("server.log", "w") as log, server(log):
     sign_in("admin")
     give_up_on(clue_ids[:2_000])
     sign_in("cy")
-    fill(clue_ids)
+    fill_with_comments(clue_ids)
     clear("cy")
     board = call("board/list")
     assert (board["waiting"], board["taken_down"]) == (0, 2_000)

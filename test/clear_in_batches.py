@@ -1,7 +1,8 @@
 #!/usr/bin/env python3
 """Clears a member who has one clue more than ten calls clear, and checks it after a restart."""
 from built_server import call, join, server, sign_in
-from floods import clear, give_up_on, post_clue, repeat
+from floods import clear, give_up_on, repeat
+from sample_clues import post_clue
 
 with open("server.log", "w") as log:
     with server(log):
