@@ -74,7 +74,7 @@ export query list(
   }
 }
 
-fn find(all: [Card], shelf: Shelf, order: Order, words: [Word]) -> List<Card> {
+fn find(all: [Card], shelf: Shelf, order: Order, words: [SearchWord]) -> List<Card> {
   claim every card in result { all.has(card) and is_on(shelf, card) }
 
   // Those that match without their answers are all found, once each.
@@ -100,7 +100,7 @@ spec fn comes_first(all: [Card], order: Order, one: Card, other: Card) -> Bool {
 }
 
 // Whether each word is in the clue's words or in its author's name.
-spec fn matches_in_sight(card: Card, words: [Word]) -> Bool {
+spec fn matches_in_sight(card: Card, words: [SearchWord]) -> Bool {
   every word in words {
     text_search.fold(card.text).contains(word.folded)
       or text_search.fold(card.author).contains(word.folded)
@@ -121,18 +121,23 @@ table shelf_for(standing: Standing, is_taken_down: Bool, is_closed: Bool) -> She
 }
 
 // A word of a search. `letters` is none if it couldn't be a guess.
-data Word { folded: Text, letters: Letters? }
+data SearchWord { folded: Text, letters: Letters? }
 
-fn read_words(search: Str) -> List<Word> {
+fn read_words(search: Str) -> List<SearchWord> {
   typed = search.first_bytes(200).words().list()
-  typed.map(word => Word { folded: text_search.fold(word), letters: answers.read_letters(word) })
+  typed.map(word => SearchWord {
+    folded: text_search.fold(word),
+    letters: answers.read_letters(word),
+  })
 }
 
-fn Word.is_run_of(self, answer: [u8]) -> Bool { @letters is some(run) and answer.contains(run) }
+fn SearchWord.is_run_of(self, answer: [u8]) -> Bool {
+  @letters is some(run) and answer.contains(run)
+}
 
 // The clue's answer, if some word matches it. Even being found by an answer would give it away, so
 // a search gets only the answers that she may see.
-fn matched_answer(db: State, user: User, id: Str, words: [Word]) -> Text? {
+fn matched_answer(db: State, user: User, id: Str, words: [SearchWord]) -> Text? {
   spec saved = access.saved_solution(db, id)?.answer
   claim result is none or result == saved
   claim (result is not none)
@@ -147,7 +152,7 @@ fn matched_answer(db: State, user: User, id: Str, words: [Word]) -> Text? {
 }
 
 // Folding is most of the work, so it's done once, and not for each word.
-fn matches(card: Card, words: [Word]) -> Bool {
+fn matches(card: Card, words: [SearchWord]) -> Bool {
   if words.is_empty() { return true }
   (text, author) = (text_search.fold(card.text), text_search.fold(card.author))
   answer = answers.letters_of(card.matched_answer else "")

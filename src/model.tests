@@ -21,16 +21,16 @@ table Which | author: Person | answer: Str | step_count: Int {
 }
 
 // Each clue's answer is a wrong guess at the other, and the last is too short for either.
-table Word | letters: Str {
-  planet   | "PLANET"
-  platen   | "PLATEN"
-  saturn   | "SATURN"
-  uranus   | "URANUS"
-  mars     | "MARS"
+table Guess | letters: Str {
+  planet    | "PLANET"
+  platen    | "PLATEN"
+  saturn    | "SATURN"
+  uranus    | "URANUS"
+  mars      | "MARS"
 }
 
 type Deed =
-  | guess(Word)
+  | guess(Guess)
   | hint
   | give_up
   | comment
@@ -129,7 +129,7 @@ fn Model.rating(self) -> Int? {
 fn Model.wrong_answers(self) -> List<(Text, Int)> {
   var listed = List<(Text, Int)>()
   for solvers in reverse 1..=Person.all.size {
-    for word in Word.all {
+    for word in Guess.all {
       if @tries.count((_, it) => it.misses.has(word.letters)) == solvers {
         listed.push((word.letters, solvers))
       }

@@ -26,11 +26,11 @@ table Answer | shown: Str | letters: Str {
 }
 
 type Author = aa | bb
-type Progress = untried | trying | solved | gave_up
-type Word = List<Key> where 1 <= it.size <= 3
-type Search = List<Word> where it.size <= 3
+type Stage = untried | trying | solved | gave_up
+type TypedWord = List<Key> where 1 <= it.size <= 3
+type Search = List<TypedWord> where it.size <= 3
 type Searches = List<Search> where 1 <= it.size <= 6
-data Clue { text: Word, author: Author, answer: Answer, progress: Progress }
+data Clue { text: TypedWord, author: Author, answer: Answer, stage: Stage }
 type Clues = List<Clue> where 1 <= it.size <= 8
 
 fn typed(word: [Key]) -> Text { word.map(key => key.typed).join("") }
@@ -42,7 +42,7 @@ fn Clue.has_in_sight(self, word: [Key]) -> Bool {
 
 fn Clue.has_in_answer(self, word: [Key]) -> Bool {
   letters = word.filter_map(key => key.letter).join("")
-  @progress is :solved | :gave_up
+  @stage is :solved | :gave_up
     and word.all(key => key.letter is not none)
     and not letters.is_empty()
     and @answer.letters.contains(letters)
@@ -69,7 +69,7 @@ test "a search keeps just the clues that it matches, once each and in the shelf'
     for clue in posts {
       id = authors[Int(clue.author)].send(Server.clues.post(clue.entry()))
       by_id[id] = clue
-      match clue.progress {
+      match clue.stage {
         :untried => {}
         :trying => cy.send(Server.solving.uncover(id, 1))
         :solved => _ = cy.send(Server.solving.guess(id, clue.answer.letters))

@@ -13,7 +13,7 @@ import ./squares { word_class }
 pub view ClueText(text: Str, pattern: Str, lines: [Line] = [], definition: Str = "") {
   for i, run in runs(text, lines, definition) key i {
     <span
-      class={run.mark.word.map(word => word_class(word % 6)) else ""}
+      class={run.mark.word.map(word => word_class(word)) else ""}
       class.word={run.mark.word is not none}
       class.signal={run.mark.is_signal}
       class.definition={run.mark.is_definition}

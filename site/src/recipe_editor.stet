@@ -5,15 +5,15 @@ import ../../share/entries { Entry, Kind, StepEntry }
 import ../../share/parts { Part }
 import ./layout { Field }
 import ./new_steps
-import ./recipe_steps { Piece }
+import ./recipe_steps { PieceSquares }
 import ./step_selects { PieceSelects, Place, PlaceSelect }
 import ./take_out { TakeOutControls }
 import ./wording { title_of }
-import ./workbench { Choice, Progress, no_piece }
+import ./workbench { Choice, Workings, no_piece }
 
 // `entry` is what the whole form now holds.
 pub view RecipeEditor(edit steps: Draft<List<StepEntry>>, entry: Entry) {
-  live progress = workbench.progress(entry)
+  live workings = workbench.workings(entry)
 
   fn add(step: StepEntry) {
     // A new recipe starts with an empty Word, which she doesn't need if she begins with a Quote.
@@ -39,7 +39,7 @@ pub view RecipeEditor(edit steps: Draft<List<StepEntry>>, entry: Entry) {
         step={edit @steps[index]}
         index={index}
         entry={entry}
-        progress={@progress}
+        workings={@workings}
         on.remove={remove(index)}
       />
     }
@@ -66,7 +66,7 @@ view StepEditor(
   edit step: Draft<StepEntry>,
   index: Size,
   entry: Entry,
-  progress: Progress,
+  workings: Workings,
   on.remove,
 ) {
   live typed = entry.steps.get(index) else StepEntry { id: no_piece, kind: :word }
@@ -78,7 +78,7 @@ view StepEditor(
       <div class="made">
         <span class="step-number">"{index + 1}"</span>
         <strong>{title_of(@typed.kind)}</strong>
-        if progress.lines.get(index) is some(some(line)) { <Piece line={line}/> }
+        if workings.lines.get(index) is some(some(line)) { <PieceSquares line={line}/> }
       </div>
       <button
         type="button"
@@ -128,7 +128,7 @@ view StepEditor(
         />
       }
     </div>
-    if progress.snags.first_where(it => it.step == index) is some(snag)
+    if workings.snags.first_where(it => it.step == index) is some(snag)
         and not is_untouched(@typed) {
       <p class="warning">{snag.message}</p>
     }

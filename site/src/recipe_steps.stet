@@ -8,13 +8,13 @@ pub view RecipeSteps(lines: [Line], ...ol) {
       <li>
         <span class="step-number">"{i + 1}"</span>
         <p>{instruction(line, lines)}</p>
-        <Piece line={line}/>
+        <PieceSquares line={line}/>
       </li>
     }
   </ol>
 }
 
-pub view Piece(line: Line) {
+pub view PieceSquares(line: Line) {
   live whole = with_struck_letters(line)
 
   <Squares

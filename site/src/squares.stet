@@ -1,14 +1,10 @@
 // Letters in crossword squares.
 
-// The class that colors a recipe's word, and its letters wherever they end up.
-pub table word_class(origin: Int) -> Literal {
-  0    => "word-1"
-  1    => "word-2"
-  2    => "word-3"
-  3    => "word-4"
-  4    => "word-5"
-  else => "word-6"
-}
+const word_classes: [Literal] = ["word-1", "word-2", "word-3", "word-4", "word-5", "word-6"]
+
+// The class that colors a recipe's word, and its letters wherever they end up. Words are counted
+// from 0, and the colors start again once they run out.
+pub fn word_class(origin: Int) -> Literal { word_classes[origin % word_classes.size] }
 
 // Fills the blanks of `pattern` with as many `letters` as there are. A long answer wraps between
 // its words if it can. With `wanted`, each letter is marked as right or wrong. The letters at
@@ -26,7 +22,7 @@ pub view Squares(
       <span class="entry" class.hyphenated={word.has_hyphen}>
         for at in word.start..word.end {
           <span
-            class="square {origins.get(at).map(origin => word_class(origin % 6)) else ""}"
+            class="square {origins.get(at).map(origin => word_class(origin)) else ""}"
             class.struck={struck.has(at)}
             data-verdict={verdict(letters, wanted, at)}
           >
@@ -53,14 +49,14 @@ fn label(pattern: Str, letters: Str, struck: [Int]) -> Text {
 }
 
 // The squares that one word takes up, and whether a hyphen follows it.
-data Word { start: Int, end: Int, has_hyphen: Bool }
+data WordSpan { start: Int, end: Int, has_hyphen: Bool }
 
-fn words_of(pattern: Str) -> List<Word> {
-  var words = List<Word>(), start = 0
+fn words_of(pattern: Str) -> List<WordSpan> {
+  var words = List<WordSpan>(), start = 0
   for group in pattern.split(' ') {
     parts = group.split('-').list()
     for i, part in parts {
-      words.push(Word { start, end: start + part.size, has_hyphen: i + 1 < parts.size })
+      words.push(WordSpan { start, end: start + part.size, has_hyphen: i + 1 < parts.size })
       start += part.size
     }
   }

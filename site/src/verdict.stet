@@ -6,7 +6,7 @@ import ./squares { Squares }
 import ./workbench
 
 pub view Verdict(entry: Entry) {
-  live lines = workbench.progress(entry).so_far()
+  live lines = workbench.workings(entry).so_far()
   live answer = answers.read_answer(entry.answer) else ""
   live pattern = answers.pattern_of(@answer)
   live letters = answers.letters_of(@answer).utf8_lossy()

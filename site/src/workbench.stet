@@ -10,14 +10,14 @@ import ../../share/recipes { Piece, Step }
 pub const no_piece = 0
 
 // Each step either has its line, or has none and a snag that says why.
-pub data Progress { lines: List<Line?>, snags: List<Complaint> }
+pub data Workings { lines: List<Line?>, snags: List<Complaint> }
 
 // The lines up to the first step that doesn't work.
-pub fn Progress.so_far(self) -> List<Line> {
+pub fn Workings.so_far(self) -> List<Line> {
   @lines[..@snags.first()?.step else @lines.size].filter_map(line => copy line)
 }
 
-pub fn progress(entry: Entry) -> Progress {
+pub fn workings(entry: Entry) -> Workings {
   var steps = List<Step>(), pieces = List<Piece>(), snags = List<Complaint>()
   for _ in 0..entry.steps.size {
     (step, piece) = try_step(entry, steps, snags) catch snag {
@@ -36,7 +36,7 @@ pub fn progress(entry: Entry) -> Progress {
     lines.push(if snags.any(snag => snag.step == index) { none } else { line })
   }
 
-  Progress { lines, snags }
+  Workings { lines, snags }
 }
 
 // Works out the step that comes after the `earlier` ones, which have these snags.
@@ -56,7 +56,7 @@ pub data Choice { key id: Int, number: Int, letters: Text }
 
 // The pieces that the step at `index` could use: those before it that no other step has taken.
 pub fn choices(entry: Entry, index: Size) -> List<Choice> {
-  lines = progress(entry).lines
+  lines = workings(entry).lines
   var free = List<Choice>()
   for at, step in entry.steps[..index] {
     is_own = entry.steps.get(index)?.inputs.has(step.id) == true

@@ -3,12 +3,12 @@ import ../../share/entries { StepEntry }
 import ../../share/quotes
 import ../../share/samples { anagram, each_extension, each_separator, planet, with_words }
 
-fn snags_in(entry: Entry) -> List<Text> { progress(entry).snags.map(snag => snag.text()) }
+fn snags_in(entry: Entry) -> List<Text> { workings(entry).snags.map(snag => snag.text()) }
 
 test "the steps before a mistake are still worked out" {
   var entry = planet()
   entry.steps[2].inputs = [1, 1]
-  expect progress(entry).so_far().map(line => copy line.letters) == ["PET", "LAN"]
+  expect workings(entry).so_far().map(line => copy line.letters) == ["PET", "LAN"]
   expect snags_in(entry) == ["Step 3: The piece from step 1 has already been used."]
   expect snags_in(planet()).is_empty()
 }
@@ -17,9 +17,9 @@ test "each step after a mistake has its piece too, or says what's wrong" {
   var entry = with_words("", ["b52", "rats", "r2d2"])
   entry.steps.push(StepEntry { id: 4, kind: :reverse, inputs: [2] })
   entry.steps.push(StepEntry { id: 5, kind: :join, inputs: [4, 1] })
-  expect progress(entry).lines.map(line => Text(line?.letters else ""))
+  expect workings(entry).lines.map(line => Text(line?.letters else ""))
     == ["", "RATS", "", "STAR", ""]
-  expect progress(entry).so_far().is_empty()
+  expect workings(entry).so_far().is_empty()
   expect snags_in(entry) == [
     "Step 1: Enter 1 to 50 letters, from A to Z.",
     "Step 3: Enter 1 to 50 letters, from A to Z.",
