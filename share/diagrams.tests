@@ -118,7 +118,7 @@ test "a hint leaves out a cue that's the hidden answer itself" {
   expect hints(solution, 2)[1].cue == shown and of_solution(solution)[1].cue == cue
 }
 
-test "each of the older kinds of step leaves out a cue that spells the answer, and no other" {
+test "a Word, Join, Put inside, Reverse or Scramble leaves out just a cue that spells the answer" {
   (cue, shown) = each(("S-tár", ""), ("stars", "stars"), ("sta", "sta"))
   steps: List<Step> = [
     word("A", cue),

@@ -28,9 +28,11 @@ claim never uses private_rows.read_as except [
   state.State.invariants,
 ]
 
-// The first two withdraw the invitations of someone who is removed or demoted. The third sets only
-// an invitee's role, and she has sent none.
+// Disabling someone has to withdraw her invitations, as `set_disabled` does.
 claim never uses members.disable except [people.set_disabled]
+
+// Demoting someone has to withdraw her invitations, as `set_role` does. `Invitation.save` sets only
+// an invitee's role, and an invitee has sent none.
 claim never uses members.set_role except [people.set_role, people.Invitation.save]
 
 fn main() {

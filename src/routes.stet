@@ -13,7 +13,7 @@ import ./reset
 import ./solving
 import ./state { database }
 
-// To keep one user from filling the server, add `calls_per_tenant` (`stet doc OVERLOAD`).
+// This sets no `calls_per_tenant`, and one member can fill the server, as README.md's limits say.
 pub fn config() -> http.Config {
   http.Config {
     logged_params: ["id"],  // The log shows each mutation's id, so it mustn't be a secret.

@@ -210,7 +210,7 @@ test "only its writer, its clue's author or staff can remove a comment" {
     .contains("can remove a comment")
 }
 
-test "only its author closes a clue, or deletes it while it's untried and she isn't disabled" {
+test "an author closes her clue, or deletes it while it's untried, and an admin can't for her" {
   closer = each("ann", "bo")
   closing =
     broken_by(closer, :admin, db => { _ = db.clues.update("1", clue => clue.is_closed = true) })
